@@ -1,0 +1,15 @@
+// The names that callers choose.
+
+// The name of a method, an action or a device. It has no capitals, spaces or letters beyond ASCII,
+// so that "Phone" can't pass for a different device from "phone".
+pub type Name = Text
+  where is_name(it), "must be 1 to 100 of a-z, 0-9 and . _ : -, starting with a letter or a digit"
+
+fn is_name(text: Str) -> Bool {
+  text.size <= 100
+    and text.bytes.first() is some('a'..='z' | '0'..='9')
+    and text.bytes.all(c => c is 'a'..='z' | '0'..='9' | '.' | '_' | ':' | '-')
+}
+
+expect is_name("phone-7.a_b:c") and is_name("a".repeat(100))
+expect not is_name(each("", "Phone", "phone ", "phöne", "..", "a/b", "a".repeat(101)))
