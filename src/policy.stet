@@ -1,4 +1,5 @@
-// The routes by which administrators define sign-in methods.
+// The routes by which administrators define sign-in methods, and say what each action demands.
+import error
 import format { Flat }
 import json { Json }
 import server/http { Request, Response }
@@ -6,13 +7,19 @@ import server/verbs { Verbs }
 import ./access { Admin }
 import ./names { Name }
 import ./state { Definition, database }
-import ./trust { Method }
+import ./trust { Demand, Method }
 
 pub fn add_routes(edit router: http.Router<Text>) {
   router.write("PUT /methods/:name", define_method)
+  router.read("GET /methods", list_methods)
+  router.write("DELETE /methods/:name", remove_method)
+  router.write("PUT /actions/:name", define_action)
+  router.read("GET /actions", list_actions)
+  router.write("DELETE /actions/:name", remove_action)
 }
 
 data NamedMethod is Json { name: Text, method: Flat<Method> }
+data Methods is Json { methods: List<NamedMethod> }
 
 fn define_method(admin: Admin, request: Request, name: Name, method: Method) -> Response {
   database.write(request, admin.caller, (state, tx) => {
@@ -22,5 +29,46 @@ fn define_method(admin: Admin, request: Request, name: Name, method: Method) -> 
       name,
       method: Flat(method),
     })
+  })
+}
+
+fn list_methods(_: Admin, request: Request) -> Methods {
+  database.read(request, state => {
+    rows = state.methods.all().to_list()
+    Methods { methods: rows.map(((name, row)) => NamedMethod { name, method: Flat(row.method) }) }
+  })
+}
+
+fn remove_method(admin: Admin, request: Request, name: Name) -> Response {
+  database.write(request, admin.caller, (state, _) => {
+    if not state.methods.has(name) { fail error.not_found() }
+    state.methods.remove(name)
+    http.empty(204)
+  })
+}
+
+data NamedAction is Json { name: Text, demand: Flat<Demand> }
+data Actions is Json { actions: List<NamedAction> }
+
+fn define_action(admin: Admin, request: Request, name: Name, demand: Demand) -> Response {
+  database.write(request, admin.caller, (state, _) => {
+    status: u16 = if state.actions.has(name) { 200 } else { 201 }
+    state.actions.put(name, demand)
+    http.json_of(status, NamedAction { name, demand: Flat(demand) })
+  })
+}
+
+fn list_actions(_: Admin, request: Request) -> Actions {
+  database.read(request, state => {
+    rows = state.actions.all().to_list()
+    Actions { actions: rows.map(((name, demand)) => NamedAction { name, demand: Flat(demand) }) }
+  })
+}
+
+fn remove_action(admin: Admin, request: Request, name: Name) -> Response {
+  database.write(request, admin.caller, (state, _) => {
+    if not state.actions.has(name) { fail error.not_found() }
+    state.actions.remove(name)
+    http.empty(204)
   })
 }

@@ -23,3 +23,33 @@ test "a method's values have to be in range" {
     }
   })
 }
+
+test "a method is listed until it's removed" {
+  with_server(() => {
+    _ = admin().put("/methods/password", password)
+    expect admin().get("/methods").text_at("methods.0.name") == "password"
+    expect admin().delete("/methods/password").status() == 204
+    expect admin().delete("/methods/password").status() == 404
+    expect admin().get("/methods").int_at("methods.size") == 0
+  })
+}
+
+const pay = `{"strength":60,"kinds":2,"needs_confirmation":true,"max_age_seconds":300}`
+
+test "an action is defined, edited and removed" {
+  with_server(() => {
+    expect admin().put("/actions/pay", pay).status() == 201
+    expect admin().put("/actions/pay", pay.replace("60", "70")).status() == 200
+    expect admin().get("/actions").int_at("actions.0.strength") == 70
+    expect admin().delete("/actions/pay").status() == 204
+    expect admin().delete("/actions/pay").status() == 404
+  })
+}
+
+test "a demand that's misspelled or incomplete is refused, and not read as a weaker one" {
+  with_server(() => {
+    for bad in [pay.replace("max_age", "maxage"), pay.replace(`"kinds":2,`, ""), "\{}"] {
+      expect admin().put("/actions/pay", bad).status() == 400
+    }
+  })
+}

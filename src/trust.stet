@@ -1,4 +1,5 @@
-// What a sign-in method is worth. Nothing here reads the store or the clock.
+// What a sign-in method is worth, and what an action demands.
+// Nothing here reads the store or the clock.
 import json { Json }
 
 pub type Kind = knowledge | possession | inherence
@@ -15,4 +16,15 @@ pub data Method is Json {
   strength: Strength,
   nuisance: Nuisance,
   shelf_life_seconds: Seconds,
+}
+
+pub type TotalStrength = Int where 0 <= it <= 1_000
+pub type KindCount = Int where 0 <= it <= 3
+
+// What an action demands of a set of independent checks.
+pub data Demand is Json {
+  strength: TotalStrength,    // what they have to be worth together
+  kinds: KindCount,           // how many different kinds they have to include
+  needs_confirmation: Bool,   // whether one of them has to be passed for the action's very details
+  max_age_seconds: Seconds?,  // the age at which a check stops counting for this action
 }
