@@ -1,18 +1,34 @@
 // Who is calling, and what they may do. A handler says which role it's for by its first parameter.
+import codec
 import error
 import server/auth
 import server/config
 import server/http { SignedIn }
 import server/saved_state { Tx }
 import server/verbs { NoDatabase }
+import ./state { database }
 
-// `number` is the role as the server library carries it.
+// `number` is the role as the server library carries it. No role includes another, so that an app
+// can't vouch for its own users, and a verifier can't spend their trust.
 pub table Role | number: Int {
+  app          | 1
+  verifier     | 2
   admin        | 3
 }
 
+// An administrator's id is their name in ADMIN_TOKENS, and anyone else's is the id of their key.
 pub fn sign_in(request: http.SignInRequest, admins: config.Tokens) -> auth.SignIn<Text> {
-  auth.by_proof(auth.verify_token(request.bearer(), admins), Role.admin.number)
+  if auth.verify_token(request.bearer(), admins) is some(proof) {
+    return auth.by_proof(proof, Role.admin.number)
+  }
+
+  auth.by_hash(request.bearer(), hash => {
+    (id, key) = database.state().keys.find(it => it.hash, codec.hex(hash)) else return :unknown
+    match key.holder {
+      :app => :found(id, Role.app.number)
+      :verifier(_) => :found(id, Role.verifier.number)
+    }
+  })
 }
 
 // Whether a change is being made by a caller with this role.

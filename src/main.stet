@@ -9,11 +9,13 @@ import server/config
 import server/http
 import server/saved_state
 import ./access
+import ./api_keys
 import ./policy
 import ./state { database }
 
 fn add_routes(edit router: http.Router<Text>) {
   policy.add_routes(edit router)
+  api_keys.add_routes(edit router)
   router.health("/healthz", () => true)
 }
 
@@ -22,7 +24,7 @@ fn main() {
   host = settings.host("HOST") else "127.0.0.1"
   port = settings.port("PORT") else 8080
   admins = config.tokens_from_env("ADMIN_TOKENS")
-  http_config = http.Config { max_body: 65_536, logged_params: ["name"] }
+  http_config = http.Config { max_body: 65_536, logged_params: ["name", "id"] }
 
   // Check the settings first, since opening the data may upgrade it, and that can't be undone.
   http_config.validate(host)

@@ -13,6 +13,8 @@ pub fn add_routes(edit router: http.Router<Text>) {
   router.write("PUT /methods/:name", define_method)
   router.read("GET /methods", list_methods)
   router.write("DELETE /methods/:name", remove_method)
+
+  // allow(mass-assignment): an administrator is meant to set every part of a demand.
   router.write("PUT /actions/:name", define_action)
   router.read("GET /actions", list_actions)
   router.write("DELETE /actions/:name", remove_action)
