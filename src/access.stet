@@ -49,3 +49,13 @@ pub Admin is verbs.Caller<Text> {
     Admin { caller: by }
   }
 }
+
+pub check App { pub readonly caller: SignedIn<Text> }
+
+pub App is verbs.Caller<Text> {
+  checks = ["app"]
+  fn admit(take by: SignedIn<Text>, _given: (), edit _tx: NoDatabase) -> App {
+    require_role(by, :app)
+    App { caller: by }
+  }
+}

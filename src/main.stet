@@ -10,12 +10,14 @@ import server/http
 import server/saved_state
 import ./access
 import ./api_keys
+import ./enrollments
 import ./policy
 import ./state { database }
 
 fn add_routes(edit router: http.Router<Text>) {
   policy.add_routes(edit router)
   api_keys.add_routes(edit router)
+  enrollments.add_routes(edit router)
   router.health("/healthz", () => true)
 }
 

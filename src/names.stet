@@ -13,3 +13,7 @@ fn is_name(text: Str) -> Bool {
 
 expect is_name("phone-7.a_b:c") and is_name("a".repeat(100))
 expect not is_name(each("", "Phone", "phone ", "phöne", "..", "a/b", "a".repeat(101)))
+
+// An app's own id for a user, which has to fit in one part of a path.
+pub type UserId = Text
+  where 1 <= it.size <= 200 and not it.has('/'), "must be 1 to 200 bytes, with no slash"

@@ -1,4 +1,5 @@
 // Helpers for the tests that run the real server on a simulated network, disk and clock.
+import json
 import server/scenarios { Reply, TestClient, as_user }
 import ./main
 
@@ -15,4 +16,38 @@ pub fn admin() -> TestClient {
 // A client that has the key which this reply issued.
 pub fn holder_of(issued: Reply) -> TestClient {
   as_user(issued.text_at("name")).with_header("authorization", "Bearer {issued.text_at("token")}")
+}
+
+pub fn define_method(name: Str, kind: Str, strength: Int, nuisance: Int, shelf_life: Duration) {
+  body = json.object()
+    .put("kind", kind)
+    .put("strength", strength)
+    .put("nuisance", nuisance)
+    .put("shelf_life_seconds", shelf_life.seconds())
+  expect admin().put("/methods/{name}", body.finish()).status() is 200 | 201
+}
+
+// A server with a bank's policy, its app, and a verifier of all its methods.
+pub data Bank { app: TestClient, verifier: TestClient, verifier_key: Text }
+
+pub fn with_bank(scene: fn(Bank)) { with_server(() => scene(set_up_bank())) }
+
+pub fn set_up_bank() -> Bank {
+  define_method("password", "knowledge", strength: 30, nuisance: 20, shelf_life: 8h)
+  define_method("totp", "possession", strength: 40, nuisance: 30, shelf_life: 1h)
+  define_method("key", "possession", strength: 60, nuisance: 40, shelf_life: 1h)
+  define_method("face", "inherence", strength: 40, nuisance: 5, shelf_life: 20m)
+  app = admin().post("/keys", `{"name":"app","role":"app"}`)
+  verifier = admin().post(
+    "/keys",
+    `{"name":"verifier","role":"verifier","methods":["password","totp","key","face"]}`,
+  )
+
+  Bank { app: holder_of(app), verifier: holder_of(verifier), verifier_key: verifier.text_at("id") }
+}
+
+// Returns the enrollment's id.
+pub fn Bank.enroll(self, user: Str, method: Str, device: Str? = none) -> Text {
+  body = json.object().put("method", method).put("device", device).finish()
+  @app.post("/users/{user}/enrollments", body).text_at("id")
 }

@@ -20,15 +20,35 @@ pub ApiKeyIndexes is store.Indexes<Text, ApiKey> {
   fn add_keys(edit self, _id: Text, key: ApiKey) { @hash.add_unique(key.hash) }
 }
 
+// One of a user's ways to prove who they are. It has no device if it can be used on any, as a
+// password can.
+pub data Enrollment { method: Name, method_id: Text, device: Name? }
+
+// The planner compares every combination, and each enrollment triples their number.
+pub const max_enrollments = 8
+
 pub type State {
-  pub methods: store.Table<Text, Definition> = store.Table(),                          // by name
-  pub actions: store.Table<Text, Demand> = store.Table(),                              // by name
+  pub methods: store.Table<Text, Definition> = store.Table(),  // by name
+  pub actions: store.Table<Text, Demand> = store.Table(),  // by name
   pub keys: store.Table<Text, ApiKey, store.InMemory, ApiKeyIndexes> = store.Table(),  // by id
+  pub enrollments: store.Table<(Text, Text), Enrollment> = store.Table(),  // by user and id
 }
 
 pub State is store.Tables
 
 pub const database = saved_state.Database<State>.new()
+
+// Returns none if the enrollment's method has been removed. A method may have millions of
+// enrollments, so they're cut off here, at once, and not by deleting them.
+pub fn State.method_of(self, enrollment: Enrollment) -> Method? {
+  definition = try @methods.get(enrollment.method)
+  if definition.id == enrollment.method_id { definition.method } else { none }
+}
+
+// A user's enrollments with their ids, including any whose method has been removed.
+pub fn State.enrollments_of(self, user: Str) -> List<(Text, Enrollment)> {
+  @enrollments.all().under(user).to_list().map((((_, id), enrollment)) => (id, enrollment))
+}
 
 pub State is saved_state.Stored {
   // A key can be revoked while a request that used it is waiting for its turn.
@@ -40,12 +60,21 @@ pub State is saved_state.Stored {
 
   fn rules(before: State, after: State, edit tx: Tx) {
     // A new table won't compile until it's listed here.
-    State { methods, actions, keys } = after
+    State { methods, actions, keys, enrollments } = after
 
     is_admin = access.acts_as(tx, :admin)
     by_admin = methods.all_changes(before.methods, (_, _, _) => is_admin)
       and actions.all_changes(before.actions, (_, _, _) => is_admin)
       and keys.all_changes(before.keys, (_, _, _) => is_admin)
     tx.guard_rule("only an administrator sets the policy and issues keys", by_admin)
+
+    by_app = enrollments.all_changes(before.enrollments, (_, _, _) => access.acts_as(tx, :app))
+    tx.guard_rule("only an app enrolls a user", by_app)
+
+    are_few = enrollments.all_changes(before.enrollments, ((user, _), _, _) => {
+      enrollments.count_under(user) <= max_enrollments
+    })
+
+    tx.guard_rule("a user has only a few enrollments", are_few)
   }
 }

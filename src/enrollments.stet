@@ -1,0 +1,63 @@
+// The routes by which an app says which methods each user has.
+import error
+import json { Json }
+import server/http { Request, Response }
+import server/verbs { Verbs }
+import ./access { App }
+import ./names { Name, UserId }
+import ./state { Enrollment, database, max_enrollments }
+
+pub fn add_routes(edit router: http.Router<Text>) {
+  router.write("POST /users/:user/enrollments", enroll)
+  router.read("GET /users/:user/enrollments", list)
+  router.write("DELETE /users/:user/enrollments/:id", remove)
+}
+
+data NewEnrollment is Json { method: Name, device: Name? }
+data EnrollmentReply is Json { id: Text, method: Text, device: Text? }
+data EnrollmentsReply is Json { enrollments: List<EnrollmentReply> }
+
+fn reply_for(id: Str, enrollment: Enrollment) -> EnrollmentReply {
+  EnrollmentReply { id, method: enrollment.method, device: enrollment.device }
+}
+
+fn enroll(app: App, request: Request, user: UserId, new: NewEnrollment) -> Response {
+  database.write(request, app.caller, (state, tx) => {
+    definition = state.methods.get(new.method)
+      else fail error.new(422, "No method has that name.", code: "unknown_method")
+
+    // Enrollments in a method that has been removed give up their places here.
+    for (id, enrollment) in state.enrollments_of(user) {
+      if state.method_of(enrollment) is none { state.enrollments.remove((user, id)) }
+    }
+
+    enrollment = Enrollment { method: new.method, method_id: definition.id, device: new.device }
+    existing = state.enrollments_of(user)
+    if existing.any(((_, other)) => other == enrollment) {
+      fail error.conflict("The user already has that method there.", code: "already_enrolled")
+    }
+
+    if existing.size >= max_enrollments {
+      fail error.conflict("A user can have {max_enrollments} enrollments.", code: "too_many")
+    }
+
+    id = tx.new_id()
+    state.enrollments.insert((user, id), enrollment)
+    http.json_of(201, reply_for(id, enrollment))
+  })
+}
+
+fn list(_: App, request: Request, user: UserId) -> EnrollmentsReply {
+  database.read(request, state => {
+    live = state.enrollments_of(user).filter(((_, row)) => state.method_of(row) is not none)
+    EnrollmentsReply { enrollments: live.map(((id, row)) => reply_for(id, row)) }
+  })
+}
+
+fn remove(app: App, request: Request, user: UserId, id: Str) -> Response {
+  database.write(request, app.caller, (state, _) => {
+    if not state.enrollments.has((user, id)) { fail error.not_found() }
+    state.enrollments.remove((user, id))
+    http.empty(204)
+  })
+}

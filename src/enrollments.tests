@@ -1,0 +1,57 @@
+import tasks
+import server/scenarios
+import ./scene { admin, define_method, with_bank }
+
+with scenarios
+
+const path = "/users/ann/enrollments"
+
+fn key_on(device: Str) -> Text {
+  json.encode(Map.of_pairs([("method", "key"), ("device", device)]))
+}
+
+test "an enrollment is listed for its user until it's removed" {
+  with_bank(bank => {
+    id = bank.enroll("ann", "totp", "phone")
+    expect bank.app.get(path).text_at("enrollments.0.device") == "phone"
+    expect bank.app.get("/users/bo/enrollments").int_at("enrollments.size") == 0
+
+    expect bank.app.delete("/users/bo/enrollments/{id}").status() == 404
+    expect bank.app.delete("{path}/{id}").status() == 204
+    expect bank.app.get(path).int_at("enrollments.size") == 0
+  })
+}
+
+test "an enrollment needs an app, a defined method, a plain device name, and not to be a repeat" {
+  with_bank(bank => {
+    expect bank.verifier.post(path, key_on("fob")).status() == 403
+    expect bank.app.post(path, `{"method":"palm"}`).text_at("error") == "unknown_method"
+    expect bank.app.post(path, key_on("Fob")).status() == 400
+    expect bank.app.post(path, key_on("fob")).status() == 201
+    expect bank.app.post(path, key_on("fob")).text_at("error") == "already_enrolled"
+  })
+}
+
+test "of two requests for a user's eighth place, one gets it" {
+  with_bank(bank => {
+    for i in 0..7 { _ = bank.enroll("ann", "key", "fob-{i}") }
+    statuses = simulate(only: [], () => {
+      tasks.map_index(2, i => bank.app.post(path, key_on("spare-{i}")).status())
+    })
+
+    expect statuses.sorted() == [201, 409]
+  })
+}
+
+test "enrollments outlast an edit of their method, but not its removal" {
+  with_bank(bank => {
+    for i in 0..8 { _ = bank.enroll("ann", "key", "fob-{i}") }
+    define_method("key", "possession", strength: 70, nuisance: 5, shelf_life: 1h)
+    expect bank.app.get(path).int_at("enrollments.size") == 8
+
+    _ = admin().delete("/methods/key")
+    define_method("key", "possession", strength: 70, nuisance: 5, shelf_life: 1h)
+    expect bank.app.get(path).int_at("enrollments.size") == 0
+    expect bank.app.post(path, key_on("fob-0")).status() == 201
+  })
+}
