@@ -12,12 +12,14 @@ import ./access
 import ./api_keys
 import ./enrollments
 import ./policy
+import ./sessions
 import ./state { database }
 
 fn add_routes(edit router: http.Router<Text>) {
   policy.add_routes(edit router)
   api_keys.add_routes(edit router)
   enrollments.add_routes(edit router)
+  sessions.add_routes(edit router)
   router.health("/healthz", () => true)
 }
 

@@ -51,3 +51,9 @@ pub fn Bank.enroll(self, user: Str, method: Str, device: Str? = none) -> Text {
   body = json.object().put("method", method).put("device", device).finish()
   @app.post("/users/{user}/enrollments", body).text_at("id")
 }
+
+// Returns the session's id.
+pub fn Bank.open(self, user: Str, device: Str) -> Text {
+  body = json.object().put("user", user).put("device", device).finish()
+  @app.post("/sessions", body).text_at("id")
+}

@@ -3,7 +3,7 @@ import error
 import server/saved_state { Tx }
 import server/store
 import ./access
-import ./names { Name }
+import ./names { Name, UserId }
 import ./trust { Demand, Method }
 
 // A method as an administrator defined it. `id` stays the same through edits, but a method that's
@@ -27,11 +27,20 @@ pub data Enrollment { method: Name, method_id: Text, device: Name? }
 // The planner compares every combination, and each enrollment triples their number.
 pub const max_enrollments = 8
 
+// `device` is the one that the session runs on.
+pub data Session { user: UserId, device: Name, expires_at: Moment }
+pub data SessionIndexes { expiry: store.Due }
+
+pub SessionIndexes is store.Indexes<Text, Session> {
+  fn add_keys(edit self, _id: Text, session: Session) { @expiry.add(session.expires_at) }
+}
+
 pub type State {
   pub methods: store.Table<Text, Definition> = store.Table(),  // by name
   pub actions: store.Table<Text, Demand> = store.Table(),  // by name
   pub keys: store.Table<Text, ApiKey, store.InMemory, ApiKeyIndexes> = store.Table(),  // by id
   pub enrollments: store.Table<(Text, Text), Enrollment> = store.Table(),  // by user and id
+  pub sessions: store.Table<Text, Session, store.InMemory, SessionIndexes> = store.Table(),
 }
 
 pub State is store.Tables
@@ -60,7 +69,7 @@ pub State is saved_state.Stored {
 
   fn rules(before: State, after: State, edit tx: Tx) {
     // A new table won't compile until it's listed here.
-    State { methods, actions, keys, enrollments } = after
+    State { methods, actions, keys, enrollments, sessions } = after
 
     is_admin = access.acts_as(tx, :admin)
     by_admin = methods.all_changes(before.methods, (_, _, _) => is_admin)
@@ -76,5 +85,11 @@ pub State is saved_state.Stored {
     })
 
     tx.guard_rule("a user has only a few enrollments", are_few)
+
+    same_user = sessions.all_changes(before.sessions, (_, earlier, later) => {
+      earlier is none or later is none or earlier?.user == later?.user
+    })
+
+    tx.guard_rule("a session never passes to another user", same_user)
   }
 }

@@ -1,0 +1,60 @@
+// The routes by which an app opens and ends sessions.
+import error
+import json { Json }
+import server/http { Request, Response }
+import server/jobs
+import server/verbs { Verbs }
+import ./access { App }
+import ./names { Name, UserId }
+import ./state { Session, State, database }
+import ./trust { Seconds }
+
+pub fn add_routes(edit router: http.Router<Text>) {
+  router.write("POST /sessions", open)
+  router.read("GET /sessions/:id", show)
+  router.write("DELETE /sessions/:id", end)
+
+  // This only frees the space. `live_session` is what ends a session on time.
+  router.background(() => {
+    jobs.when_due(
+      database,
+      s => s.sessions.times(it => it.expiry),
+      (state, _, id) => { state.sessions.remove(id) },
+    )
+  })
+}
+
+// Fails with 404 if the session has ended.
+pub fn live_session(state: State, id: Str, now: Moment) -> Session {
+  if state.sessions.get(id) is some(session) and now < session.expires_at { return session }
+  fail error.new(404, "There's no such session, or it has ended.", code: "no_session")
+}
+
+data NewSession is Json { user: UserId, device: Name, lifetime_seconds: Seconds = 24 * 3600 }
+data SessionReply is Json { id: Text, user: Text, device: Text, expires_at: Moment }
+
+fn reply_for(id: Str, session: Session) -> SessionReply {
+  SessionReply { id, user: session.user, device: session.device, expires_at: session.expires_at }
+}
+
+fn open(app: App, request: Request, new: NewSession) -> Response {
+  database.write(request, app.caller, (state, tx) => {
+    expires_at = tx.now + Duration.from_seconds(new.lifetime_seconds)
+    (id, session) = (tx.new_id(), Session { user: new.user, device: new.device, expires_at })
+    state.sessions.insert(id, session)
+    http.json_of(201, reply_for(id, session))
+  })
+}
+
+fn show(_: App, request: Request, id: Str) -> SessionReply {
+  now = Clock.now()
+  database.read(request, state => reply_for(id, live_session(state, id, now)))
+}
+
+fn end(app: App, request: Request, id: Str) -> Response {
+  database.write(request, app.caller, (state, tx) => {
+    _ = live_session(state, id, tx.now)
+    state.sessions.remove(id)
+    http.empty(204)
+  })
+}

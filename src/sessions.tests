@@ -1,0 +1,28 @@
+import server/scenarios { day, move_clock, wait }
+import ./scene { with_bank }
+
+with scenarios
+
+test "a session lasts until the app ends it" {
+  with_bank(bank => {
+    session = bank.open("ann", "laptop")
+    expect bank.app.get("/sessions/{session}").text_at("user") == "ann"
+    expect bank.verifier.delete("/sessions/{session}").status() == 403
+    expect bank.app.delete("/sessions/{session}").status() == 204
+    expect bank.app.get("/sessions/{session}").text_at("error") == "no_session"
+  })
+}
+
+test "a session expires, and setting the clock back doesn't revive it" {
+  with_bank(bank => {
+    usual = bank.open("ann", "laptop")
+    brief = bank.app.post("/sessions", `{"user":"ann","device":"kiosk","lifetime_seconds":60}`)
+    wait(61s)
+    expect bank.app.get("/sessions/{brief.text_at("id")}").status() == 404
+    expect bank.app.get("/sessions/{usual}").status() == 200
+
+    wait(day)
+    move_clock(-2h)
+    expect bank.app.get("/sessions/{usual}").status() == 404
+  })
+}
