@@ -6,7 +6,7 @@ import server/config
 import server/http { SignedIn }
 import server/saved_state { Tx }
 import server/verbs { NoDatabase }
-import ./state { database }
+import ./state { Enrollment, State, database }
 
 // `number` is the role as the server library carries it. No role includes another, so that an app
 // can't vouch for its own users, and a verifier can't spend their trust.
@@ -34,6 +34,12 @@ pub fn sign_in(request: http.SignInRequest, admins: config.Tokens) -> auth.SignI
 // Whether a change is being made by a caller with this role.
 pub fn acts_as(tx: Tx, role: Role) -> Bool { tx.role == role.number }
 
+pub fn may_report(state: State, caller_id: Str, enrollment: Enrollment) -> Bool {
+  state.keys.get(caller_id) is some(key)
+    and key.holder is :verifier(methods)
+    and methods.has(enrollment.method)
+}
+
 fn require_role(caller: SignedIn<Text>, role: Role) {
   if caller.role != role.number {
     fail error.forbidden("This needs the role {role}.", code: "wrong_role")
@@ -57,5 +63,15 @@ pub App is verbs.Caller<Text> {
   fn admit(take by: SignedIn<Text>, _given: (), edit _tx: NoDatabase) -> App {
     require_role(by, :app)
     App { caller: by }
+  }
+}
+
+pub check Verifier { pub readonly caller: SignedIn<Text> }
+
+pub Verifier is verbs.Caller<Text> {
+  checks = ["verifier"]
+  fn admit(take by: SignedIn<Text>, _given: (), edit _tx: NoDatabase) -> Verifier {
+    require_role(by, :verifier)
+    Verifier { caller: by }
   }
 }

@@ -10,6 +10,7 @@ import server/http
 import server/saved_state
 import ./access
 import ./api_keys
+import ./checks
 import ./enrollments
 import ./policy
 import ./sessions
@@ -20,6 +21,7 @@ fn add_routes(edit router: http.Router<Text>) {
   api_keys.add_routes(edit router)
   enrollments.add_routes(edit router)
   sessions.add_routes(edit router)
+  checks.add_routes(edit router)
   router.health("/healthz", () => true)
 }
 

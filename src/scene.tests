@@ -57,3 +57,18 @@ pub fn Bank.open(self, user: Str, device: Str) -> Text {
   body = json.object().put("user", user).put("device", device).finish()
   @app.post("/sessions", body).text_at("id")
 }
+
+pub fn Bank.report(self, session: Str, enrollment: Str, device: Str) -> Reply {
+  body = json.object().put("enrollment", enrollment).put("device", device).finish()
+  @verifier.post("/sessions/{session}/checks", body)
+}
+
+pub fn Bank.pass(self, session: Str, enrollment: Str, device: Str) {
+  expect @report(session, enrollment, device).status() == 204
+}
+
+// What each of the session's checks is worth now.
+pub fn Bank.worths(self, session: Str) -> List<Int> {
+  reply = @app.get("/sessions/{session}")
+  List.filled_by(reply.int_at("checks.size"), i => reply.int_at("checks.{i}.worth"))
+}

@@ -5,9 +5,10 @@ import server/http { Request, Response }
 import server/jobs
 import server/verbs { Verbs }
 import ./access { App }
+import ./evidence
 import ./names { Name, UserId }
-import ./state { Session, State, database }
-import ./trust { Seconds }
+import ./state { Check, Session, State, database }
+import ./trust { Kind, Seconds }
 
 pub fn add_routes(edit router: http.Router<Text>) {
   router.write("POST /sessions", open)
@@ -31,10 +32,33 @@ pub fn live_session(state: State, id: Str, now: Moment) -> Session {
 }
 
 data NewSession is Json { user: UserId, device: Name, lifetime_seconds: Seconds = 24 * 3600 }
-data SessionReply is Json { id: Text, user: Text, device: Text, expires_at: Moment }
 
-fn reply_for(id: Str, session: Session) -> SessionReply {
-  SessionReply { id, user: session.user, device: session.device, expires_at: session.expires_at }
+data CheckReply is Json {
+  enrollment: Text,
+  device: Text,
+  passed_at: Moment,
+  kind: Kind,
+  worth: Int,
+}
+
+data SessionReply is Json {
+  id: Text,
+  user: Text,
+  device: Text,
+  expires_at: Moment,
+  checks: List<CheckReply>,
+}
+
+fn reply_for(state: State, id: Str, session: Session, now: Moment) -> SessionReply {
+  checks = session.checks.filter_map(check => {
+    method = try evidence.method_behind(state, session.user, check)
+    Check { enrollment, device, passed_at, .. } = check
+    worth = method.worth_at((now - passed_at).ms())
+    CheckReply { enrollment, device, passed_at, kind: method.kind, worth }
+  })
+
+  Session { user, device, expires_at, .. } = session
+  SessionReply { id, user, device, expires_at, checks }
 }
 
 fn open(app: App, request: Request, new: NewSession) -> Response {
@@ -42,13 +66,13 @@ fn open(app: App, request: Request, new: NewSession) -> Response {
     expires_at = tx.now + Duration.from_seconds(new.lifetime_seconds)
     (id, session) = (tx.new_id(), Session { user: new.user, device: new.device, expires_at })
     state.sessions.insert(id, session)
-    http.json_of(201, reply_for(id, session))
+    http.json_of(201, reply_for(state, id, session, tx.now))
   })
 }
 
 fn show(_: App, request: Request, id: Str) -> SessionReply {
   now = Clock.now()
-  database.read(request, state => reply_for(id, live_session(state, id, now)))
+  database.read(request, state => reply_for(state, id, live_session(state, id, now), now))
 }
 
 fn end(app: App, request: Request, id: Str) -> Response {

@@ -27,8 +27,11 @@ pub data Enrollment { method: Name, method_id: Text, device: Name? }
 // The planner compares every combination, and each enrollment triples their number.
 pub const max_enrollments = 8
 
+// A check that a user passed. `verifier` is the id of the key that reported it.
+pub data Check { enrollment: Text, device: Name, passed_at: Moment, verifier: Text }
+
 // `device` is the one that the session runs on.
-pub data Session { user: UserId, device: Name, expires_at: Moment }
+pub data Session { user: UserId, device: Name, expires_at: Moment, checks: List<Check> = [] }
 pub data SessionIndexes { expiry: store.Due }
 
 pub SessionIndexes is store.Indexes<Text, Session> {
@@ -57,6 +60,14 @@ pub fn State.method_of(self, enrollment: Enrollment) -> Method? {
 // A user's enrollments with their ids, including any whose method has been removed.
 pub fn State.enrollments_of(self, user: Str) -> List<(Text, Enrollment)> {
   @enrollments.all().under(user).to_list().map((((_, id), enrollment)) => (id, enrollment))
+}
+
+fn State.is_fair_report(self, user: Str, check: Check, sender: Str, now: Moment) -> Bool {
+  enrollment = @enrollments.get((user, check.enrollment)) else return false
+  access.may_report(self, sender, enrollment)
+    and (enrollment.device is none or enrollment.device == check.device)
+    and check.verifier == sender
+    and check.passed_at == now
 }
 
 pub State is saved_state.Stored {
@@ -91,5 +102,15 @@ pub State is saved_state.Stored {
     })
 
     tx.guard_rule("a session never passes to another user", same_user)
+
+    are_vouched = sessions.all_changes(before.sessions, (_, earlier, later) => {
+      session = later else return true
+      session.checks.all(check => {
+        (earlier is some(was) and was.checks.has(check))
+          or before.is_fair_report(session.user, check, tx.user_id, tx.now)
+      })
+    })
+
+    tx.guard_rule("only a method's verifier reports a check, and can't misdate it", are_vouched)
   }
 }

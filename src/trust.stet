@@ -18,6 +18,28 @@ pub data Method is Json {
   shelf_life_seconds: Seconds,
 }
 
+pub type Worth = Int where 0 <= it <= 100
+
+// What a check made with this method is worth at an age. It doesn't begin to fade until half of its
+// shelf life has gone, so that a user has time to pass the other checks that they were asked for.
+pub fn Method.worth_at(self, age_ms: Int) -> Worth {
+  claim result <= @strength
+  claim if 0 <= age_ms <= @shelf_life_seconds * 500 { result == @strength }
+
+  // An age is negative if the clock has been set back, and then the real age is unknown.
+  claim if age_ms < 0 or age_ms >= @shelf_life_seconds * 1000 { result == 0 }
+
+  life_ms = @shelf_life_seconds * 1000
+  if not (0 <= age_ms < life_ms) { return 0 }
+  min(@strength, @strength * 2 * (life_ms - age_ms) / life_ms)
+}
+
+// Waiting never makes a check worth more.
+pub proof fn trust_only_fades(method: Method, age_ms: Int, later_ms: Int) {
+  require 0 <= age_ms <= later_ms
+  claim method.worth_at(later_ms) <= method.worth_at(age_ms)
+}
+
 pub type TotalStrength = Int where 0 <= it <= 1_000
 pub type KindCount = Int where 0 <= it <= 3
 
