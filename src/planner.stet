@@ -1,0 +1,91 @@
+// Finds the easiest combination of checks that meets a demand. Nothing here reads the store or the
+// clock.
+import ./trust { Demand, Kind, Worth }
+
+pub type Bother = Int where 0 <= it <= 100
+
+// A check that could count toward an action: one that the user has passed, or one that they could
+// be asked for.
+pub data Factor {
+  enrollment: Text,
+  device: Text,
+  kind: Kind,
+  worth: Worth,
+  confirms: Bool,  // whether it's made for the very details that are being asked about
+  bother: Bother,  // its method's nuisance, or 0 if the user has already passed it
+}
+
+pub fn Factor.is_passed(self) -> Bool { @bother == 0 }
+
+// One enrollment can't count twice either, as a password would if it were typed on two devices.
+fn Factor.overlaps(self, other: Factor) -> Bool {
+  @device == other.device or @enrollment == other.enrollment
+}
+
+// What it means for some checks to be enough.
+pub spec fn suffices(factors: [Factor], demand: Demand) -> Bool {
+  are_independent(factors)
+    and factors.all(factor => factor.worth > 0)
+    and factors.sum(factor => factor.worth) >= demand.strength
+    and kinds_in(factors) >= demand.kinds
+    and (not demand.needs_confirmation or factors.any(factor => factor.confirms))
+}
+
+pub spec fn are_independent(factors: [Factor]) -> Bool {
+  every j in 0..factors.size {
+    every i in 0..j {
+      factors[i].device != factors[j].device and factors[i].enrollment != factors[j].enrollment
+    }
+  }
+}
+
+spec fn kinds_in(factors: [Factor]) -> Int {
+  (if factors.any(factor => factor.kind is :knowledge) { 1 } else { 0 })
+    + (if factors.any(factor => factor.kind is :possession) { 1 } else { 0 })
+    + (if factors.any(factor => factor.kind is :inherence) { 1 } else { 0 })
+}
+
+// The total nuisance comes first, and the number of checks to make breaks a tie.
+pub spec fn is_no_harder(a: [Factor], b: [Factor]) -> Bool {
+  (bother_a, bother_b) = (a.sum(factor => factor.bother), b.sum(factor => factor.bother))
+  bother_a < bother_b
+    or (bother_a == bother_b and a.count(f => f.bother > 0) <= b.count(f => f.bother > 0))
+}
+
+pub fn is_enough(factors: [Factor], demand: Demand) -> Bool {
+  claim result == suffices(factors, demand)
+
+  if factors.sum(factor => factor.worth) < demand.strength { return false }
+  if factors.any(factor => factor.worth == 0) { return false }
+  if demand.needs_confirmation and not factors.any(factor => factor.confirms) { return false }
+  if Kind.all.count(kind => factors.any(factor => factor.kind == kind)) < demand.kinds {
+    return false
+  }
+
+  for at, factor in factors {
+    if factors[..at].any(earlier => earlier.overlaps(factor)) { return false }
+  }
+
+  true
+}
+
+fn effort(factors: [Factor]) -> (Int, Int) {
+  (factors.sum(factor => factor.bother), factors.count(factor => not factor.is_passed()))
+}
+
+// Returns the easiest combination of the offers that's enough, or none if there isn't one. It has
+// no factor to spare.
+pub fn easiest(offers: [Factor], demand: Demand) -> List<Factor>? {
+  easiest_with(offers, [], demand)
+}
+
+// The same, among the combinations that add some of `offers` to `chosen`.
+fn easiest_with(offers: [Factor], chosen: [Factor], demand: Demand) -> List<Factor>? {
+  offer = offers.last() else return if is_enough(chosen, demand) { copy chosen } else { none }
+  rest = offers[..offers.size - 1]
+  skipping = easiest_with(rest, chosen, demand)
+  if chosen.any(factor => factor.overlaps(offer)) { return skipping }
+
+  taking = easiest_with(rest, [offer] + chosen, demand) else return skipping
+  if skipping is some(plan) and effort(plan) <= effort(taking) { skipping } else { taking }
+}
