@@ -1,7 +1,9 @@
 // What the checks on record count for. That's worked out each time that it's needed and never
 // saved, so a removal takes effect in every session at once.
-import ./state { Check, State }
-import ./trust { Method }
+import json { Json }
+import ./planner { Factor }
+import ./state { Check, Elevation, Session, State }
+import ./trust { Demand, Kind, Method }
 
 // Returns the method that a user's check was made with, or none if its trust has been canceled.
 pub fn method_behind(state: State, user: Str, check: Check) -> Method? {
@@ -16,4 +18,73 @@ pub spec fn stands(state: State, user: Str, check: Check) -> Bool {
   state.enrollments.row((user, check.enrollment)) is some(enrollment)
     and state.methods.row(enrollment.method)?.id == some(enrollment.method_id)
     and state.keys.row(check.verifier) is not none
+}
+
+// What a check that has been passed counts for toward a demand, or none if it has been canceled.
+fn factor_of(state: State, user: Str, check: Check, demand: Demand, now: Moment) -> Factor? {
+  method = try method_behind(state, user, check)
+  age_ms = (now - check.passed_at).ms()
+  is_too_old = demand.max_age_seconds is some(limit) and age_ms >= limit * 1000
+  Factor {
+    enrollment: check.enrollment,
+    device: check.device,
+    kind: method.kind,
+    worth: if is_too_old { 0 } else { method.worth_at(age_ms) },
+    confirms: false,
+    bother: 0,
+  }
+}
+
+// A check that the user is asked to make.
+pub data Ask is Json { enrollment: Text, method: Text, kind: Kind, device: Text, nuisance: Int }
+
+// Every check that the user could be asked to make. A method that isn't tied to a device is asked
+// for on the session's own.
+fn possible_asks(state: State, session: Session) -> List<(Ask, Factor)> {
+  state.enrollments_of(session.user).filter_map(((id, enrollment)) => {
+    Method { kind, strength, nuisance, .. } = try state.method_of(enrollment)
+    device = enrollment.device else session.device
+    (
+      Ask { enrollment: id, method: enrollment.method, kind, device, nuisance },
+      Factor { enrollment: id, device, kind, worth: strength, confirms: true, bother: nuisance },
+    )
+  })
+}
+
+pub type Decision = allow(basis: List<Check>) | step_up(List<Ask>) | deny
+
+pub fn decide(state: State, session: Session, demand: Demand, now: Moment) -> Decision {
+  passed = session.checks.filter_map(check => {
+    (check, try factor_of(state, session.user, check, demand, now))
+  })
+
+  possible = possible_asks(state, session)
+  offers = passed.map(((_, factor)) => factor) + possible.map(((_, factor)) => factor)
+  plan = planner.easiest(offers, demand) else return :deny
+
+  asks = sources_of(possible, plan)
+  if not asks.is_empty() {
+    return :step_up(asks.sorted_by(ask => (ask.nuisance, ask.method[..])))
+  }
+
+  :allow(sources_of(passed, plan))
+}
+
+fn sources_of<T: Copy + Owned>(offers: [(T, Factor)], plan: [Factor]) -> List<T> {
+  offers.filter(((_, factor)) => plan.has(factor)).map(((source, _)) => source)
+}
+
+// Whether an elevation has been granted, and would be again on the same checks at the same moment.
+// That stops being so if one of them is canceled, or if the policy becomes too strict for them.
+pub fn is_backed(state: State, elevation: Elevation) -> Bool {
+  :granted(at, basis) = elevation.stage else return false
+  session = state.sessions.get(elevation.intent.session) else return false
+  demand = state.actions.get(elevation.intent.action) else return false
+
+  var factors = List<Factor>()
+  for check in basis {
+    factors.push(factor_of(state, session.user, check, demand, at) else return false)
+  }
+
+  planner.is_enough(factors, demand)
 }

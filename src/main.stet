@@ -11,6 +11,7 @@ import server/saved_state
 import ./access
 import ./api_keys
 import ./checks
+import ./elevations
 import ./enrollments
 import ./policy
 import ./sessions
@@ -22,6 +23,7 @@ fn add_routes(edit router: http.Router<Text>) {
   enrollments.add_routes(edit router)
   sessions.add_routes(edit router)
   checks.add_routes(edit router)
+  elevations.add_routes(edit router)
   router.health("/healthz", () => true)
 }
 

@@ -27,6 +27,10 @@ pub fn define_method(name: Str, kind: Str, strength: Int, nuisance: Int, shelf_l
   expect admin().put("/methods/{name}", body.finish()).status() is 200 | 201
 }
 
+pub fn define_action(name: Str, demand: Str) {
+  expect admin().put("/actions/{name}", demand).status() is 200 | 201
+}
+
 // A server with a bank's policy, its app, and a verifier of all its methods.
 pub data Bank { app: TestClient, verifier: TestClient, verifier_key: Text }
 
@@ -37,6 +41,12 @@ pub fn set_up_bank() -> Bank {
   define_method("totp", "possession", strength: 40, nuisance: 30, shelf_life: 1h)
   define_method("key", "possession", strength: 60, nuisance: 40, shelf_life: 1h)
   define_method("face", "inherence", strength: 40, nuisance: 5, shelf_life: 20m)
+  define_action("read-profile", `{"strength":20,"kinds":1,"needs_confirmation":false}`)
+  define_action(
+    "change-payee",
+    `{"strength":70,"kinds":2,"needs_confirmation":false,"max_age_seconds":900}`,
+  )
+
   app = admin().post("/keys", `{"name":"app","role":"app"}`)
   verifier = admin().post(
     "/keys",
@@ -71,4 +81,23 @@ pub fn Bank.pass(self, session: Str, enrollment: Str, device: Str) {
 pub fn Bank.worths(self, session: Str) -> List<Int> {
   reply = @app.get("/sessions/{session}")
   List.filled_by(reply.int_at("checks.size"), i => reply.int_at("checks.{i}.worth"))
+}
+
+pub const payee = `{"to":"DE02","limit":500}`
+
+pub fn Bank.ask(self, session: Str, action: Str, details: Str = payee) -> Reply {
+  body = "\{\"action\":{json.quote(action)},\"details\":{details}}"
+  @app.post("/sessions/{session}/elevations", body)
+}
+
+pub fn Bank.grant(self, elevation: Str) -> Reply { @app.post("/elevations/{elevation}/grant", "") }
+
+// The checks that an answer asks for, or else "allow" or "deny".
+pub fn asked(answer: Reply) -> Text {
+  if answer.text_at("decision") != "step_up" { return answer.text_at("decision") }
+  List
+    .filled_by(answer.int_at("checks.size"), i => {
+      "{answer.text_at("checks.{i}.method")} on {answer.text_at("checks.{i}.device")}"
+    })
+    .join(", ")
 }

@@ -3,6 +3,7 @@ import error
 import server/saved_state { Tx }
 import server/store
 import ./access
+import ./evidence
 import ./names { Name, UserId }
 import ./trust { Demand, Method }
 
@@ -38,12 +39,26 @@ pub SessionIndexes is store.Indexes<Text, Session> {
   fn add_keys(edit self, _id: Text, session: Session) { @expiry.add(session.expires_at) }
 }
 
+// What an elevation is for. `details` is a JSON object in a normal form.
+pub data Intent { session: Text, action: Name, details: Text }
+
+// `basis` is the checks that were counted.
+pub type Stage = pending | granted(at: Moment, basis: List<Check>)
+
+pub data Elevation { intent: Intent, stage: Stage, expires_at: Moment }
+pub data ElevationIndexes { expiry: store.Due }
+
+pub ElevationIndexes is store.Indexes<Text, Elevation> {
+  fn add_keys(edit self, _id: Text, elevation: Elevation) { @expiry.add(elevation.expires_at) }
+}
+
 pub type State {
   pub methods: store.Table<Text, Definition> = store.Table(),  // by name
   pub actions: store.Table<Text, Demand> = store.Table(),  // by name
   pub keys: store.Table<Text, ApiKey, store.InMemory, ApiKeyIndexes> = store.Table(),  // by id
   pub enrollments: store.Table<(Text, Text), Enrollment> = store.Table(),  // by user and id
   pub sessions: store.Table<Text, Session, store.InMemory, SessionIndexes> = store.Table(),
+  pub elevations: store.Table<Text, Elevation, store.InMemory, ElevationIndexes> = store.Table(),
 }
 
 pub State is store.Tables
@@ -80,7 +95,7 @@ pub State is saved_state.Stored {
 
   fn rules(before: State, after: State, edit tx: Tx) {
     // A new table won't compile until it's listed here.
-    State { methods, actions, keys, enrollments, sessions } = after
+    State { methods, actions, keys, enrollments, sessions, elevations } = after
 
     is_admin = access.acts_as(tx, :admin)
     by_admin = methods.all_changes(before.methods, (_, _, _) => is_admin)
@@ -112,5 +127,23 @@ pub State is saved_state.Stored {
     })
 
     tx.guard_rule("only a method's verifier reports a check, and can't misdate it", are_vouched)
+
+    same_intent = elevations.all_changes(before.elevations, (_, earlier, later) => {
+      earlier is none or later is none or earlier?.intent == later?.intent
+    })
+
+    tx.guard_rule("an elevation's session, action and details never change", same_intent)
+
+    are_earned = elevations.all_changes(before.elevations, (_, earlier, later) => {
+      elevation = later else return true
+      :granted(at, basis) = elevation.stage else return true
+      if earlier == later { return true }
+      session = before.sessions.get(elevation.intent.session) else return false
+      at == tx.now
+        and basis.all(check => session.checks.has(check))
+        and evidence.is_backed(before, elevation)
+    })
+
+    tx.guard_rule("an elevation is granted only on enough of its session's checks", are_earned)
   }
 }

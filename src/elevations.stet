@@ -1,0 +1,112 @@
+// The routes by which an app asks about an action, and is granted an elevation for it.
+import error
+import json { Json, RawJson }
+import server/http { Request, Response }
+import server/jobs
+import server/rules
+import server/verbs { Verbs }
+import ./access { App }
+import ./evidence { Ask }
+import ./names { Name }
+import ./sessions
+import ./state { Elevation, Intent, State, database }
+
+// How long a user has to pass their checks, and then how long the app has to use the elevation.
+const time_to_pass = 10m
+const time_to_use = 1m
+
+pub fn add_routes(edit router: http.Router<Text>) {
+  router.write("POST /sessions/:id/elevations", ask)
+  router.write("POST /elevations/:id/grant", ask_again)
+
+  // This only frees the space. `live_elevation` is what ends an elevation on time.
+  router.background(() => {
+    jobs.when_due(
+      database,
+      s => s.elevations.times(it => it.expiry),
+      (state, _, id) => { state.elevations.remove(id) },
+    )
+  })
+}
+
+// Fails with 404 if the elevation has expired, or its session has ended.
+pub fn live_elevation(state: State, id: Str, now: Moment) -> Elevation {
+  if state.elevations.get(id) is some(elevation) and now < elevation.expires_at {
+    _ = sessions.live_session(state, elevation.intent.session, now)
+    return elevation
+  }
+
+  fail error.new(404, "There's no such elevation, or it has expired.", code: "no_elevation")
+}
+
+// These routes never replay a stored reply, since an "allow" may have stopped being true.
+fn afresh(app: App) -> rules.Actor<Text> { rules.caller(app.caller).ignore_idempotency_key() }
+
+// Details are kept and compared as text, with their members sorted and no whitespace.
+fn intent_of(session: Str, action: Name, details: RawJson) -> Intent {
+  sorted = if details.text().starts_with("\{") { json.sort_keys(details.text()) } else { none }
+  problem: Literal = "must be an object with no repeated names, at most 100 levels deep"
+  Intent { session, action, details: error.check_field("details", sorted, problem) }
+}
+
+data Question is Json { action: Name, details: RawJson }
+
+type Verdict = allow | step_up | deny
+data Answer is Json { decision: Verdict, elevation: Text?, expires_at: Moment?, checks: List<Ask> }
+
+fn ask(app: App, request: Request, id: Str, question: Question) -> Response {
+  intent = intent_of(id, question.action, question.details)
+  database.write(request, afresh(app), (state, tx) => {
+    elevation_id = tx.new_id()
+    elevation = Elevation { intent, stage: :pending, expires_at: tx.now + time_to_pass }
+    state.elevations.insert(elevation_id, elevation)
+    http.json_of(200, answer(edit state, elevation_id, elevation, tx.now))
+  })
+}
+
+fn ask_again(app: App, request: Request, id: Str) -> Response {
+  database.write(request, afresh(app), (state, tx) => {
+    elevation = live_elevation(state, id, tx.now)
+    if elevation.stage is :pending {
+      return http.json_of(200, answer(edit state, id, elevation, tx.now))
+    }
+
+    // The app may have missed the reply that granted it.
+    require_backing(state, elevation)
+    http.json_of(200, allowed(id, elevation))
+  })
+}
+
+// Grants a pending elevation if the user has proved enough, and otherwise says what's missing. If
+// nothing that they could do would be enough, it's removed.
+fn answer(edit state: State, id: Str, take elevation: Elevation, now: Moment) -> Answer {
+  session = sessions.live_session(state, elevation.intent.session, now)
+  demand = state.actions.get(elevation.intent.action)
+    else fail error.new(422, "No action has that name.", code: "unknown_action")
+
+  match evidence.decide(state, session, demand, now) {
+    :deny => {
+      state.elevations.remove(id)
+      Answer { decision: :deny, elevation: none, expires_at: none, checks: [] }
+    }
+    :step_up(checks) => {
+      Answer { decision: :step_up, elevation: id, expires_at: elevation.expires_at, checks }
+    }
+    :allow(basis) => {
+      elevation.stage = :granted(at: now, basis: basis)
+      elevation.expires_at = min(now + time_to_use, session.expires_at)
+      state.elevations.put(id, elevation)
+      allowed(id, elevation)
+    }
+  }
+}
+
+fn allowed(id: Str, elevation: Elevation) -> Answer {
+  Answer { decision: :allow, elevation: id, expires_at: elevation.expires_at, checks: [] }
+}
+
+fn require_backing(state: State, elevation: Elevation) {
+  if not evidence.is_backed(state, elevation) {
+    fail error.conflict("The trust behind this elevation no longer holds.", code: "canceled")
+  }
+}
