@@ -1,4 +1,4 @@
-// The routes by which an app asks about an action, and is granted an elevation for it.
+// The routes by which an app asks about an action, is granted an elevation, and uses it.
 import error
 import json { Json, RawJson }
 import server/http { Request, Response }
@@ -18,6 +18,7 @@ const time_to_use = 1m
 pub fn add_routes(edit router: http.Router<Text>) {
   router.write("POST /sessions/:id/elevations", ask)
   router.write("POST /elevations/:id/grant", ask_again)
+  router.write("POST /elevations/:id/redeem", redeem)
 
   // This only frees the space. `live_elevation` is what ends an elevation on time.
   router.background(() => {
@@ -39,7 +40,8 @@ pub fn live_elevation(state: State, id: Str, now: Moment) -> Elevation {
   fail error.new(404, "There's no such elevation, or it has expired.", code: "no_elevation")
 }
 
-// These routes never replay a stored reply, since an "allow" may have stopped being true.
+// These routes never replay a stored reply, since an "allow" may have stopped being true, and a
+// second success from `redeem` would let the action be done twice.
 fn afresh(app: App) -> rules.Actor<Text> { rules.caller(app.caller).ignore_idempotency_key() }
 
 // Details are kept and compared as text, with their members sorted and no whitespace.
@@ -72,7 +74,7 @@ fn ask_again(app: App, request: Request, id: Str) -> Response {
     }
 
     // The app may have missed the reply that granted it.
-    require_backing(state, elevation)
+    require_usable(state, elevation)
     http.json_of(200, allowed(id, elevation))
   })
 }
@@ -105,7 +107,34 @@ fn allowed(id: Str, elevation: Elevation) -> Answer {
   Answer { decision: :allow, elevation: id, expires_at: elevation.expires_at, checks: [] }
 }
 
-fn require_backing(state: State, elevation: Elevation) {
+data Redemption is Json { session: Text, action: Name, details: RawJson }
+
+fn redeem(app: App, request: Request, id: Str, sent: Redemption) -> Response {
+  intent = intent_of(sent.session, sent.action, sent.details)
+  database.write(request, afresh(app), (state, tx) => {
+    use_up(edit state, id, intent, tx.now)
+    http.empty(204)
+  })
+}
+
+fn use_up(edit state: State, id: Str, intent: Intent, now: Moment) {
+  var elevation = live_elevation(state, id, now)
+  if elevation.intent != intent {
+    fail error.conflict("This elevation is for something else.", code: "mismatch")
+  }
+
+  require_usable(state, elevation)
+  elevation.stage = :used
+  state.elevations.put(id, elevation)
+}
+
+fn require_usable(state: State, elevation: Elevation) {
+  match elevation.stage {
+    :pending => fail error.conflict("This elevation hasn't been granted.", code: "not_granted")
+    :used => fail error.conflict("This elevation has been used.", code: "already_used")
+    :granted(_, _) => {}
+  }
+
   if not evidence.is_backed(state, elevation) {
     fail error.conflict("The trust behind this elevation no longer holds.", code: "canceled")
   }

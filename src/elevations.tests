@@ -1,5 +1,6 @@
-import server/scenarios { move_clock, wait }
-import ./scene { admin, asked, with_bank }
+import tasks
+import server/scenarios { move_clock, power_loss, start, wait }
+import ./scene { Bank, admin, asked, define_action, define_method, with_bank }
 
 with scenarios
 
@@ -83,6 +84,130 @@ test "a question needs a live session, a defined action and unambiguous details"
     expect bank.ask(session, "launch").text_at("error") == "unknown_action"
     for details in ["null", "[]", `{"to":"a","to":"b"}`, `{"to":"a","\u0074o":"b"}`] {
       expect bank.ask(session, "read-profile", details).status() == 400
+    }
+  })
+}
+
+// An elevation to change Ann's payee, which was granted on her password and her phone's code.
+data Granted { id: Text, session: Text, totp: Text }
+
+fn granted_by(bank: Bank, details: Str = scene.payee) -> Granted {
+  (session, totp) = (bank.open("ann", "laptop"), bank.enroll("ann", "totp", "phone"))
+  bank.pass(session, bank.enroll("ann", "password"), "laptop")
+  bank.pass(session, totp, "phone")
+  Granted { id: bank.ask(session, "change-payee", details).text_at("elevation"), session, totp }
+}
+
+fn Granted.redeem(self, bank: Bank) -> Text { bank.redeem(@id, @session, "change-payee") }
+
+test "an elevation works once, even under the same idempotency key" {
+  with_bank(bank => {
+    granted = granted_by(bank)
+    repeater = Bank { ..bank, app: bank.app.with_header("idempotency-key", "k") }
+    expect granted.redeem(repeater) == "done"
+    expect granted.redeem(repeater) == "already_used"
+    expect bank.grant(granted.id).text_at("error") == "already_used"
+  })
+}
+
+test "an elevation works only for its session, its action and exactly its details" {
+  with_bank(bank => {
+    Granted { id, session, .. } = granted_by(bank, `{"to":["a","b"],"cents":9007199254740993}`)
+    for other in [
+      `{"to":["a","B"],"cents":9007199254740993}`,
+      `{"to":["b","a"],"cents":9007199254740993}`,
+      `{"to":["a","b"],"cents":9007199254740992}`,
+      `{"to":["a","b"],"cents":"9007199254740993"}`,
+      `{"to":["a","b"],"cents":9007199254740993,"memo":null}`,
+      `{"to":["a","b"]}`,
+    ] {
+      expect bank.redeem(id, session, "change-payee", other) == "mismatch"
+    }
+
+    same = ` { "cents": 9007199254740993, "to": ["\u0061", "b"] }`
+    expect bank.redeem(id, session, "read-profile", same) == "mismatch"
+    expect bank.redeem(id, bank.open("ann", "laptop"), "change-payee", same) == "mismatch"
+    expect bank.redeem(id, session, "change-payee", same) == "done"
+  })
+}
+
+test "an elevation works only for the minute after it's granted" {
+  with_bank(bank => {
+    (password, session) = (bank.enroll("ann", "password"), bank.open("ann", "laptop"))
+    ids = List.filled_by(2, _ => bank.ask(session, "read-profile").text_at("elevation"))
+    bank.pass(session, password, "laptop")
+    expect bank.redeem(ids[0], session, "read-profile") == "not_granted"
+
+    wait(5m)
+    for id in ids { expect asked(bank.grant(id)) == "allow" }
+    wait(59s)
+    expect bank.redeem(ids[0], session, "read-profile") == "done"
+    _ = bank.grant(ids[1])
+    wait(1s)
+    expect bank.redeem(ids[1], session, "read-profile") == "no_elevation"
+  })
+}
+
+test "a removal cancels an elevation that has already been granted" {
+  with_bank(bank => {
+    granted = granted_by(bank)
+    (client, path, code) = each(
+      (bank.app, "/users/ann/enrollments/{granted.totp}", "canceled"),
+      (admin(), "/methods/totp", "canceled"),
+      (admin(), "/keys/{bank.verifier_key}", "canceled"),
+      (bank.app, "/sessions/{granted.session}", "no_session"),
+    )
+
+    expect client.delete(path).status() == 204
+    expect granted.redeem(bank) == code and bank.grant(granted.id).text_at("error") == code
+
+    define_method("totp", "possession", strength: 40, nuisance: 30, shelf_life: 1h)
+    again = bank.app.post("/users/ann/enrollments", `{"method":"totp","device":"phone"}`)
+    if again.status() == 201 { bank.pass(granted.session, again.text_at("id"), "phone") }
+    expect granted.redeem(bank) == code
+  })
+}
+
+test "a stricter policy applies to an elevation that has already been granted" {
+  with_bank(bank => {
+    granted = granted_by(bank)
+    match each(0..3) {
+      0 => define_method("totp", "possession", strength: 39, nuisance: 30, shelf_life: 1h)
+      1 => define_action("change-payee", `{"strength":70,"kinds":3,"needs_confirmation":false}`)
+      else => _ = admin().delete("/actions/change-payee")
+    }
+
+    expect granted.redeem(bank) == "canceled"
+  })
+}
+
+test "of three requests to use an elevation at once, one succeeds" {
+  with_bank(bank => {
+    granted = granted_by(bank)
+    outcomes = simulate(only: [], () => tasks.map_index(3, _ => granted.redeem(bank)))
+    expect outcomes.sorted() == ["already_used", "already_used", "done"]
+  })
+}
+
+test "whatever fails, an elevation doesn't work twice" {
+  with_bank(bank => {
+    granted = granted_by(bank)
+    var outcomes = simulate(() => tasks.map_index(2, _ => granted.redeem(bank)))
+    outcomes.push(granted.redeem(bank))
+    power_loss()
+    start([])
+    outcomes.push(granted.redeem(bank))
+    expect outcomes.count(outcome => outcome == "done") <= 1
+  })
+}
+
+test "whatever fails, a removal that was acknowledged has canceled its trust" {
+  with_bank(bank => {
+    granted = granted_by(bank)
+    removal = simulate(() => bank.app.delete("/users/ann/enrollments/{granted.totp}"))
+    if removal.end is :status(204) {
+      expect granted.redeem(bank) != "done"
+      expect asked(bank.ask(granted.session, "change-payee")) == "deny"
     }
   })
 }

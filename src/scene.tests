@@ -101,3 +101,14 @@ pub fn asked(answer: Reply) -> Text {
     })
     .join(", ")
 }
+
+// Returns "done", or the error's code.
+pub fn Bank.redeem(self, elevation: Str, session: Str, action: Str, details: Str = payee) -> Text {
+  body = "\{\"session\":\"{session}\",\"action\":\"{action}\",\"details\":{details}}"
+  reply = @app.post("/elevations/{elevation}/redeem", body)
+  match reply.end {
+    :status(204) => "done"
+    :status(_) => reply.text_at("error")
+    else => "no reply"
+  }
+}

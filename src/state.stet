@@ -43,7 +43,7 @@ pub SessionIndexes is store.Indexes<Text, Session> {
 pub data Intent { session: Text, action: Name, details: Text }
 
 // `basis` is the checks that were counted.
-pub type Stage = pending | granted(at: Moment, basis: List<Check>)
+pub type Stage = pending | granted(at: Moment, basis: List<Check>) | used
 
 pub data Elevation { intent: Intent, stage: Stage, expires_at: Moment }
 pub data ElevationIndexes { expiry: store.Due }
@@ -145,5 +145,17 @@ pub State is saved_state.Stored {
     })
 
     tx.guard_rule("an elevation is granted only on enough of its session's checks", are_earned)
+
+    work_once = elevations.all_changes(before.elevations, (_, earlier, later) => {
+      elevation = later else return true
+      was = earlier else return elevation.stage is not :used
+      if was.stage is :pending { return elevation.stage is not :used }
+      was == elevation
+        or (elevation.stage is :used
+          and tx.now < was.expires_at
+          and evidence.is_backed(before, was))
+    })
+
+    tx.guard_rule("a granted elevation can only be used, once, in time and while backed", work_once)
   }
 }
