@@ -1,19 +1,48 @@
-// The route by which a verifier reports a check that a user has passed.
+// The routes by which a verifier learns what a user is confirming, and reports the checks that they
+// pass.
 import error
-import json { Json }
+import json { Json, RawJson }
 import server/http { Request, Response }
 import server/verbs { Verbs }
 import ./access { Verifier }
+import ./elevations
 import ./evidence
 import ./names { Name }
 import ./sessions
-import ./state { Check, database }
+import ./state { Check, Elevation, State, database }
 
 pub fn add_routes(edit router: http.Router<Text>) {
   router.write("POST /sessions/:id/checks", report)
+  router.read("GET /elevations/:id", show_intent)
 }
 
-data Report is Json { enrollment: Text, device: Name }
+data IntentReply is Json { session: Text, user: Text, action: Text, details: RawJson }
+
+// A verifier reads the details from here, so that the user sees just what will be granted.
+fn show_intent(_: Verifier, request: Request, id: Str) -> IntentReply {
+  now = Clock.now()
+  database.read(request, state => {
+    intent = pending_elevation(state, id, now).intent
+    IntentReply {
+      session: intent.session,
+      user: sessions.live_session(state, intent.session, now).user,
+      action: intent.action,
+      details: RawJson.read_json(intent.details) else panic("saved details are JSON"),
+    }
+  })
+}
+
+fn pending_elevation(state: State, id: Str, now: Moment) -> Elevation {
+  elevation = elevations.live_elevation(state, id, now)
+  if elevation.stage is not :pending {
+    fail error.conflict("This elevation has already been granted.", code: "already_granted")
+  }
+
+  elevation
+}
+
+// `confirms` is the elevation whose details the user was shown, if there was one.
+data Report is Json { enrollment: Text, device: Name, confirms: Text? }
 
 fn report(verifier: Verifier, request: Request, id: Str, sent: Report) -> Response {
   database.write(request, verifier.caller, (state, tx) => {
@@ -29,22 +58,36 @@ fn report(verifier: Verifier, request: Request, id: Str, sent: Report) -> Respon
       fail error.conflict("That enrollment is on another device.", code: "wrong_device")
     }
 
-    // A session keeps only the latest check for each enrollment that still stands.
-    user = copy session.user
-    session.checks.retain(check => {
-      check.enrollment != sent.enrollment and evidence.method_behind(state, user, check) is not none
-    })
-
-    session.checks.push(Check {
+    check = Check {
       enrollment: sent.enrollment,
       device: sent.device,
       passed_at: tx.now,
       verifier: tx.user_id,
-    })
+    }
 
+    if sent.confirms is some(elevation_id) {
+      var elevation = pending_elevation(state, elevation_id, tx.now)
+      if elevation.intent.session != id {
+        fail error.conflict("That elevation is for another session.", code: "mismatch")
+      }
+
+      record(edit elevation.confirmations, check, state, session.user)
+      state.elevations.put(elevation_id, elevation)
+    }
+
+    record(edit session.checks, check, state, session.user)
     state.sessions.put(id, session)
     http.empty(204)
   })
+}
+
+// Keeps only the latest check for each enrollment that still stands, so the list stays short.
+fn record(edit checks: List<Check>, latest: Check, state: State, user: Str) {
+  checks.retain(check => {
+    check.enrollment != latest.enrollment and evidence.method_behind(state, user, check) is not none
+  })
+
+  checks.push(latest)
 }
 
 fn not_enrolled() -> error.Error {

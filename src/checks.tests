@@ -1,6 +1,6 @@
 import tasks
 import server/scenarios { wait }
-import ./scene { Bank, admin, define_method, holder_of, with_bank }
+import ./scene { Bank, admin, asked, define_method, holder_of, with_bank }
 
 with scenarios
 
@@ -73,5 +73,59 @@ test "two checks that are reported at once are both kept" {
       () => tasks.map_index(2, i => bank.report(session, enrolled[i], "phone")),
     )
     expect bank.worths(session).sorted() == [30, 40]
+  })
+}
+
+test "a confirmation backs only the elevation whose details the user was shown" {
+  with_bank(bank => {
+    (password, face) = (bank.enroll("ann", "password"), bank.enroll("ann", "face", "phone"))
+    session = bank.open("ann", "laptop")
+    bank.pass(session, password, "laptop")
+    bank.pass(session, face, "phone")
+
+    // The session has enough trust, so it only takes the easiest check to confirm.
+    question = bank.ask(session, "pay", `{"to":"bo","cents":5}`)
+    expect asked(question) == "face on phone"
+    (mine, thiefs) = (question.text_at("elevation"), bank.ask(session, "pay").text_at("elevation"))
+    shown = bank.verifier.get("/elevations/{mine}")
+    expect shown.json_at("details") == `{"cents":5,"to":"bo"}` and shown.text_at("user") == "ann"
+
+    bank.pass(session, face, "phone", confirms: mine)
+    expect asked(bank.grant(thiefs)) == "face on phone"
+
+    wait(1s)
+    bank.pass(session, face, "phone")  // A later check doesn't undo the confirmation.
+    expect asked(bank.grant(mine)) == "allow"
+    expect bank.redeem(mine, session, "pay", `{"to":"bo","cents":5}`) == "done"
+    expect asked(bank.ask(session, "pay", `{"to":"bo","cents":5}`)) == "face on phone"
+  })
+}
+
+test "a confirmation has to be for a pending elevation of the same session" {
+  with_bank(bank => {
+    (key, session) = (bank.enroll("ann", "key", "fob"), bank.open("ann", "laptop"))
+    elevation = bank.ask(session, "read-profile").text_at("elevation")
+    other = bank.open("ann", "tablet")
+    expect bank.report(other, key, "fob", confirms: elevation).text_at("error") == "mismatch"
+    expect bank.report(session, key, "fob", confirms: "made-up").text_at("error") == "no_elevation"
+    expect bank.worths(other).is_empty() and bank.worths(session).is_empty()
+
+    bank.pass(session, key, "fob")
+    _ = bank.grant(elevation)
+    late = bank.report(session, key, "fob", confirms: elevation)
+    expect late.text_at("error") == "already_granted"
+  })
+}
+
+test "a confirmation is canceled with its enrollment" {
+  with_bank(bank => {
+    (password, session) = (bank.enroll("ann", "password"), bank.open("ann", "laptop"))
+    (face, key) = (bank.enroll("ann", "face", "phone"), bank.enroll("ann", "key", "fob"))
+    bank.pass(session, password, "laptop")
+    bank.pass(session, key, "fob")
+    elevation = bank.ask(session, "pay").text_at("elevation")
+    bank.pass(session, face, "phone", confirms: elevation)
+    _ = bank.app.delete("/users/ann/enrollments/{face}")
+    expect asked(bank.grant(elevation)) == "password on laptop"
   })
 }

@@ -86,7 +86,8 @@ fn answer(edit state: State, id: Str, take elevation: Elevation, now: Moment) ->
   demand = state.actions.get(elevation.intent.action)
     else fail error.new(422, "No action has that name.", code: "unknown_action")
 
-  match evidence.decide(state, session, demand, now) {
+  case = evidence.Case { session, demand, confirmations: elevation.confirmations, now }
+  match case.decide(state) {
     :deny => {
       state.elevations.remove(id)
       Answer { decision: :deny, elevation: none, expires_at: none, checks: [] }

@@ -20,17 +20,20 @@ pub spec fn stands(state: State, user: Str, check: Check) -> Bool {
     and state.keys.row(check.verifier) is not none
 }
 
-// What a check that has been passed counts for toward a demand, or none if it has been canceled.
-fn factor_of(state: State, user: Str, check: Check, demand: Demand, now: Moment) -> Factor? {
-  method = try method_behind(state, user, check)
-  age_ms = (now - check.passed_at).ms()
-  is_too_old = demand.max_age_seconds is some(limit) and age_ms >= limit * 1000
+// An elevation's demand, and the checks on record for it, as they're judged at one moment.
+pub data Case { session: Session, demand: Demand, confirmations: List<Check>, now: Moment }
+
+// What a check that has been passed counts for, or none if it has been canceled.
+fn Case.factor_of(self, state: State, check: Check) -> Factor? {
+  method = try method_behind(state, @session.user, check)
+  age_ms = (@now - check.passed_at).ms()
+  is_too_old = @demand.max_age_seconds is some(limit) and age_ms >= limit * 1000
   Factor {
     enrollment: check.enrollment,
     device: check.device,
     kind: method.kind,
     worth: if is_too_old { 0 } else { method.worth_at(age_ms) },
-    confirms: false,
+    confirms: @confirmations.has(check),
     bother: 0,
   }
 }
@@ -53,14 +56,13 @@ fn possible_asks(state: State, session: Session) -> List<(Ask, Factor)> {
 
 pub type Decision = allow(basis: List<Check>) | step_up(List<Ask>) | deny
 
-pub fn decide(state: State, session: Session, demand: Demand, now: Moment) -> Decision {
-  passed = session.checks.filter_map(check => {
-    (check, try factor_of(state, session.user, check, demand, now))
-  })
-
-  possible = possible_asks(state, session)
+pub fn Case.decide(self, state: State) -> Decision {
+  // A confirmation is one of the session's checks too, until a later check takes its place there.
+  on_record = @session.checks + @confirmations.filter(check => not @session.checks.has(check))
+  passed = on_record.filter_map(check => (check, try @factor_of(state, check)))
+  possible = possible_asks(state, @session)
   offers = passed.map(((_, factor)) => factor) + possible.map(((_, factor)) => factor)
-  plan = planner.easiest(offers, demand) else return :deny
+  plan = planner.easiest(offers, @demand) else return :deny
 
   asks = sources_of(possible, plan)
   if not asks.is_empty() {
@@ -80,11 +82,9 @@ pub fn is_backed(state: State, elevation: Elevation) -> Bool {
   :granted(at, basis) = elevation.stage else return false
   session = state.sessions.get(elevation.intent.session) else return false
   demand = state.actions.get(elevation.intent.action) else return false
+  case = Case { session, demand, confirmations: elevation.confirmations, now: at }
 
   var factors = List<Factor>()
-  for check in basis {
-    factors.push(factor_of(state, session.user, check, demand, at) else return false)
-  }
-
+  for check in basis { factors.push(case.factor_of(state, check) else return false) }
   planner.is_enough(factors, demand)
 }

@@ -41,6 +41,7 @@ pub fn set_up_bank() -> Bank {
   define_method("totp", "possession", strength: 40, nuisance: 30, shelf_life: 1h)
   define_method("key", "possession", strength: 60, nuisance: 40, shelf_life: 1h)
   define_method("face", "inherence", strength: 40, nuisance: 5, shelf_life: 20m)
+  define_action("pay", `{"strength":70,"kinds":2,"needs_confirmation":true}`)
   define_action("read-profile", `{"strength":20,"kinds":1,"needs_confirmation":false}`)
   define_action(
     "change-payee",
@@ -68,13 +69,19 @@ pub fn Bank.open(self, user: Str, device: Str) -> Text {
   @app.post("/sessions", body).text_at("id")
 }
 
-pub fn Bank.report(self, session: Str, enrollment: Str, device: Str) -> Reply {
-  body = json.object().put("enrollment", enrollment).put("device", device).finish()
-  @verifier.post("/sessions/{session}/checks", body)
+pub fn Bank.report(
+  self,
+  session: Str,
+  enrollment: Str,
+  device: Str,
+  confirms: Str? = none,
+) -> Reply {
+  body = json.object().put("enrollment", enrollment).put("device", device).put("confirms", confirms)
+  @verifier.post("/sessions/{session}/checks", body.finish())
 }
 
-pub fn Bank.pass(self, session: Str, enrollment: Str, device: Str) {
-  expect @report(session, enrollment, device).status() == 204
+pub fn Bank.pass(self, session: Str, enrollment: Str, device: Str, confirms: Str? = none) {
+  expect @report(session, enrollment, device, confirms).status() == 204
 }
 
 // What each of the session's checks is worth now.

@@ -45,7 +45,14 @@ pub data Intent { session: Text, action: Name, details: Text }
 // `basis` is the checks that were counted.
 pub type Stage = pending | granted(at: Moment, basis: List<Check>) | used
 
-pub data Elevation { intent: Intent, stage: Stage, expires_at: Moment }
+// `confirmations` are the checks that the user passed for this very elevation.
+pub data Elevation {
+  intent: Intent,
+  stage: Stage,
+  expires_at: Moment,
+  confirmations: List<Check> = [],
+}
+
 pub data ElevationIndexes { expiry: store.Due }
 
 pub ElevationIndexes is store.Indexes<Text, Elevation> {
@@ -128,6 +135,17 @@ pub State is saved_state.Stored {
 
     tx.guard_rule("only a method's verifier reports a check, and can't misdate it", are_vouched)
 
+    are_confirmed = elevations.all_changes(before.elevations, (_, earlier, later) => {
+      elevation = later else return true
+      elevation.confirmations.all(check => {
+        (earlier is some(was) and was.confirmations.has(check))
+          or (before.sessions.get(elevation.intent.session) is some(session)
+            and before.is_fair_report(session.user, check, tx.user_id, tx.now))
+      })
+    })
+
+    tx.guard_rule("only a method's verifier reports a confirmation", are_confirmed)
+
     same_intent = elevations.all_changes(before.elevations, (_, earlier, later) => {
       earlier is none or later is none or earlier?.intent == later?.intent
     })
@@ -140,7 +158,7 @@ pub State is saved_state.Stored {
       if earlier == later { return true }
       session = before.sessions.get(elevation.intent.session) else return false
       at == tx.now
-        and basis.all(check => session.checks.has(check))
+        and basis.all(check => session.checks.has(check) or elevation.confirmations.has(check))
         and evidence.is_backed(before, elevation)
     })
 
