@@ -7,6 +7,8 @@ import http.client
 import json
 import os
 import subprocess
+import time
+from concurrent.futures import ThreadPoolExecutor
 
 ADMIN = "the-administrators-token"
 
@@ -35,15 +37,59 @@ def must(status, *request):
     return body
 
 
+def longest_name(prefix):
+    return prefix.rjust(100, "a")
+
+
 server = start()
 try:
-    method = {"kind": "possession", "strength": 50, "nuisance": 10, "shelf_life_seconds": 3600}
-    must(201, ADMIN, "PUT", "/methods/key", method)
+    # The planner's largest job: eight enrollments, each of which can be counted as a confirmation,
+    # counted as a later check, asked for again or left out.
+    methods = [longest_name(f"method{i}") for i in range(8)]
+    for i, name in enumerate(methods):
+        kind = ["knowledge", "possession", "inherence"][i % 3]
+        method = {"kind": kind, "strength": 100, "nuisance": 100, "shelf_life_seconds": 31622400}
+        must(201, ADMIN, "PUT", f"/methods/{name}", method)
 
+    demand = {"strength": 800, "kinds": 3, "needs_confirmation": True}
+    must(201, ADMIN, "PUT", "/actions/pay", demand)
+    app = must(201, ADMIN, "POST", "/keys", {"name": "app", "role": "app"})["token"]
+    key = {"name": "verifier", "role": "verifier", "methods": methods}
+    verifier = must(201, ADMIN, "POST", "/keys", key)["token"]
+
+    user = "u" * 200
+    session = must(201, app, "POST", "/sessions", {"user": user, "device": "laptop"})["id"]
+    for i, name in enumerate(methods):
+        enrollment = {"method": name, "device": longest_name(f"device{i}")}
+        must(201, app, "POST", f"/users/{user}/enrollments", enrollment)
+
+    question = {"action": "pay", "details": {f"{i:04}": i for i in range(4500)}}  # nearly 64 KiB
+    answer = must(200, app, "POST", f"/sessions/{session}/elevations", question)
+    elevation = f"/elevations/{answer['elevation']}"
+    assert len(answer["checks"]) == 8
+    assert must(200, verifier, "GET", elevation)["details"] == question["details"]
+
+    for extra in [{"confirms": answer["elevation"]}, {}]:
+        time.sleep(0.01)
+        for check in answer["checks"]:
+            report = {"enrollment": check["enrollment"], "device": check["device"], **extra}
+            must(204, verifier, "POST", f"/sessions/{session}/checks", report)
+
+    began = time.monotonic()
+    assert must(200, app, "POST", f"{elevation}/grant")["decision"] == "allow"
+    print(f"the largest decision took {(time.monotonic() - began) * 1000:.0f} ms")
+
+    # Sixteen connections race to use the elevation.
+    redeem = (app, "POST", f"{elevation}/redeem", {"session": session, **question})
+    with ThreadPoolExecutor(16) as pool:
+        statuses = sorted(pool.map(lambda _: call(*redeem)[0], range(16)))
+    assert statuses == [204] + [409] * 15, statuses
+
+    # Its use is really on the disk. It's forgotten a minute after the grant.
     server.kill()
     server.wait()
     server = start()
-    must(200, ADMIN, "PUT", "/methods/key", method)
+    assert must(409, *redeem)["error"] == "already_used"
 
     server.terminate()
     assert server.wait(30) == 0, "the server didn't stop cleanly"
