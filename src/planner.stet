@@ -73,14 +73,47 @@ fn effort(factors: [Factor]) -> (Int, Int) {
   (factors.sum(factor => factor.bother), factors.count(factor => not factor.is_passed()))
 }
 
+pub spec fn selection(offers: [Factor], wanted: [Factor]) -> [Factor] {
+  offers.filter(offer => wanted.has(offer))
+}
+
+pub spec fn matches_or_beats(best: List<Factor>?, rival: [Factor], demand: Demand) -> Bool {
+  if suffices(rival, demand) { best is some(plan) and is_no_harder(plan, rival) }
+}
+
 // Returns the easiest combination of the offers that's enough, or none if there isn't one. It has
 // no factor to spare.
 pub fn easiest(offers: [Factor], demand: Demand) -> List<Factor>? {
+  // The plan is made of offers, and is enough.
+  claim if result is some(plan) {
+    suffices(plan, demand) and every factor in plan { offers.has(factor) }
+  }
+
+  // If any selection of the offers is enough, there's a plan, and it's no harder than that one.
+  claim every wanted: [Factor] { matches_or_beats(result, selection(offers, wanted), demand) }
+
+  // No two of its checks go through one device.
+  claim if result is some(plan) {
+    every i in 0..plan.size {
+      every j in 0..plan.size { i == j or plan[i].device != plan[j].device }
+    }
+  }
+
   easiest_with(offers, [], demand)
 }
 
 // The same, among the combinations that add some of `offers` to `chosen`.
+// allow(deep-input): it goes one level deep for each offer, and an enrollment gives three at most.
 fn easiest_with(offers: [Factor], chosen: [Factor], demand: Demand) -> List<Factor>? {
+  claim terminates
+  claim if result is some(plan) {
+    suffices(plan, demand) and every factor in plan { offers.has(factor) or chosen.has(factor) }
+  }
+
+  claim every wanted: [Factor] {
+    matches_or_beats(result, selection(offers, wanted) + chosen, demand)
+  }
+
   offer = offers.last() else return if is_enough(chosen, demand) { copy chosen } else { none }
   rest = offers[..offers.size - 1]
   skipping = easiest_with(rest, chosen, demand)
