@@ -119,6 +119,24 @@ fn redeem(app: App, request: Request, id: Str, sent: Redemption) -> Response {
 }
 
 fn use_up(edit state: State, id: Str, intent: Intent, now: Moment) {
+  // An elevation works just when it's for this very intent, in time and backed.
+  claim succeeds
+    == ((old state).elevations.row(id) is some(was)
+      and was.intent == intent
+      and now < was.expires_at
+      and (old state).sessions.row(intent.session) is some(session)
+      and now < session.expires_at
+      and evidence.is_backed(old state, was))
+
+  // It never works on a canceled or stale check, or on two from one device.
+  claim if succeeds {
+    (old state).elevations.row(id) is some(was) and evidence.is_well_founded(old state, was)
+  }
+
+  // It never works twice.
+  claim if succeeds { state.elevations.row(id)?.stage == some(:used) }
+  claim if (old state).elevations.row(id)?.stage == some(:used) { fails }
+
   var elevation = live_elevation(state, id, now)
   if elevation.intent != intent {
     fail error.conflict("This elevation is for something else.", code: "mismatch")

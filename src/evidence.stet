@@ -20,11 +20,29 @@ pub spec fn stands(state: State, user: Str, check: Check) -> Bool {
     and state.keys.row(check.verifier) is not none
 }
 
+// Whether a check is in the past, and younger than both its shelf life and the action's limit.
+pub spec fn is_fresh(state: State, user: Str, check: Check, demand: Demand, now: Moment) -> Bool {
+  age_ms = (now - check.passed_at).ms()
+  state.enrollments.row((user, check.enrollment)) is some(enrollment)
+    and state.methods.row(enrollment.method) is some(definition)
+    and 0 <= age_ms < definition.method.shelf_life_seconds * 1000
+    and (if demand.max_age_seconds is some(limit) { age_ms < limit * 1000 })
+}
+
 // An elevation's demand, and the checks on record for it, as they're judged at one moment.
 pub data Case { session: Session, demand: Demand, confirmations: List<Check>, now: Moment }
 
 // What a check that has been passed counts for, or none if it has been canceled.
 fn Case.factor_of(self, state: State, check: Check) -> Factor? {
+  claim (result is not none) == stands(state, @session.user, check)
+  claim if result is some(factor) {
+    factor.device == check.device and factor.confirms == @confirmations.has(check)
+  }
+
+  claim if result is some(factor) and factor.worth > 0 {
+    is_fresh(state, @session.user, check, @demand, @now)
+  }
+
   method = try method_behind(state, @session.user, check)
   age_ms = (@now - check.passed_at).ms()
   is_too_old = @demand.max_age_seconds is some(limit) and age_ms >= limit * 1000
@@ -79,6 +97,8 @@ fn sources_of<T: Copy + Owned>(offers: [(T, Factor)], plan: [Factor]) -> List<T>
 // Whether an elevation has been granted, and would be again on the same checks at the same moment.
 // That stops being so if one of them is canceled, or if the policy becomes too strict for them.
 pub fn is_backed(state: State, elevation: Elevation) -> Bool {
+  claim if result { is_well_founded(state, elevation) }
+
   :granted(at, basis) = elevation.stage else return false
   session = state.sessions.get(elevation.intent.session) else return false
   demand = state.actions.get(elevation.intent.action) else return false
@@ -87,4 +107,31 @@ pub fn is_backed(state: State, elevation: Elevation) -> Bool {
   var factors = List<Factor>()
   for check in basis { factors.push(case.factor_of(state, check) else return false) }
   planner.is_enough(factors, demand)
+}
+
+// Every check that an elevation was granted on still stands, was fresh at the time, and went
+// through a device of its own. Together they were as strong as the action demands, and if it needs
+// a confirmation, one of them is that.
+pub spec fn is_well_founded(state: State, elevation: Elevation) -> Bool {
+  :granted(at, basis) = elevation.stage else return false
+  session = state.sessions.row(elevation.intent.session) else return false
+  demand = state.actions.row(elevation.intent.action) else return false
+  user = session.user
+
+  basis.all(check => stands(state, user, check) and is_fresh(state, user, check, demand, at))
+    and are_on_separate_devices(basis)
+    and basis.sum(check => worth_of(state, user, check, at)) >= demand.strength
+    and (not demand.needs_confirmation or basis.any(check => elevation.confirmations.has(check)))
+}
+
+spec fn are_on_separate_devices(checks: [Check]) -> Bool {
+  every j in 0..checks.size {
+    every i in 0..j { checks[i].device != checks[j].device }
+  }
+}
+
+spec fn worth_of(state: State, user: Str, check: Check, now: Moment) -> Int {
+  enrollment = state.enrollments.row((user, check.enrollment)) else return 0
+  definition = state.methods.row(enrollment.method) else return 0
+  definition.method.worth_at((now - check.passed_at).ms())
 }

@@ -123,7 +123,8 @@ pub State is saved_state.Stored {
       earlier is none or later is none or earlier?.user == later?.user
     })
 
-    tx.guard_rule("a session never passes to another user", same_user)
+    kept_same_user = tx.keeps_rule("a session never passes to another user", same_user)
+    proved require kept_same_user
 
     are_vouched = sessions.all_changes(before.sessions, (_, earlier, later) => {
       session = later else return true
@@ -133,7 +134,9 @@ pub State is saved_state.Stored {
       })
     })
 
-    tx.guard_rule("only a method's verifier reports a check, and can't misdate it", are_vouched)
+    kept_are_vouched =
+      tx.keeps_rule("only a method's verifier reports a check, and can't misdate it", are_vouched)
+    proved require kept_are_vouched
 
     are_confirmed = elevations.all_changes(before.elevations, (_, earlier, later) => {
       elevation = later else return true
@@ -144,13 +147,17 @@ pub State is saved_state.Stored {
       })
     })
 
-    tx.guard_rule("only a method's verifier reports a confirmation", are_confirmed)
+    kept_are_confirmed =
+      tx.keeps_rule("only a method's verifier reports a confirmation", are_confirmed)
+    proved require kept_are_confirmed
 
     same_intent = elevations.all_changes(before.elevations, (_, earlier, later) => {
       earlier is none or later is none or earlier?.intent == later?.intent
     })
 
-    tx.guard_rule("an elevation's session, action and details never change", same_intent)
+    kept_same_intent =
+      tx.keeps_rule("an elevation's session, action and details never change", same_intent)
+    proved require kept_same_intent
 
     are_earned = elevations.all_changes(before.elevations, (_, earlier, later) => {
       elevation = later else return true
@@ -174,6 +181,10 @@ pub State is saved_state.Stored {
           and evidence.is_backed(before, was))
     })
 
-    tx.guard_rule("a granted elevation can only be used, once, in time and while backed", work_once)
+    kept_work_once = tx.keeps_rule(
+      "a granted elevation can only be used, once, in time and while backed",
+      work_once,
+    )
+    proved require kept_work_once
   }
 }
