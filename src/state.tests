@@ -1,0 +1,100 @@
+// These tests break each rule in `State.rules` on purpose. The routes never do, so nothing else
+// would notice if a rule were weakened or removed.
+
+const now = Moment.epoch() + 1h
+const passed = Check { enrollment: "e", device: "phone", passed_at: now - 1m, verifier: "v" }
+const fresh = Check { ..passed, passed_at: now }
+const totp = Enrollment { method: "totp", method_id: "m", device: "phone" }
+
+// Ann has passed one check, which is just enough to pay. She has an elevation at each stage.
+fn sample() -> State {
+  var state = State {}
+  method = Method { kind: :possession, strength: 40, nuisance: 30, shelf_life_seconds: 3600 }
+  state.methods.put("totp", Definition { id: "m", method })
+  demand = Demand { strength: 40, kinds: 1, needs_confirmation: false, max_age_seconds: none }
+  state.actions.put("pay", demand)
+  state.keys.put("v", ApiKey { name: "v", holder: :verifier(["totp"]), hash: "1" })
+  state.keys.put("w", ApiKey { name: "w", holder: :verifier(["sms"]), hash: "2" })
+  state.enrollments.put(("ann", "e"), totp)
+  session = Session { user: "ann", device: "laptop", expires_at: now + 1h, checks: [passed] }
+  state.sessions.put("s", session)
+
+  intent = Intent { session: "s", action: "pay", details: "\{}" }
+  granted = Elevation { intent, stage: :granted(at: now, basis: [passed]), expires_at: now + 1m }
+  state.elevations.put("granted", granted)
+  state.elevations.put("expired", Elevation { ..granted, expires_at: now })
+  state.elevations.put("unbacked", Elevation { ..granted, stage: :granted(at: now, basis: []) })
+  state.elevations.put("pending", Elevation { ..granted, stage: :pending })
+  state.elevations.put("used", Elevation { ..granted, stage: :used })
+  state
+}
+
+fn is_allowed(role: access.Role, make_edit: fn(edit State), caller: Str = "v") -> Bool {
+  before = sample()
+  var after = copy before, tx = saved_state.fake_tx(caller, now, role.number)
+  make_edit(edit after)
+  saved_state.run_rules(before, after, edit tx)
+  tx.broken_rule is none
+}
+
+fn may_move(id: Str, stage: Stage) -> Bool {
+  is_allowed(:app, state => _ = state.elevations.update(id, row => { row.stage = stage }))
+}
+
+test "only an administrator changes the policy and keys, and only an app changes enrollments" {
+  role = each(access.Role.all)
+  expect is_allowed(role, state => state.methods.remove("totp")) == (role is :admin)
+  expect is_allowed(role, state => state.actions.remove("pay")) == (role is :admin)
+  expect is_allowed(role, state => state.keys.remove("w")) == (role is :admin)
+  expect is_allowed(role, state => state.enrollments.remove(("ann", "e"))) == (role is :app)
+}
+
+test "a user has at most eight enrollments" {
+  expect is_allowed(:app, state => for i in 0..7 { state.enrollments.put(("ann", "{i}"), totp) })
+  expect not is_allowed(
+    :app,
+    state => for i in 0..8 { state.enrollments.put(("ann", "{i}"), totp) },
+  )
+}
+
+test "a session keeps its user, and an elevation its details" {
+  expect not is_allowed(:app, state => _ = state.sessions.update("s", row => { row.user = "bo" }))
+  expect not is_allowed(:app, state => {
+    _ = state.elevations.update("pending", row => { row.intent.details = `{"to":"bo"}` })
+  })
+}
+
+test "a check or a confirmation comes from its method's verifier, with its true time and device" {
+  (check, caller, is_fair) = each(
+    (fresh, "v", true),
+    (fresh, "w", false),
+    (Check { ..fresh, verifier: "w" }, "w", false),
+    (Check { ..fresh, verifier: "w" }, "v", false),
+    (Check { ..fresh, passed_at: now + 1s }, "v", false),
+    (Check { ..fresh, device: "tablet" }, "v", false),
+    (Check { ..fresh, enrollment: "other" }, "v", false),
+  )
+
+  expect is_fair == is_allowed(:verifier, caller: caller, state => {
+    _ = state.sessions.update("s", row => row.checks.push(check))
+  })
+
+  expect is_fair == is_allowed(:verifier, caller: caller, state => {
+    _ = state.elevations.update("pending", row => row.confirmations.push(check))
+  })
+}
+
+test "a grant needs enough checks, which were really passed, judged at the present time" {
+  expect may_move("pending", :granted(at: now, basis: [passed]))
+  expect not may_move("pending", :granted(at: now, basis: []))
+  expect not may_move("pending", :granted(at: now, basis: [passed, passed]))
+  expect not may_move("pending", :granted(at: now, basis: [fresh]))
+  expect not may_move("pending", :granted(at: now - 1s, basis: [passed]))
+}
+
+test "only a granted elevation is used, and it's never granted again" {
+  expect may_move("granted", :used)
+  expect not may_move(each("pending", "expired", "unbacked"), :used)
+  expect not may_move("granted", :pending) and not may_move("used", :pending)
+  expect not may_move("used", :granted(at: now, basis: [passed]))
+}
