@@ -8,12 +8,13 @@ with scenarios
 
 data Way { name: Text, kind: Text, strength: Int, nuisance: Int, life: Int }
 
-// The shelf lives are primes, so that no whole minute falls just where a check's worth drops.
+// The model counts only the minutes that it waits, and not the milliseconds that requests take.
+// With these shelf lives, no check's worth drops in the ten seconds after a whole minute.
 const ways = [
-  Way { name: "password", kind: "knowledge", strength: 3, nuisance: 2, life: 1201 },
-  Way { name: "totp", kind: "possession", strength: 4, nuisance: 3, life: 613 },
-  Way { name: "key", kind: "possession", strength: 6, nuisance: 5, life: 613 },
-  Way { name: "face", kind: "inherence", strength: 4, nuisance: 1, life: 307 },
+  Way { name: "password", kind: "knowledge", strength: 3, nuisance: 2, life: 1199 },
+  Way { name: "totp", kind: "possession", strength: 4, nuisance: 3, life: 639 },
+  Way { name: "key", kind: "possession", strength: 6, nuisance: 5, life: 589 },
+  Way { name: "face", kind: "inherence", strength: 4, nuisance: 1, life: 319 },
 ]
 
 const devices: List<Text> = ["laptop", "phone", "fob"]
