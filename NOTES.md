@@ -21,3 +21,23 @@
 4. My elevation works once, and only for my session, that action and exactly those details.
 5. Once a method is removed, nothing that was proved with it works, even if it's added again.
 6. Only an administrator sets the policy, and only a verifier of a method can say that I passed it.
+
+## Other rules that a user would notice
+- Revoking a verifier's key cancels the checks that it reported, so rotating one makes users prove
+  themselves again.
+- An edit to a method or an action applies at once, to checks that were already passed and to
+  elevations that are granted but unused.
+- A granted elevation is judged as of its grant, so fading doesn't cancel it during its one minute. It
+  rests only on the checks that it needed, and is canceled with any of them, even if others would do.
+- Trust can fade while a user is passing the checks that were named. Asking again then names what's
+  still missing. A `deny` ends the elevation.
+- A session keeps only the latest check for each enrollment. A confirmation is one of its checks too.
+- A check's time is when it was reported. It's worth nothing while the clock is set back before that.
+- Details match whatever their members' order, spacing or escapes, but `1` and `1.0` differ. A
+  mismatch doesn't use the elevation up.
+- Asking, granting and redeeming ignore `idempotency-key`. If the reply to a redemption is lost, the
+  retry gets `already_used`, and the app has to ask again. Other writes honor the header.
+- A user can't be enrolled twice in one method on one device.
+- Names of methods, actions, keys and devices are 1 to 100 of `a-z 0-9 . _ : -`, and start with a letter
+  or a digit. A user's id is 1 to 200 bytes with no slash, and is compared exactly.
+- The service is for one organization: every app's key reaches every user and session.

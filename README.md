@@ -2,3 +2,122 @@
 
 An HTTP service that lets a session's trust fade over time, and picks the least bothersome extra
 checks that a sensitive action needs.
+
+Administrators define **methods** and **actions**. An app **enrolls** its users and opens
+**sessions**. Verifiers report the **checks** that users pass. Before a sensitive action the app asks
+about it, and gets either an **elevation** or the easiest checks that would earn one. It then redeems
+the elevation, and does the action only if that succeeds.
+
+## Running it
+
+    stet build
+    ADMIN_TOKENS=root:a-long-random-admin-token tmp/main
+
+`ADMIN_TOKENS` is a comma-separated list of `name:token`. It listens on `HOST` and `PORT`
+(127.0.0.1:8080), and keeps its data in `DATA` (./data). In another shell:
+
+```sh
+call() { curl -s -X "$2" "127.0.0.1:8080$3" -H "Authorization: Bearer $1" --json "$4"; echo; }
+field() { python3 -c "import json, sys; print(json.load(sys.stdin)['$1'])"; }
+admin=a-long-random-admin-token
+
+call $admin PUT /methods/password '{"kind":"knowledge","strength":30,"nuisance":20,"shelf_life_seconds":28800}'
+call $admin PUT /methods/totp '{"kind":"possession","strength":40,"nuisance":30,"shelf_life_seconds":3600}'
+call $admin PUT /actions/change-payee '{"strength":70,"kinds":2,"needs_confirmation":true}'
+app=$(call $admin POST /keys '{"name":"bank","role":"app"}' | field token)
+verifier=$(call $admin POST /keys '{"name":"login","role":"verifier","methods":["password","totp"]}' | field token)
+
+# Ann signs in on her laptop with her password.
+password=$(call $app POST /users/ann/enrollments '{"method":"password"}' | field id)
+totp=$(call $app POST /users/ann/enrollments '{"method":"totp","device":"phone"}' | field id)
+session=$(call $app POST /sessions '{"user":"ann","device":"laptop"}' | field id)
+call $verifier POST /sessions/$session/checks '{"enrollment":"'$password'","device":"laptop"}'
+
+# To change her payee, she's asked for the code on her phone.
+what='"action":"change-payee","details":{"iban":"DE02120300000000202051"}'
+answer=$(call $app POST /sessions/$session/elevations "{$what}"); echo "$answer"
+elevation=$(echo "$answer" | field elevation)
+call $verifier POST /sessions/$session/checks '{"enrollment":"'$totp'","device":"phone","confirms":"'$elevation'"}'
+call $app POST /elevations/$elevation/grant                                        # allow
+call $app POST /elevations/$elevation/redeem '{"session":"'$session'",'$what'}'    # 204
+call $app POST /elevations/$elevation/redeem '{"session":"'$session'",'$what'}'    # already_used
+```
+
+## How it decides
+
+- A **method** has a `kind` (`knowledge`, `possession` or `inherence`), a `strength` and a `nuisance`
+  (each 1 to 100), and `shelf_life_seconds` (up to 366 days). A check is worth the full strength for
+  half of the shelf life, and then falls in a straight line to 0, rounded down.
+- An **action** demands a total `strength` (0 to 1000) and a number of different `kinds` (0 to 3).
+  With `max_age_seconds`, checks of that age or more don't count. With `needs_confirmation`, one of
+  the counted checks has to be reported as confirming that very elevation. Set that for anything
+  that a hijacked session mustn't do on the trust it already has.
+- A combination counts at most one check from each device, and one from each enrollment.
+- The **easiest** combination has the least total nuisance of new checks, and then the fewest of
+  them. Checks that have been passed are free.
+- An enrollment with no `device`, such as a password, is asked for on the session's device, and
+  counts on whichever the verifier reports.
+- A user has ten minutes to pass the checks, and the app then has one minute to redeem.
+
+## The API
+
+Callers send a bearer token, and each route serves one role. Bodies are JSON of up to 64 KiB, and `?`
+marks an optional field. An error is `{"error": code, "message": text}`.
+
+| Role | Route | Body, or reply |
+|-|-|-|
+| admin | `PUT /methods/:name` | `kind`, `strength`, `nuisance`, `shelf_life_seconds` |
+| admin | `PUT /actions/:name` | `strength`, `kinds`, `needs_confirmation`, `max_age_seconds?` |
+| admin | `POST /keys` | `name`, `role` (`app` or `verifier`), and a verifier's `methods`. The reply has its `token`, once |
+| admin | `GET /methods`, `/actions`, `/keys` | The whole list |
+| admin | `DELETE /methods/:name`, `/actions/:name`, `/keys/:id` | |
+| app | `POST /users/:user/enrollments` | `method`, `device?` |
+| app | `GET /users/:user/enrollments` | The user's enrollments |
+| app | `DELETE /users/:user/enrollments/:id` | |
+| app | `POST /sessions` | `user`, `device`, `lifetime_seconds?` (a day by default) |
+| app | `GET /sessions/:id` | The session, with what each check is `worth` now |
+| app | `DELETE /sessions/:id` | |
+| app | `POST /sessions/:id/elevations` | `action`, `details` (any object). The reply is an answer |
+| app | `POST /elevations/:id/grant` | Asks again, after the checks. The reply is an answer |
+| app | `POST /elevations/:id/redeem` | `session`, `action`, `details`. 204 means go ahead |
+| verifier | `GET /elevations/:id` | A pending elevation's `session`, `user`, `action` and `details`, to show the user |
+| verifier | `POST /sessions/:id/checks` | `enrollment`, `device`, `confirms?` (an elevation's id) |
+| anyone | `GET /healthz` | |
+
+An answer is a 200 whose `decision` is `allow`, `step_up` (with the `checks` to pass) or `deny` (no
+combination of the user's methods is enough). The first two have an `elevation` and its `expires_at`.
+Redeeming is refused with 409 `mismatch`, `not_granted`, `already_used` or `canceled`, or with 404
+`no_elevation` or `no_session`.
+
+The service takes its callers' word for two things. Each physical device has to have just one name,
+and an app has to guard enrolling a method as the sensitive action that it is.
+
+## What's proved, and what isn't
+
+**Proved**
+- A check is worth its full strength for half of its shelf life, never gains by waiting, and is worth
+  nothing once its shelf life is over.
+- Given the checks on offer, the planner's combination meets the demand and uses no device twice. No
+  sufficient selection of them is easier, and it gives up only if there is none.
+- Redeeming succeeds only for the elevation's own session, action and saved details, before it
+  expires, and marks it as used. A used one is refused, and no route can make it usable again or
+  change what it's for.
+- Redeeming succeeds only if each counted check still has its enrollment, its method and its
+  verifier's key, was fresh at the grant, and went through a device of its own. Together they met the
+  demanded strength, and included a confirmation if one is needed.
+- No route records a check unless the caller's key verifies that method, or with another time than
+  the present, or another device than the enrollment's.
+
+**Checked on every write**, which is refused otherwise
+- A grant rests on checks that were passed in its session, and that meet the whole demand.
+- Only administrators change methods, actions and keys. Only apps change enrollments, and a user has
+  at most 8.
+
+**Only tested**
+- Gathering a user's checks for the planner, and turning its plan into a reply. That and the slope of the
+  fading are compared with a plain model over generated histories.
+- That redeeming counts the kinds again under the current policy.
+- That different details are saved as different text, and that a method or an enrollment that's added
+  again restores nothing.
+- Signing in, and the role that each route needs.
+- That an elevation works at most once, and a removal holds, through races, crashes and disk faults.
