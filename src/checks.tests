@@ -129,3 +129,18 @@ test "a confirmation is canceled with its enrollment" {
     expect asked(bank.grant(elevation)) == "password on laptop"
   })
 }
+
+test "an elevation keeps a confirmation for each enrollment, so either can outlast the other" {
+  with_bank(bank => {
+    (password, session) = (bank.enroll("ann", "password"), bank.open("ann", "laptop"))
+    (face, key) = (bank.enroll("ann", "face", "phone"), bank.enroll("ann", "key", "fob"))
+    bank.pass(session, password, "laptop")
+    elevation = bank.ask(session, "pay").text_at("elevation")
+    bank.pass(session, face, "phone", confirms: elevation)
+    bank.pass(session, key, "fob", confirms: elevation)
+
+    expect bank.app.delete("/users/ann/enrollments/{each(key, face)}").status() == 204
+    expect asked(bank.grant(elevation)) == "allow"
+    expect bank.redeem(elevation, session, "pay") == "done"
+  })
+}

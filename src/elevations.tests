@@ -77,6 +77,38 @@ test "a user has ten minutes to pass their checks" {
   })
 }
 
+test "a deny ends the elevation, even if the user then enrolls in enough" {
+  with_bank(bank => {
+    (password, session) = (bank.enroll("ann", "password"), bank.open("ann", "laptop"))
+    elevation = bank.ask(session, "read-profile").text_at("elevation")
+    expect bank.app.delete("/users/ann/enrollments/{password}").status() == 204
+    expect bank.grant(elevation).body == `{"decision":"deny","checks":[]}`
+
+    key = bank.enroll("ann", "key", "fob")
+    expect bank.verifier.get("/elevations/{elevation}").text_at("error") == "no_elevation"
+    expect bank.report(session, key, "fob", confirms: elevation).text_at("error") == "no_elevation"
+    bank.pass(session, key, "fob")
+    expect bank.grant(elevation).text_at("error") == "no_elevation"
+  })
+}
+
+test "a grant expires with its session, if that ends within the minute" {
+  with_bank(bank => {
+    opened = bank.app.post("/sessions", `{"user":"ann","device":"kiosk","lifetime_seconds":30}`)
+    session = opened.text_at("id")
+    bank.pass(session, bank.enroll("ann", "password"), "kiosk")
+    granted = bank.ask(session, "read-profile")
+    elevation = granted.text_at("elevation")
+    for answer in [granted, bank.grant(elevation)] {
+      expect asked(answer) == "allow"
+      expect answer.text_at("expires_at") == opened.text_at("expires_at")
+    }
+
+    wait(30s)
+    expect bank.redeem(elevation, session, "read-profile") == "no_elevation"
+  })
+}
+
 test "a question needs a live session, a defined action and unambiguous details" {
   with_bank(bank => {
     session = bank.open("ann", "laptop")
