@@ -18,6 +18,9 @@
 1. Nothing is allowed in my name on less proof than the action demands, or on proof that has gone stale.
 2. Two checks that I made through one device never count as two.
 3. I'm never asked for more bother than the action needs, nor turned away when my methods would do.
+   There's one limit. A method with no device, such as a password, is asked for only on my session's
+   device, since the service can't tell which others have a keyboard. So I can be denied, or asked for
+   more, where typing it on another device would have done. Once it's reported there, it counts there.
 4. My elevation works once, and only for my session, that action and exactly those details.
 5. Once a method is removed, nothing that was proved with it works, even if it's added again.
 6. Only an administrator sets the policy, and only a verifier of a method can say that I passed it.

@@ -84,8 +84,14 @@ marks an optional field. An error is `{"error": code, "message": text}`.
 | verifier | `POST /sessions/:id/checks` | `enrollment`, `device`, `confirms?` (an elevation's id) |
 | anyone | `GET /healthz` | |
 
-An answer is a 200 whose `decision` is `allow`, `step_up` (with the `checks` to pass) or `deny` (no
-combination of the user's methods is enough). The first two have an `elevation` and its `expires_at`.
+An answer is a 200 whose `decision` is `allow`, `step_up` (with the `checks` to pass) or `deny`. The
+first two have an `elevation` and its `expires_at`.
+
+`deny` means that no combination is enough, of the checks that were passed and those that the service
+can ask for. It asks for a password only on the session's device, since it can't tell which others
+have a keyboard. So a laptop session that needs both a password and the laptop's passkey is denied,
+though it's allowed once the passkey is passed and the password is reported on a phone.
+
 Redeeming is refused with 409 `mismatch`, `not_granted`, `already_used` or `canceled`, or with 404
 `no_elevation` or `no_session`.
 

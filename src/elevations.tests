@@ -58,6 +58,38 @@ test "a password that's typed on the phone isn't independent of the phone's code
   })
 }
 
+// The service can't tell which other devices have a keyboard (NOTES.md, rule 3).
+test "a password is asked for only on the session's device, even if another would avoid a deny" {
+  with_bank(bank => {
+    define_action("close", `{"strength":90,"kinds":2,"needs_confirmation":false}`)
+    (password, passkey) = (bank.enroll("ann", "password"), bank.enroll("ann", "key", "laptop"))
+    _ = bank.enroll("ann", "totp", "phone")  // With the password, it's worth only 70.
+    session = bank.open("ann", "laptop")
+    expect asked(bank.ask(session, "close")) == "deny"
+    bank.pass(session, passkey, "laptop")
+    expect asked(bank.ask(session, "close")) == "deny"
+
+    bank.pass(session, password, "phone")
+    granted = bank.ask(session, "close")
+    expect asked(granted) == "allow"
+    expect bank.redeem(granted.text_at("elevation"), session, "close") == "done"
+  })
+}
+
+test "a password is asked for only on the session's device, even if another would be easier" {
+  with_bank(bank => {
+    (password, face) = (bank.enroll("ann", "password"), bank.enroll("ann", "face", "laptop"))
+    _ = bank.enroll("ann", "totp", "phone")
+    session = bank.open("ann", "laptop")
+    bank.pass(session, face, "laptop")
+    question = bank.ask(session, "change-payee")
+    expect asked(question) == "totp on phone"
+
+    bank.pass(session, password, "phone")
+    expect asked(bank.grant(question.text_at("elevation"))) == "allow"
+  })
+}
+
 test "a check isn't trusted once the clock is set back to before it" {
   with_bank(bank => {
     session = bank.open("ann", "laptop")
