@@ -29,6 +29,15 @@ pub fn Method.worth_at(self, age_ms: Int) -> Worth {
   // An age is negative if the clock has been set back, and then the real age is unknown.
   claim if age_ms < 0 or age_ms >= @shelf_life_seconds * 1000 { result == 0 }
 
+  // In the second half it's the share of that half which is left, of its strength, rounded down.
+  spec half_ms = @shelf_life_seconds * 500
+  claim if half_ms <= age_ms <= 2 * half_ms {
+    result * half_ms <= @strength * (2 * half_ms - age_ms) < (result + 1) * half_ms
+  }
+
+  // So an old check never passes for a new one.
+  claim if age_ms > half_ms { result < @strength }
+
   life_ms = @shelf_life_seconds * 1000
   if not (0 <= age_ms < life_ms) { return 0 }
   min(@strength, @strength * 2 * (life_ms - age_ms) / life_ms)
