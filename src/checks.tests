@@ -1,6 +1,6 @@
 import tasks
 import server/scenarios { wait }
-import ./scene { Bank, admin, asked, define_method, holder_of, with_bank }
+import ./scene { Bank, admin, asked, define_action, define_method, holder_of, with_bank }
 
 with scenarios
 
@@ -142,5 +142,17 @@ test "an elevation keeps a confirmation for each enrollment, so either can outla
     expect bank.app.delete("/users/ann/enrollments/{each(key, face)}").status() == 204
     expect asked(bank.grant(elevation)) == "allow"
     expect bank.redeem(elevation, session, "pay") == "done"
+  })
+}
+
+test "a password that's on record twice, as a confirmation and from another device, counts once" {
+  with_bank(bank => {
+    define_action("close", `{"strength":60,"kinds":1,"needs_confirmation":true}`)
+    (password, session) = (bank.enroll("ann", "password"), bank.open("ann", "laptop"))
+    _ = bank.enroll("ann", "key", "fob")
+    elevation = bank.ask(session, "close").text_at("elevation")
+    bank.pass(session, password, "laptop", confirms: elevation)
+    bank.pass(session, password, "phone")
+    expect asked(bank.grant(elevation)) == "key on fob"
   })
 }

@@ -32,16 +32,23 @@ pub spec fn is_fresh(state: State, user: Str, check: Check, demand: Demand, now:
 // An elevation's demand, and the checks on record for it, as they're judged at one moment.
 pub data Case { session: Session, demand: Demand, confirmations: List<Check>, now: Moment }
 
+// Whether this is the factor for a check that has been passed. A stale one is worth nothing.
+spec fn Case.counts_as(self, state: State, check: Check, factor: Factor) -> Bool {
+  user = @session.user
+  is_young = is_fresh(state, user, check, @demand, @now)
+  stands(state, user, check)
+    and factor.enrollment == check.enrollment
+    and factor.device == check.device
+    and kind_of(state, user, check) == factor.kind
+    and factor.worth == (if is_young { worth_of(state, user, check, @now) } else { 0 })
+    and factor.confirms == @confirmations.has(check)
+    and factor.bother == 0
+}
+
 // What a check that has been passed counts for, or none if it has been canceled.
 fn Case.factor_of(self, state: State, check: Check) -> Factor? {
   claim (result is not none) == stands(state, @session.user, check)
-  claim if result is some(factor) {
-    factor.device == check.device and factor.confirms == @confirmations.has(check)
-  }
-
-  claim if result is some(factor) and factor.worth > 0 {
-    is_fresh(state, @session.user, check, @demand, @now)
-  }
+  claim if result is some(factor) { @counts_as(state, check, factor) }
 
   method = try method_behind(state, @session.user, check)
   age_ms = (@now - check.passed_at).ms()
@@ -97,7 +104,7 @@ fn sources_of<T: Copy + Owned>(offers: [(T, Factor)], plan: [Factor]) -> List<T>
 // Whether an elevation has been granted, and would be again on the same checks at the same moment.
 // That stops being so if one of them is canceled, or if the policy becomes too strict for them.
 pub fn is_backed(state: State, elevation: Elevation) -> Bool {
-  claim if result { is_well_founded(state, elevation) }
+  claim result == is_well_founded(state, elevation)
 
   :granted(at, basis) = elevation.stage else return false
   session = state.sessions.get(elevation.intent.session) else return false
@@ -105,29 +112,63 @@ pub fn is_backed(state: State, elevation: Elevation) -> Bool {
   case = Case { session, demand, confirmations: elevation.confirmations, now: at }
 
   var factors = List<Factor>()
-  for check in basis { factors.push(case.factor_of(state, check) else return false) }
+  for done, check in basis {
+    invariant case.count_as(state, basis[..done], factors)
+
+    factors.push(case.factor_of(state, check) else return false)
+  }
+
+  proof factors_stand_for_checks(case, state, basis, factors)
   planner.is_enough(factors, demand)
 }
 
-// Every check that an elevation was granted on still stands, was fresh at the time, and went
-// through a device of its own. Together they were as strong as the action demands, and if it needs
-// a confirmation, one of them is that.
+spec fn Case.count_as(self, state: State, checks: [Check], factors: [Factor]) -> Bool {
+  checks.size == factors.size
+    and every i in 0..checks.size { @counts_as(state, checks[i], factors[i]) }
+}
+
+// What the planner calls enough is just what meets the demand.
+proof fn factors_stand_for_checks(case: Case, state: State, checks: [Check], factors: [Factor]) {
+  require case.count_as(state, checks, factors)
+  claim planner.suffices(factors, case.demand) == case.is_met_by(state, checks)
+}
+
+// The checks that an elevation was granted on meet today's demand, as of the moment of its grant.
 pub spec fn is_well_founded(state: State, elevation: Elevation) -> Bool {
   :granted(at, basis) = elevation.stage else return false
   session = state.sessions.row(elevation.intent.session) else return false
   demand = state.actions.row(elevation.intent.action) else return false
-  user = session.user
-
-  basis.all(check => stands(state, user, check) and is_fresh(state, user, check, demand, at))
-    and are_on_separate_devices(basis)
-    and basis.sum(check => worth_of(state, user, check, at)) >= demand.strength
-    and (not demand.needs_confirmation or basis.any(check => elevation.confirmations.has(check)))
+  Case { session, demand, confirmations: elevation.confirmations, now: at }.is_met_by(state, basis)
 }
 
-spec fn are_on_separate_devices(checks: [Check]) -> Bool {
+// Each check still stands, is fresh, and has a device and an enrollment of its own. Together they
+// have the strength and the kinds that are demanded, and a confirmation if one is needed.
+pub spec fn Case.is_met_by(self, state: State, checks: [Check]) -> Bool {
+  user = @session.user
+  checks.all(check => stands(state, user, check) and is_fresh(state, user, check, @demand, @now))
+    and checks.all(check => worth_of(state, user, check, @now) > 0)
+    and are_separate(checks)
+    and checks.sum(check => worth_of(state, user, check, @now)) >= @demand.strength
+    and kinds_among(state, user, checks) >= @demand.kinds
+    and (not @demand.needs_confirmation or checks.any(check => @confirmations.has(check)))
+}
+
+// A password can be on record twice: as a confirmation, and from later on another device.
+spec fn are_separate(checks: [Check]) -> Bool {
   every j in 0..checks.size {
-    every i in 0..j { checks[i].device != checks[j].device }
+    every i in 0..j {
+      checks[i].device != checks[j].device and checks[i].enrollment != checks[j].enrollment
+    }
   }
+}
+
+spec fn kinds_among(state: State, user: Str, checks: [Check]) -> Int {
+  Kind.all.count(kind => checks.any(check => kind_of(state, user, check) == kind))
+}
+
+spec fn kind_of(state: State, user: Str, check: Check) -> Kind? {
+  enrollment = try state.enrollments.row((user, check.enrollment))
+  state.methods.row(enrollment.method)?.method.kind
 }
 
 spec fn worth_of(state: State, user: Str, check: Check, now: Moment) -> Int {
