@@ -73,10 +73,6 @@ fn effort(factors: [Factor]) -> (Int, Int) {
   (factors.sum(factor => factor.bother), factors.count(factor => not factor.is_passed()))
 }
 
-pub spec fn selection(offers: [Factor], wanted: [Factor]) -> [Factor] {
-  offers.filter(offer => wanted.has(offer))
-}
-
 pub spec fn matches_or_beats(best: List<Factor>?, rival: [Factor], demand: Demand) -> Bool {
   if suffices(rival, demand) { best is some(plan) and is_no_harder(plan, rival) }
 }
@@ -89,8 +85,10 @@ pub fn easiest(offers: [Factor], demand: Demand) -> List<Factor>? {
     suffices(plan, demand) and every factor in plan { offers.has(factor) }
   }
 
-  // If any selection of the offers is enough, there's a plan, and it's no harder than that one.
-  claim every wanted: [Factor] { matches_or_beats(result, selection(offers, wanted), demand) }
+  // If any combination of the offers is enough, there's a plan, and it's no harder than that one.
+  claim every rival: [Factor] {
+    if rival.all(factor => offers.has(factor)) { matches_or_beats(result, rival, demand) }
+  }
 
   // No two of its checks go through one device.
   claim if result is some(plan) {
@@ -105,20 +103,43 @@ pub fn easiest(offers: [Factor], demand: Demand) -> List<Factor>? {
 // The same, among the combinations that add some of `offers` to `chosen`.
 // allow(deep-input): it goes one level deep for each offer, and an enrollment gives three at most.
 fn easiest_with(offers: [Factor], chosen: [Factor], demand: Demand) -> List<Factor>? {
+  proved require are_independent(chosen)
   claim terminates
   claim if result is some(plan) {
     suffices(plan, demand) and every factor in plan { offers.has(factor) or chosen.has(factor) }
   }
 
-  claim every wanted: [Factor] {
-    matches_or_beats(result, selection(offers, wanted) + chosen, demand)
+  claim every rival: [Factor] {
+    if extends(rival, chosen, offers) { matches_or_beats(result, rival, demand) }
   }
 
-  offer = offers.last() else return if is_enough(chosen, demand) { copy chosen } else { none }
+  offer = offers.last() else {
+    prove every rival: [Factor] {
+      if extends(rival, chosen, []) and suffices(rival, demand) {
+        suffices(chosen, demand) and is_no_harder(chosen, rival)
+      }
+    } by {
+      order_is_ignored(chosen, rival)
+    }
+
+    return if is_enough(chosen, demand) { copy chosen } else { none }
+  }
+
   rest = offers[..offers.size - 1]
   skipping = easiest_with(rest, chosen, demand)
   if chosen.any(factor => factor.overlaps(offer)) { return skipping }
 
   taking = easiest_with(rest, [offer] + chosen, demand) else return skipping
   if skipping is some(plan) and effort(plan) <= effort(taking) { skipping } else { taking }
+}
+
+// Whether `rival` has all that's been chosen, and otherwise only offers.
+spec fn extends(rival: [Factor], chosen: [Factor], offers: [Factor]) -> Bool {
+  chosen.all(factor => rival.has(factor))
+    and rival.all(factor => chosen.has(factor) or offers.has(factor))
+}
+
+proof fn order_is_ignored(a: [Factor], b: [Factor]) {
+  require are_independent(a), are_independent(b), extends(b, a, [])
+  claim is_permutation(a, b)
 }
