@@ -63,12 +63,61 @@ fn Case.factor_of(self, state: State, check: Check) -> Factor? {
   }
 }
 
+pub spec fn Case.has_on_record(self, check: Check) -> Bool {
+  @session.checks.has(check) or @confirmations.has(check)
+}
+
+// Every check on record that still stands.
+fn Case.passed_checks(self, state: State) -> List<(Check, Factor)> {
+  claim every (check, factor) in result {
+    @has_on_record(check) and @counts_as(state, check, factor)
+  }
+
+  claim every check: Check {
+    every factor: Factor {
+      if @has_on_record(check) and @counts_as(state, check, factor) { result.has((check, factor)) }
+    }
+  }
+
+  // A confirmation is one of the session's checks too, until a later check takes its place there.
+  on_record = @session.checks + @confirmations.filter(check => not @session.checks.has(check))
+  on_record.filter_map(check => (check, try @factor_of(state, check)))
+}
+
 // A check that the user is asked to make.
 pub data Ask is Json { enrollment: Text, method: Text, kind: Kind, device: Text, nuisance: Int }
 
-// Every check that the user could be asked to make. A method that isn't tied to a device is asked
-// for on the session's own.
+// Whether this is how one of the user's live enrollments is asked for, and what it would count as.
+// A method that isn't tied to a device is asked for on the session's own.
+spec fn is_askable(state: State, session: Session, ask: Ask, factor: Factor) -> Bool {
+  enrollment = state.enrollments.row((session.user, ask.enrollment)) else return false
+  definition = state.methods.row(enrollment.method) else return false
+  definition.id == enrollment.method_id
+    and ask.method == enrollment.method
+    and ask.kind == definition.method.kind
+    and ask.nuisance == definition.method.nuisance
+    and ask.device == (enrollment.device else session.device)
+    and ask.names(factor)
+    and factor.worth == definition.method.strength
+    and factor.confirms
+}
+
+spec fn Ask.names(self, factor: Factor) -> Bool {
+  @enrollment == factor.enrollment
+    and @device == factor.device
+    and @kind == factor.kind
+    and @nuisance == factor.bother
+}
+
+// Every check that the user could be asked to make.
 fn possible_asks(state: State, session: Session) -> List<(Ask, Factor)> {
+  claim every (ask, factor) in result { is_askable(state, session, ask, factor) }
+  claim every ask: Ask {
+    every factor: Factor {
+      if is_askable(state, session, ask, factor) { result.has((ask, factor)) }
+    }
+  }
+
   state.enrollments_of(session.user).filter_map(((id, enrollment)) => {
     Method { kind, strength, nuisance, .. } = try state.method_of(enrollment)
     device = enrollment.device else session.device
@@ -82,9 +131,7 @@ fn possible_asks(state: State, session: Session) -> List<(Ask, Factor)> {
 pub type Decision = allow(basis: List<Check>) | step_up(List<Ask>) | deny
 
 pub fn Case.decide(self, state: State) -> Decision {
-  // A confirmation is one of the session's checks too, until a later check takes its place there.
-  on_record = @session.checks + @confirmations.filter(check => not @session.checks.has(check))
-  passed = on_record.filter_map(check => (check, try @factor_of(state, check)))
+  passed = @passed_checks(state)
   possible = possible_asks(state, @session)
   offers = passed.map(((_, factor)) => factor) + possible.map(((_, factor)) => factor)
   plan = planner.easiest(offers, @demand) else return :deny

@@ -81,6 +81,11 @@ pub fn State.method_of(self, enrollment: Enrollment) -> Method? {
 
 // A user's enrollments with their ids, including any whose method has been removed.
 pub fn State.enrollments_of(self, user: Str) -> List<(Text, Enrollment)> {
+  claim every (id, enrollment) in result { @enrollments.row((user, id)) == enrollment }
+  claim every id: Text {
+    if @enrollments.row((user, id)) is some(enrollment) { result.has((id, enrollment)) }
+  }
+
   @enrollments.all().under(user).to_list().map((((_, id), enrollment)) => (id, enrollment))
 }
 
