@@ -130,22 +130,86 @@ fn possible_asks(state: State, session: Session) -> List<(Ask, Factor)> {
 
 pub type Decision = allow(basis: List<Check>) | step_up(List<Ask>) | deny
 
+// Whether the user has passed this check, or could be asked for it.
+spec fn Case.has_in_reach(self, state: State, factor: Factor) -> Bool {
+  (any check: Check { @has_on_record(check) and @counts_as(state, check, factor) })
+    or (any ask: Ask { is_askable(state, @session, ask, factor) })
+}
+
+spec fn Case.would_do(self, state: State, plan: [Factor]) -> Bool {
+  plan.all(factor => @has_in_reach(state, factor)) and planner.suffices(plan, @demand)
+}
+
+spec fn Case.is_easiest(self, state: State, plan: [Factor]) -> Bool {
+  @would_do(state, plan) and every rival: [Factor] {
+    if @would_do(state, rival) { planner.is_no_harder(plan, rival) }
+  }
+}
+
+// Whether `asks` has each of the plan's new checks once, and no others.
+spec fn Case.asks_for(self, state: State, plan: [Factor], asks: [Ask]) -> Bool {
+  new = plan.filter(factor => factor.bother > 0)
+  asks.size == new.size
+    and asks.all(ask => new.any(factor => is_askable(state, @session, ask, factor)))
+    and new.all(factor => asks.any(ask => is_askable(state, @session, ask, factor)))
+}
+
 pub fn Case.decide(self, state: State) -> Decision {
+  // It denies just when nothing that the user has passed or could be asked for would do.
+  claim (result is :deny) == not any plan: [Factor] { @would_do(state, plan) }
+
+  // It allows only on checks that are on record and meet the whole demand.
+  claim if result is :allow(basis) {
+    basis.all(check => @has_on_record(check)) and @is_met_by(state, basis)
+  }
+
+  // Otherwise it names the new checks of an easiest combination.
+  claim if result is :step_up(asks) {
+    asks.size > 0
+      and any plan: [Factor] { @is_easiest(state, plan) and @asks_for(state, plan, asks) }
+  }
+
+  // A user who has already proved enough is never bothered or turned away.
+  claim every checks: [Check] {
+    if checks.all(check => @has_on_record(check)) and @is_met_by(state, checks) {
+      result is :allow(_)
+    }
+  } by {
+    passed_checks_would_do(self, state, checks)
+  }
+
+  // A user is never asked for two checks through one device.
+  claim if result is :step_up(asks) { asks.all_distinct(ask => ask.device) }
+
   passed = @passed_checks(state)
   possible = possible_asks(state, @session)
   offers = passed.map(((_, factor)) => factor) + possible.map(((_, factor)) => factor)
+  prove every factor: Factor { offers.has(factor) == @has_in_reach(state, factor) }
   plan = planner.easiest(offers, @demand) else return :deny
+  prove @is_easiest(state, plan)
 
-  asks = sources_of(possible, plan)
-  if not asks.is_empty() {
-    return :step_up(asks.sorted_by(ask => (ask.nuisance, ask.method[..])))
+  new = plan.filter(factor => not factor.is_passed())
+  if not new.is_empty() {
+    asks = sources_of(possible, new).sorted_by(ask => (ask.nuisance, ask.method[..]))
+    prove @asks_for(state, plan, asks)
+    return :step_up(asks)
   }
 
-  :allow(sources_of(passed, plan))
+  basis = sources_of(passed, plan)
+  proof factors_stand_for_checks(self, state, basis, plan)
+  :allow(basis)
 }
 
-fn sources_of<T: Copy + Owned>(offers: [(T, Factor)], plan: [Factor]) -> List<T> {
-  offers.filter(((_, factor)) => plan.has(factor)).map(((source, _)) => source)
+// Where each of these factors came from.
+fn sources_of<T: Copy + Owned + Equal>(offers: [(T, Factor)], factors: [Factor]) -> List<T> {
+  proved require factors.all(factor => offers.any(((_, offer)) => offer == factor))
+  claim result.size == factors.size
+  claim every i in 0..factors.size { offers.has((result[i], factors[i])) }
+
+  factors.map(factor => {
+    (source, _) = offers.first_where(((_, offer)) => offer == factor) else panic("it was offered")
+    source
+  })
 }
 
 // Whether an elevation has been granted, and would be again on the same checks at the same moment.
@@ -222,4 +286,15 @@ spec fn worth_of(state: State, user: Str, check: Check, now: Moment) -> Int {
   enrollment = state.enrollments.row((user, check.enrollment)) else return 0
   definition = state.methods.row(enrollment.method) else return 0
   definition.method.worth_at((now - check.passed_at).ms())
+}
+
+proof fn passed_checks_would_do(case: Case, state: State, checks: [Check]) {
+  require checks.all(check => case.has_on_record(check)), case.is_met_by(state, checks)
+  claim any plan: [Factor] {
+    case.would_do(state, plan) and plan.sum(factor => factor.bother) == 0
+  }
+
+  factors = checks.filter_map(check => case.factor_of(state, check))
+  factors_stand_for_checks(case, state, checks, factors)
+  prove case.would_do(state, factors)
 }
