@@ -81,7 +81,33 @@ fn ask_again(app: App, request: Request, id: Str) -> Response {
 
 // Grants a pending elevation if the user has proved enough, and otherwise says what's missing. If
 // nothing that they could do would be enough, it's removed.
-fn answer(edit state: State, id: Str, take elevation: Elevation, now: Moment) -> Answer {
+fn answer(edit state: State, id: Str, elevation: Elevation, now: Moment) -> Answer {
+  proved require state.elevations.row(id) == elevation and elevation.stage is :pending
+
+  // Every question about a live session and a defined action is answered.
+  claim succeeds
+    == ((old state).sessions.row(elevation.intent.session) is some(session)
+      and now < session.expires_at
+      and (old state).actions.row(elevation.intent.action) is not none)
+
+  // The reply, and what's saved, are just what was decided.
+  claim if succeeds {
+    follows_decision(old state, elevation, now, result, state.elevations.row(id))
+  }
+
+  // The reply gives the elevation's real id and expiry, if there still is one.
+  claim if succeeds {
+    result.elevation == state.elevations.row(id).map(_ => id)
+      and result.expires_at == state.elevations.row(id)?.expires_at
+  }
+
+  // An app that's told "allow" has an elevation that it can redeem.
+  claim if succeeds and result.decision is :allow {
+    state.elevations.row(id) is some(granted)
+      and now < granted.expires_at
+      and evidence.is_well_founded(state, granted)
+  }
+
   session = sessions.live_session(state, elevation.intent.session, now)
   demand = state.actions.get(elevation.intent.action)
     else fail error.new(422, "No action has that name.", code: "unknown_action")
@@ -96,11 +122,35 @@ fn answer(edit state: State, id: Str, take elevation: Elevation, now: Moment) ->
       Answer { decision: :step_up, elevation: id, expires_at: elevation.expires_at, checks }
     }
     :allow(basis) => {
-      elevation.stage = :granted(at: now, basis: basis)
-      elevation.expires_at = min(now + time_to_use, session.expires_at)
-      state.elevations.put(id, elevation)
-      allowed(id, elevation)
+      granted = Elevation {
+        ..elevation,
+        stage: :granted(at: now, basis: basis),
+        expires_at: min(now + time_to_use, session.expires_at),
+      }
+
+      state.elevations.put(id, granted)
+      allowed(id, granted)
     }
+  }
+}
+
+spec fn follows_decision(
+  before: State,
+  elevation: Elevation,
+  now: Moment,
+  reply: Answer,
+  saved: Elevation?,
+) -> Bool {
+  session = before.sessions.row(elevation.intent.session) else return false
+  demand = before.actions.row(elevation.intent.action) else return false
+  case = evidence.Case { session, demand, confirmations: elevation.confirmations, now }
+  match case.decide(before) {
+    :deny => reply.decision is :deny and reply.checks.is_empty() and saved is none
+    :step_up(asks) => reply.decision is :step_up and reply.checks == asks and saved == elevation
+    :allow(basis) => reply.decision is :allow
+      and reply.checks.is_empty()
+      and saved?.stage == some(:granted(at: now, basis: basis))
+      and saved?.expires_at == min(now + 1m, session.expires_at)
   }
 }
 
