@@ -174,7 +174,19 @@ pub State is saved_state.Stored {
         and evidence.is_backed(before, elevation)
     })
 
-    tx.guard_rule("an elevation is granted only on enough of its session's checks", are_earned)
+    kept_are_earned =
+      tx.keeps_rule("an elevation is granted only on enough of its session's checks", are_earned)
+    proved require kept_are_earned
+
+    end_soon = elevations.all_changes(before.elevations, (_, earlier, later) => {
+      elevation = later else return true
+      if elevation.stage is not :granted(_, _) or earlier == later { return true }
+      before.sessions.get(elevation.intent.session) is some(session)
+        and elevation.expires_at <= min(tx.now + 1m, session.expires_at)
+    })
+
+    kept_end_soon = tx.keeps_rule("a grant ends within a minute, and with its session", end_soon)
+    proved require kept_end_soon
 
     work_once = elevations.all_changes(before.elevations, (_, earlier, later) => {
       elevation = later else return true

@@ -29,8 +29,12 @@ fn sample() -> State {
   state
 }
 
-fn is_allowed(role: access.Role, make_edit: fn(edit State), caller: Str = "v") -> Bool {
-  before = sample()
+fn is_allowed(
+  role: access.Role,
+  make_edit: fn(edit State),
+  caller: Str = "v",
+  before: State = sample(),
+) -> Bool {
   var after = copy before, tx = saved_state.fake_tx(caller, now, role.number)
   make_edit(edit after)
   saved_state.run_rules(before, after, edit tx)
@@ -90,6 +94,20 @@ test "a grant needs enough checks, which were really passed, judged at the prese
   expect not may_move("pending", :granted(at: now, basis: [passed, passed]))
   expect not may_move("pending", :granted(at: now, basis: [fresh]))
   expect not may_move("pending", :granted(at: now - 1s, basis: [passed]))
+}
+
+test "a grant ends within a minute, and no later than its session" {
+  (session_left, grant_left, is_in_time) =
+    each((1h, 1m, true), (1h, 1m + 1ms, false), (30s, 30s, true), (30s, 30s + 1ms, false))
+
+  var before = sample()
+  _ = before.sessions.update("s", row => { row.expires_at = now + session_left })
+  expect is_in_time == is_allowed(:app, before: before, state => {
+    _ = state.elevations.update("pending", row => {
+      row.stage = :granted(at: now, basis: [passed])
+      row.expires_at = now + grant_left
+    })
+  })
 }
 
 test "only a granted elevation is used, and it's never granted again" {
