@@ -36,7 +36,8 @@ fn issue(admin: Admin, request: Request, new: NewKey) -> Response {
   holder: Holder = if new.role is :app { :app } else { :verifier(new.methods) }
   token = auth.new_token()
   database.write(request, admin.caller, (state, tx) => {
-    (id, key) = (tx.new_id(), ApiKey { name: new.name, holder, hash: codec.hex(token.hash) })
+    id = state.unused_id(edit tx)
+    key = ApiKey { name: new.name, holder, hash: codec.hex(token.hash) }
     state.keys.insert(id, key)
     http.json_of(201, reply_for(id, key)).with_token("token", token)
   })
@@ -52,6 +53,7 @@ fn revoke(admin: Admin, request: Request, id: Str) -> Response {
   database.write(request, admin.caller, (state, _) => {
     if not state.keys.has(id) { fail error.not_found() }
     state.keys.remove(id)
+    state.retire(id)
     http.empty(204)
   })
 }

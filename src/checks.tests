@@ -1,5 +1,5 @@
 import tasks
-import server/scenarios { wait }
+import server/scenarios { day, move_clock, power_loss, start, wait }
 import ./scene { Bank, admin, asked, define_action, define_method, holder_of, with_bank }
 
 with scenarios
@@ -61,6 +61,25 @@ test "a removal cancels trust in every session, and adding the same again doesn'
     expect bank.report(opened[0], totp, "phone").status()
       == if path.contains("keys") { 401 } else { 422 }
     for session in opened { expect bank.worths(session).is_empty() }
+  })
+}
+
+test "what's added again gets a new id, even after a power loss and with the clock set back" {
+  with_bank(bank => {
+    totp = bank.enroll("ann", "totp", "phone")
+    session = bank.open("ann", "laptop")
+    bank.pass(session, totp, "phone")
+    expect bank.app.delete("/users/ann/enrollments/{totp}").status() == 204
+    expect admin().delete("/methods/totp").status() == 204
+    power_loss()
+    move_clock(-day)
+    start([])
+
+    define_method("totp", "possession", strength: 40, nuisance: 30, shelf_life: 1h)
+    expect bank.enroll("ann", "totp", "phone") > totp
+    expect admin().post("/keys", `{"name":"shop","role":"app"}`).text_at("id") > totp
+    move_clock(day)
+    expect bank.worths(session).is_empty()
   })
 }
 

@@ -5,7 +5,7 @@ import server/http { Request, Response }
 import server/verbs { Verbs }
 import ./access { App }
 import ./names { Name, UserId }
-import ./state { Enrollment, database, max_enrollments }
+import ./state { Enrollment, State, database, max_enrollments }
 
 pub fn add_routes(edit router: http.Router<Text>) {
   router.write("POST /users/:user/enrollments", enroll)
@@ -26,11 +26,7 @@ fn enroll(app: App, request: Request, user: UserId, new: NewEnrollment) -> Respo
     definition = state.methods.get(new.method)
       else fail error.new(422, "No method has that name.", code: "unknown_method")
 
-    // Enrollments in a method that has been removed give up their places here.
-    for (id, enrollment) in state.enrollments_of(user) {
-      if state.method_of(enrollment) is none { state.enrollments.remove((user, id)) }
-    }
-
+    free_places(edit state, user)
     enrollment = Enrollment { method: new.method, method_id: definition.id, device: new.device }
     existing = state.enrollments_of(user)
     if existing.any(((_, other)) => other == enrollment) {
@@ -41,10 +37,34 @@ fn enroll(app: App, request: Request, user: UserId, new: NewEnrollment) -> Respo
       fail error.conflict("A user can have {max_enrollments} enrollments.", code: "too_many")
     }
 
-    id = tx.new_id()
+    id = state.unused_id(edit tx)
     state.enrollments.insert((user, id), enrollment)
     http.json_of(201, reply_for(id, enrollment))
   })
+}
+
+// Enrollments in a method that has been removed give up their places.
+fn free_places(edit state: State, user: Str) {
+  claim only_drops_dead(old state, state)
+
+  for (id, enrollment) in state.enrollments_of(user) {
+    invariant only_drops_dead(old state, state)
+
+    if state.method_of(enrollment) is none {
+      state.enrollments.remove((user, id))
+      state.retire(id)
+    }
+  }
+}
+
+spec fn only_drops_dead(before: State, after: State) -> Bool {
+  after.retired_through >= before.retired_through and every key: (Text, Text) {
+    after.enrollments.row(key) == before.enrollments.row(key)
+      or (after.enrollments.row(key) is none
+        and key.1 <= after.retired_through
+        and before.enrollments.row(key) is some(was)
+        and before.methods.row(was.method)?.id != was.method_id)
+  }
 }
 
 fn list(_: App, request: Request, user: UserId) -> EnrollmentsReply {
@@ -58,6 +78,7 @@ fn remove(app: App, request: Request, user: UserId, id: Str) -> Response {
   database.write(request, app.caller, (state, _) => {
     if not state.enrollments.has((user, id)) { fail error.not_found() }
     state.enrollments.remove((user, id))
+    state.retire(id)
     http.empty(204)
   })
 }

@@ -26,7 +26,7 @@ data Methods is Json { methods: List<NamedMethod> }
 fn define_method(admin: Admin, request: Request, name: Name, method: Method) -> Response {
   database.write(request, admin.caller, (state, tx) => {
     earlier = state.methods.get(name)
-    state.methods.put(name, Definition { id: earlier?.id else tx.new_id(), method })
+    state.methods.put(name, Definition { id: earlier?.id else state.unused_id(edit tx), method })
     http.json_of(if earlier is none { 201 } else { 200 }, NamedMethod {
       name,
       method: Flat(method),
@@ -43,8 +43,9 @@ fn list_methods(_: Admin, request: Request) -> Methods {
 
 fn remove_method(admin: Admin, request: Request, name: Name) -> Response {
   database.write(request, admin.caller, (state, _) => {
-    if not state.methods.has(name) { fail error.not_found() }
+    definition = state.methods.get(name) else fail error.not_found()
     state.methods.remove(name)
+    state.retire(definition.id)
     http.empty(204)
   })
 }

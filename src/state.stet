@@ -66,6 +66,10 @@ pub type State {
   pub enrollments: store.Table<(Text, Text), Enrollment> = store.Table(),  // by user and id
   pub sessions: store.Table<Text, Session, store.InMemory, SessionIndexes> = store.Table(),
   pub elevations: store.Table<Text, Elevation, store.InMemory, ElevationIndexes> = store.Table(),
+
+  // The greatest id of any method, enrollment or key that has been removed. New ones have to be
+  // greater, so a removed id can't come back, and there's no list of them to keep.
+  pub retired_through: Text = "",
 }
 
 pub State is store.Tables
@@ -89,6 +93,25 @@ pub fn State.enrollments_of(self, user: Str) -> List<(Text, Enrollment)> {
   @enrollments.all().under(user).to_list().map((((_, id), enrollment)) => (id, enrollment))
 }
 
+// Returns an id for a new method, enrollment or key.
+pub fn State.unused_id(self, edit tx: Tx) -> Text {
+  id = tx.new_id()
+  if id <= @retired_through { panic("the store's ids sort in the order that they're made") }
+  id
+}
+
+// Records that a method, an enrollment or a key with this id has been removed.
+pub fn State.retire(edit self, id: Str) {
+  if id > @retired_through { @retired_through = id }
+}
+
+// Whether a row's id, which is none where there's no row, may change in this way.
+fn may_change_id(before: State, after: State, earlier: Text?, later: Text?) -> Bool {
+  earlier == later
+    or ((if earlier is some(id) { id <= after.retired_through } else { true })
+      and (if later is some(id) { id > before.retired_through } else { true }))
+}
+
 fn State.is_fair_report(self, user: Str, check: Check, sender: Str, now: Moment) -> Bool {
   enrollment = @enrollments.get((user, check.enrollment)) else return false
   access.may_report(self, sender, enrollment)
@@ -107,7 +130,7 @@ pub State is saved_state.Stored {
 
   fn rules(before: State, after: State, edit tx: Tx) {
     // A new table won't compile until it's listed here.
-    State { methods, actions, keys, enrollments, sessions, elevations } = after
+    State { methods, actions, keys, enrollments, sessions, elevations, retired_through } = after
 
     is_admin = access.acts_as(tx, :admin)
     by_admin = methods.all_changes(before.methods, (_, _, _) => is_admin)
@@ -123,6 +146,28 @@ pub State is saved_state.Stored {
     })
 
     tx.guard_rule("a user has only a few enrollments", are_few)
+
+    same_means = enrollments.all_changes(before.enrollments, (_, earlier, later) => {
+      earlier is none or later is none or earlier == later
+    })
+
+    kept_same_means = tx.keeps_rule("an enrollment's method and device never change", same_means)
+    proved require kept_same_means
+
+    stay_gone = retired_through >= before.retired_through
+      and methods.all_changes(before.methods, (_, earlier, later) => {
+        may_change_id(before, after, earlier?.id, later?.id)
+      })
+      and enrollments.all_changes(before.enrollments, ((_, id), earlier, later) => {
+        may_change_id(before, after, earlier.map(_ => copy id), later.map(_ => copy id))
+      })
+      and keys.all_changes(before.keys, (id, earlier, later) => {
+        may_change_id(before, after, earlier.map(_ => copy id), later.map(_ => copy id))
+      })
+
+    kept_stay_gone =
+      tx.keeps_rule("a removed method, enrollment or key never comes back", stay_gone)
+    proved require kept_stay_gone
 
     same_user = sessions.all_changes(before.sessions, (_, earlier, later) => {
       earlier is none or later is none or earlier?.user == later?.user

@@ -18,6 +18,7 @@ fn sample() -> State {
   state.enrollments.put(("ann", "e"), totp)
   session = Session { user: "ann", device: "laptop", expires_at: now + 1h, checks: [passed] }
   state.sessions.put("s", session)
+  state.retired_through = "x"  // which covers the ids above, so that any of them can be removed
 
   intent = Intent { session: "s", action: "pay", details: "\{}" }
   granted = Elevation { intent, stage: :granted(at: now, basis: [passed]), expires_at: now + 1m }
@@ -54,11 +55,51 @@ test "only an administrator changes the policy and keys, and only an app changes
 }
 
 test "a user has at most eight enrollments" {
-  expect is_allowed(:app, state => for i in 0..7 { state.enrollments.put(("ann", "{i}"), totp) })
+  expect is_allowed(:app, state => for i in 0..7 { state.enrollments.put(("ann", "y{i}"), totp) })
   expect not is_allowed(
     :app,
-    state => for i in 0..8 { state.enrollments.put(("ann", "{i}"), totp) },
+    state => for i in 0..8 { state.enrollments.put(("ann", "y{i}"), totp) },
   )
+}
+
+test "an enrollment keeps its method and its device" {
+  edited = each(
+    Enrollment { ..totp, method: "sms" },
+    Enrollment { ..totp, method_id: "y" },
+    Enrollment { ..totp, device: "tablet" },
+    Enrollment { ..totp, device: none },
+  )
+
+  expect not is_allowed(:app, state => state.enrollments.put(("ann", "e"), edited))
+}
+
+test "a method, an enrollment or a key can't take an id that may have been removed" {
+  (id, is_unused) = each(("a", false), ("x", false), ("y", true))
+  definition = Definition { ..sample().methods.get("totp") else panic("it's in the sample"), id }
+  expect is_unused
+    == is_allowed(:admin, state => state.methods.put(each("sms", "totp"), definition))
+  expect is_unused == is_allowed(:app, state => state.enrollments.put(("ann", id), totp))
+  expect is_unused == is_allowed(:admin, state => {
+    state.keys.put(id, ApiKey { name: "shop", holder: :app, hash: "3" })
+  })
+}
+
+test "a removal retires its id, and no id is ever let out of retirement" {
+  var before = sample()
+  before.retired_through = ""
+  (role, id) = each((access.Role.admin, "m"), (:admin, "w"), (:app, "e"))
+  does_retire = each(true, false)
+  expect does_retire == is_allowed(role, before: before, state => {
+    match id {
+      "m" => state.methods.remove("totp")
+      "w" => state.keys.remove(id)
+      else => state.enrollments.remove(("ann", id))
+    }
+
+    if does_retire { state.retire(id) }
+  })
+
+  expect not is_allowed(role, state => { state.retired_through = "w" })
 }
 
 test "a session keeps its user, and an elevation its details" {
