@@ -20,6 +20,33 @@ pub spec fn stands(state: State, user: Str, check: Check) -> Bool {
     and state.keys.row(check.verifier) is not none
 }
 
+// Whether something that a check needs has been removed, and its id retired.
+pub spec fn is_canceled_for_good(state: State, user: Str, check: Check) -> Bool {
+  claim if result { not stands(state, user, check) }
+
+  if state.keys.row(check.verifier) is none and check.verifier <= state.retired_through {
+    return true
+  }
+
+  enrollment = state.enrollments.row((user, check.enrollment))
+    else return check.enrollment <= state.retired_through
+  state.methods.row(enrollment.method)?.id != some(enrollment.method_id)
+    and enrollment.method_id <= state.retired_through
+}
+
+// A check that stops standing is canceled for good, and one that's canceled for good stays so. If
+// that's true of each change, no series of them can make a canceled check count again.
+pub spec fn revives_nothing(before: State, after: State) -> Bool {
+  every user: Text {
+    every check: Check {
+      has_just_fallen = stands(before, user, check) and not stands(after, user, check)
+      if has_just_fallen or is_canceled_for_good(before, user, check) {
+        is_canceled_for_good(after, user, check)
+      }
+    }
+  }
+}
+
 // Whether a check is in the past, and younger than both its shelf life and the action's limit.
 pub spec fn is_fresh(state: State, user: Str, check: Check, demand: Demand, now: Moment) -> Bool {
   age_ms = (now - check.passed_at).ms()

@@ -169,6 +169,9 @@ pub State is saved_state.Stored {
       tx.keeps_rule("a removed method, enrollment or key never comes back", stay_gone)
     proved require kept_stay_gone
 
+    // This is what those two rules are for.
+    proved require if same_means and stay_gone { evidence.revives_nothing(before, after) }
+
     same_user = sessions.all_changes(before.sessions, (_, earlier, later) => {
       earlier is none or later is none or earlier?.user == later?.user
     })
