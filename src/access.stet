@@ -36,10 +36,9 @@ pub fn acts_as(tx: Tx, role: Role) -> Bool { tx.role == role.number }
 
 pub fn may_report(state: State, caller_id: Str, enrollment: Enrollment) -> Bool {
   // The stored rules rely on this function too, so they wouldn't notice if it let anyone else in.
-  claim if result {
-    state.keys.row(caller_id)?.holder is some(:verifier(names))
-      and any name in names { name == enrollment.method }
-  }
+  claim result
+    == (state.keys.row(caller_id)?.holder is some(:verifier(names))
+      and any name in names { name == enrollment.method })
 
   state.keys.get(caller_id) is some(key)
     and key.holder is :verifier(methods)

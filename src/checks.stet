@@ -46,39 +46,85 @@ data Report is Json { enrollment: Text, device: Name, confirms: Text? }
 
 fn report(verifier: Verifier, request: Request, id: Str, sent: Report) -> Response {
   database.write(request, verifier.caller, (state, tx) => {
-    var session = sessions.live_session(state, id, tx.now)
-    enrollment = state.enrollments.get((session.user, sent.enrollment)) else fail not_enrolled()
-    if state.method_of(enrollment) is none { fail not_enrolled() }
-
-    if not access.may_report(state, tx.user_id, enrollment) {
-      fail error.forbidden("This key doesn't verify that method.", code: "wrong_method")
-    }
-
-    if enrollment.device is some(device) and device != sent.device {
-      fail error.conflict("That enrollment is on another device.", code: "wrong_device")
-    }
-
-    check = Check {
-      enrollment: sent.enrollment,
-      device: sent.device,
-      passed_at: tx.now,
-      verifier: tx.user_id,
-    }
-
-    if sent.confirms is some(elevation_id) {
-      var elevation = pending_elevation(state, elevation_id, tx.now)
-      if elevation.intent.session != id {
-        fail error.conflict("That elevation is for another session.", code: "mismatch")
-      }
-
-      record(edit elevation.confirmations, check, state, session.user)
-      state.elevations.put(elevation_id, elevation)
-    }
-
-    record(edit session.checks, check, state, session.user)
-    state.sessions.put(id, session)
+    save_check(edit state, id, sent, tx.user_id, tx.now)
     http.empty(204)
   })
+}
+
+fn save_check(edit state: State, id: Str, sent: Report, verifier: Str, now: Moment) {
+  claim succeeds == is_acceptable(old state, id, sent, verifier, now)
+
+  // The check goes on record for its session, and for no other.
+  spec reported = Check {
+    enrollment: sent.enrollment,
+    device: sent.device,
+    passed_at: now,
+    verifier,
+  }
+
+  claim if succeeds {
+    state.sessions.row(id) is some(saved) and saved.checks.has(reported)
+  }
+
+  claim state.sessions.differs_only_at(old state.sessions, id)
+
+  // It confirms the elevation that the verifier named, and no other.
+  claim every other: Text {
+    if sent.confirms == other and succeeds {
+      state.elevations.row(other) is some(saved) and saved.confirmations.has(reported)
+    } else {
+      state.elevations.row(other) == (old state).elevations.row(other)
+    }
+  }
+
+  var session = sessions.live_session(state, id, now)
+  enrollment = state.enrollments.get((session.user, sent.enrollment)) else fail not_enrolled()
+  if state.method_of(enrollment) is none { fail not_enrolled() }
+
+  if not access.may_report(state, verifier, enrollment) {
+    fail error.forbidden("This key doesn't verify that method.", code: "wrong_method")
+  }
+
+  if enrollment.device is some(device) and device != sent.device {
+    fail error.conflict("That enrollment is on another device.", code: "wrong_device")
+  }
+
+  check = Check {
+    enrollment: sent.enrollment,
+    device: sent.device,
+    passed_at: now,
+    verifier: verifier,
+  }
+
+  if sent.confirms is some(elevation_id) {
+    var elevation = pending_elevation(state, elevation_id, now)
+    if elevation.intent.session != id {
+      fail error.conflict("That elevation is for another session.", code: "mismatch")
+    }
+
+    record(edit elevation.confirmations, check, state, session.user)
+    state.elevations.put(elevation_id, elevation)
+  }
+
+  record(edit session.checks, check, state, session.user)
+  state.sessions.put(id, session)
+}
+
+// Whether a report is about a live session and enrollment, comes from a verifier of that method,
+// and confirms nothing but a pending elevation of the same session.
+spec fn is_acceptable(state: State, id: Str, sent: Report, verifier: Str, now: Moment) -> Bool {
+  session = state.sessions.row(id) else return false
+  enrollment = state.enrollments.row((session.user, sent.enrollment)) else return false
+  now < session.expires_at
+    and state.methods.row(enrollment.method)?.id == some(enrollment.method_id)
+    and access.may_report(state, verifier, enrollment)
+    and (enrollment.device is none or enrollment.device == sent.device)
+    and if sent.confirms is some(elevation_id) {
+      state.elevations.row(elevation_id) is some(elevation)
+        and elevation.stage is :pending
+        and now < elevation.expires_at
+        and elevation.intent.session == id
+    }
 }
 
 // Keeps only the latest check for each enrollment that still stands, so the list stays short.

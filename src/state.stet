@@ -120,6 +120,14 @@ fn State.is_fair_report(self, user: Str, check: Check, sender: Str, now: Moment)
     and check.passed_at == now
 }
 
+// Whether every enrollment that had a standing check among `earlier` has one among `later`.
+fn State.keeps_checks(self, user: Str, earlier: [Check], later: [Check]) -> Bool {
+  earlier.all(check => {
+    later.any(other => other.enrollment == check.enrollment)
+      or evidence.method_behind(self, user, check) is none
+  })
+}
+
 pub State is saved_state.Stored {
   // A key can be revoked while a request that used it is waiting for its turn.
   fn check_caller(self, user: saved_state.AppUser, _now: Moment) {
@@ -203,6 +211,22 @@ pub State is saved_state.Stored {
     kept_are_confirmed =
       tx.keeps_rule("only a method's verifier reports a confirmation", are_confirmed)
     proved require kept_are_confirmed
+
+    are_kept = sessions.all_changes(before.sessions, (_, earlier, later) => {
+      was = earlier else return true
+      session = later else return true
+      after.keeps_checks(was.user, was.checks, session.checks)
+    })
+      and elevations.all_changes(before.elevations, (_, earlier, later) => {
+        was = earlier else return true
+        elevation = later else return true
+        session = before.sessions.get(was.intent.session) else return true
+        after.keeps_checks(session.user, was.confirmations, elevation.confirmations)
+      })
+
+    kept_are_kept =
+      tx.keeps_rule("a check or a confirmation is kept until it's replaced or canceled", are_kept)
+    proved require kept_are_kept
 
     same_intent = elevations.all_changes(before.elevations, (_, earlier, later) => {
       earlier is none or later is none or earlier?.intent == later?.intent

@@ -129,6 +129,22 @@ test "a check or a confirmation comes from its method's verifier, with its true 
   })
 }
 
+test "a check or a confirmation is dropped only for a later one, or once it's canceled" {
+  var before = sample()
+  _ = before.elevations.update("pending", row => row.confirmations.push(passed))
+  (left, is_canceled, may_drop) =
+    each<(List<Check>, Bool, Bool)>(([], false, false), ([fresh], false, true), ([], true, true))
+  if is_canceled { before.enrollments.remove(("ann", "e")) }
+
+  expect may_drop == is_allowed(:verifier, before: before, state => {
+    _ = state.sessions.update("s", row => { row.checks = left })
+  })
+
+  expect may_drop == is_allowed(:verifier, before: before, state => {
+    _ = state.elevations.update("pending", row => { row.confirmations = left })
+  })
+}
+
 test "a grant needs enough checks, which were really passed, judged at the present time" {
   expect may_move("pending", :granted(at: now, basis: [passed]))
   expect not may_move("pending", :granted(at: now, basis: []))
