@@ -1,77 +1,134 @@
 // Drives the server through generated histories, and compares each reply with a slow, plain model.
-// The model is written from README.md, and calls none of the server's code.
+// The model is written from README.md and NOTES.md, and calls none of the server's code.
 import json
-import server/scenarios { Reply, wait }
-import ./scene { Bank, admin, define_action, define_method, with_bank }
+import server/scenarios { Reply, TestClient, wait }
+import ./scene { Bank, admin, define_action, define_method, holder_of, with_bank }
 
 with scenarios
 
-data Way { name: Text, kind: Text, strength: Int, nuisance: Int, life: Int }
+data Way { kind: Text, strength: Int, nuisance: Int, life: Int }
 
 // The model counts only the minutes that it waits, and not the milliseconds that requests take.
 // With these shelf lives, no check's worth drops in the ten seconds after a whole minute.
 const ways = [
-  Way { name: "password", kind: "knowledge", strength: 3, nuisance: 2, life: 1199 },
-  Way { name: "totp", kind: "possession", strength: 4, nuisance: 3, life: 639 },
-  Way { name: "key", kind: "possession", strength: 6, nuisance: 5, life: 589 },
-  Way { name: "face", kind: "inherence", strength: 4, nuisance: 1, life: 319 },
+  Way { kind: "knowledge", strength: 3, nuisance: 2, life: 1199 },
+  Way { kind: "possession", strength: 4, nuisance: 3, life: 639 },
+  Way { kind: "possession", strength: 6, nuisance: 5, life: 589 },
+  Way { kind: "inherence", strength: 4, nuisance: 1, life: 319 },
 ]
 
+// Each starts out as the way in the same place, and an edit gives it another.
+const methods: List<Text> = ["password", "totp", "key", "face"]
 const devices: List<Text> = ["laptop", "phone", "fob"]
+
+fn Way.worth(self, age: Int) -> Int {
+  if 2 * age <= @life { @strength } else { max(@strength * 2 * (@life - age) / @life, 0) }
+}
+
+test "the model's shelf lives leave ten seconds for the requests" {
+  for way in ways {
+    for minutes in 0..=20 {
+      expect way.worth(60 * minutes + 10) == way.worth(60 * minutes)
+    }
+  }
+}
 
 type Pick = Int where 0 <= it <= 11
 type Kinds = Int where 0 <= it <= 3
 data Want { strength: Pick, kinds: Kinds, needs_confirmation: Bool, is_urgent: Bool }
 
 type Step =
-  | enroll(way: Pick, device: Pick?)
+  | enroll(session: Pick, method: Pick, device: Pick?)
   | unenroll(Pick)
   | remove_method(Pick)
-  | pass(enrollment: Pick, device: Pick)
+  | edit_method(method: Pick, way: Pick)
+  | revoke_key(Pick)
+  | end_session(Pick)
+  | pass(session: Pick, enrollment: Pick, device: Pick, key: Pick)
   | wait(minutes: Pick)
-  | act(Want, follows_plan: Bool)
+  | act(session: Pick, want: Want, follows_plan: Bool)
   | redeem(Pick)
 
-data Enrolled { id: Text, way: Way, device: Text?, passed: (Text, Int)? = none }
+data Enrolled { id: Text, user: Text, method: Int, device: Text? }
+data Key { id: Text, client: TestClient }
+data Passed { enrollment: Text, device: Text, at: Int, key: Text, confirms: Text? }
+data Session { id: Text, user: Text, device: Text, passed: List<Passed> = [] }
 
-// One way to count an enrollment. `cost` is 0 for a check that has been passed.
-data Use { id: Text, device: Text, kind: Text, worth: Int, cost: Int }
+// One way to count an enrollment. `check` is none if the user has yet to pass it.
+data Use { id: Text, device: Text, kind: Text, worth: Int, cost: Int, check: Passed? }
 
-// `uses` is all the trust that the session had when it was granted.
-data Grant { id: Text, action: Text, at: Int, want: Want, uses: List<Use>, is_used: Bool = false }
+// `bases` are the sets of checks that the server may have counted. It doesn't say which.
+data Grant { at: Int, bases: List<List<Passed>>, is_used: Bool = false }
 
-type Model { enrolled: List<Enrolled> = [], grants: List<Grant> = [], seconds: Int = 0 }
+// The action is named for the step that asked about it.
+data Question { id: Text, session: Text, action: Text, want: Want, at: Int, grant: Grant? = none }
 
-fn Model.uses(self, want: Want) -> List<Use> {
+type Model {
+  bank: Bank,
+  keys: List<Key>,
+  sessions: List<Session>,
+  defined: List<Way> = copy ways,
+  enrolled: List<Enrolled> = [],
+  questions: List<Question> = [],
+  seconds: Int = 0,
+}
+
+// Half of the steps go to the first session, so that it builds up a long history.
+fn seat(pick: Pick) -> Int { [0, 0, 1, 2][pick % 4] }
+
+// Returns none if the check has been canceled.
+fn Model.way_behind(self, check: Passed) -> Way? {
+  if not @keys.any(key => key.id == check.key) { return none }
+  @defined[(try @enrolled.first_where(row => row.id == check.enrollment)).method]
+}
+
+// Returns none if the check counts for nothing at that time.
+fn Model.use_of(self, check: Passed, want: Want, time: Int) -> Use? {
+  (way, age) = (try @way_behind(check), time - check.at)
+  if way.worth(age) == 0 or (want.is_urgent and age >= 150) { return none }
+  Use {
+    id: check.enrollment,
+    device: check.device,
+    kind: way.kind,
+    worth: way.worth(age),
+    cost: 0,
+    check,
+  }
+}
+
+// A question can count each enrollment's latest check, its latest confirmation, or a new check.
+fn Model.uses(self, session: Session, question: Question) -> List<Use> {
   var uses = List<Use>()
-  for Enrolled { id, way, device, passed } in @enrolled {
-    kind = way.kind
+  for Enrolled { id, user, method, device } in @enrolled {
+    if user != session.user { continue }
+    Way { kind, strength, nuisance, .. } = @defined[method]
     uses.push(Use {
       id,
-      device: device else "laptop",
+      device: device else session.device,
       kind,
-      worth: way.strength,
-      cost: way.nuisance,
+      worth: strength,
+      cost: nuisance,
+      check: none,
     })
 
-    (through, at) = passed else continue
-    age = @seconds - at
-    worth = if 2 * age <= way.life {
-      way.strength
-    } else {
-      way.strength * 2 * (way.life - age) / way.life
-    }
-
-    if worth > 0 and not (want.is_urgent and age >= 150) {
-      uses.push(Use { id, device: through, kind, worth, cost: 0 })
+    passed = session.passed.filter(check => check.enrollment == id)
+    for check in [passed.last(), passed.last_where(check => check.confirms == question.id)] {
+      uses.push_unique(@use_of(check else continue, question.want, @seconds) else continue)
     }
   }
 
   uses
 }
 
-// Every set of uses that meets the demand. Only a new check can confirm a new question.
-fn sufficient_sets(uses: [Use], want: Want) -> List<List<Use>> {
+fn Question.is_met_by(self, set: [Use]) -> Bool {
+  is_confirmed = set.any(use => use.check is none or use.check?.confirms == @id)
+  set.sum(use => use.worth) >= @want.strength
+    and Set.of(set.map(use => copy use.kind)).size >= @want.kinds
+    and (is_confirmed or not @want.needs_confirmation)
+}
+
+// Every set of independent uses that meets the demand, with none to spare.
+fn sufficient_sets(uses: [Use], question: Question) -> List<List<Use>> {
   var sets: List<List<Use>> = [[]]
   for use in uses {
     apart = sets.filter(set => set.all(other => other.device != use.device and other.id != use.id))
@@ -79,20 +136,49 @@ fn sufficient_sets(uses: [Use], want: Want) -> List<List<Use>> {
   }
 
   sets.filter(set => {
-    set.sum(use => use.worth) >= want.strength
-      and Set.of(set.map(use => copy use.kind)).size >= want.kinds
-      and (not want.needs_confirmation or set.any(use => use.cost > 0))
+    question.is_met_by(set)
+      and not set.any(spare => question.is_met_by(set.filter(use => use != spare)))
   })
 }
 
 fn effort(set: [Use]) -> (Int, Int) { (set.sum(use => use.cost), set.count(use => use.cost > 0)) }
 
-fn Model.pass(edit self, bank: Bank, session: Str, at: Int, device: Str, confirms: Str? = none) {
-  bank.pass(session, @enrolled[at].id, device, confirms)
-  @enrolled[at].passed = (device, @seconds)
+// The enrollment and the device of each check that an answer asks for.
+fn named_in(answer: Reply) -> List<(Text, Text)> {
+  List.filled_by(answer.int_at("checks.size"), i => {
+    (answer.text_at("checks.{i}.enrollment"), answer.text_at("checks.{i}.device"))
+  })
 }
 
-fn Model.act(edit self, bank: Bank, session: Str, action: Str, want: Want, follows_plan: Bool) {
+// Compares the answer to a pending question with the model's, and notes a grant.
+fn Model.judge(self, session: Session, edit question: Question, answer: Reply) {
+  sets = sufficient_sets(@uses(session, question), question)
+  least = sets.map(set => effort(set)).min() else {
+    expect answer.text_at("decision") == "deny"
+    return
+  }
+
+  // Several sets may tie, so the server's has to be one of the easiest.
+  easiest = sets.filter(set => effort(set) == least)
+  expect answer.text_at("decision") == if least.0 == 0 { "allow" } else { "step_up" }
+  expect easiest.any(set => {
+    asks = set.filter(use => use.cost > 0).map(use => (copy use.id, copy use.device))
+    asks.sorted() == named_in(answer).sorted()
+  })
+
+  if least.0 == 0 {
+    bases = easiest.map(set => set.filter_map(use => copy use.check))
+    question.grant = Grant { at: @seconds, bases }
+  }
+}
+
+fn Model.pass(edit self, at: Int, enrollment: Str, device: Str, key: Int, confirms: Text? = none) {
+  Key { id, client } = copy @keys[key % 2]
+  Bank { ..@bank, verifier: client }.pass(@sessions[at].id, enrollment, device, confirms)
+  @sessions[at].passed.push(Passed { enrollment, device, at: @seconds, key: id, confirms })
+}
+
+fn Model.act(edit self, at: Int, action: Str, want: Want, follows_plan: Bool) {
   demand = json.object()
     .put("strength", want.strength)
     .put("kinds", want.kinds)
@@ -100,113 +186,154 @@ fn Model.act(edit self, bank: Bank, session: Str, action: Str, want: Want, follo
     .put("max_age_seconds", if want.is_urgent { some(150) } else { none })
   define_action(action, demand.finish())
 
-  answer = bank.ask(session, action)
-  sets = sufficient_sets(@uses(want), want)
-  least = sets.map(set => effort(set)).min() else {
-    expect answer.text_at("decision") == "deny"
-    return
-  }
-
-  // Several sets may tie, so the server's has to be one of the easiest.
-  named = List.filled_by(answer.int_at("checks.size"), i => {
-    (answer.text_at("checks.{i}.enrollment"), answer.text_at("checks.{i}.device"))
-  })
-
-  expect answer.text_at("decision") == if least.0 == 0 { "allow" } else { "step_up" }
-  expect sets.any(set => {
-    asks = set.filter(use => use.cost > 0).map(use => (copy use.id, copy use.device))
-    effort(set) == least and asks.sorted() == named.sorted()
-  })
-
-  if not follows_plan and least.0 > 0 { return }
+  session = copy @sessions[at].id
+  answer = @bank.ask(session, action)
+  id: Text = if answer.text_at("decision") == "deny" { "" } else { answer.text_at("elevation") }
+  var question = Question { id, session, action, want, at: @seconds }
+  @judge(@sessions[at], edit question, answer)
+  if id == "" or (question.grant is none and not follows_plan) { return }
 
   // Doing as one is asked is always enough.
-  id = answer.text_at("elevation")
-  for (enrollment, device) in named {
-    at = @enrolled.find_where(row => row.id == enrollment) else panic("it's in one of the sets")
-    @pass(bank, session, at, device, confirms: id)
-  }
-
-  expect bank.grant(id).text_at("decision") == "allow"
-  uses = @uses(want).filter(use => use.cost == 0)
-  @grants.push(Grant {
-    id,
-    action,
-    at: @seconds,
-    want: Want { ..want, needs_confirmation: false },
-    uses,
-  })
+  for key, (enrollment, device) in named_in(answer) { @pass(at, enrollment, device, key, id) }
+  again = @bank.grant(id)
+  expect again.text_at("decision") == "allow"
+  @judge(@sessions[at], edit question, again)
+  @questions.push(question)
 }
 
-fn Model.redeem(edit self, bank: Bank, session: Str, at: Int) {
-  grant = copy @grants[at]
-  outcome = bank.redeem(grant.id, session, grant.action)
-  left = grant.uses.filter(use => @enrolled.any(row => row.id == use.id))
+// Whether checks that a question was granted on would still have done then, under today's policy.
+fn Model.still_backs(self, basis: [Passed], question: Question, granted_at: Int) -> Bool {
+  uses = basis.filter_map(check => @use_of(check, question.want, granted_at))
+  uses.size == basis.size and question.is_met_by(uses)
+}
+
+fn Model.redeem(edit self, edit question: Question) {
+  outcome = @bank.redeem(question.id, question.session, question.action)
+  var grant = question.grant else panic("only granted questions are kept")
   if @seconds - grant.at >= 60 {
     expect outcome == "no_elevation"
+  } else if not @sessions.any(session => session.id == question.session) {
+    expect outcome == "no_session"
   } else if grant.is_used {
     expect outcome == "already_used"
-  } else if left == grant.uses {
-    expect outcome == "done"
-  } else if sufficient_sets(left, grant.want).is_empty() {
-    expect outcome == "canceled"
   } else {
-    // That depends on which of several sufficient sets the server counted.
-    expect outcome == "done" or outcome == "canceled"
+    // The outcome has to follow from one of the sets, and rules out those that it doesn't.
+    grant.bases.retain(basis => {
+      outcome == if @still_backs(basis, question, grant.at) { "done" } else { "canceled" }
+    })
+
+    expect not grant.bases.is_empty()
+    grant.is_used = outcome == "done"
+    question.grant = grant
   }
-
-  if outcome == "done" { @grants[at].is_used = true }
 }
 
-fn define(way: Way) {
-  define_method(way.name, way.kind, way.strength, way.nuisance, Duration.from_seconds(way.life))
+fn Model.define(edit self, method: Int, way: Way) {
+  define_method(
+    methods[method],
+    way.kind,
+    way.strength,
+    way.nuisance,
+    Duration.from_seconds(way.life),
+  )
+  @defined[method] = way
 }
 
-fn Model.take_step(edit self, bank: Bank, session: Str, number: Int, step: Step) {
+fn issue_key() -> Key {
+  body = json.object().put("name", "verifier").put("role", "verifier").put("methods", methods)
+  issued = admin().post("/keys", body.finish())
+  Key { id: issued.text_at("id"), client: holder_of(issued) }
+}
+
+fn open(bank: Bank, user: Str, device: Str) -> Session {
+  Session { id: bank.open(user, device), user, device }
+}
+
+fn Model.take_step(edit self, number: Int, step: Step) {
   match step {
-    :enroll(pick, on) => {
-      (way, device) = (ways[pick % 4], on.map(n => copy devices[n % 3]))
-      if @enrolled.size == 8 or @enrolled.any(row => row.way == way and row.device == device) {
-        return
-      }
-
-      @enrolled.push(Enrolled { id: bank.enroll("ann", way.name, device), way, device })
+    :enroll(session, pick, on) => {
+      user = copy @sessions[seat(session)].user
+      (method, device) = (pick % 4, on.map(n => copy devices[n % 3]))
+      own = @enrolled.filter(row => row.user == user)
+      if own.size == 8 or own.any(row => row.method == method and row.device == device) { return }
+      id = @bank.enroll(user, methods[method], device)
+      @enrolled.push(Enrolled { id, user, method, device })
     }
     :unenroll(pick) => if not @enrolled.is_empty() {
       removed = @enrolled.remove(pick % @enrolled.size)
-      expect bank.app.delete("/users/ann/enrollments/{removed.id}").status() == 204
+      expect @bank.app.delete("/users/{removed.user}/enrollments/{removed.id}").status() == 204
     }
     :remove_method(pick) => {
-      way = ways[pick % 4]
-      expect admin().delete("/methods/{way.name}").status() == 204
-      define(way)
-      @enrolled.retain(row => row.way != way)
+      expect admin().delete("/methods/{methods[pick % 4]}").status() == 204
+      @define(pick % 4, ways[pick % 4])
+      @enrolled.retain(row => row.method != pick % 4)
     }
-    :pass(pick, on) => if not @enrolled.is_empty() {
-      at = pick % @enrolled.size
-      @pass(bank, session, at, @enrolled[at].device else devices[on % 3])
+    :edit_method(method, way) => @define(method % 4, ways[way % 4])
+    :revoke_key(pick) => {
+      expect admin().delete("/keys/{@keys[pick % 2].id}").status() == 204
+      @keys[pick % 2] = issue_key()
+    }
+    :end_session(pick) => {
+      Session { id, user, device, .. } = copy @sessions[pick % 3]
+      expect @bank.app.delete("/sessions/{id}").status() == 204
+      @sessions[pick % 3] = open(@bank, user, device)
+    }
+    :pass(session, pick, on, key) => {
+      own = @enrolled.filter(row => row.user == @sessions[seat(session)].user)
+      if own.is_empty() { return }
+      row = own[pick % own.size]
+      @pass(seat(session), row.id, row.device else devices[on % 3], key)
     }
     :wait(minutes) => {
       wait(1m * minutes)
       @seconds += 60 * minutes
     }
-    :act(want, follows_plan) => @act(bank, session, "action-{number}", want, follows_plan)
-    :redeem(pick) => if not @grants.is_empty() {
-      @redeem(bank, session, max(@grants.size - 1 - pick % 2, 0))
+    :act(session, want, follows_plan) => @act(seat(session), "action-{number}", want, follows_plan)
+    :redeem(pick) => if not @questions.is_empty() {
+      at = max(@questions.size - 1 - pick % 2, 0)
+      var question = copy @questions[at]
+      @redeem(edit question)
+      @questions[at] = question
     }
   }
 }
 
-test "the server agrees with the model" (first: [(Pick, Pick?); 5], steps: [Step; 40]) {
+// What each enrollment's latest check in a session is worth, unless it has been canceled.
+fn Model.worths(self, session: Session) -> List<Int> {
+  @enrolled.filter_map(row => {
+    check = try session.passed.last_where(check => check.enrollment == row.id)
+    (try @way_behind(check)).worth(@seconds - check.at)
+  })
+}
+
+test "the server agrees with the model" (first: [(Pick, Pick?); 8], steps: [Step; 80]) {
   set_time_limit(120s)
   with_bank(bank => {
-    for way in ways { define(way) }
-    session = bank.open("ann", "laptop")
-    var model = Model {}
-    for (way, device) in first {
-      model.take_step(bank, session, 0, :enroll(way: way, device: device))
+    var model = Model {
+      bank,
+      keys: [issue_key(), issue_key()],
+      sessions: [
+        open(bank, "ann", "laptop"),
+        open(bank, "ann", "phone"),
+        open(bank, "bo", "laptop"),
+      ],
     }
 
-    for number, step in steps { model.take_step(bank, session, number, step) }
+    for method, way in ways { model.define(method, way) }
+    for i, (method, device) in first {
+      model.take_step(
+        0,
+        :enroll(session: if i < 5 { 0 } else { 3 }, method: method, device: device),
+      )
+    }
+
+    began = Clock.now()
+    for number, step in steps {
+      model.take_step(number, step)
+      session = model.sessions[number % 3]
+      expect bank.worths(session.id).sorted() == model.worths(session).sorted()
+    }
+
+    expect Clock.now() - began < Duration.from_seconds(model.seconds + 10)
   })
 }
