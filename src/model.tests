@@ -37,6 +37,9 @@ type Pick = Int where 0 <= it <= 11
 type Kinds = Int where 0 <= it <= 3
 data Want { strength: Pick, kinds: Kinds, needs_confirmation: Bool, is_urgent: Bool }
 
+// What a user does about the checks that an answer names.
+type Reaction = passes_all(repeats: Bool) | passes_one(which: Pick, confirms: Bool) | passes_none
+
 type Step =
   | enroll(session: Pick, method: Pick, device: Pick?)
   | unenroll(Pick)
@@ -46,8 +49,11 @@ type Step =
   | end_session(Pick)
   | pass(session: Pick, enrollment: Pick, device: Pick, key: Pick)
   | wait(minutes: Pick)
-  | act(session: Pick, want: Want, follows_plan: Bool)
-  | redeem(Pick)
+  | act(session: Pick, want: Want, reaction: Reaction)
+  | confirm(question: Pick, enrollment: Pick, device: Pick, key: Pick)
+  | ask_again(question: Pick, reaction: Reaction)
+  | edit_action(question: Pick, want: Want)
+  | redeem(question: Pick, is_from_elsewhere: Bool)
 
 data Enrolled { id: Text, user: Text, method: Int, device: Text? }
 data Key { id: Text, client: TestClient }
@@ -58,10 +64,17 @@ data Session { id: Text, user: Text, device: Text, passed: List<Passed> = [] }
 data Use { id: Text, device: Text, kind: Text, worth: Int, cost: Int, check: Passed? }
 
 // `bases` are the sets of checks that the server may have counted. It doesn't say which.
-data Grant { at: Int, bases: List<List<Passed>>, is_used: Bool = false }
+type Stage = pending | denied | granted(at: Int, bases: List<List<Passed>>) | used(granted_at: Int)
 
 // The action is named for the step that asked about it.
-data Question { id: Text, session: Text, action: Text, want: Want, at: Int, grant: Grant? = none }
+data Question {
+  id: Text,
+  session: Text,
+  action: Text,
+  want: Want,
+  at: Int,
+  stage: Stage = :pending,
+}
 
 type Model {
   bank: Bank,
@@ -150,11 +163,12 @@ fn named_in(answer: Reply) -> List<(Text, Text)> {
   })
 }
 
-// Compares the answer to a pending question with the model's, and notes a grant.
+// Compares the answer to a pending question with the model's, and notes a grant or a deny.
 fn Model.judge(self, session: Session, edit question: Question, answer: Reply) {
   sets = sufficient_sets(@uses(session, question), question)
   least = sets.map(set => effort(set)).min() else {
     expect answer.text_at("decision") == "deny"
+    question.stage = :denied
     return
   }
 
@@ -168,7 +182,7 @@ fn Model.judge(self, session: Session, edit question: Question, answer: Reply) {
 
   if least.0 == 0 {
     bases = easiest.map(set => set.filter_map(use => copy use.check))
-    question.grant = Grant { at: @seconds, bases }
+    question.stage = :granted(at: @seconds, bases: bases)
   }
 }
 
@@ -178,27 +192,73 @@ fn Model.pass(edit self, at: Int, enrollment: Str, device: Str, key: Int, confir
   @sessions[at].passed.push(Passed { enrollment, device, at: @seconds, key: id, confirms })
 }
 
-fn Model.act(edit self, at: Int, action: Str, want: Want, follows_plan: Bool) {
+// Passes a check with any of the enrollments of the session's user, whether or not it was named.
+fn Model.pass_any(edit self, at: Int, pick: Pick, on: Pick, key: Pick, confirms: Text? = none) {
+  own = @enrolled.filter(row => row.user == @sessions[at].user)
+  if own.is_empty() { return }
+  row = own[pick % own.size]
+  @pass(at, row.id, row.device else devices[on % 3], key, confirms)
+}
+
+fn define_demand(action: Str, want: Want) {
   demand = json.object()
     .put("strength", want.strength)
     .put("kinds", want.kinds)
     .put("needs_confirmation", want.needs_confirmation)
     .put("max_age_seconds", if want.is_urgent { some(150) } else { none })
   define_action(action, demand.finish())
+}
 
+fn Model.act(edit self, at: Int, action: Str, want: Want, reaction: Reaction) {
+  define_demand(action, want)
   session = copy @sessions[at].id
   answer = @bank.ask(session, action)
   id: Text = if answer.text_at("decision") == "deny" { "" } else { answer.text_at("elevation") }
   var question = Question { id, session, action, want, at: @seconds }
+  @react(at, edit question, answer, reaction)
+  if id != "" { @questions.push(question) }
+}
+
+// Judges an answer, passes some of the checks that it names, and judges the next answer.
+fn Model.react(edit self, at: Int, edit question: Question, answer: Reply, reaction: Reaction) {
   @judge(@sessions[at], edit question, answer)
-  if id == "" or (question.grant is none and not follows_plan) { return }
+  if question.stage is not :pending { return }
+
+  named = named_in(answer)
+  match reaction {
+    :passes_none => return
+    :passes_one(which, confirms) => {
+      (enrollment, device) = named[which % named.size]
+      @pass(at, enrollment, device, which, if confirms { question.id } else { none })
+    }
+    :passes_all(repeats) => for key, (enrollment, device) in named {
+      @pass(at, enrollment, device, key, question.id)
+      if repeats { @pass(at, enrollment, device, key + 1) }  // This one confirms nothing.
+    }
+  }
+
+  again = @bank.grant(question.id)
+  @judge(@sessions[at], edit question, again)
 
   // Doing as one is asked is always enough.
-  for key, (enrollment, device) in named_in(answer) { @pass(at, enrollment, device, key, id) }
-  again = @bank.grant(id)
-  expect again.text_at("decision") == "allow"
-  @judge(@sessions[at], edit question, again)
-  @questions.push(question)
+  if reaction is :passes_all(_) { expect again.text_at("decision") == "allow" }
+}
+
+// Where the question's session is in `sessions`, or none if it has ended.
+fn Model.seat_of(self, question: Question) -> Int? {
+  @sessions.find_where(session => session.id == question.session)
+}
+
+// The error that any request about the question gets, once it or its session is over.
+fn Model.ending(self, question: Question) -> Text? {
+  is_live = match question.stage {
+    :pending => @seconds - question.at < 600
+    :denied => false
+    :granted(at, _) | :used(at) => @seconds - at < 60
+  }
+
+  if not is_live { return "no_elevation" }
+  if @seat_of(question) is none { "no_session" } else { none }
 }
 
 // Whether checks that a question was granted on would still have done then, under today's policy.
@@ -207,25 +267,56 @@ fn Model.still_backs(self, basis: [Passed], question: Question, granted_at: Int)
   uses.size == basis.size and question.is_met_by(uses)
 }
 
-fn Model.redeem(edit self, edit question: Question) {
-  outcome = @bank.redeem(question.id, question.session, question.action)
-  var grant = question.grant else panic("only granted questions are kept")
-  if @seconds - grant.at >= 60 {
-    expect outcome == "no_elevation"
-  } else if not @sessions.any(session => session.id == question.session) {
-    expect outcome == "no_session"
-  } else if grant.is_used {
-    expect outcome == "already_used"
-  } else {
-    // The outcome has to follow from one of the sets, and rules out those that it doesn't.
-    grant.bases.retain(basis => {
-      outcome == if @still_backs(basis, question, grant.at) { "done" } else { "canceled" }
-    })
+// Compares what came of a request that needs a granted elevation. `success` is its good outcome.
+fn Model.judge_use(self, edit question: Question, outcome: Str, success: Str) {
+  match copy question.stage {
+    :pending => expect outcome == "not_granted"
+    :denied => panic("a denied question has ended")
+    :used(_) => expect outcome == "already_used"
+    :granted(at, earlier) => {
+      // The outcome has to follow from one of the sets, and rules out those that it doesn't.
+      bases = earlier.filter(basis => {
+        outcome == if @still_backs(basis, question, at) { success } else { "canceled" }
+      })
 
-    expect not grant.bases.is_empty()
-    grant.is_used = outcome == "done"
-    question.grant = grant
+      expect not bases.is_empty()
+      question.stage = if outcome == "done" { :used(at) } else { :granted(at: at, bases: bases) }
+    }
   }
+}
+
+fn Model.ask_again(edit self, edit question: Question, reaction: Reaction) {
+  reply = @bank.grant(question.id)
+  outcome = reply.text_at(if reply.status() == 200 { "decision" } else { "error" })
+  if @ending(question) is some(code) {
+    expect outcome == code
+  } else if question.stage is :pending {
+    @react(@seat_of(question) else panic("it hasn't ended"), edit question, reply, reaction)
+  } else {
+    @judge_use(edit question, outcome, success: "allow")
+  }
+}
+
+fn Model.redeem(self, edit question: Question, is_from_elsewhere: Bool) {
+  other = @sessions.first_where(session => session.id != question.session) else panic("there are 3")
+  session = if is_from_elsewhere { copy other.id } else { copy question.session }
+  outcome = @bank.redeem(question.id, session, question.action)
+  if @ending(question) is some(code) {
+    expect outcome == code
+  } else if is_from_elsewhere {
+    expect outcome == "mismatch"
+  } else {
+    @judge_use(edit question, outcome, success: "done")
+  }
+}
+
+// Takes a step about one of the last few questions, since older ones have mostly ended.
+fn Model.revisit(edit self, pick: Pick, step: fn(edit Model, edit Question)) {
+  if @questions.is_empty() { return }
+  at = max(@questions.size - 1 - pick % 3, 0)
+  var question = copy @questions[at]
+  step(edit self, edit question)
+  @questions[at] = question
 }
 
 fn Model.define(edit self, method: Int, way: Way) {
@@ -278,22 +369,27 @@ fn Model.take_step(edit self, number: Int, step: Step) {
       expect @bank.app.delete("/sessions/{id}").status() == 204
       @sessions[pick % 3] = open(@bank, user, device)
     }
-    :pass(session, pick, on, key) => {
-      own = @enrolled.filter(row => row.user == @sessions[seat(session)].user)
-      if own.is_empty() { return }
-      row = own[pick % own.size]
-      @pass(seat(session), row.id, row.device else devices[on % 3], key)
-    }
+    :pass(session, pick, on, key) => @pass_any(seat(session), pick, on, key)
     :wait(minutes) => {
       wait(1m * minutes)
       @seconds += 60 * minutes
     }
-    :act(session, want, follows_plan) => @act(seat(session), "action-{number}", want, follows_plan)
-    :redeem(pick) => if not @questions.is_empty() {
-      at = max(@questions.size - 1 - pick % 2, 0)
-      var question = copy @questions[at]
-      @redeem(edit question)
-      @questions[at] = question
+    :act(session, want, reaction) => @act(seat(session), "action-{number}", want, reaction)
+    :confirm(which, pick, on, key) => @revisit(which, (model, question) => {
+      if question.stage is :pending and model.ending(question) is none {
+        at = model.seat_of(question) else panic("it hasn't ended")
+        model.pass_any(at, pick, on, key, question.id)
+      }
+    })
+    :ask_again(which, reaction) => {
+      @revisit(which, (model, question) => model.ask_again(edit question, reaction))
+    }
+    :edit_action(which, want) => @revisit(which, (_, question) => {
+      define_demand(question.action, want)
+      question.want = want
+    })
+    :redeem(which, is_from_elsewhere) => {
+      @revisit(which, (model, question) => model.redeem(edit question, is_from_elsewhere))
     }
   }
 }
