@@ -51,6 +51,19 @@ fn intent_of(session: Str, action: Name, details: RawJson) -> Intent {
   Intent { session, action, details: error.check_field("details", sorted, problem) }
 }
 
+// A redemption matches a question only if its session, its action and its JSON are the same.
+pub proof fn only_the_same_matches(session: Str, asked: Question, sent: Redemption) {
+  claim if intent_of(session, asked.action, asked.details) returns intent {
+    if intent_of(sent.session, sent.action, sent.details) returns other {
+      if intent == other {
+        session == sent.session
+          and asked.action == sent.action
+          and json.equals(asked.details.text(), sent.details.text())
+      }
+    }
+  }
+}
+
 data Question is Json { action: Name, details: RawJson }
 
 type Verdict = allow | step_up | deny

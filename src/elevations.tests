@@ -146,7 +146,13 @@ test "a question needs a live session, a defined action and unambiguous details"
     session = bank.open("ann", "laptop")
     expect bank.ask("nobody", "read-profile").text_at("error") == "no_session"
     expect bank.ask(session, "launch").text_at("error") == "unknown_action"
-    for details in ["null", "[]", `{"to":"a","to":"b"}`, `{"to":"a","\u0074o":"b"}`] {
+    for details in [
+      "null",
+      "[]",
+      `{"to":"a","to":"b"}`,
+      `{"to":"a","\u0074o":"b"}`,
+      `{"to":"\ud800"}`,
+    ] {
       expect bank.ask(session, "read-profile", details).status() == 400
     }
   })
@@ -183,6 +189,7 @@ test "an elevation works only for its session, its action and exactly its detail
       `{"to":["a","b"],"cents":9007199254740992}`,
       `{"to":["a","b"],"cents":"9007199254740993"}`,
       `{"to":["a","b"],"cents":9007199254740993,"memo":null}`,
+      `{"to":["a","b"],"cents":9007199254740993.0}`,
       `{"to":["a","b"]}`,
     ] {
       expect bank.redeem(id, session, "change-payee", other) == "mismatch"
