@@ -1,6 +1,6 @@
 import tasks
 import server/scenarios { move_clock, power_loss, start, wait }
-import ./scene { Bank, admin, asked, define_action, define_method, with_bank }
+import ./scene { Bank, admin, asked, define_action, define_method, holder_of, with_bank }
 
 with scenarios
 
@@ -280,5 +280,56 @@ test "whatever fails, a removal that was acknowledged has canceled its trust" {
       expect granted.redeem(bank) != "done"
       expect asked(bank.ask(granted.session, "change-payee")) == "deny"
     }
+  })
+}
+
+test "a request that's already on its way is refused once its key is revoked" {
+  with_bank(bank => {
+    granted = granted_by(bank)
+    issued = admin().post("/keys", `{"name":"shop","role":"app"}`)
+
+    // After a long wait, the server library turns the request away before it reaches the store.
+    (sending, refusal) = each((1s, "key_revoked"), (10s, "unavailable"))
+    slow = Bank { ..bank, app: holder_of(issued).with_slow_body(sending) }
+    (outcome, _) = tasks.all(
+      () => granted.redeem(slow),
+      () => {
+        wait(200ms)
+        expect admin().delete("/keys/{issued.text_at("id")}").status() == 204
+      },
+    )
+
+    expect outcome == refusal
+    expect granted.redeem(Bank { ..bank, app: bank.app.with_slow_body(sending) }) == "done"
+  })
+}
+
+test "a grant that races with a removal can't be redeemed after it" {
+  with_bank(bank => {
+    (key, session) = (bank.enroll("ann", "key", "fob"), bank.open("ann", "laptop"))
+    elevation = bank.ask(session, "read-profile").text_at("elevation")
+    bank.pass(session, key, "fob")
+    (answer, removal) = simulate(only: [], () => {
+      tasks.all(() => bank.grant(elevation), () => admin().delete("/methods/key"))
+    })
+
+    expect removal.status() == 204
+    expect [("allow", "canceled"), ("deny", "no_elevation")].has(
+      (asked(answer), bank.redeem(elevation, session, "read-profile"))
+    )
+  })
+}
+
+test "asking again while an elevation is being used doesn't grant it afresh" {
+  with_bank(bank => {
+    (key, session) = (bank.enroll("ann", "key", "fob"), bank.open("ann", "laptop"))
+    elevation = bank.ask(session, "read-profile").text_at("elevation")
+    bank.pass(session, key, "fob")
+    outcomes = simulate(only: [], () => tasks.map_index(3, _ => {
+      _ = bank.grant(elevation)
+      bank.redeem(elevation, session, "read-profile")
+    }))
+
+    expect outcomes.sorted() == ["already_used", "already_used", "done"]
   })
 }
