@@ -1,5 +1,7 @@
-import server/scenarios
-import ./scene { admin, holder_of, with_server }
+import sha256
+import server/scenarios { anonymous, checkpoint, count_writes_containing }
+import server/two_worlds
+import ./scene { admin, holder_of, set_up_bank, with_server }
 
 with scenarios
 
@@ -32,5 +34,38 @@ test "a key is for an app, or for a verifier of named methods" {
     ] {
       expect admin().post("/keys", bad).status() == 400
     }
+  })
+}
+
+test "a token is shown once, and is never logged or saved" {
+  with_server(() => {
+    since = checkpoint()
+    (issuer, body) = (admin().with_header("idempotency-key", "k"), `{"name":"shop","role":"app"}`)
+    issued = issuer.post("/keys", body)
+    token = issued.text_at("token")
+    repeat = issuer.post("/keys", body)
+    expect repeat.text_at("error") == "already_done"
+
+    for reply in [repeat, admin().get("/keys"), holder_of(issued).get("/keys")] {
+      expect not reply.contains(token) and not reply.contains(codec.hex(sha256.sha256(token)))
+    }
+
+    expect since.places_reached(token).is_empty() and count_writes_containing(token) == 0
+    expect count_writes_containing(codec.hex(sha256.sha256(token))) > 0
+  })
+}
+
+test "nobody without a key can tell that a user has asked about an action" {
+  two_worlds.run(with_server, worlds => {
+    bank = set_up_bank()
+    former = admin().post("/keys", `{"name":"former","role":"app"}`)
+    expect admin().delete("/keys/{former.text_at("id")}").status() == 204
+    session = bank.open("ann", "laptop")
+    _ = bank.enroll("ann", "password")
+    _ = worlds.secretly(
+      owner: bank.verifier,
+      outsiders: [anonymous(), holder_of(former)],
+      () => bank.ask(session, "read-profile"),
+    )
   })
 }
