@@ -180,6 +180,20 @@ test "an elevation works once, even under the same idempotency key" {
   })
 }
 
+test "a repeated idempotency key doesn't replay an allow that's no longer true" {
+  with_bank(bank => {
+    granted = granted_by(bank)
+    asker = Bank { ..bank, app: bank.app.with_header("idempotency-key", "ask") }
+    granter = Bank { ..bank, app: bank.app.with_header("idempotency-key", "grant") }
+    expect asked(asker.ask(granted.session, "change-payee")) == "allow"
+    expect asked(granter.grant(granted.id)) == "allow"
+
+    expect bank.app.delete("/users/ann/enrollments/{granted.totp}").status() == 204
+    expect asked(asker.ask(granted.session, "change-payee")) == "deny"
+    expect granter.grant(granted.id).text_at("error") == "canceled"
+  })
+}
+
 test "an elevation works only for its session, its action and exactly its details" {
   with_bank(bank => {
     Granted { id, session, .. } = granted_by(bank, `{"to":["a","b"],"cents":9007199254740993}`)
