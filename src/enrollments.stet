@@ -48,8 +48,6 @@ fn free_places(edit state: State, user: Str) {
   claim only_drops_dead(old state, state)
 
   for (id, enrollment) in state.enrollments_of(user) {
-    invariant only_drops_dead(old state, state)
-
     if state.method_of(enrollment) is none {
       state.enrollments.remove((user, id))
       state.retire(id)

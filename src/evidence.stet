@@ -250,11 +250,7 @@ pub fn is_backed(state: State, elevation: Elevation) -> Bool {
   case = Case { session, demand, confirmations: elevation.confirmations, now: at }
 
   var factors = List<Factor>()
-  for done, check in basis {
-    invariant case.count_as(state, basis[..done], factors)
-
-    factors.push(case.factor_of(state, check) else return false)
-  }
+  for check in basis { factors.push(case.factor_of(state, check) else return false) }
 
   proof factors_stand_for_checks(case, state, basis, factors)
   planner.is_enough(factors, demand)
