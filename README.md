@@ -100,30 +100,56 @@ and an app has to guard enrolling a method as the sensitive action that it is.
 
 ## What's proved, and what isn't
 
-**Proved**
-- A check is worth its full strength for half of its shelf life, never gains by waiting, and is worth
-  nothing once its shelf life is over.
-- Given the checks on offer, the planner's combination meets the demand and uses no device twice. No
-  sufficient selection of them is easier, and it gives up only if there is none.
-- Redeeming succeeds only for the elevation's own session, action and saved details, before it
-  expires, and marks it as used. A used one is refused, and no route can make it usable again or
-  change what it's for.
-- Redeeming succeeds only if each counted check still has its enrollment, its method and its
-  verifier's key, was fresh at the grant, and went through a device of its own. Together they met the
-  demanded strength, and included a confirmation if one is needed.
-- No route records a check unless the caller's key verifies that method, or with another time than
-  the present, or another device than the enrollment's.
+The proofs take the store and Stet's other libraries at their word. They start from a request that
+has been read and signed in, and stop before its reply is written as JSON.
+
+**Proved of the functions that the routes call**
+- A check is worth its full strength for half of its shelf life, and then falls in a straight line to
+  nothing, rounded down. It never gains by waiting.
+- A decision weighs every standing check of the session and the elevation, and a new check with each
+  of the user's live enrollments, and nothing else. One with no device is weighed as a new check only
+  on the session's device, so the next three points say nothing of typing a password elsewhere.
+- It's `allow` just when checks on record meet the demand: each still has its enrollment, its method
+  and its verifier's key, is fresh, and has a device and an enrollment of its own. Together they have
+  the strength and the kinds, and a confirmation if one is needed.
+- It's `deny` just when no combination would do, and that removes the elevation.
+- Otherwise it's `step_up`, and names just the new checks of an easiest combination, no two of them on
+  one device.
+- A question about a live session and a defined action is always answered, with that decision and the
+  elevation's real id and expiry. One that's allowed can be redeemed at that moment.
+- Redeeming succeeds just when it's for the elevation's own session, action and details, in time, and
+  the counted checks still stand and meet today's demand as of the grant. It marks the elevation as
+  used, and a used one is refused. Details that differ as JSON never match.
+- A report is accepted just when it comes from a verifier of that method, about a live session and
+  enrollment, on the enrollment's device, and confirms nothing but a pending elevation of that
+  session. It goes on record for that session and that elevation, and no others.
+
+**Proved for every route and job,** and checked on every write as well
+- A check or a confirmation is recorded only if the caller's key verifies that method, with the present
+  time and the enrollment's device. While it stands, only another for the same enrollment replaces it.
+- A grant rests on checks of its own session or elevation that meet the whole demand. It ends within a
+  minute, and no later than its session.
+- While an elevation is on record, what it's for never changes. Once granted it can only become used,
+  in time and while backed, and it never becomes usable again.
+- A session keeps its user, and an enrollment its method and its device.
+- The id of a removed method, enrollment or key never comes back. From that it's proved that a canceled
+  check never counts again, whatever is added later. That the store's next id is greater than every
+  removed one is checked each time that one is made. Removals from before this rule aren't covered.
 
 **Checked on every write**, which is refused otherwise
-- A grant rests on checks that were passed in its session, and that meet the whole demand.
 - Only administrators change methods, actions and keys. Only apps change enrollments, and a user has
   at most 8.
 
 **Only tested**
-- Gathering a user's checks for the planner, and turning its plan into a reply. That and the slope of the
-  fading are compared with a plain model over generated histories.
-- That redeeming counts the kinds again under the current policy.
-- That different details are saved as different text, and that a method or an enrollment that's added
-  again restores nothing.
-- Signing in, and the role that each route needs.
+- Reading requests, passing them to those functions, and writing replies. The whole server is compared
+  with a plain model over generated histories of two users and three sessions, which also revoke keys,
+  edit methods and actions, and ask again after only some of the named checks.
+- That passing the named checks is enough, that a grant counts no check that it doesn't need, and that
+  a session keeps just the latest check for each enrollment.
+- The ten minutes to pass the checks, the answer about an elevation that's already granted, and that
+  details match however they're spaced, ordered or escaped.
+- That a removal route removes what it names, and that an idempotency key replays no `allow`.
+- Signing in, the role that each route needs, and that a revoked key stops a write that's on its way.
+- That a token is shown once and never logged or saved, and that a caller with no key can't tell that
+  an action was asked about. Timing isn't compared.
 - That an elevation works at most once, and a removal holds, through races, crashes and disk faults.
