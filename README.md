@@ -101,7 +101,8 @@ and an app has to guard enrolling a method as the sensitive action that it is.
 ## What's proved, and what isn't
 
 The proofs take the store and Stet's other libraries at their word. They start from a request that
-has been read and signed in, and stop before its reply is written as JSON.
+has been read and signed in, and stop before its reply is written as JSON. They don't rule out a panic
+or a limit, either of which fails the request and saves nothing.
 
 **Proved of the functions that the routes call**
 - A check is worth its full strength for half of its shelf life, and then falls in a straight line to
@@ -110,8 +111,8 @@ has been read and signed in, and stop before its reply is written as JSON.
   of the user's live enrollments, and nothing else. One with no device is weighed as a new check only
   on the session's device, so the next three points say nothing of typing a password elsewhere.
 - It's `allow` just when checks on record meet the demand: each still has its enrollment, its method
-  and its verifier's key, is fresh, and has a device and an enrollment of its own. Together they have
-  the strength and the kinds, and a confirmation if one is needed.
+  and its verifier's key, is fresh and worth something, and has a device and an enrollment of its own.
+  Together they have the strength and the kinds, and a confirmation if one is needed.
 - It's `deny` just when no combination would do, and that removes the elevation.
 - Otherwise it's `step_up`, and names just the new checks of an easiest combination, no two of them on
   one device.

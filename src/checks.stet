@@ -89,13 +89,7 @@ fn save_check(edit state: State, id: Str, sent: Report, verifier: Str, now: Mome
     fail error.conflict("That enrollment is on another device.", code: "wrong_device")
   }
 
-  check = Check {
-    enrollment: sent.enrollment,
-    device: sent.device,
-    passed_at: now,
-    verifier: verifier,
-  }
-
+  check = Check { enrollment: sent.enrollment, device: sent.device, passed_at: now, verifier }
   if sent.confirms is some(elevation_id) {
     var elevation = pending_elevation(state, elevation_id, now)
     if elevation.intent.session != id {
