@@ -102,7 +102,7 @@ and an app has to guard enrolling a method as the sensitive action that it is.
 
 The proofs take the store and Stet's other libraries at their word. They start from a request that
 has been read and signed in, and stop before its reply is written as JSON. They don't rule out a panic
-or a limit, either of which fails the request and saves nothing.
+or a limit, either of which fails the request.
 
 **Proved of the functions that the routes call**
 - A check is worth its full strength for half of its shelf life, and then falls in a straight line to
