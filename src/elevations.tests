@@ -1,3 +1,4 @@
+import json
 import tasks
 import server/scenarios { move_clock, power_loss, start, wait }
 import ./scene { Bank, admin, asked, define_action, define_method, holder_of, with_bank }
@@ -213,6 +214,20 @@ test "an elevation works only for its session, its action and exactly its detail
     expect bank.redeem(id, session, "read-profile", same) == "mismatch"
     expect bank.redeem(id, bank.open("ann", "laptop"), "change-payee", same) == "mismatch"
     expect bank.redeem(id, session, "change-payee", same) == "done"
+  })
+}
+
+// Details that make a question about this action `size` bytes long.
+fn details_filling(size: Int, action: Str) -> Text {
+  frame = `{"action":"","details":{"memo":""}}`
+  json.object().put("memo", "x".repeat(size - frame.size - action.size)).finish()
+}
+
+test "the largest question can be redeemed" {
+  with_bank(bank => {
+    details = details_filling(65_536, "change-payee")
+    Granted { id, session, .. } = granted_by(bank, details)
+    expect bank.redeem(id, session, "change-payee", details) == "done"
   })
 }
 
