@@ -231,6 +231,30 @@ test "the largest question can be redeemed" {
   })
 }
 
+type NameSize = Int where 1 <= it <= 100
+type NearLimit = Int where 65_400 <= it <= 65_600
+
+test "a question is refused for its size at once, or can be taken all the way" (
+  size: NearLimit,
+  name_size: NameSize,
+) {
+  with_bank(bank => {
+    action = "a".repeat(name_size)
+    define_action(action, `{"strength":1,"kinds":1,"needs_confirmation":true}`)
+    (key, session) = (bank.enroll("ann", "key", "fob"), bank.open("ann", "laptop"))
+    details = details_filling(size, action)
+    question = bank.ask(session, action, details)
+    expect question.status() == if size <= 65_536 { 200 } else { 413 }
+    if size > 65_536 { return }
+
+    elevation = question.text_at("elevation")
+    expect bank.verifier.get("/elevations/{elevation}").json_at("details") == details
+    bank.pass(session, key, "fob", confirms: elevation)
+    expect asked(bank.grant(elevation)) == "allow"
+    expect bank.redeem(elevation, session, action, details) == "done"
+  })
+}
+
 test "an elevation works only for the minute after it's granted" {
   with_bank(bank => {
     (password, session) = (bank.enroll("ann", "password"), bank.open("ann", "laptop"))
