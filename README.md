@@ -61,8 +61,8 @@ call $app POST /elevations/$elevation/redeem '{"session":"'$session'",'$what'}' 
 
 ## The API
 
-Callers send a bearer token, and each route serves one role. Bodies are JSON of up to 64 KiB, and `?`
-marks an optional field. An error is `{"error": code, "message": text}`.
+Callers send a bearer token, and each route serves one role. Bodies are JSON of up to 64 KiB, or 65 KiB
+to redeem, and `?` marks an optional field. An error is `{"error": code, "message": text}`.
 
 | Role | Route | Body, or reply |
 |-|-|-|

@@ -15,10 +15,19 @@ import ./state { Elevation, Intent, State, database }
 const time_to_pass = 10m
 const time_to_use = 1m
 
+// A redemption repeats a question and adds the session's id, so it needs more room.
+const max_question_bytes = 65_536
+const max_redemption_bytes = max_question_bytes + 1_024
+
 pub fn add_routes(edit router: http.Router<Text>) {
-  router.write("POST /sessions/:id/elevations", ask)
+  router.with(http.Options { max_body: max_question_bytes }, group => {
+    group.write("POST /sessions/:id/elevations", ask)
+  })
+
   router.write("POST /elevations/:id/grant", ask_again)
-  router.write("POST /elevations/:id/redeem", redeem)
+  router.with(http.Options { max_body: max_redemption_bytes }, group => {
+    group.write("POST /elevations/:id/redeem", redeem)
+  })
 
   // This only frees the space. `live_elevation` is what ends an elevation on time.
   router.background(() => {

@@ -341,18 +341,21 @@ test "a request that's already on its way is refused once its key is revoked" {
     granted = granted_by(bank)
     issued = admin().post("/keys", `{"name":"shop","role":"app"}`)
 
-    // After a long wait, the server library turns the request away before it reaches the store.
-    (sending, refusal) = each((1s, "key_revoked"), (10s, "unavailable"))
+    // After a long wait, the server library turns the request away before it reaches the store. Its
+    // code depends on whether the route has a larger limit on its body than the server's.
+    (sending, redeem_refusal, ask_refusal) =
+      each((1s, "key_revoked", "key_revoked"), (10s, "bad_key", "unavailable"))
     slow = Bank { ..bank, app: holder_of(issued).with_slow_body(sending) }
-    (outcome, _) = tasks.all(
+    (outcome, answer, _) = tasks.all(
       () => granted.redeem(slow),
+      () => slow.ask(granted.session, "change-payee"),
       () => {
         wait(200ms)
         expect admin().delete("/keys/{issued.text_at("id")}").status() == 204
       },
     )
 
-    expect outcome == refusal
+    expect outcome == redeem_refusal and answer.text_at("error") == ask_refusal
     expect granted.redeem(Bank { ..bank, app: bank.app.with_slow_body(sending) }) == "done"
   })
 }
