@@ -142,6 +142,18 @@ test "a grant expires with its session, if that ends within the minute" {
   })
 }
 
+test "a user isn't promised more time to pass their checks than their session has left" {
+  with_bank(bank => {
+    opened = bank.app.post("/sessions", `{"user":"ann","device":"kiosk","lifetime_seconds":120}`)
+    _ = bank.enroll("ann", "password")
+    question = bank.ask(opened.text_at("id"), "read-profile")
+    for answer in [question, bank.grant(question.text_at("elevation"))] {
+      expect asked(answer) == "password on kiosk"
+      expect answer.text_at("expires_at") == opened.text_at("expires_at")
+    }
+  })
+}
+
 test "a question needs a live session, a defined action and unambiguous details" {
   with_bank(bank => {
     session = bank.open("ann", "laptop")
