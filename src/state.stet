@@ -260,6 +260,20 @@ pub State is saved_state.Stored {
     kept_end_soon = tx.keeps_rule("a grant ends within a minute, and with its session", end_soon)
     proved require kept_end_soon
 
+    wait_briefly = elevations.all_changes(before.elevations, (_, earlier, later) => {
+      elevation = later else return true
+      if elevation.stage is not :pending or earlier?.expires_at == elevation.expires_at {
+        return true
+      }
+
+      before.sessions.get(elevation.intent.session) is some(session)
+        and elevation.expires_at <= min(tx.now + 10m, session.expires_at)
+    })
+
+    kept_wait_briefly =
+      tx.keeps_rule("a question ends within ten minutes, and with its session", wait_briefly)
+    proved require kept_wait_briefly
+
     work_once = elevations.all_changes(before.elevations, (_, earlier, later) => {
       elevation = later else return true
       was = earlier else return elevation.stage is not :used

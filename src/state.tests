@@ -167,6 +167,19 @@ test "a grant ends within a minute, and no later than its session" {
   })
 }
 
+test "a question ends within ten minutes, and no later than its session" {
+  (session_left, question_left, is_in_time) =
+    each((1h, 10m, true), (1h, 10m + 1ms, false), (2m, 2m, true), (2m, 2m + 1ms, false))
+
+  var before = sample()
+  _ = before.sessions.update("s", row => { row.expires_at = now + session_left })
+  pending = before.elevations.get("pending") else panic("it's in the sample")
+  expect is_in_time == is_allowed(:app, before: before, state => {
+    question = Elevation { ..pending, expires_at: now + question_left }
+    state.elevations.put(each("new", "pending"), question)
+  })
+}
+
 test "only a granted elevation is used, and it's never granted again" {
   expect may_move("granted", :used)
   expect not may_move(each("pending", "expired", "unbacked"), :used)
