@@ -32,7 +32,7 @@
   elevations that are granted but unused.
 - A granted elevation is judged as of its grant, so fading doesn't cancel it during its one minute. It
   rests only on the checks that it needed, and is canceled with any of them, even if others would do.
-- A grant's `expires_at` is the end of its session, if that comes before its minute is up.
+- An answer's `expires_at` is the end of its session, if that comes before its time is up.
 - Trust can fade while a user is passing the checks that were named. Asking again then names what's
   still missing. A `deny` ends the elevation.
 - A session keeps only the latest check for each enrollment. A confirmation is one of its checks too.

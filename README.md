@@ -129,7 +129,7 @@ or a limit, either of which fails the request.
 - A check or a confirmation is recorded only if the caller's key verifies that method, with the present
   time and the enrollment's device. While it stands, only another for the same enrollment replaces it.
 - A grant rests on checks of its own session or elevation that meet the whole demand. It ends within a
-  minute, and no later than its session.
+  minute, and no later than its session. A pending elevation ends within ten, and with its session too.
 - While an elevation is on record, what it's for never changes. Once granted it can only become used,
   in time and while backed, and it never becomes usable again.
 - A session keeps its user, and an enrollment its method and its device.
@@ -147,8 +147,8 @@ or a limit, either of which fails the request.
   edit methods and actions, and ask again after only some of the named checks.
 - That passing the named checks is enough, that a grant counts no check that it doesn't need, and that
   a session keeps just the latest check for each enrollment.
-- The ten minutes to pass the checks, the answer about an elevation that's already granted, and that
-  details match however they're spaced, ordered or escaped.
+- That a user gets all of the ten minutes, the answer about an elevation that's already granted, and
+  that details match however they're spaced, ordered or escaped.
 - That a removal route removes what it names, and that an idempotency key replays no `allow`.
 - Signing in, the role that each route needs, and that a revoked key stops a write that's on its way.
 - That a token is shown once and never logged or saved, and that a caller with no key can't tell that

@@ -81,8 +81,8 @@ data Answer is Json { decision: Verdict, elevation: Text?, expires_at: Moment?, 
 fn ask(app: App, request: Request, id: Str, question: Question) -> Response {
   intent = intent_of(id, question.action, question.details)
   database.write(request, afresh(app), (state, tx) => {
-    elevation_id = tx.new_id()
-    elevation = Elevation { intent, stage: :pending, expires_at: tx.now + time_to_pass }
+    expires_at = min(tx.now + time_to_pass, sessions.live_session(state, id, tx.now).expires_at)
+    (elevation_id, elevation) = (tx.new_id(), Elevation { intent, stage: :pending, expires_at })
     state.elevations.insert(elevation_id, elevation)
     http.json_of(200, answer(edit state, elevation_id, elevation, tx.now))
   })

@@ -104,7 +104,9 @@ test "a user has ten minutes to pass their checks" {
   with_bank(bank => {
     (password, session) = (bank.enroll("ann", "password"), bank.open("ann", "laptop"))
     elevation = bank.ask(session, "read-profile").text_at("elevation")
-    wait(10m)
+    wait(9m + 59s)
+    expect asked(bank.grant(elevation)) == "password on laptop"
+    wait(1s)
     bank.pass(session, password, "laptop")
     expect bank.grant(elevation).text_at("error") == "no_elevation"
   })
