@@ -21,6 +21,32 @@ test "a session's trust fades, and a new check renews it" {
   })
 }
 
+test "typing a password on another device doesn't cost a session the trust that it had" {
+  with_bank(bank => {
+    define_action("close", `{"strength":90,"kinds":2,"needs_confirmation":false}`)
+    (first, second) = each(("laptop", "phone"), ("phone", "laptop"))
+    (password, key) = (bank.enroll("ann", "password"), bank.enroll("ann", "key", second))
+    session = bank.open("ann", "laptop")
+    bank.pass(session, password, first)
+    bank.pass(session, key, second)
+    expect asked(bank.ask(session, "close")) == "allow"
+
+    bank.pass(session, password, second)
+    expect asked(bank.ask(session, "close")) == "allow"
+  })
+}
+
+test "confirming with a password on another device doesn't undo its first confirmation" {
+  with_bank(bank => {
+    (password, totp) = (bank.enroll("ann", "password"), bank.enroll("ann", "totp", "phone"))
+    session = bank.open("ann", "laptop")
+    bank.pass(session, totp, "phone")
+    elevation = bank.ask(session, "pay").text_at("elevation")
+    for device in ["laptop", "phone"] { bank.pass(session, password, device, confirms: elevation) }
+    expect asked(bank.grant(elevation)) == "allow"
+  })
+}
+
 test "a report has to come from the method's verifier, about that user's enrollment and device" {
   with_bank(bank => {
     (totp, session) = (bank.enroll("ann", "totp", "phone"), bank.open("ann", "laptop"))
