@@ -109,7 +109,14 @@ fn Model.use_of(self, check: Passed, want: Want, time: Int) -> Use? {
   }
 }
 
-// A question can count each enrollment's latest check, its latest confirmation, or a new check.
+// The latest of these checks on the session's own device, and the latest on any other.
+fn Session.latest_of(self, checks: [Passed]) -> List<Passed> {
+  [true, false].filter_map(is_own => {
+    copy try checks.last_where(check => (check.device == @device) == is_own)
+  })
+}
+
+// A question can count each enrollment's latest checks, its latest confirmations, or a new check.
 fn Model.uses(self, session: Session, question: Question) -> List<Use> {
   var uses = List<Use>()
   for Enrolled { id, user, method, device } in @enrolled {
@@ -125,8 +132,9 @@ fn Model.uses(self, session: Session, question: Question) -> List<Use> {
     })
 
     passed = session.passed.filter(check => check.enrollment == id)
-    for check in [passed.last(), passed.last_where(check => check.confirms == question.id)] {
-      uses.push_unique(@use_of(check else continue, question.want, @seconds) else continue)
+    confirmed = passed.filter(check => check.confirms == question.id)
+    for check in session.latest_of(passed) + session.latest_of(confirmed) {
+      uses.push_unique(@use_of(check, question.want, @seconds) else continue)
     }
   }
 
@@ -394,12 +402,11 @@ fn Model.take_step(edit self, number: Int, step: Step) {
   }
 }
 
-// What each enrollment's latest check in a session is worth, unless it has been canceled.
+// What each enrollment's latest checks in a session are worth, unless they have been canceled.
 fn Model.worths(self, session: Session) -> List<Int> {
-  @enrolled.filter_map(row => {
-    check = try session.passed.last_where(check => check.enrollment == row.id)
-    (try @way_behind(check)).worth(@seconds - check.at)
-  })
+  @enrolled
+    .flat_map(row => session.latest_of(session.passed.filter(check => check.enrollment == row.id)))
+    .filter_map(check => (try @way_behind(check)).worth(@seconds - check.at))
 }
 
 test "the server agrees with the model" (first: [(Pick, Pick?); 8], steps: [Step; 80]) {

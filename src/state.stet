@@ -120,11 +120,14 @@ fn State.is_fair_report(self, user: Str, check: Check, sender: Str, now: Moment)
     and check.passed_at == now
 }
 
-// Whether every enrollment that had a standing check among `earlier` has one among `later`.
-fn State.keeps_checks(self, user: Str, earlier: [Check], later: [Check]) -> Bool {
+// Whether each standing check among `earlier` has one among `later` with its enrollment and its
+// device. One that was made away from the session's device may give way to another that was too.
+fn State.keeps_checks(self, session: Session, earlier: [Check], later: [Check]) -> Bool {
   earlier.all(check => {
-    later.any(other => other.enrollment == check.enrollment)
-      or evidence.method_behind(self, user, check) is none
+    later.any(other => {
+      are_both_away = check.device != session.device and other.device != session.device
+      other.enrollment == check.enrollment and (other.device == check.device or are_both_away)
+    }) or evidence.method_behind(self, session.user, check) is none
   })
 }
 
@@ -215,13 +218,13 @@ pub State is saved_state.Stored {
     are_kept = sessions.all_changes(before.sessions, (_, earlier, later) => {
       was = earlier else return true
       session = later else return true
-      after.keeps_checks(was.user, was.checks, session.checks)
+      after.keeps_checks(was, was.checks, session.checks)
     })
       and elevations.all_changes(before.elevations, (_, earlier, later) => {
         was = earlier else return true
         elevation = later else return true
         session = before.sessions.get(was.intent.session) else return true
-        after.keeps_checks(session.user, was.confirmations, elevation.confirmations)
+        after.keeps_checks(session, was.confirmations, elevation.confirmations)
       })
 
     kept_are_kept =

@@ -145,6 +145,29 @@ test "a check or a confirmation is dropped only for a later one, or once it's ca
   })
 }
 
+test "a check on the session's device and one away from it don't stand in for each other" {
+  (first, second, may_replace) = each(
+    ("laptop", "laptop", true),
+    ("laptop", "phone", false),
+    ("phone", "laptop", false),
+    ("phone", "tablet", true),
+  )
+
+  (earlier, later) = (Check { ..passed, device: first }, Check { ..fresh, device: second })
+  var before = sample()
+  before.enrollments.put(("ann", "e"), Enrollment { ..totp, device: none })
+  _ = before.sessions.update("s", row => { row.checks = [earlier] })
+  _ = before.elevations.update("pending", row => { row.confirmations = [earlier] })
+
+  expect may_replace == is_allowed(:verifier, before: before, state => {
+    _ = state.sessions.update("s", row => { row.checks = [later] })
+  })
+
+  expect may_replace == is_allowed(:verifier, before: before, state => {
+    _ = state.elevations.update("pending", row => { row.confirmations = [later] })
+  })
+}
+
 test "a grant needs enough checks, which were really passed, judged at the present time" {
   expect may_move("pending", :granted(at: now, basis: [passed]))
   expect not may_move("pending", :granted(at: now, basis: []))
