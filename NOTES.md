@@ -18,9 +18,9 @@
 1. Nothing is allowed in my name on less proof than the action demands, or on proof that has gone stale.
 2. Two checks that I made through one device never count as two.
 3. I'm never asked for more bother than the action needs, nor turned away when my methods would do.
-   There's one limit. A method with no device, such as a password, is asked for only on my session's
-   device, since the service can't tell which others have a keyboard. So I can be denied, or asked for
-   more, where typing it on another device would have done. Once it's reported there, it counts there.
+   There's a limit for a method with no device, such as a password. It's asked for only on my session's
+   device, so I can be denied, or asked for more, where typing it on another would have done. Once
+   it's reported there, it counts there, until I type it on a third.
 4. My elevation works once, and only for my session, that action and exactly those details.
 5. Once a method is removed, nothing that was proved with it works, even if it's added again.
 6. Only an administrator sets the policy, and only a verifier of a method can say that I passed it.
@@ -35,7 +35,8 @@
 - An answer's `expires_at` is the end of its session, if that comes before its time is up.
 - Trust can fade while a user is passing the checks that were named. Asking again then names what's
   still missing. A `deny` ends the elevation.
-- A session keeps only the latest check for each enrollment. A confirmation is one of its checks too.
+- For each enrollment, a session keeps the latest check on its own device and the latest on any other,
+  and an elevation keeps its confirmations in the same way. A confirmation is a session's check too.
 - A check's time is when it was reported. It's worth nothing while the clock is set back before that.
 - Details match whatever their members' order, spacing or escapes, but `1` and `1.0` differ. A
   mismatch doesn't use the elevation up.

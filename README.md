@@ -127,7 +127,8 @@ or a limit, either of which fails the request.
 
 **Proved for every route and job,** and checked on every write as well
 - A check or a confirmation is recorded only if the caller's key verifies that method, with the present
-  time and the enrollment's device. While it stands, only another for the same enrollment replaces it.
+  time and the enrollment's device. While it stands, only another for the same enrollment replaces it:
+  one from the session's device if it was made there, and otherwise one from elsewhere.
 - A grant rests on checks of its own session or elevation that meet the whole demand. It ends within a
   minute, and no later than its session. A pending elevation ends within ten, and with its session too.
 - While an elevation is on record, what it's for never changes. Once granted it can only become used,
@@ -146,7 +147,7 @@ or a limit, either of which fails the request.
   with a plain model over generated histories of two users and three sessions, which also revoke keys,
   edit methods and actions, and ask again after only some of the named checks.
 - That passing the named checks is enough, that a grant counts no check that it doesn't need, and that
-  a session keeps just the latest check for each enrollment.
+  a session keeps at most two checks for each enrollment.
 - That a user gets all of the ten minutes, the answer about an elevation that's already granted, and
   that details match however they're spaced, ordered or escaped.
 - That a removal route removes what it names, and that an idempotency key replays no `allow`.

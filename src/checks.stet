@@ -96,11 +96,11 @@ fn save_check(edit state: State, id: Str, sent: Report, verifier: Str, now: Mome
       fail error.conflict("That elevation is for another session.", code: "mismatch")
     }
 
-    record(edit elevation.confirmations, check, state, session.user)
+    record(edit elevation.confirmations, check, state, session.user, session.device)
     state.elevations.put(elevation_id, elevation)
   }
 
-  record(edit session.checks, check, state, session.user)
+  record(edit session.checks, check, state, session.user, session.device)
   state.sessions.put(id, session)
 }
 
@@ -121,10 +121,14 @@ spec fn is_acceptable(state: State, id: Str, sent: Report, verifier: Str, now: M
     }
 }
 
-// Keeps only the latest check for each enrollment that still stands, so the list stays short.
-fn record(edit checks: List<Check>, latest: Check, state: State, user: Str) {
+// For each enrollment that still stands, keeps the latest check on the session's device and the
+// latest on any other, since either may be the one that's independent of the rest. Keeping one for
+// every device would leave the planner's work without a limit.
+fn record(edit checks: List<Check>, latest: Check, state: State, user: Str, session_device: Str) {
   checks.retain(check => {
-    check.enrollment != latest.enrollment and evidence.method_behind(state, user, check) is not none
+    is_replaced = check.enrollment == latest.enrollment
+      and (check.device == session_device) == (latest.device == session_device)
+    not is_replaced and evidence.method_behind(state, user, check) is not none
   })
 
   checks.push(latest)

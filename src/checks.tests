@@ -36,6 +36,19 @@ test "typing a password on another device doesn't cost a session the trust that 
   })
 }
 
+test "a session keeps two checks of a password at most, and counts one" {
+  with_bank(bank => {
+    define_action("close", `{"strength":31,"kinds":1,"needs_confirmation":false}`)
+    (password, session) = (bank.enroll("ann", "password"), bank.open("ann", "laptop"))
+    for device in ["phone", "laptop", "tablet", "laptop"] { bank.pass(session, password, device) }
+    shown = bank.app.get("/sessions/{session}")
+    expect shown.int_at("checks.size") == 2
+    expect (shown.text_at("checks.0.device"), shown.text_at("checks.1.device"))
+      == ("tablet", "laptop")
+    expect asked(bank.ask(session, "close")) == "deny"
+  })
+}
+
 test "confirming with a password on another device doesn't undo its first confirmation" {
   with_bank(bank => {
     (password, totp) = (bank.enroll("ann", "password"), bank.enroll("ann", "totp", "phone"))

@@ -287,7 +287,7 @@ pub spec fn Case.is_met_by(self, state: State, checks: [Check]) -> Bool {
     and (not @demand.needs_confirmation or checks.any(check => @confirmations.has(check)))
 }
 
-// A password can be on record twice: as a confirmation, and from later on another device.
+// A password can be on record more than once, from different devices.
 spec fn are_separate(checks: [Check]) -> Bool {
   every j in 0..checks.size {
     every i in 0..j {

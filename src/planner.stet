@@ -101,7 +101,7 @@ pub fn easiest(offers: [Factor], demand: Demand) -> List<Factor>? {
 }
 
 // The same, among the combinations that add some of `offers` to `chosen`.
-// allow(deep-input): it goes one level deep for each offer, and an enrollment gives three at most.
+// allow(deep-input): it goes one level deep for each offer, and an enrollment gives five at most.
 fn easiest_with(offers: [Factor], chosen: [Factor], demand: Demand) -> List<Factor>? {
   proved require are_independent(chosen)
   claim terminates

@@ -25,7 +25,7 @@ pub ApiKeyIndexes is store.Indexes<Text, ApiKey> {
 // password can.
 pub data Enrollment { method: Name, method_id: Text, device: Name? }
 
-// The planner compares every combination, and each enrollment triples their number.
+// The planner compares every combination, and each enrollment multiplies their number.
 pub const max_enrollments = 8
 
 // A check that a user passed. `verifier` is the id of the key that reported it.

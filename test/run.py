@@ -41,46 +41,60 @@ def longest_name(prefix):
     return prefix.rjust(100, "a")
 
 
+def grant_largest(app, verifier, methods, loose):
+    """Earns an elevation for a user with eight enrollments, of which `loose` have no device.
+
+    Each can be counted as a confirmation, counted as a later check, asked for again or left out.
+    One with no device has those checks twice over, so three of them give the planner most to do.
+    """
+    user, laptop = str(loose) * 200, longest_name("laptop")
+    session = must(201, app, "POST", "/sessions", {"user": user, "device": laptop})["id"]
+    reports = []
+    for i, name in enumerate(methods):
+        device = longest_name(f"device{i}")
+        enrollment = {"method": name, "device": None if i < loose else device}
+        enrolled = must(201, app, "POST", f"/users/{user}/enrollments", enrollment)["id"]
+        for used in [device, laptop] if i < loose else [device]:
+            reports.append({"enrollment": enrolled, "device": used})
+
+    askable = 8 - max(loose - 1, 0)  # Only one of them can be asked for on the laptop.
+    demand = {"strength": 100 * askable, "kinds": 3, "needs_confirmation": True}
+    must(201, ADMIN, "PUT", f"/actions/pay{loose}", demand)
+    details = {f"{i:04}": i for i in range(4500)}  # nearly 64 KiB
+    question = {"action": f"pay{loose}", "details": details}
+    answer = must(200, app, "POST", f"/sessions/{session}/elevations", question)
+    elevation = f"/elevations/{answer['elevation']}"
+    assert len(answer["checks"]) == askable
+    assert must(200, verifier, "GET", elevation)["details"] == details
+
+    for extra in [{"confirms": answer["elevation"]}, {}]:
+        time.sleep(0.01)
+        for report in reports:
+            must(204, verifier, "POST", f"/sessions/{session}/checks", {**report, **extra})
+
+    began = time.monotonic()
+    assert must(200, app, "POST", f"{elevation}/grant")["decision"] == "allow"
+    print(f"with {loose} loose, the decision took {(time.monotonic() - began) * 1000:.0f} ms")
+    return elevation, {"session": session, **question}
+
+
 server = start()
 try:
-    # The planner's largest job: eight enrollments, each of which can be counted as a confirmation,
-    # counted as a later check, asked for again or left out.
     methods = [longest_name(f"method{i}") for i in range(8)]
     for i, name in enumerate(methods):
         kind = ["knowledge", "possession", "inherence"][i % 3]
         method = {"kind": kind, "strength": 100, "nuisance": 100, "shelf_life_seconds": 31622400}
         must(201, ADMIN, "PUT", f"/methods/{name}", method)
 
-    demand = {"strength": 800, "kinds": 3, "needs_confirmation": True}
-    must(201, ADMIN, "PUT", "/actions/pay", demand)
     app = must(201, ADMIN, "POST", "/keys", {"name": "app", "role": "app"})["token"]
     key = {"name": "verifier", "role": "verifier", "methods": methods}
     verifier = must(201, ADMIN, "POST", "/keys", key)["token"]
 
-    user = "u" * 200
-    session = must(201, app, "POST", "/sessions", {"user": user, "device": "laptop"})["id"]
-    for i, name in enumerate(methods):
-        enrollment = {"method": name, "device": longest_name(f"device{i}")}
-        must(201, app, "POST", f"/users/{user}/enrollments", enrollment)
-
-    question = {"action": "pay", "details": {f"{i:04}": i for i in range(4500)}}  # nearly 64 KiB
-    answer = must(200, app, "POST", f"/sessions/{session}/elevations", question)
-    elevation = f"/elevations/{answer['elevation']}"
-    assert len(answer["checks"]) == 8
-    assert must(200, verifier, "GET", elevation)["details"] == question["details"]
-
-    for extra in [{"confirms": answer["elevation"]}, {}]:
-        time.sleep(0.01)
-        for check in answer["checks"]:
-            report = {"enrollment": check["enrollment"], "device": check["device"], **extra}
-            must(204, verifier, "POST", f"/sessions/{session}/checks", report)
-
-    began = time.monotonic()
-    assert must(200, app, "POST", f"{elevation}/grant")["decision"] == "allow"
-    print(f"the largest decision took {(time.monotonic() - began) * 1000:.0f} ms")
+    grant_largest(app, verifier, methods, loose=3)
+    elevation, redemption = grant_largest(app, verifier, methods, loose=0)
 
     # Sixteen connections race to use the elevation.
-    redeem = (app, "POST", f"{elevation}/redeem", {"session": session, **question})
+    redeem = (app, "POST", f"{elevation}/redeem", redemption)
     with ThreadPoolExecutor(16) as pool:
         statuses = sorted(pool.map(lambda _: call(*redeem)[0], range(16)))
     assert statuses == [204] + [409] * 15, statuses
