@@ -286,6 +286,17 @@ test "an elevation works only for the minute after it's granted" {
   })
 }
 
+test "setting the clock back doesn't keep a grant usable" {
+  with_bank(bank => {
+    granted = granted_by(bank)
+    move_clock(-1h)
+    wait(each(0s, 2m, 59m))
+    expect bank.worths(granted.session) == [0, 0]
+    expect granted.redeem(bank) == "canceled"
+    expect bank.grant(granted.id).text_at("error") == "canceled"
+  })
+}
+
 test "a removal cancels an elevation that has already been granted" {
   with_bank(bank => {
     granted = granted_by(bank)
