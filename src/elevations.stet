@@ -126,7 +126,8 @@ fn answer(edit state: State, id: Str, elevation: Elevation, now: Moment) -> Answ
   // An app that's told "allow" has an elevation that it can redeem.
   claim if succeeds and result.decision is :allow {
     state.elevations.row(id) is some(granted)
-      and now < granted.expires_at
+      and granted.stage is :granted(at, _)
+      and at <= now < granted.expires_at
       and evidence.is_well_founded(state, granted)
   }
 
@@ -195,7 +196,8 @@ fn use_up(edit state: State, id: Str, intent: Intent, now: Moment) {
   claim succeeds
     == ((old state).elevations.row(id) is some(was)
       and was.intent == intent
-      and now < was.expires_at
+      and was.stage is :granted(at, _)
+      and at <= now < was.expires_at
       and (old state).sessions.row(intent.session) is some(session)
       and now < session.expires_at
       and evidence.is_backed(old state, was))

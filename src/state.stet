@@ -283,7 +283,8 @@ pub State is saved_state.Stored {
       if was.stage is :pending { return elevation.stage is not :used }
       was == elevation
         or (elevation.stage is :used
-          and tx.now < was.expires_at
+          and was.stage is :granted(at, _)
+          and at <= tx.now < was.expires_at
           and evidence.is_backed(before, was))
     })
 

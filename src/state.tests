@@ -24,6 +24,8 @@ fn sample() -> State {
   granted = Elevation { intent, stage: :granted(at: now, basis: [passed]), expires_at: now + 1m }
   state.elevations.put("granted", granted)
   state.elevations.put("expired", Elevation { ..granted, expires_at: now })
+  early = Elevation { ..granted, stage: :granted(at: now + 1ms, basis: [passed]) }
+  state.elevations.put("early", early)
   state.elevations.put("unbacked", Elevation { ..granted, stage: :granted(at: now, basis: []) })
   state.elevations.put("pending", Elevation { ..granted, stage: :pending })
   state.elevations.put("used", Elevation { ..granted, stage: :used })
@@ -205,7 +207,7 @@ test "a question ends within ten minutes, and no later than its session" {
 
 test "only a granted elevation is used, and it's never granted again" {
   expect may_move("granted", :used)
-  expect not may_move(each("pending", "expired", "unbacked"), :used)
+  expect not may_move(each("pending", "early", "expired", "unbacked"), :used)
   expect not may_move("granted", :pending) and not may_move("used", :pending)
   expect not may_move("used", :granted(at: now, basis: [passed]))
 }
