@@ -37,7 +37,8 @@
   still missing. A `deny` ends the elevation.
 - For each enrollment, a session keeps the latest check on its own device and the latest on any other,
   and an elevation keeps its confirmations in the same way. A confirmation is a session's check too.
-- A check's time is when it was reported. It's worth nothing while the clock is set back before that.
+- A check's time is when it was reported. It's worth nothing while the clock is set back before that,
+  and a grant is refused as `canceled` in the same way.
 - Details match whatever their members' order, spacing or escapes, but `1` and `1.0` differ. A
   mismatch doesn't use the elevation up.
 - Asking, granting and redeeming ignore `idempotency-key`. If the reply to a redemption is lost, the

@@ -96,7 +96,7 @@ fn ask_again(app: App, request: Request, id: Str) -> Response {
     }
 
     // The app may have missed the reply that granted it.
-    require_usable(state, elevation)
+    require_usable(state, elevation, tx.now)
     http.json_of(200, allowed(id, elevation))
   })
 }
@@ -216,16 +216,19 @@ fn use_up(edit state: State, id: Str, intent: Intent, now: Moment) {
     fail error.conflict("This elevation is for something else.", code: "mismatch")
   }
 
-  require_usable(state, elevation)
+  require_usable(state, elevation, now)
   elevation.stage = :used
   state.elevations.put(id, elevation)
 }
 
-fn require_usable(state: State, elevation: Elevation) {
+fn require_usable(state: State, elevation: Elevation, now: Moment) {
   match elevation.stage {
     :pending => fail error.conflict("This elevation hasn't been granted.", code: "not_granted")
     :used => fail error.conflict("This elevation has been used.", code: "already_used")
-    :granted(_, _) => {}
+    :granted(at, _) => if now < at {
+      // As with a check, its real age is then unknown.
+      fail error.conflict("The clock has been set back to before this grant.", code: "canceled")
+    }
   }
 
   if not evidence.is_backed(state, elevation) {
