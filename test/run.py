@@ -5,10 +5,12 @@ It runs in an empty folder, with the program's path in PROGRAM and a free port i
 """
 import http.client
 import json
+import multiprocessing
 import os
 import subprocess
 import time
 from concurrent.futures import ThreadPoolExecutor
+from contextlib import closing
 
 ADMIN = "the-administrators-token"
 
@@ -20,14 +22,21 @@ def start():
     return server
 
 
-def call(token, method, path, body=None):
+def connect():
+    return closing(http.client.HTTPConnection("127.0.0.1", int(os.environ["PORT"]), timeout=60))
+
+
+def call(*request):
+    with connect() as connection:
+        return call_on(connection, *request)
+
+
+def call_on(connection, token, method, path, body=None):
     """Returns the reply's status and its JSON."""
-    connection = http.client.HTTPConnection("127.0.0.1", int(os.environ["PORT"]), timeout=60)
     headers = {"authorization": f"Bearer {token}", "content-type": "application/json"}
     connection.request(method, path, None if body is None else json.dumps(body), headers)
     reply = connection.getresponse()
     text = reply.read()
-    connection.close()
     return reply.status, json.loads(text) if text else None
 
 
@@ -78,6 +87,34 @@ def grant_largest(app, verifier, methods, loose):
     return elevation, {"session": session, **question}
 
 
+def repeat_for(seconds, request):
+    """Returns every worth that the replies showed."""
+    worths, deadline = set(), time.monotonic() + seconds
+    with connect() as connection:
+        while time.monotonic() < deadline:
+            status, body = call_on(connection, *request)
+            assert status == (200 if request[1] == "GET" else 204), (status, body)
+            worths.update(check["worth"] for check in (body["checks"] if body else []))
+    return worths
+
+
+def read_while_reporting(app, verifier, method):
+    """A check shows its full worth even if it's reported on another core in the middle of a read.
+
+    A simulation doesn't switch tasks there, so this crowds the cores until the system does.
+    """
+    session = must(201, app, "POST", "/sessions", {"user": "ann", "device": "laptop"})["id"]
+    enrolled = must(201, app, "POST", "/users/ann/enrollments", {"method": method})["id"]
+    check = {"enrollment": enrolled, "device": "laptop"}
+    report = (verifier, "POST", f"/sessions/{session}/checks", check)
+    must(204, *report)
+
+    requests = [report] * 4 + [(app, "GET", f"/sessions/{session}")] * 12
+    with multiprocessing.get_context("fork").Pool(len(requests)) as pool:
+        seen = pool.starmap(repeat_for, [(10, request) for request in requests], chunksize=1)
+    assert set().union(*seen) == {100}, seen
+
+
 server = start()
 try:
     methods = [longest_name(f"method{i}") for i in range(8)]
@@ -90,6 +127,7 @@ try:
     key = {"name": "verifier", "role": "verifier", "methods": methods}
     verifier = must(201, ADMIN, "POST", "/keys", key)["token"]
 
+    read_while_reporting(app, verifier, methods[0])
     grant_largest(app, verifier, methods, loose=3)
     elevation, redemption = grant_largest(app, verifier, methods, loose=0)
 
