@@ -3,6 +3,7 @@
 import error
 import json { Json, RawJson }
 import server/http { Request, Response }
+import server/saved_state
 import server/verbs { Verbs }
 import ./access { Verifier }
 import ./elevations
@@ -20,6 +21,9 @@ data IntentReply is Json { session: Text, user: Text, action: Text, details: Raw
 
 // A verifier reads the details from here, so that the user sees just what will be granted.
 fn show_intent(_: Verifier, request: Request, id: Str) -> IntentReply {
+  // The data comes before the time, so nothing in it can seem to be from the future.
+  claim before Clock.now() { saved_state.Database.state called }
+
   now = Clock.now()
   database.read(request, state => {
     intent = pending_elevation(state, id, now).intent

@@ -3,6 +3,7 @@ import error
 import json { Json }
 import server/http { Request, Response }
 import server/jobs
+import server/saved_state
 import server/verbs { Verbs }
 import ./access { App }
 import ./evidence
@@ -71,6 +72,9 @@ fn open(app: App, request: Request, new: NewSession) -> Response {
 }
 
 fn show(_: App, request: Request, id: Str) -> SessionReply {
+  // The data comes before the time, so nothing in it can seem to be from the future.
+  claim before Clock.now() { saved_state.Database.state called }
+
   now = Clock.now()
   database.read(request, state => reply_for(state, id, live_session(state, id, now), now))
 }
