@@ -20,20 +20,19 @@ pub fn add_routes(edit router: http.Router<Text>) {
 data IntentReply is Json { session: Text, user: Text, action: Text, details: RawJson }
 
 // A verifier reads the details from here, so that the user sees just what will be granted.
-fn show_intent(_: Verifier, request: Request, id: Str) -> IntentReply {
+fn show_intent(_: Verifier, id: Str) -> IntentReply {
   // The data comes before the time, so nothing in it can seem to be from the future.
   claim before Clock.now() { saved_state.Database.state called }
 
+  state = database.state()
   now = Clock.now()
-  database.read(request, state => {
-    intent = pending_elevation(state, id, now).intent
-    IntentReply {
-      session: intent.session,
-      user: sessions.live_session(state, intent.session, now).user,
-      action: intent.action,
-      details: RawJson.read_json(intent.details) else panic("saved details are JSON"),
-    }
-  })
+  intent = pending_elevation(state, id, now).intent
+  IntentReply {
+    session: intent.session,
+    user: sessions.live_session(state, intent.session, now).user,
+    action: intent.action,
+    details: RawJson.read_json(intent.details) else panic("saved details are JSON"),
+  }
 }
 
 fn pending_elevation(state: State, id: Str, now: Moment) -> Elevation {

@@ -71,12 +71,13 @@ fn open(app: App, request: Request, new: NewSession) -> Response {
   })
 }
 
-fn show(_: App, request: Request, id: Str) -> SessionReply {
+fn show(_: App, id: Str) -> SessionReply {
   // The data comes before the time, so nothing in it can seem to be from the future.
   claim before Clock.now() { saved_state.Database.state called }
 
+  state = database.state()
   now = Clock.now()
-  database.read(request, state => reply_for(state, id, live_session(state, id, now), now))
+  reply_for(state, id, live_session(state, id, now), now)
 }
 
 fn end(app: App, request: Request, id: Str) -> Response {
