@@ -13,6 +13,25 @@
 - **Who removes "a method"?** An administrator can remove it for everyone, and an app can remove one
   user's enrollment. Both cancel trust.
 - **How many are "few"?** A user has at most 8 enrollments, so every combination can be compared.
+- **May the service ask for a password on another device?** It doesn't, since it can't tell which have
+  a keyboard. So a user with a password and a laptop's passkey is denied two kinds on that laptop. The
+  alternative is for an app to list the devices that a password can be typed on.
+- **Is the machine's clock trusted?** Yes. Setting it back makes faded checks young again, and lengthens
+  sessions and pending elevations. A check or a grant that it's set back before counts again when the
+  clock gets there. The alternative is to end every session when the clock is seen to go back.
+- **May an edit add trust to a check that was already passed?** It does. A longer shelf life revives a
+  check that had run out, and a new strength or kind applies to old checks. The alternative is to count
+  the lesser of the method as it was and as it is.
+- **Does a verifier's key outlast its method?** Yes, since it lists methods by name. If a method is
+  removed and defined again, its old verifiers can report new checks until their keys are revoked. The
+  alternative is to tie a key to the definitions that it was issued for.
+- **Which verifiers may see an elevation's details?** Any that has its id, which can't be guessed. The
+  alternative is only those that verify one of the user's methods.
+- **Does one method on two devices count twice?** Yes, if it's enrolled twice, as two security keys
+  would be. So an app shouldn't enroll one password both with a device and without.
+- **How much may an app store or ask?** There's no quota. Each question holds up to 64 KiB for ten
+  minutes, and once memory is full every app gets 507, though removals still work. Decisions take
+  turns with all other writes. The alternative is a limit for each session or key.
 
 ## Rules that must always hold
 1. Nothing is allowed in my name on less proof than the action demands, or on proof that has gone stale.
@@ -29,7 +48,7 @@
 - Revoking a verifier's key cancels the checks that it reported, so rotating one makes users prove
   themselves again.
 - An edit to a method or an action applies at once, to checks that were already passed and to
-  elevations that are granted but unused.
+  elevations that are granted but unused. Undoing the edit makes such an elevation usable again.
 - A granted elevation is judged as of its grant, so fading doesn't cancel it during its one minute. It
   rests only on the checks that it needed, and is canceled with any of them, even if others would do.
 - An answer's `expires_at` is the end of its session, if that comes before its time is up.
@@ -45,5 +64,6 @@
   retry gets `already_used`, and the app has to ask again. Other writes honor the header.
 - A user can't be enrolled twice in one method on one device.
 - Names of methods, actions, keys and devices are 1 to 100 of `a-z 0-9 . _ : -`, and start with a letter
-  or a digit. A user's id is 1 to 200 bytes with no slash, and is compared exactly.
+  or a digit. A user's id is 1 to 200 bytes with no slash, and is compared exactly. One that
+  can't go in a path (`.`, `..`, or with a control character) can have a session but can't be enrolled.
 - The service is for one organization: every app's key reaches every user and session.

@@ -57,7 +57,8 @@ call $app POST /elevations/$elevation/redeem '{"session":"'$session'",'$what'}' 
   them. Checks that have been passed are free.
 - An enrollment with no `device`, such as a password, is asked for on the session's device, and
   counts on whichever the verifier reports.
-- A user has ten minutes to pass the checks, and the app then has one minute to redeem.
+- A user has ten minutes to pass the checks, and the app then has one minute to redeem. Both end
+  with the session.
 
 ## The API
 
@@ -102,11 +103,12 @@ and an app has to guard enrolling a method as the sensitive action that it is.
 
 The proofs take the store and Stet's other libraries at their word. They start from a request that
 has been read and signed in, and stop before its reply is written as JSON. They don't rule out a panic
-or a limit, either of which fails the request.
+or a limit, either of which fails the request. Every age and deadline is by the machine's clock, so
+setting that back can make a faded check count again (NOTES.md).
 
 **Proved of the functions that the routes call**
 - A check is worth its full strength for half of its shelf life, and then falls in a straight line to
-  nothing, rounded down. It never gains by waiting.
+  nothing, rounded down. From the time of its report on, it never gains by waiting.
 - A decision weighs every standing check of the session and the elevation, and a new check with each
   of the user's live enrollments, and nothing else. One with no device is weighed as a new check only
   on the session's device, so the next three points say nothing of typing a password elsewhere.
@@ -118,12 +120,13 @@ or a limit, either of which fails the request.
   one device.
 - A question about a live session and a defined action is always answered, with that decision and the
   elevation's real id and expiry. One that's allowed can be redeemed at that moment.
-- Redeeming succeeds just when it's for the elevation's own session, action and details, in time, and
-  the counted checks still stand and meet today's demand as of the grant. It marks the elevation as
-  used, and a used one is refused. Details that differ as JSON never match.
+- Redeeming succeeds just when it's for the elevation's own session, action and details, between its
+  grant and its expiry, and the counted checks still stand and meet today's demand as of the grant. It
+  marks the elevation as used, and a used one is refused. Details that differ as JSON never match.
 - A report is accepted just when it comes from a verifier of that method, about a live session and
   enrollment, on the enrollment's device, and confirms nothing but a pending elevation of that
   session. It goes on record for that session and that elevation, and no others.
+- Showing a session or an elevation takes the saved data before it reads the clock.
 
 **Proved for every route and job,** and checked on every write as well
 - A check or a confirmation is recorded only if the caller's key verifies that method, with the present
@@ -132,7 +135,7 @@ or a limit, either of which fails the request.
 - A grant rests on checks of its own session or elevation that meet the whole demand. It ends within a
   minute, and no later than its session. A pending elevation ends within ten, and with its session too.
 - While an elevation is on record, what it's for never changes. Once granted it can only become used,
-  in time and while backed, and it never becomes usable again.
+  between its grant and its expiry and while backed, and then it stays used.
 - A session keeps its user, and an enrollment its method and its device.
 - The id of a removed method, enrollment or key never comes back. From that it's proved that a canceled
   check never counts again, whatever is added later. That the store's next id is greater than every
@@ -150,6 +153,7 @@ or a limit, either of which fails the request.
   a session keeps at most two checks for each enrollment.
 - That a user gets all of the ten minutes, the answer about an elevation that's already granted, and
   that details match however they're spaced, ordered or escaped.
+- That the largest question can be redeemed, and that a check shows its worth while others are reported.
 - That a removal route removes what it names, and that an idempotency key replays no `allow`.
 - Signing in, the role that each route needs, and that a revoked key stops a write that's on its way.
 - That a token is shown once and never logged or saved, and that a caller with no key can't tell that
