@@ -41,7 +41,8 @@
    device, so I can be denied, or asked for more, where typing it on another would have done. Once
    it's reported there, it counts there, until I type it on a third.
 4. My elevation works once, and only for my session, that action and exactly those details.
-5. Once a method is removed, nothing that was proved with it works, even if it's added again.
+5. Once a method is removed, nothing that was proved with it works, and no key that was issued before
+   then can vouch for it, even if it's defined again.
 6. Only an administrator sets the policy, and only a verifier of a method can say that I passed it.
 
 ## Other rules that a user would notice

@@ -56,7 +56,7 @@ type Step =
   | redeem(question: Pick, is_from_elsewhere: Bool)
 
 data Enrolled { id: Text, user: Text, method: Int, device: Text? }
-data Key { id: Text, client: TestClient }
+data Key { id: Text, client: TestClient, methods: List<Text> }
 data Passed { enrollment: Text, device: Text, at: Int, key: Text, confirms: Text? }
 data Session { id: Text, user: Text, device: Text, passed: List<Passed> = [] }
 
@@ -78,7 +78,7 @@ data Question {
 
 type Model {
   bank: Bank,
-  keys: List<Key>,
+  keys: List<Key>,  // Reports are made with the first two.
   sessions: List<Session>,
   defined: List<Way> = copy ways,
   enrolled: List<Enrolled> = [],
@@ -195,7 +195,19 @@ fn Model.judge(self, session: Session, edit question: Question, answer: Reply) {
 }
 
 fn Model.pass(edit self, at: Int, enrollment: Str, device: Str, key: Int, confirms: Text? = none) {
-  Key { id, client } = copy @keys[key % 2]
+  row = @enrolled.first_where(row => row.id == enrollment) else panic("it's enrolled")
+  reporter = @keys[key % 2]
+  if not reporter.methods.has(methods[row.method]) {
+    stale = Bank { ..@bank, verifier: reporter.client }
+    expect stale.report(@sessions[at].id, enrollment, device, confirms).text_at("error")
+      == "wrong_method"
+
+    // A new key takes over, and what the old one has reported still counts.
+    @keys.push(issue_key())
+    @keys.swap(key % 2, @keys.size - 1)
+  }
+
+  Key { id, client, .. } = copy @keys[key % 2]
   Bank { ..@bank, verifier: client }.pass(@sessions[at].id, enrollment, device, confirms)
   @sessions[at].passed.push(Passed { enrollment, device, at: @seconds, key: id, confirms })
 }
@@ -341,7 +353,7 @@ fn Model.define(edit self, method: Int, way: Way) {
 fn issue_key() -> Key {
   body = json.object().put("name", "verifier").put("role", "verifier").put("methods", methods)
   issued = admin().post("/keys", body.finish())
-  Key { id: issued.text_at("id"), client: holder_of(issued) }
+  Key { id: issued.text_at("id"), client: holder_of(issued), methods }
 }
 
 fn open(bank: Bank, user: Str, device: Str) -> Session {
@@ -366,11 +378,13 @@ fn Model.take_step(edit self, number: Int, step: Step) {
       expect admin().delete("/methods/{methods[pick % 4]}").status() == 204
       @define(pick % 4, ways[pick % 4])
       @enrolled.retain(row => row.method != pick % 4)
+      for edit key in @keys { key.methods.retain(name => name != methods[pick % 4]) }
     }
     :edit_method(method, way) => @define(method % 4, ways[way % 4])
     :revoke_key(pick) => {
-      expect admin().delete("/keys/{@keys[pick % 2].id}").status() == 204
-      @keys[pick % 2] = issue_key()
+      at = pick % @keys.size
+      expect admin().delete("/keys/{@keys[at].id}").status() == 204
+      @keys[at] = issue_key()
     }
     :end_session(pick) => {
       Session { id, user, device, .. } = copy @sessions[pick % 3]

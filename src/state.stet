@@ -11,8 +11,12 @@ import ./trust { Demand, Method }
 // removed and defined again gets a new one, so nothing that referred to the old one comes back.
 pub data Definition { id: Text, method: Method }
 
-// A verifier may only report the methods that it was issued for.
+// A verifier may only report the methods that it was issued for, less any that were removed since.
 pub type Holder = app | verifier(methods: List<Name>)
+
+pub fn Holder.verifies(self, method: Str) -> Bool {
+  self is :verifier(methods) and methods.any(name => name == method)
+}
 
 pub data ApiKey { name: Name, holder: Holder, hash: Text }
 pub data ApiKeyIndexes { hash: store.Index<Text> }
@@ -112,6 +116,11 @@ fn may_change_id(before: State, after: State, earlier: Text?, later: Text?) -> B
       and (if later is some(id) { id > before.retired_through } else { true }))
 }
 
+// Whether a change ends the method that had this name, even if it defines another in its place.
+fn removes_method(before: State, after: State, name: Str) -> Bool {
+  before.methods.get(name) is some(was) and after.methods.get(name)?.id != was.id
+}
+
 fn State.is_fair_report(self, user: Str, check: Check, sender: Str, now: Moment) -> Bool {
   enrollment = @enrollments.get((user, check.enrollment)) else return false
   access.may_report(self, sender, enrollment)
@@ -182,6 +191,27 @@ pub State is saved_state.Stored {
 
     // This is what those two rules are for.
     proved require if same_means and stay_gone { evidence.revives_nothing(before, after) }
+
+    are_cut_off = methods.all_changes(before.methods, (name, _, _) => {
+      not removes_method(before, after, name)
+        or keys.all().values().all(key => not key.holder.verifies(name))
+    })
+
+    kept_are_cut_off = tx.keeps_rule("a removed method is taken from every key", are_cut_off)
+    proved require kept_are_cut_off
+
+    same_methods = keys.all_changes(before.keys, (_, earlier, later) => {
+      was = earlier else return true
+      key = later else return true
+      :verifier(had) = was.holder else return key.holder is :app
+      :verifier(has) = key.holder else return false
+      has.all(name => was.holder.verifies(name))
+        and had.all(name => key.holder.verifies(name) or removes_method(before, after, name))
+    })
+
+    kept_same_methods =
+      tx.keeps_rule("a key never gains a method, and only loses one that's removed", same_methods)
+    proved require kept_same_methods
 
     same_user = sessions.all_changes(before.sessions, (_, earlier, later) => {
       earlier is none or later is none or earlier?.user == later?.user

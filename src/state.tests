@@ -11,6 +11,7 @@ fn sample() -> State {
   var state = State {}
   method = Method { kind: :possession, strength: 40, nuisance: 30, shelf_life_seconds: 3600 }
   state.methods.put("totp", Definition { id: "m", method })
+  state.methods.put("palm", Definition { id: "p", method })  // which no key lists
   demand = Demand { strength: 40, kinds: 1, needs_confirmation: false, max_age_seconds: none }
   state.actions.put("pay", demand)
   state.keys.put("v", ApiKey { name: "v", holder: :verifier(["totp"]), hash: "1" })
@@ -50,7 +51,7 @@ fn may_move(id: Str, stage: Stage) -> Bool {
 
 test "only an administrator changes the policy and keys, and only an app changes enrollments" {
   role = each(access.Role.all)
-  expect is_allowed(role, state => state.methods.remove("totp")) == (role is :admin)
+  expect is_allowed(role, state => state.methods.remove("palm")) == (role is :admin)
   expect is_allowed(role, state => state.actions.remove("pay")) == (role is :admin)
   expect is_allowed(role, state => state.keys.remove("w")) == (role is :admin)
   expect is_allowed(role, state => state.enrollments.remove(("ann", "e"))) == (role is :app)
@@ -79,7 +80,7 @@ test "a method, an enrollment or a key can't take an id that may have been remov
   (id, is_unused) = each(("a", false), ("x", false), ("y", true))
   definition = Definition { ..sample().methods.get("totp") else panic("it's in the sample"), id }
   expect is_unused
-    == is_allowed(:admin, state => state.methods.put(each("sms", "totp"), definition))
+    == is_allowed(:admin, state => state.methods.put(each("sms", "palm"), definition))
   expect is_unused == is_allowed(:app, state => state.enrollments.put(("ann", id), totp))
   expect is_unused == is_allowed(:admin, state => {
     state.keys.put(id, ApiKey { name: "shop", holder: :app, hash: "3" })
@@ -89,11 +90,11 @@ test "a method, an enrollment or a key can't take an id that may have been remov
 test "a removal retires its id, and no id is ever let out of retirement" {
   var before = sample()
   before.retired_through = ""
-  (role, id) = each((access.Role.admin, "m"), (:admin, "w"), (:app, "e"))
+  (role, id) = each((access.Role.admin, "p"), (:admin, "w"), (:app, "e"))
   does_retire = each(true, false)
   expect does_retire == is_allowed(role, before: before, state => {
     match id {
-      "m" => state.methods.remove("totp")
+      "p" => state.methods.remove("palm")
       "w" => state.keys.remove(id)
       else => state.enrollments.remove(("ann", id))
     }
@@ -102,6 +103,43 @@ test "a removal retires its id, and no id is ever let out of retirement" {
   })
 
   expect not is_allowed(role, state => { state.retired_through = "w" })
+}
+
+fn set_holder(edit state: State, id: Str, holder: Holder) {
+  _ = state.keys.update(id, key => { key.holder = holder })
+}
+
+test "a method that's removed or replaced is taken from every key, and no other is" {
+  var before = sample()
+  set_holder(edit before, "w", :verifier(["sms", "totp", "palm"]))
+  (first, second, is_right) = each<(List<Name>, List<Name>, Bool)>(
+    ([], ["sms", "palm"], true),
+    (["totp"], ["sms", "palm"], false),
+    ([], ["sms", "totp", "palm"], false),
+    ([], ["sms"], false),
+    ([], ["palm"], false),
+  )
+
+  is_replaced = each(false, true)
+  expect is_right == is_allowed(:admin, before: before, state => {
+    _ = state.methods.update("totp", row => { row.id = "y" })
+    if not is_replaced { state.methods.remove("totp") }
+    set_holder(edit state, "v", :verifier(first))
+    set_holder(edit state, "w", :verifier(second))
+  })
+}
+
+test "a key keeps its role and its methods while none is removed" {
+  var before = sample()
+  before.keys.put("a", ApiKey { name: "a", holder: :app, hash: "3" })
+  (id, holder) = each(
+    ("v", Holder.verifier(["totp", "sms"])),
+    ("v", :verifier([])),
+    ("v", :app),
+    ("a", :verifier(["totp"])),
+  )
+
+  expect not is_allowed(:admin, before: before, state => set_holder(edit state, id, holder))
 }
 
 test "a session keeps its user, and an elevation its details" {
