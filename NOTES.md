@@ -22,11 +22,8 @@
 - **May an edit add trust to a check that was already passed?** It does. A longer shelf life revives a
   check that had run out, and a new strength or kind applies to old checks. The alternative is to count
   the lesser of the method as it was and as it is.
-- **Does a verifier's key outlast its method?** Yes, since it lists methods by name. If a method is
-  removed and defined again, its old verifiers can report new checks until their keys are revoked. The
-  alternative is to tie a key to the definitions that it was issued for.
-- **Which verifiers may see an elevation's details?** Any that has its id, which can't be guessed. The
-  alternative is only those that verify one of the user's methods.
+- **Which verifiers may see an elevation's details?** Any that has a method left and its id, which
+  can't be guessed. The alternative is only those that verify one of the user's methods.
 - **Does one method on two devices count twice?** Yes, if it's enrolled twice, as two security keys
   would be. So an app shouldn't enroll one password both with a device and without.
 - **How much may an app store or ask?** There's no quota. Each question holds up to 64 KiB for ten

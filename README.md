@@ -59,6 +59,10 @@ call $app POST /elevations/$elevation/redeem '{"session":"'$session'",'$what'}' 
   counts on whichever the verifier reports.
 - A user has ten minutes to pass the checks, and the app then has one minute to redeem. Both end
   with the session.
+- Removing a method takes it from every key that lists it, for good, so one that's defined again needs
+  a new key. Editing it takes it from none, and a key can be issued for a name that isn't defined yet.
+  A key with no method left stays listed until it's revoked. It gets 403 `wrong_method` when it
+  reports a check or asks to see an elevation.
 
 ## The API
 
@@ -137,6 +141,9 @@ setting that back can make a faded check count again (NOTES.md).
 - While an elevation is on record, what it's for never changes. Once granted it can only become used,
   between its grant and its expiry and while backed, and then it stays used.
 - A session keeps its user, and an enrollment its method and its device.
+- A removed method is taken from every key. A key never gains a method, and loses only one that's
+  removed. So no key that was issued before a removal can report that method again. A key that
+  outlasted a removal from before this rule keeps the name.
 - The id of a removed method, enrollment or key never comes back. From that it's proved that a canceled
   check never counts again, whatever is added later. That the store's next id is greater than every
   removed one is checked each time that one is made. Removals from before this rule aren't covered.
@@ -155,7 +162,8 @@ setting that back can make a faded check count again (NOTES.md).
   that details match however they're spaced, ordered or escaped.
 - That the largest question can be redeemed, and that a check shows its worth while others are reported.
 - That a removal route removes what it names, and that an idempotency key replays no `allow`.
-- Signing in, the role that each route needs, and that a revoked key stops a write that's on its way.
+- Signing in, the role that each route needs, that a revoked key stops a write that's on its way, and
+  that a key with no method left sees no elevation.
 - That a token is shown once and never logged or saved, and that a caller with no key can't tell that
   an action was asked about. Timing isn't compared.
 - That an elevation works at most once, and a removal holds, through races, crashes and disk faults.

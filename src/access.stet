@@ -40,9 +40,12 @@ pub fn may_report(state: State, caller_id: Str, enrollment: Enrollment) -> Bool 
     == (state.keys.row(caller_id)?.holder is some(:verifier(names))
       and any name in names { name == enrollment.method })
 
-  state.keys.get(caller_id) is some(key)
-    and key.holder is :verifier(methods)
-    and methods.has(enrollment.method)
+  state.keys.get(caller_id) is some(key) and key.holder.verifies(enrollment.method)
+}
+
+// Whether the caller's key has a method left, and so any reason to see what users are confirming.
+pub fn may_see_intents(state: State, caller_id: Str) -> Bool {
+  state.keys.get(caller_id) is some(key) and key.holder is :verifier(methods) and methods.size > 0
 }
 
 fn require_role(caller: SignedIn<Text>, role: Role) {

@@ -20,11 +20,15 @@ pub fn add_routes(edit router: http.Router<Text>) {
 data IntentReply is Json { session: Text, user: Text, action: Text, details: RawJson }
 
 // A verifier reads the details from here, so that the user sees just what will be granted.
-fn show_intent(_: Verifier, id: Str) -> IntentReply {
+fn show_intent(verifier: Verifier, id: Str) -> IntentReply {
   // The data comes before the time, so nothing in it can seem to be from the future.
   claim before Clock.now() { saved_state.Database.state called }
 
   state = database.state()
+  if not access.may_see_intents(state, verifier.caller.id) {
+    fail error.forbidden("This key has no method left to verify.", code: "wrong_method")
+  }
+
   now = Clock.now()
   intent = pending_elevation(state, id, now).intent
   IntentReply {

@@ -312,7 +312,10 @@ test "a removal cancels an elevation that has already been granted" {
 
     define_method("totp", "possession", strength: 40, nuisance: 30, shelf_life: 1h)
     again = bank.app.post("/users/ann/enrollments", `{"method":"totp","device":"phone"}`)
-    if again.status() == 201 { bank.pass(granted.session, again.text_at("id"), "phone") }
+    if again.status() == 201 {
+      bank.with_vendor("new", ["totp"]).pass(granted.session, again.text_at("id"), "phone")
+    }
+
     expect granted.redeem(bank) == code
   })
 }

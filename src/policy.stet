@@ -6,7 +6,7 @@ import server/http { Request, Response }
 import server/verbs { Verbs }
 import ./access { Admin }
 import ./names { Name }
-import ./state { Definition, database }
+import ./state { Definition, State, database }
 import ./trust { Demand, Method }
 
 pub fn add_routes(edit router: http.Router<Text>) {
@@ -46,8 +46,27 @@ fn remove_method(admin: Admin, request: Request, name: Name) -> Response {
     definition = state.methods.get(name) else fail error.not_found()
     state.methods.remove(name)
     state.retire(definition.id)
+    take_from_keys(edit state, name)
     http.empty(204)
   })
+}
+
+// Keys list methods by name, so one that kept this name could vouch for the next method to have it.
+fn take_from_keys(edit state: State, method: Str) {
+  claim every id: Text { if state.keys.row(id) is some(key) { not key.holder.verifies(method) } }
+
+  ids = state.keys.all().keys()
+  for done, id in ids {
+    invariant every i in 0..done {
+      if state.keys.row(ids[i]) is some(key) { not key.holder.verifies(method) }
+    }
+
+    var key = state.keys.get(id) else panic("it was just listed")
+    if key.holder is :verifier(methods) and key.holder.verifies(method) {
+      key.holder = :verifier(methods.filter(name => name != method))
+      state.keys.put(id, key)
+    }
+  }
 }
 
 data NamedAction is Json { name: Text, demand: Flat<Demand> }

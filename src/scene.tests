@@ -57,6 +57,13 @@ pub fn set_up_bank() -> Bank {
   Bank { app: holder_of(app), verifier: holder_of(verifier), verifier_key: verifier.text_at("id") }
 }
 
+// The bank as it is with a new verifier of these methods.
+pub fn Bank.with_vendor(self, name: Str, methods: [Text]) -> Bank {
+  body = json.object().put("name", name).put("role", "verifier").put("methods", methods)
+  issued = admin().post("/keys", body.finish())
+  Bank { app: @app, verifier: holder_of(issued), verifier_key: issued.text_at("id") }
+}
+
 // Returns the enrollment's id.
 pub fn Bank.enroll(self, user: Str, method: Str, device: Str? = none) -> Text {
   body = json.object().put("method", method).put("device", device).finish()

@@ -194,7 +194,9 @@ pub State is saved_state.Stored {
 
     are_cut_off = methods.all_changes(before.methods, (name, _, _) => {
       not removes_method(before, after, name)
-        or keys.all().values().all(key => not key.holder.verifies(name))
+        or keys.all()
+          .keys()
+          .all(id => not (keys.get(id) is some(key) and key.holder.verifies(name)))
     })
 
     kept_are_cut_off = tx.keeps_rule("a removed method is taken from every key", are_cut_off)

@@ -1,5 +1,4 @@
 // What becomes of a verifier's key when one of its methods is removed.
-import json
 import tasks
 import server/scenarios { power_loss, start }
 import ./scene { Bank, admin, asked, define_action, define_method, holder_of, with_server }
@@ -8,13 +7,6 @@ with scenarios
 
 fn define_sms(nuisance: Int = 15) {
   define_method("sms", "possession", strength: 40, nuisance: nuisance, shelf_life: 10m)
-}
-
-// The bank as it is with a new verifier of these methods.
-fn Bank.with_vendor(self, name: Str, methods: [Text]) -> Bank {
-  body = json.object().put("name", name).put("role", "verifier").put("methods", methods)
-  issued = admin().post("/keys", body.finish())
-  Bank { app: @app, verifier: holder_of(issued), verifier_key: issued.text_at("id") }
 }
 
 // `dropped` verifies sms, and `both` verifies passwords too. Ann has typed hers in `session`.
