@@ -1,0 +1,134 @@
+// A session keeps at most 100 elevations, and these test which one ends to make room for another.
+import tasks
+import server/scenarios { power_loss, start, stored_rows, wait }
+import ./scene { Bank, asked, define_action, with_bank }
+
+with scenarios
+
+// Ann's session, in which she has typed her password. To pay, she would also need `totp`.
+data Ann { session: Text, totp: Text }
+
+fn sign_in_ann(bank: Bank) -> Ann {
+  session = bank.open("ann", "laptop")
+  bank.pass(session, bank.enroll("ann", "password"), "laptop")
+  Ann { session, totp: bank.enroll("ann", "totp", "phone") }
+}
+
+// Returns the elevations' ids.
+fn Bank.ask_many(self, session: Str, action: Str, count: Size) -> List<Text> {
+  List.filled_by(count, _ => @ask(session, action).text_at("elevation"))
+}
+
+// The places of those that have ended. A redemption that doesn't match changes nothing.
+fn Bank.ended_among(self, ids: [Text]) -> List<Int> {
+  var ended = List<Int>()
+  for i, id in ids {
+    outcome = @redeem(id, "elsewhere", "pay")
+    if outcome == "no_elevation" { ended.push(i) } else { expect outcome == "mismatch" }
+  }
+
+  ended
+}
+
+test "a 101st question ends its session's earliest, and none of another session" {
+  with_bank(bank => {
+    other = bank.ask(sign_in_ann(bank).session, "pay", `{"to":"bo"}`).text_at("elevation")
+    ids = bank.ask_many(bank.open("ann", "laptop"), "pay", 101)
+    expect bank.grant(ids[0]).text_at("error") == "no_elevation"
+    for id in [ids[1], ids[100], other] { expect bank.grant(id).text_at("decision") == "step_up" }
+  })
+}
+
+test "used elevations end before one that's waiting" {
+  with_bank(bank => {
+    session = sign_in_ann(bank).session
+    waiting = bank.ask(session, "pay").text_at("elevation")
+    used = List.filled_by(150, _ => {
+      id = bank.ask(session, "read-profile").text_at("elevation")
+      expect bank.redeem(id, session, "read-profile") == "done"
+      id
+    })
+
+    expect asked(bank.grant(waiting)) == "totp on phone"
+    expect bank.redeem(used[50], session, "read-profile") == "no_elevation"
+    expect bank.redeem(used[51], session, "read-profile") == "already_used"
+  })
+}
+
+test "elevations end in the order that they were asked, however they were granted and used" {
+  with_bank(bank => {
+    Ann { session, totp } = sign_in_ann(bank)
+    var ids = bank.ask_many(session, "change-payee", 100)
+    bank.pass(session, totp, "phone")
+    for i in [70, 30, 1] { expect asked(bank.grant(ids[i])) == "allow" }
+    for i in [70, 30] {
+      expect bank.redeem(ids[i], session, "change-payee") == "done"
+    }
+
+    var ended = List<Int>()
+    for next in [30, 70, 0, 1, 2] {
+      ids += bank.ask_many(session, "pay", 1)
+      ended.push(next)
+      expect bank.ended_among(ids) == ended.sorted()
+    }
+  })
+}
+
+test "an elevation that ended is gone for good, but the check that confirmed it stays" {
+  with_bank(bank => {
+    Ann { session, totp } = sign_in_ann(bank)
+    first = bank.ask(session, "pay").text_at("elevation")
+    bank.pass(session, totp, "phone", confirms: first)
+    if each(false, true) { expect asked(bank.grant(first)) == "allow" }
+    _ = bank.ask_many(session, "pay", 100)
+    power_loss()
+    start([])
+
+    for reply in [
+      bank.grant(first),
+      bank.verifier.get("/elevations/{first}"),
+      bank.report(session, totp, "phone", confirms: first),
+    ] {
+      expect reply.status() == 404 and reply.text_at("error") == "no_elevation"
+    }
+
+    expect bank.redeem(first, session, "pay") == "no_elevation"
+    expect bank.worths(session) == [30, 40]
+  })
+}
+
+test "a question that's denied or refused ends nothing, and nor does asking again" {
+  with_bank(bank => {
+    define_action("launch", `{"strength":1000,"kinds":3,"needs_confirmation":false}`)
+    Ann { session, totp } = sign_in_ann(bank)
+    ids = bank.ask_many(session, "pay", 100)
+    expect asked(bank.ask(session, "launch")) == "deny"
+    expect bank.ask(session, "made-up").status() == 422
+    expect bank.ask(session, "pay", "[]").status() == 400
+    expect asked(bank.grant(ids[99])) == "totp on phone"
+    bank.pass(session, totp, "phone", confirms: ids[99])
+    expect asked(bank.grant(ids[99])) == "allow"
+    expect bank.ended_among(ids).is_empty()
+  })
+}
+
+test "an elevation that has expired takes no place" {
+  with_bank(bank => {
+    session = sign_in_ann(bank).session
+    waiting = bank.ask_many(session, "pay", 99)
+    _ = bank.ask(session, "read-profile")
+    wait(1m)
+    _ = bank.ask(session, "pay")
+    expect bank.ended_among(waiting).is_empty()
+  })
+}
+
+test "questions that are asked at once each end one elevation" {
+  with_bank(bank => {
+    session = sign_in_ann(bank).session
+    ids = bank.ask_many(session, "pay", 99)
+    answers = simulate(only: [], () => tasks.map_index(3, _ => bank.ask(session, "pay")))
+    expect answers.all(answer => asked(answer) == "totp on phone")
+    expect bank.ended_among(ids[..3]) == [0, 1] and stored_rows("elevations").size == 100
+  })
+}
