@@ -41,6 +41,8 @@
 5. Once a method is removed, nothing that was proved with it works, and no key that was issued before
    then can vouch for it, even if it's defined again.
 6. Only an administrator sets the policy, and only a verifier of a method can say that I passed it.
+7. No question takes my session past 100 elevations, or ends one of another session.
+8. An elevation that ended to make room never works again.
 
 ## Other rules that a user would notice
 - Revoking a verifier's key cancels the checks that it reported, so rotating one makes users prove

@@ -64,7 +64,12 @@ data Session { id: Text, user: Text, device: Text, passed: List<Passed> = [] }
 data Use { id: Text, device: Text, kind: Text, worth: Int, cost: Int, check: Passed? }
 
 // `bases` are the sets of checks that the server may have counted. It doesn't say which.
-type Stage = pending | denied | granted(at: Int, bases: List<List<Passed>>) | used(granted_at: Int)
+type Stage =
+  | pending
+  | denied
+  | crowded_out
+  | granted(at: Int, bases: List<List<Passed>>)
+  | used(granted_at: Int)
 
 // The action is named for the step that asked about it.
 data Question {
@@ -234,9 +239,24 @@ fn Model.act(edit self, at: Int, action: Str, want: Want, reaction: Reaction) {
   session = copy @sessions[at].id
   answer = @bank.ask(session, action)
   id: Text = if answer.text_at("decision") == "deny" { "" } else { answer.text_at("elevation") }
+  if id != "" { @make_room(session) }
   var question = Question { id, session, action, want, at: @seconds }
   @react(at, edit question, answer, reaction)
   if id != "" { @questions.push(question) }
+}
+
+// Where the session's unexpired questions are in `questions`, with the earliest asked first.
+fn Model.kept_by(self, session: Str) -> List<Int> {
+  List.filled_by(@questions.size, i => i).filter(i => {
+    @questions[i].session == session and @ending(@questions[i]) is none
+  })
+}
+
+fn Model.make_room(edit self, session: Str) {
+  kept = @kept_by(session)
+  if kept.size < 100 { return }
+  at = kept.first_where(i => @questions[i].stage is :used(_)) else kept[0]
+  @questions[at].stage = :crowded_out
 }
 
 // Judges an answer, passes some of the checks that it names, and judges the next answer.
@@ -273,7 +293,7 @@ fn Model.seat_of(self, question: Question) -> Int? {
 fn Model.ending(self, question: Question) -> Text? {
   is_live = match question.stage {
     :pending => @seconds - question.at < 600
-    :denied => false
+    :denied | :crowded_out => false
     :granted(at, _) | :used(at) => @seconds - at < 60
   }
 
@@ -291,7 +311,7 @@ fn Model.still_backs(self, basis: [Passed], question: Question, granted_at: Int)
 fn Model.judge_use(self, edit question: Question, outcome: Str, success: Str) {
   match copy question.stage {
     :pending => expect outcome == "not_granted"
-    :denied => panic("a denied question has ended")
+    :denied | :crowded_out => panic("that question has ended")
     :used(_) => expect outcome == "already_used"
     :granted(at, earlier) => {
       // The outcome has to follow from one of the sets, and rules out those that it doesn't.
@@ -423,27 +443,26 @@ fn Model.worths(self, session: Session) -> List<Int> {
     .filter_map(check => (try @way_behind(check)).worth(@seconds - check.at))
 }
 
+// Two users with three sessions, and up to eight enrollments between them.
+fn set_up_model(bank: Bank, first: [(Pick, Pick?)]) -> Model {
+  var model = Model {
+    bank,
+    keys: [issue_key(), issue_key()],
+    sessions: [open(bank, "ann", "laptop"), open(bank, "ann", "phone"), open(bank, "bo", "laptop")],
+  }
+
+  for method, way in ways { model.define(method, way) }
+  for i, (method, device) in first {
+    model.take_step(0, :enroll(session: if i < 5 { 0 } else { 3 }, method: method, device: device))
+  }
+
+  model
+}
+
 test "the server agrees with the model" (first: [(Pick, Pick?); 8], steps: [Step; 80]) {
   set_time_limit(120s)
   with_bank(bank => {
-    var model = Model {
-      bank,
-      keys: [issue_key(), issue_key()],
-      sessions: [
-        open(bank, "ann", "laptop"),
-        open(bank, "ann", "phone"),
-        open(bank, "bo", "laptop"),
-      ],
-    }
-
-    for method, way in ways { model.define(method, way) }
-    for i, (method, device) in first {
-      model.take_step(
-        0,
-        :enroll(session: if i < 5 { 0 } else { 3 }, method: method, device: device),
-      )
-    }
-
+    var model = set_up_model(bank, first)
     began = Clock.now()
     for number, step in steps {
       model.take_step(number, step)
@@ -452,5 +471,49 @@ test "the server agrees with the model" (first: [(Pick, Pick?); 8], steps: [Step
     }
 
     expect Clock.now() - began < Duration.from_seconds(model.seconds + 10)
+  })
+}
+
+// A question that's asked while the first session is nearly full.
+type Crowder = waits | is_granted | is_used | is_denied | is_elsewhere | uses_earlier(Pick)
+
+fn Model.crowd(edit self, crowder: Crowder) {
+  free = Want { strength: 0, kinds: 0, needs_confirmation: false, is_urgent: false }
+  match crowder {
+    :waits => @act(0, "hard", Want { ..free, needs_confirmation: true }, :passes_none)
+    :is_granted => @act(0, "free", free, :passes_none)
+    :is_used => {
+      @act(0, "free", free, :passes_none)
+      @revisit(0, (model, question) => model.redeem(edit question, false))
+    }
+    :is_denied => @act(0, "impossible", Want { ..free, kinds: 3 }, :passes_none)
+    :is_elsewhere => @act(1, "free", free, :passes_none)
+    :uses_earlier(pick) => if not @questions.is_empty() {
+      at = pick * 9 % @questions.size
+      var question = copy @questions[at]
+      @ask_again(edit question, :passes_all(false))
+      @redeem(edit question, false)
+      @questions[at] = question
+    }
+  }
+}
+
+test "a crowded session agrees with the model" (
+  early: [Crowder; 10],
+  has_paused: Bool,
+  late: [Crowder; 30],
+) {
+  set_time_limit(120s)
+  with_bank(bank => {
+    var model = set_up_model(bank, [(0, none)])
+    for crowder in early { model.crowd(crowder) }
+    for _ in 0..90 { model.crowd(:waits) }
+    if has_paused { model.take_step(0, :wait(1)) }  // Those that were granted expire.
+    for crowder in late { model.crowd(crowder) }
+
+    for question in copy model.questions {
+      expect bank.redeem(question.id, "elsewhere", question.action)
+        == (model.ending(question) else "mismatch")
+    }
   })
 }

@@ -57,10 +57,16 @@ pub data Elevation {
   confirmations: List<Check> = [],
 }
 
-pub data ElevationIndexes { expiry: store.Due }
+// Each can hold 64 KiB, so without a limit one session could fill the service's memory.
+pub const max_elevations = 100
+
+pub data ElevationIndexes { expiry: store.Due, session: store.Index<Text> }
 
 pub ElevationIndexes is store.Indexes<Text, Elevation> {
-  fn add_keys(edit self, _id: Text, elevation: Elevation) { @expiry.add(elevation.expires_at) }
+  fn add_keys(edit self, _id: Text, elevation: Elevation) {
+    @expiry.add(elevation.expires_at)
+    @session.add(elevation.intent.session)
+  }
 }
 
 pub type State {
@@ -270,6 +276,28 @@ pub State is saved_state.Stored {
     kept_same_intent =
       tx.keeps_rule("an elevation's session, action and details never change", same_intent)
     proved require kept_same_intent
+
+    have_room = elevations.all_changes(before.elevations, (_, earlier, later) => {
+      question = later else return true
+      earlier is not none or elevations.count_by(it => it.session, question.intent.session) <= 100
+    })
+
+    kept_have_room = tx.keeps_rule("no question takes its session past 100 elevations", have_room)
+    proved require kept_have_room
+
+    end_own = elevations.all_changes(before.elevations, (new_id, earlier, later) => {
+      question = later else return true
+      if earlier is not none { return true }
+      new_id > before.retired_through
+        and elevations.all_changes(before.elevations, (id, was, left) => {
+          left is not none
+            or (was?.intent.session == question.intent.session and id <= retired_through)
+        })
+    })
+
+    kept_end_own =
+      tx.keeps_rule("a question ends only its own session's elevations, and for good", end_own)
+    proved require kept_end_own
 
     are_earned = elevations.all_changes(before.elevations, (_, earlier, later) => {
       elevation = later else return true

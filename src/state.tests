@@ -208,6 +208,46 @@ test "a check on the session's device and one away from it don't stand in for ea
   })
 }
 
+fn question_in(session: Str) -> Elevation {
+  Elevation {
+    intent: Intent { session, action: "pay", details: "\{}" },
+    stage: :pending,
+    expires_at: now + 1m,
+  }
+}
+
+test "a question is refused past its session's hundredth place, and other changes aren't" {
+  var before = sample()
+  before.sessions.put("t", Session { user: "ann", device: "phone", expires_at: now + 1h })
+  size = each(99, 100, 150)
+  for i in before.elevations.size()..size { before.elevations.put("q{i}", question_in("s")) }
+
+  session = each("s", "t")
+  expect is_allowed(:app, before: before, state => state.elevations.put("y", question_in(session)))
+    == (size < 100 or session == "t")
+  expect is_allowed(:app, before: before, state => {
+    _ = state.elevations.update("granted", row => { row.stage = :used })
+  })
+}
+
+test "a question ends only its own session's elevation, retires it, and takes no retired id" {
+  var before = sample()
+  before.sessions.put("t", Session { user: "ann", device: "phone", expires_at: now + 1h })
+  before.elevations.put("y", question_in("s"))
+  (id, session, does_retire, is_right) = each(
+    ("z", "s", true, true),
+    ("z", "t", true, false),
+    ("z", "s", false, false),
+    ("x", "s", true, false),
+  )
+
+  expect is_right == is_allowed(:app, before: before, state => {
+    state.elevations.put(id, question_in(session))
+    state.elevations.remove("y")
+    if does_retire { state.retire("y") }
+  })
+}
+
 test "a grant needs enough checks, which were really passed, judged at the present time" {
   expect may_move("pending", :granted(at: now, basis: [passed]))
   expect not may_move("pending", :granted(at: now, basis: []))
@@ -239,7 +279,7 @@ test "a question ends within ten minutes, and no later than its session" {
   pending = before.elevations.get("pending") else panic("it's in the sample")
   expect is_in_time == is_allowed(:app, before: before, state => {
     question = Elevation { ..pending, expires_at: now + question_left }
-    state.elevations.put(each("new", "pending"), question)
+    state.elevations.put(each("y", "pending"), question)
   })
 }
 
