@@ -26,9 +26,8 @@
   can't be guessed. The alternative is only those that verify one of the user's methods.
 - **Does one method on two devices count twice?** Yes, if it's enrolled twice, as two security keys
   would be. So an app shouldn't enroll one password both with a device and without.
-- **How much may an app store or ask?** There's no quota. Each question holds up to 64 KiB for ten
-  minutes, and once memory is full every app gets 507, though removals still work. Decisions take
-  turns with all other writes. The alternative is a limit for each session or key.
+- **How much may an app store or ask?** A session keeps 100 elevations, and there's no other quota.
+  Decisions take turns with all other writes. The alternative is a limit for each key.
 
 ## Rules that must always hold
 1. Nothing is allowed in my name on less proof than the action demands, or on proof that has gone stale.
@@ -51,6 +50,8 @@
   elevations that are granted but unused. Undoing the edit makes such an elevation usable again.
 - A granted elevation is judged as of its grant, so fading doesn't cancel it during its one minute. It
   rests only on the checks that it needed, and is canceled with any of them, even if others would do.
+- A session that was saved with over 100 elevations keeps them until its next question that isn't
+  denied or refused. That one brings it down to 100, ending them in the usual order.
 - An answer's `expires_at` is the end of its session, if that comes before its time is up.
 - Trust can fade while a user is passing the checks that were named. Asking again then names what's
   still missing. A `deny` ends the elevation.

@@ -59,6 +59,10 @@ call $app POST /elevations/$elevation/redeem '{"session":"'$session'",'$what'}' 
   counts on whichever the verifier reports.
 - A user has ten minutes to pass the checks, and the app then has one minute to redeem. Both end
   with the session.
+- A session keeps at most 100 unexpired elevations, whether pending, granted or used. A question that
+  would make a 101st is answered as usual, and ends the earliest asked of the session's used ones, or
+  of them all if none is used. That one then gets 404 `no_elevation`, and the session's checks stay. A
+  question that's denied or refused ends nothing, and nor does asking again.
 - Removing a method takes it from every key that lists it, for good, so one that's defined again needs
   a new key. Editing it takes it from none, and a key can be issued for a name that isn't defined yet.
   A key with no method left stays listed until it's revoked. It gets 403 `wrong_method` when it
@@ -103,6 +107,9 @@ Redeeming is refused with 409 `mismatch`, `not_granted`, `already_used` or `canc
 The service takes its callers' word for two things. Each physical device has to have just one name,
 and an app has to guard enrolling a method as the sensitive action that it is.
 
+Limiting how many sessions are opened, and how fast questions come, is the app's job. Each session can
+hold 100 questions of 64 KiB, and once memory is full every app gets 507, though removals still work.
+
 ## What's proved, and what isn't
 
 The proofs take the store and Stet's other libraries at their word. They start from a request that
@@ -130,6 +137,10 @@ setting that back can make a faded check count again (NOTES.md).
 - A report is accepted just when it comes from a verifier of that method, about a live session and
   enrollment, on the enrollment's device, and confirms nothing but a pending elevation of that
   session. It goes on record for that session and that elevation, and no others.
+- Making room for a question ends no more elevations than it has to, and never the new one. Expired
+  ones go first, then the used ones by id, and then the others by id. It leaves every session's
+  checks alone. That ids rise in the order of asking is the store's promise.
+- Deciding about one elevation, as asking again does, touches no other. A denied question ends nothing.
 - Showing a session or an elevation takes the saved data before it reads the clock.
 
 **Proved for every route and job,** and checked on every write as well
@@ -140,6 +151,8 @@ setting that back can make a faded check count again (NOTES.md).
   minute, and no later than its session. A pending elevation ends within ten, and with its session too.
 - While an elevation is on record, what it's for never changes. Once granted it can only become used,
   between its grant and its expiry and while backed, and then it stays used.
+- A question that adds an elevation leaves its session with 100 at most, and ends none of another
+  session. The id of one that it ends is never given to another, so it never works again.
 - A session keeps its user, and an enrollment its method and its device.
 - A removed method is taken from every key. A key never gains a method, and loses only one that's
   removed. So no key that was issued before a removal can report that method again. A key that
@@ -161,6 +174,7 @@ setting that back can make a faded check count again (NOTES.md).
 - That a user gets all of the ten minutes, the answer about an elevation that's already granted, and
   that details match however they're spaced, ordered or escaped.
 - That the largest question can be redeemed, and that a check shows its worth while others are reported.
+- That a flood of the largest questions in one session doesn't fill the memory.
 - That a removal route removes what it names, and that an idempotency key replays no `allow`.
 - Signing in, the role that each route needs, that a revoked key stops a write that's on its way, and
   that a key with no method left sees no elevation.

@@ -8,6 +8,7 @@ import server/verbs { Verbs }
 import ./access { App }
 import ./evidence { Ask }
 import ./names { Name }
+import ./room
 import ./sessions
 import ./state { Elevation, Intent, State, database }
 
@@ -82,10 +83,35 @@ fn ask(app: App, request: Request, id: Str, question: Question) -> Response {
   intent = intent_of(id, question.action, question.details)
   database.write(request, afresh(app), (state, tx) => {
     expires_at = min(tx.now + time_to_pass, sessions.live_session(state, id, tx.now).expires_at)
-    (elevation_id, elevation) = (tx.new_id(), Elevation { intent, stage: :pending, expires_at })
-    state.elevations.insert(elevation_id, elevation)
-    http.json_of(200, answer(edit state, elevation_id, elevation, tx.now))
+    elevation_id = state.unused_id(edit tx)
+    elevation = Elevation { intent, stage: :pending, expires_at }
+    http.json_of(200, add_question(edit state, elevation_id, elevation, tx.now))
   })
+}
+
+// Answers a new question, and makes room for it unless it's denied.
+fn add_question(edit state: State, id: Str, elevation: Elevation, now: Moment) -> Answer {
+  proved require elevation.stage is :pending
+
+  // A grant rests on what was there before the question.
+  claim if succeeds and state.elevations.row(id) is some(saved) and saved.stage is :granted(_, _) {
+    evidence.is_well_founded(old state, saved)
+  }
+
+  // A question that's denied ends nothing.
+  claim if succeeds and result.decision is :deny {
+    every other: Text {
+      state.elevations.row(other) == (old state).elevations.row(other)
+    }
+  }
+
+  state.elevations.insert(id, elevation)
+  reply = answer(edit state, id, elevation, now)
+  if reply.decision is not :deny {
+    room.make_room(edit state, elevation.intent.session, id, now)
+  }
+
+  reply
 }
 
 fn ask_again(app: App, request: Request, id: Str) -> Response {
@@ -122,6 +148,13 @@ fn answer(edit state: State, id: Str, elevation: Elevation, now: Moment) -> Answ
     result.elevation == state.elevations.row(id).map(_ => id)
       and result.expires_at == state.elevations.row(id)?.expires_at
   }
+
+  // It's still for the same thing, and no other elevation is touched.
+  claim if succeeds and result.decision is not :deny {
+    state.elevations.row(id)?.intent == elevation.intent
+  }
+
+  claim state.elevations.differs_only_at(old state.elevations, id)
 
   // An app that's told "allow" has an elevation that it can redeem.
   claim if succeeds and result.decision is :allow {

@@ -53,7 +53,9 @@ fn remove_method(admin: Admin, request: Request, name: Name) -> Response {
 
 // Keys list methods by name, so one that kept this name could vouch for the next method to have it.
 fn take_from_keys(edit state: State, method: Str) {
-  claim every id: Text { if state.keys.row(id) is some(key) { not key.holder.verifies(method) } }
+  claim every id: Text {
+    if state.keys.row(id) is some(key) { not key.holder.verifies(method) }
+  }
 
   ids = state.keys.all().keys()
   for done, id in ids {

@@ -2,6 +2,7 @@
 import tasks
 import server/scenarios { power_loss, start, stored_rows, wait }
 import ./scene { Bank, asked, define_action, with_bank }
+import ./state { Elevation, Intent }
 
 with scenarios
 
@@ -131,4 +132,22 @@ test "questions that are asked at once each end one elevation" {
     expect answers.all(answer => asked(answer) == "totp on phone")
     expect bank.ended_among(ids[..3]) == [0, 1] and stored_rows("elevations").size == 100
   })
+}
+
+// The running server clears expired rows at once, and never lets a session get over its limit.
+test "an expired row goes first, and a session that was saved over the limit comes down to it" {
+  (size, ended) = each<(Int, List<Int>)>((101, [90]), (102, [50, 90]), (104, [0, 1, 50, 90]))
+  now = Moment.epoch() + 1h
+  ids = List.filled_by(size, i => i.zero_pad(3))
+  var saved = State {}
+  for i, id in ids {
+    saved.elevations.put(id, Elevation {
+      intent: Intent { session: "s", action: "pay", details: "\{}" },
+      stage: if i == 50 { :used } else { :pending },
+      expires_at: if i == 90 { now } else { now + 1m },
+    })
+  }
+
+  make_room(edit saved, "s", newest: ids[size - 1], now: now)
+  expect ids.filter(id => not saved.elevations.has(id)) == ended.map(i => copy ids[i])
 }

@@ -115,6 +115,31 @@ def read_while_reporting(app, verifier, method):
     assert set().union(*seen) == {100}, seen
 
 
+def resident_mb(server):
+    output = subprocess.check_output(["ps", "-o", "rss=", "-p", str(server.pid)])
+    return int(output) // 1024
+
+
+def flood_one_session(server, app, method):
+    """3,000 of the largest questions come to 195 MB, and the session keeps 6.5 MB of them."""
+    must(201, ADMIN, "PUT", "/actions/flood", {"strength": 1, "kinds": 1, "needs_confirmation": True})
+    must(201, app, "POST", "/users/eve/enrollments", {"method": method})
+    session = must(201, app, "POST", "/sessions", {"user": "eve", "device": "laptop"})["id"]
+    before = resident_mb(server)
+    ids = []
+    with connect() as connection:
+        for i in range(3000):
+            question = {"action": "flood", "details": {"memo": str(i).ljust(65_000, "x")}}
+            path = f"/sessions/{session}/elevations"
+            ids.append(call_on(connection, app, "POST", path, question)[1]["elevation"])
+
+    grown = resident_mb(server) - before
+    print(f"3,000 large questions took {grown} MB")
+    assert grown < 100, grown
+    must(404, app, "POST", f"/elevations/{ids[-101]}/grant")
+    must(200, app, "POST", f"/elevations/{ids[-100]}/grant")
+
+
 server = start()
 try:
     methods = [longest_name(f"method{i}") for i in range(8)]
@@ -127,6 +152,7 @@ try:
     key = {"name": "verifier", "role": "verifier", "methods": methods}
     verifier = must(201, ADMIN, "POST", "/keys", key)["token"]
 
+    flood_one_session(server, app, methods[0])
     read_while_reporting(app, verifier, methods[0])
     grant_largest(app, verifier, methods, loose=3)
     elevation, redemption = grant_largest(app, verifier, methods, loose=0)
