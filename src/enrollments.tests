@@ -55,3 +55,33 @@ test "enrollments outlast an edit of their method, but not its removal" {
     expect bank.app.post(path, key_on("fob-0")).status() == 201
   })
 }
+
+test "a user can have one method on two devices, but not both with a device and without" {
+  with_bank(bank => {
+    bobs = "/users/bob/enrollments"
+    (typed, on_phone) = (`{"method":"password"}`, `{"method":"password","device":"phone"}`)
+    password = bank.enroll("bob", "password")
+    for device in ["phone", "tablet"] { _ = bank.enroll("bob", "totp", device) }
+    for second in [on_phone, `{"method":"totp"}`] {
+      refusal = bank.app.post(bobs, second)
+      expect refusal.status() == 409 and refusal.text_at("error") == "already_enrolled"
+    }
+
+    (client, removed) = each((bank.app, "{bobs}/{password}"), (admin(), "/methods/password"))
+    expect client.delete(removed).status() == 204
+    define_method("password", "knowledge", strength: 30, nuisance: 20, shelf_life: 8h)
+    expect bank.app.post(bobs, on_phone).status() == 201
+    expect bank.app.post(path, typed).status() == 201
+  })
+}
+
+test "of two requests for one method, with a device and without, one gets it" {
+  with_bank(bank => {
+    bodies = [`{"method":"key"}`, `{"method":"key","device":"fob"}`]
+    statuses = simulate(only: [], () => {
+      tasks.map_index(2, i => bank.app.post(path, bodies[i]).status())
+    })
+
+    expect statuses.sorted() == [201, 409]
+  })
+}
