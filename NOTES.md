@@ -42,6 +42,7 @@
 6. Only an administrator sets the policy, and only a verifier of a method can say that I passed it.
 7. No question takes my session past 100 elevations, or ends one of another session.
 8. An elevation that ended to make room never works again.
+9. I'm never enrolled in a method that I already have, unless the two are on different named devices.
 
 ## Other rules that a user would notice
 - Revoking a verifier's key cancels the checks that it reported, so rotating one makes users prove

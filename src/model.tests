@@ -386,7 +386,15 @@ fn Model.take_step(edit self, number: Int, step: Step) {
       user = copy @sessions[seat(session)].user
       (method, device) = (pick % 4, on.map(n => copy devices[n % 3]))
       own = @enrolled.filter(row => row.user == user)
-      if own.size == 8 or own.any(row => row.method == method and row.device == device) { return }
+      places = own.filter(row => row.method == method).map(row => copy row.device)
+      if places.has(device) or places.has(none) or (device is none and not places.is_empty()) {
+        body = json.object().put("method", methods[method]).put("device", device).finish()
+        expect @bank.app.post("/users/{user}/enrollments", body).text_at("error")
+          == "already_enrolled"
+        return
+      }
+
+      if own.size == 8 { return }
       id = @bank.enroll(user, methods[method], device)
       @enrolled.push(Enrolled { id, user, method, device })
     }

@@ -180,6 +180,20 @@ pub State is saved_state.Stored {
     kept_same_means = tx.keeps_rule("an enrollment's method and device never change", same_means)
     proved require kept_same_means
 
+    // Rows from before this rule may break it, so it only looks at new ones.
+    are_distinct = enrollments.all_changes(before.enrollments, ((user, id), _, later) => {
+      new = later else return true
+      after.enrollments_of(user).all(((other_id, other)) => {
+        other_id == id
+          or other.method_id != new.method_id
+          or (other.device is some(device) and new.device is some(own) and device != own)
+      })
+    })
+
+    kept_are_distinct =
+      tx.keeps_rule("a user has a method twice only on two named devices", are_distinct)
+    proved require kept_are_distinct
+
     stay_gone = retired_through >= before.retired_through
       and methods.all_changes(before.methods, (_, earlier, later) => {
         may_change_id(before, after, earlier?.id, later?.id)

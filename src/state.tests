@@ -58,10 +58,41 @@ test "only an administrator changes the policy and keys, and only an app changes
 }
 
 test "a user has at most eight enrollments" {
-  expect is_allowed(:app, state => for i in 0..7 { state.enrollments.put(("ann", "y{i}"), totp) })
-  expect not is_allowed(
+  added = each(7, 8)
+  expect (added == 7) == is_allowed(
     :app,
-    state => for i in 0..8 { state.enrollments.put(("ann", "y{i}"), totp) },
+    state => for i in 0..added {
+      state.enrollments.put(("ann", "y{i}"), Enrollment { ..totp, device: "fob-{i}" })
+    },
+  )
+}
+
+test "a user has a method twice only on two named devices" {
+  (first, second, is_distinct) = each<(Name?, Name?, Bool)>(
+    ("phone", "tablet", true),
+    ("phone", "phone", false),
+    ("phone", none, false),
+    (none, "phone", false),
+    (none, none, false),
+  )
+
+  var before = sample()
+  before.enrollments.put(("ann", "e"), Enrollment { ..totp, device: first })
+  user = each("ann", "bo")
+  expect (is_distinct or user == "bo") == is_allowed(:app, before: before, state => {
+    state.enrollments.put((user, "y"), Enrollment { ..totp, device: second })
+  })
+}
+
+test "a pair that was saved before that rule doesn't stop a user's other changes" {
+  var before = sample()
+  before.enrollments.put(("ann", "f"), Enrollment { ..totp, device: none })
+  palm = Enrollment { method: "palm", method_id: "p", device: none }
+  expect is_allowed(:app, before: before, state => state.enrollments.put(("ann", "y"), palm))
+  expect is_allowed(
+    :app,
+    before: before,
+    state => state.enrollments.remove(("ann", each("e", "f"))),
   )
 }
 
@@ -81,7 +112,7 @@ test "a method, an enrollment or a key can't take an id that may have been remov
   definition = Definition { ..sample().methods.get("totp") else panic("it's in the sample"), id }
   expect is_unused
     == is_allowed(:admin, state => state.methods.put(each("sms", "palm"), definition))
-  expect is_unused == is_allowed(:app, state => state.enrollments.put(("ann", id), totp))
+  expect is_unused == is_allowed(:app, state => state.enrollments.put(("bo", id), totp))
   expect is_unused == is_allowed(:admin, state => {
     state.keys.put(id, ApiKey { name: "shop", holder: :app, hash: "3" })
   })
