@@ -24,8 +24,8 @@
   the lesser of the method as it was and as it is.
 - **Which verifiers may see an elevation's details?** Any that has a method left and its id, which
   can't be guessed. The alternative is only those that verify one of the user's methods.
-- **Does one method on two devices count twice?** Yes, if it's enrolled twice, as two security keys
-  would be. So an app shouldn't enroll one password both with a device and without.
+- **Does one method on two devices count twice?** Yes, if they're both named, as two security keys
+  would be.
 - **How much may an app store or ask?** A session keeps 100 elevations, and there's no other quota.
   Decisions take turns with all other writes. The alternative is a limit for each key.
 
@@ -64,7 +64,8 @@
   mismatch doesn't use the elevation up.
 - Asking, granting and redeeming ignore `idempotency-key`. If the reply to a redemption is lost, the
   retry gets `already_used`, and the app has to ask again. Other writes honor the header.
-- A user can't be enrolled twice in one method on one device.
+- A user who was saved with one method both with a device and without keeps both, and they count twice
+  until the app removes one.
 - Names of methods, actions, keys and devices are 1 to 100 of `a-z 0-9 . _ : -`, and start with a letter
   or a digit. A user's id is 1 to 200 bytes with no slash, and is compared exactly. One that
   can't go in a path (`.`, `..`, or with a control character) can have a session but can't be enrolled.

@@ -57,6 +57,9 @@ call $app POST /elevations/$elevation/redeem '{"session":"'$session'",'$what'}' 
   them. Checks that have been passed are free.
 - An enrollment with no `device`, such as a password, is asked for on the session's device, and
   counts on whichever the verifier reports.
+- A user can't have one method twice on one device, or both with a device and without. The second gets
+  409 `already_enrolled`. One method on two named devices counts twice, as two security keys should,
+  so a password that's enrolled on two named devices does too. Enroll a password with no device.
 - A user has ten minutes to pass the checks, and the app then has one minute to redeem. Both end
   with the session.
 - A session keeps at most 100 unexpired elevations, whether pending, granted or used. A question that
@@ -153,6 +156,7 @@ setting that back can make a faded check count again (NOTES.md).
   between its grant and its expiry and while backed, and then it stays used.
 - A question that adds an elevation leaves its session with 100 at most, and ends none of another
   session. The id of one that it ends is never given to another, so it never works again.
+- A new enrollment shares its method with another of that user's only if they're on two named devices.
 - A session keeps its user, and an enrollment its method and its device.
 - A removed method is taken from every key. A key never gains a method, and loses only one that's
   removed. So no key that was issued before a removal can report that method again. A key that

@@ -29,7 +29,7 @@ fn enroll(app: App, request: Request, user: UserId, new: NewEnrollment) -> Respo
     free_places(edit state, user)
     enrollment = Enrollment { method: new.method, method_id: definition.id, device: new.device }
     existing = state.enrollments_of(user)
-    if existing.any(((_, other)) => other == enrollment) {
+    if existing.any(((_, other)) => overlap(other, enrollment)) {
       fail error.conflict("The user already has that method there.", code: "already_enrolled")
     }
 
@@ -41,6 +41,11 @@ fn enroll(app: App, request: Request, user: UserId, new: NewEnrollment) -> Respo
     state.enrollments.insert((user, id), enrollment)
     http.json_of(201, reply_for(id, enrollment))
   })
+}
+
+// An enrollment with no device can be used on any, so it overlaps every other of its method.
+fn overlap(a: Enrollment, b: Enrollment) -> Bool {
+  a.method_id == b.method_id and (a.device is none or b.device is none or a.device == b.device)
 }
 
 // Enrollments in a method that has been removed give up their places.
