@@ -1,5 +1,5 @@
-import server/scenarios { day, move_clock, wait }
-import ./scene { with_bank }
+import server/scenarios { Reply, day, move_clock, wait }
+import ./scene { Bank, with_bank }
 
 with scenarios
 
@@ -24,5 +24,22 @@ test "a session expires, and setting the clock back doesn't revive it" {
     wait(day)
     move_clock(-2h)
     expect bank.app.get("/sessions/{usual}").status() == 404
+  })
+}
+
+fn Bank.try_to_open(self, user: Str) -> Reply {
+  @app.post("/sessions", json.object().put("user", user).put("device", "laptop").finish())
+}
+
+test "a session doesn't open for a user who could never be enrolled" {
+  with_bank(bank => {
+    for user in [".", "..", "a\nb", "a\u{7f}", "..;a", "corp\\.."] {
+      refusal = bank.try_to_open(user)
+      expect refusal.status() == 400 and refusal.text_at("field") == "user"
+    }
+
+    for user in ["...", "a b", "ann@x.org", "corp\\ann", "a;b"] {
+      expect bank.try_to_open(user).status() == 201
+    }
   })
 }
