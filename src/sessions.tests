@@ -43,3 +43,32 @@ test "a session doesn't open for a user who could never be enrolled" {
     }
   })
 }
+
+// Ids are built from pieces that a path may treat specially, and from any character at all.
+type Piece = dot | dots | backslash | semicolon | escape | ascii(Ascii) | other(Char)
+type Ascii = u8 where it < 128
+
+table text_of(piece: Piece) -> Text {
+  :dot         => "."
+  :dots        => ".."
+  :backslash   => "\\"
+  :semicolon   => ";"
+  :escape      => "%2e"
+  :ascii(byte) => "{Char(byte)}"
+  :other(char) => "{char}"
+}
+
+fn Bank.treats_alike(self, user: Str) -> Bool {
+  can_be_enrolled = @app.get("/users/{user.percent_encode()}/enrollments").status() == 200
+  @try_to_open(user).status() == if can_be_enrolled { 201 } else { 400 }
+}
+
+test "a session opens just for the users who can be enrolled" (ids: [[Piece; 4]; 10]) {
+  with_bank(bank => {
+    for pieces in ids {
+      for size in 1..=4 {
+        expect bank.treats_alike(pieces[..size].map(piece => text_of(piece)).join(""))
+      }
+    }
+  })
+}
