@@ -179,6 +179,7 @@ setting that back can make a faded check count again (NOTES.md).
   that details match however they're spaced, ordered or escaped.
 - That the largest question can be redeemed, and that a check shows its worth while others are reported.
 - That a flood of the largest questions in one session doesn't fill the memory.
+- That a session opens just for the users who can be enrolled.
 - That a removal route removes what it names, and that an idempotency key replays no `allow`.
 - Signing in, the role that each route needs, that a revoked key stops a write that's on its way, and
   that a key with no method left sees no elevation.

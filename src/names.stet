@@ -17,3 +17,15 @@ expect not is_name(each("", "Phone", "phone ", "phöne", "..", "a/b", "a".repeat
 // An app's own id for a user, which has to fit in one part of a path.
 pub type UserId = Text
   where 1 <= it.size <= 200 and not it.has('/'), "must be 1 to 200 bytes, with no slash"
+
+// A user's id that the server library lets through in a path, as enrolling needs. Sessions were
+// saved for other ids too, so this can't be a rule of UserId.
+pub type EnrollableId = UserId
+  where suits_path(it), "can't be . or .., even between ; or \\, or have a control character"
+
+const segment_ends = ascii_set(";\\")
+
+fn suits_path(text: Str) -> Bool {
+  text.bytes.all(c => c >= ' ' and c != 0x7f)
+    and text.split_in(segment_ends).all(part => part != "." and part != "..")
+}

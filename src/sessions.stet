@@ -7,7 +7,7 @@ import server/saved_state
 import server/verbs { Verbs }
 import ./access { App }
 import ./evidence
-import ./names { Name, UserId }
+import ./names { EnrollableId, Name }
 import ./state { Check, Session, State, database }
 import ./trust { Kind, Seconds }
 
@@ -32,7 +32,7 @@ pub fn live_session(state: State, id: Str, now: Moment) -> Session {
   fail error.new(404, "There's no such session, or it has ended.", code: "no_session")
 }
 
-data NewSession is Json { user: UserId, device: Name, lifetime_seconds: Seconds = 24 * 3600 }
+data NewSession is Json { user: EnrollableId, device: Name, lifetime_seconds: Seconds = 24 * 3600 }
 
 data CheckReply is Json {
   enrollment: Text,
