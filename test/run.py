@@ -140,6 +140,18 @@ def flood_one_session(server, app, method):
     must(200, app, "POST", f"/elevations/{ids[-100]}/grant")
 
 
+def remove_from_longest_keys(method):
+    """A removal rewrites every key that lists the method, and has to fit in one request's time."""
+    must(201, ADMIN, "PUT", "/methods/dropped", method)
+    others = [f"{i:04}" for i in range(8000)]  # nearly 64 KiB
+    key = {"name": "long", "role": "verifier", "methods": others + ["dropped"]}
+    for _ in range(10):
+        must(201, ADMIN, "POST", "/keys", key)
+
+    must(204, ADMIN, "DELETE", "/methods/dropped")
+    assert must(200, ADMIN, "GET", "/keys")["keys"][-1]["methods"] == others
+
+
 server = start()
 try:
     methods = [longest_name(f"method{i}") for i in range(8)]
@@ -152,6 +164,7 @@ try:
     key = {"name": "verifier", "role": "verifier", "methods": methods}
     verifier = must(201, ADMIN, "POST", "/keys", key)["token"]
 
+    remove_from_longest_keys(method)
     flood_one_session(server, app, methods[0])
     read_while_reporting(app, verifier, methods[0])
     grant_largest(app, verifier, methods, loose=3)
