@@ -6,7 +6,7 @@ import server/http { Request, Response }
 import server/verbs { Verbs }
 import ./access { Admin }
 import ./names { Name }
-import ./state { Definition, State, database }
+import ./state { ApiKey, Definition, State, database }
 import ./trust { Demand, Method }
 
 pub fn add_routes(edit router: http.Router<Text>) {
@@ -57,10 +57,18 @@ fn take_from_keys(edit state: State, method: Str) {
     if state.keys.row(id) is some(key) { not key.holder.verifies(method) }
   }
 
+  claim every id: Text {
+    loses_at_most(method, (old state).keys.row(id), state.keys.row(id))
+  }
+
   ids = state.keys.all().keys()
   for done, id in ids {
     invariant every i in 0..done {
       if state.keys.row(ids[i]) is some(key) { not key.holder.verifies(method) }
+    }
+
+    invariant every other: Text {
+      loses_at_most(method, (old state).keys.row(other), state.keys.row(other))
     }
 
     var key = state.keys.get(id) else panic("it was just listed")
@@ -69,6 +77,13 @@ fn take_from_keys(edit state: State, method: Str) {
       state.keys.put(id, key)
     }
   }
+}
+
+spec fn loses_at_most(method: Str, earlier: ApiKey?, later: ApiKey?) -> Bool {
+  earlier == later
+    or (earlier?.holder is some(:verifier(had))
+      and later?.holder is some(:verifier(has))
+      and has == had.filter(name => name != method))
 }
 
 data NamedAction is Json { name: Text, demand: Flat<Demand> }

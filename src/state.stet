@@ -226,9 +226,7 @@ pub State is saved_state.Stored {
       was = earlier else return true
       key = later else return true
       :verifier(had) = was.holder else return key.holder is :app
-      :verifier(has) = key.holder else return false
-      has.all(name => was.holder.verifies(name))
-        and had.all(name => key.holder.verifies(name) or removes_method(before, after, name))
+      key.holder == :verifier(had.filter(name => not removes_method(before, after, name)))
     })
 
     kept_same_methods =
