@@ -1,33 +1,9 @@
 # Notes
 
 ## Open questions about the spec
-- **How does trust fade?** A check keeps its full strength for the first half of its shelf life, and
-  then falls in a straight line to nothing. If it fell from the start, the first of two requested
-  checks would be too weak by the time the user had finished the second.
-- **Which device does a password go through?** Whichever the verifier reports. So a password typed on
-  a phone and a code from that phone count as one check, and a user who has only that phone can't
-  meet a demand for two kinds. That's the strict reading of "never".
-- **What is "confirmed"?** An elevation's details are fixed when the action is asked about. By
-  default, any trust that the session has can back them. An action can also demand that the user
-  pass a check for those very details.
-- **Who removes "a method"?** An administrator can remove it for everyone, and an app can remove one
-  user's enrollment. Both cancel trust.
-- **How many are "few"?** A user has at most 8 enrollments, so every combination can be compared.
-- **May the service ask for a password on another device?** It doesn't, since it can't tell which have
-  a keyboard. So a user with a password and a laptop's passkey is denied two kinds on that laptop. The
-  alternative is for an app to list the devices that a password can be typed on.
-- **Is the machine's clock trusted?** Yes. Setting it back makes faded checks young again, and lengthens
-  sessions and pending elevations. A check or a grant that it's set back before counts again when the
-  clock gets there. The alternative is to end every session when the clock is seen to go back.
-- **May an edit add trust to a check that was already passed?** It does. A longer shelf life revives a
-  check that had run out, and a new strength or kind applies to old checks. The alternative is to count
-  the lesser of the method as it was and as it is.
-- **Which verifiers may see an elevation's details?** Any that has a method left and its id, which
-  can't be guessed. The alternative is only those that verify one of the user's methods.
-- **Does one method on two devices count twice?** Yes, if they're both named, as two security keys
-  would be.
-- **How much may an app store or ask?** A session keeps 100 elevations, and there's no other quota.
-  Decisions take turns with all other writes. The alternative is a limit for each key.
+- **Should a pair of enrollments that was saved before rule 9 still count twice?** It does, until the
+  app removes one, since the service can't tell which the user relies on. The alternative is to count
+  only the one with no device.
 
 ## Rules that must always hold
 1. Nothing is allowed in my name on less proof than the action demands, or on proof that has gone stale.
@@ -64,11 +40,36 @@
   mismatch doesn't use the elevation up.
 - Asking, granting and redeeming ignore `idempotency-key`. If the reply to a redemption is lost, the
   retry gets `already_used`, and the app has to ask again. Other writes honor the header.
-- A user who was saved with one method both with a device and without keeps both, and they count twice
-  until the app removes one.
+- Removing a method rewrites its keys in one change. If they come to over 64 MiB, which takes about a
+  thousand of the largest, it's refused and nothing changes until some of them are revoked.
+- A saved key keeps a name whose method was removed before rule 5 covered keys. Revoke it to cut it off.
 - Names of methods, actions, keys and devices are 1 to 100 of `a-z 0-9 . _ : -`, and start with a letter
   or a digit. A user's id is 1 to 200 bytes with no slash, and is compared exactly. One that
   can't go in a path can't be enrolled, so opening a session for it gets 400. That's one with an ASCII
   control character, or with `.` or `..` as the whole of it or as a part that `;` or `\` sets off. A
   session that was already saved for such an id lasts until it ends.
 - The service is for one organization: every app's key reaches every user and session.
+
+### Settled by the owner
+- **Fading.** A check keeps its full strength for the first half of its shelf life, and then falls in
+  a straight line to nothing. So the first of two requested checks is still strong after the second.
+- **A password's device** is whichever the verifier reports. So a password typed on a phone and a code
+  from that phone count as one check, and a user who has only that phone can't meet a demand for two
+  kinds.
+- **Confirming.** An elevation's details are fixed when the action is asked about. By default, any
+  trust that the session has can back them. An action can also demand that the user pass a check for
+  those very details.
+- **Removing a method.** An administrator can remove it for everyone, and an app can remove one user's
+  enrollment. Both cancel trust.
+- **"Few"** is at most 8 enrollments for a user, so every combination can be compared.
+- **A password is asked for only on the session's device.** So a user with a password and a laptop's
+  passkey is denied two kinds on that laptop.
+- **The machine's clock is trusted.** Setting it back makes faded checks young again, and lengthens
+  sessions and pending elevations. A check or a grant that it's set back before counts again when the
+  clock gets there.
+- **An edit can add trust to a check that was already passed.** A longer shelf life revives a check
+  that had run out, and a new strength or kind applies to old checks.
+- **Any verifier with a method left may see an elevation's details,** if it has the id, which can't be
+  guessed.
+- **One method on two named devices counts twice,** as two security keys should.
+- **There's no quota** but a session's 100 elevations. Decisions take turns with all other writes.

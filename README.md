@@ -157,6 +157,7 @@ setting that back can make a faded check count again (NOTES.md).
 - A question that adds an elevation leaves its session with 100 at most, and ends none of another
   session. The id of one that it ends is never given to another, so it never works again.
 - A new enrollment shares its method with another of that user's only if they're on two named devices.
+  A pair from before this rule isn't covered.
 - A session keeps its user, and an enrollment its method and its device.
 - A removed method is taken from every key. A key never gains a method, and loses only one that's
   removed. So no key that was issued before a removal can report that method again. A key that
