@@ -33,12 +33,12 @@ fn Bank.try_to_open(self, user: Str) -> Reply {
 
 test "a session doesn't open for a user who could never be enrolled" {
   with_bank(bank => {
-    for user in [".", "..", "a\nb", "a\u{7f}", "..;a", "corp\\.."] {
+    for user in [".", "..", "a\nb", "a\u{7f}", "..;a", "corp\\..", "\u{fffd}"] {
       refusal = bank.try_to_open(user)
       expect refusal.status() == 400 and refusal.text_at("field") == "user"
     }
 
-    for user in ["...", "a b", "ann@x.org", "corp\\ann", "a;b"] {
+    for user in ["...", "a b", "ann@x.org", "corp\\ann", "a;b", "a\u{fffd}"] {
       expect bank.try_to_open(user).status() == 201
     }
   })
