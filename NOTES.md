@@ -46,8 +46,8 @@
 - Names of methods, actions, keys and devices are 1 to 100 of `a-z 0-9 . _ : -`, and start with a letter
   or a digit. A user's id is 1 to 200 bytes with no slash, and is compared exactly. One that
   can't go in a path can't be enrolled, so opening a session for it gets 400. That's one with an ASCII
-  control character, or with `.` or `..` as the whole of it or as a part that `;` or `\` sets off. A
-  session that was already saved for such an id lasts until it ends.
+  control character, or with `.` or `..` as the whole of it or as a part that `;` or `\` sets off, or
+  just the character U+FFFD. A session that was already saved for such an id lasts until it ends.
 - The service is for one organization: every app's key reaches every user and session.
 
 ### Settled by the owner

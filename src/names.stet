@@ -21,11 +21,12 @@ pub type UserId = Text
 // A user's id that the server library lets through in a path, as enrolling needs. Sessions were
 // saved for other ids too, so this can't be a rule of UserId.
 pub type EnrollableId = UserId
-  where suits_path(it), "can't be . or .., even between ; or \\, or have a control character"
+  where suits_path(it), "must suit a path: no control character, lone U+FFFD, or . or .. segment"
 
 const segment_ends = ascii_set(";\\")
 
 fn suits_path(text: Str) -> Bool {
-  text.bytes.all(c => c >= ' ' and c != 0x7f)
+  text != "\u{fffd}"
+    and text.bytes.all(c => c >= ' ' and c != 0x7f)
     and text.split_in(segment_ends).all(part => part != "." and part != "..")
 }
