@@ -1,14 +1,15 @@
 # Notes
 
 ## Open questions about the spec
-- **Should a pair of enrollments that was saved before rule 9 still count twice?** It does, until the
-  app removes one, since the service can't tell which the user relies on. The alternative is to count
-  only the one with no device.
+- **Should asking again refuse a body that has no `without`?** Any body used to be ignored, so JSON with
+  no `without` still is. The cost is that a misspelled `without` goes unnoticed there, where a question
+  would get 400.
 
 ## Rules that must always hold
 1. Nothing is allowed in my name on less proof than the action demands, or on proof that has gone stale.
 2. Two checks that I made through one device never count as two.
-3. I'm never asked for more bother than the action needs, nor turned away when my methods would do.
+3. I'm never asked for more bother than the action needs of the methods that I can use now, nor blocked
+   when those would do, nor denied when all of my methods would.
    There's a limit for a method with no device, such as a password. It's asked for only on my session's
    device, so I can be denied, or asked for more, where typing it on another would have done. Once
    it's reported there, it counts there, until I type it on a third.
@@ -19,6 +20,11 @@
 7. No question takes my session past 100 elevations, or ends one of another session.
 8. An elevation that ended to make room never works again.
 9. I'm never enrolled in a method that I already have, unless the two are on different named devices.
+10. However many sessions a guesser opens, once my enrollment is locked no check with it is accepted
+    until the lock ends or is lifted.
+11. A failure, a lock or `without` never lowers what an action demands, and never takes away trust that
+    I have.
+12. I'm never asked for a check that's locked, or that I said I can't make.
 
 ## Other rules that a user would notice
 - Revoking a verifier's key cancels the checks that it reported, so rotating one makes users prove
@@ -32,6 +38,16 @@
 - An answer's `expires_at` is the end of its session, if that comes before its time is up.
 - Trust can fade while a user is passing the checks that were named. Asking again then names what's
   still missing. A `deny` ends the elevation.
+- A method with no device is asked for on the session's, so a `without` that has that device rules it
+  out. An entry that matches nothing is kept, and applies if the user then enrolls on that device.
+- A `without` of null is the same as none. Asking again gets 400 for a body that isn't JSON, and for a
+  bad `without` even if the elevation is granted.
+- `retry_at` can be after the elevation or its session has ended, and then the app has to ask afresh.
+- A lock ends when its method said at the time of the failure. Defining a method again with neither
+  `max_failures` nor `lock_seconds` stops new locks.
+- Setting the clock back lengthens a lock, and can bring back one that had run out, if nothing has been
+  reported or lifted for that enrollment since.
+- Lifting the lock of an enrollment whose method was removed gets 404, since it's no longer listed.
 - For each enrollment, a session keeps the latest check on its own device and the latest on any other,
   and an elevation keeps its confirmations in the same way. A confirmation is a session's check too.
 - A check's time is when it was reported. It's worth nothing while the clock is set back before that,
@@ -39,7 +55,9 @@
 - Details match whatever their members' order, spacing or escapes, but `1` and `1.0` differ. A
   mismatch doesn't use the elevation up.
 - Asking, granting and redeeming ignore `idempotency-key`. If the reply to a redemption is lost, the
-  retry gets `already_used`, and the app has to ask again. Other writes honor the header.
+  retry gets `already_used`, and the app has to ask again. Other writes honor the header, so a
+  failure that's repeated under one key counts once. A repeat of a check that was accepted before a lock
+  gets its first 204, and records nothing.
 - Removing a method rewrites its keys in one change. If they come to over 64 MiB, which takes about a
   thousand of the largest, it's refused and nothing changes until some of them are revoked.
 - A saved key keeps a name whose method was removed before rule 5 covered keys. Revoke it to cut it off.
@@ -72,4 +90,5 @@
 - **Any verifier with a method left may see an elevation's details,** if it has the id, which can't be
   guessed.
 - **One method on two named devices counts twice,** as two security keys should.
+- **A pair of enrollments that was saved before rule 9** counts twice until the app removes one.
 - **There's no quota** but a session's 100 elevations. Decisions take turns with all other writes.
