@@ -10,7 +10,7 @@ import ./evidence { Ask }
 import ./names { Name }
 import ./room
 import ./sessions
-import ./state { Elevation, Intent, State, database }
+import ./state { Elevation, Intent, State, Without, database }
 
 // How long a user has to pass their checks, and then how long the app has to use the elevation.
 const time_to_pass = 10m
@@ -74,9 +74,9 @@ pub proof fn only_the_same_matches(session: Str, asked: Question, sent: Redempti
   }
 }
 
-data Question is Json { action: Name, details: RawJson }
+data Question is Json { action: Name, details: RawJson, without: Without? }
 
-type Verdict = allow | step_up | deny
+type Verdict = allow | step_up | blocked | deny
 data Answer is Json { decision: Verdict, elevation: Text?, expires_at: Moment?, checks: List<Ask> }
 
 fn ask(app: App, request: Request, id: Str, question: Question) -> Response {
@@ -84,7 +84,8 @@ fn ask(app: App, request: Request, id: Str, question: Question) -> Response {
   database.write(request, afresh(app), (state, tx) => {
     expires_at = min(tx.now + time_to_pass, sessions.live_session(state, id, tx.now).expires_at)
     elevation_id = state.unused_id(edit tx)
-    elevation = Elevation { intent, stage: :pending, expires_at }
+    without = question.without else Without {}
+    elevation = Elevation { intent, stage: :pending, expires_at, without }
     http.json_of(200, add_question(edit state, elevation_id, elevation, tx.now))
   })
 }
@@ -114,10 +115,27 @@ fn add_question(edit state: State, id: Str, elevation: Elevation, now: Moment) -
   reply
 }
 
-fn ask_again(app: App, request: Request, id: Str) -> Response {
+data Retry is Json { without: Without? }
+
+// The body is optional, and JSON that has no `without` is ignored.
+fn ask_again(
+  app: App,
+  request: Request,
+  id: Str,
+  body: http.Body,
+  document: http.Later<json.Doc>,
+  retry: http.Later<Retry>,
+) -> Response {
+  has_without = not body.bytes.trim().is_empty() and document.read().at("without").has_value()
+  new_without = if has_without { retry.read().without } else { none }
   database.write(request, afresh(app), (state, tx) => {
-    elevation = live_elevation(state, id, tx.now)
+    var elevation = live_elevation(state, id, tx.now)
     if elevation.stage is :pending {
+      if new_without is some(without) {
+        elevation.without = without
+        state.elevations.put(id, elevation)
+      }
+
       return http.json_of(200, answer(edit state, id, elevation, tx.now))
     }
 
@@ -128,7 +146,7 @@ fn ask_again(app: App, request: Request, id: Str) -> Response {
 }
 
 // Grants a pending elevation if the user has proved enough, and otherwise says what's missing. If
-// nothing that they could do would be enough, it's removed.
+// nothing would be enough, even with all of their methods at hand, it's removed.
 fn answer(edit state: State, id: Str, elevation: Elevation, now: Moment) -> Answer {
   proved require state.elevations.row(id) == elevation and elevation.stage is :pending
 
@@ -169,13 +187,16 @@ fn answer(edit state: State, id: Str, elevation: Elevation, now: Moment) -> Answ
     else fail error.new(422, "No action has that name.", code: "unknown_action")
 
   case = evidence.Case { session, demand, confirmations: elevation.confirmations, now }
-  match case.decide(state) {
+  match case.decide(state, elevation.without) {
     :deny => {
       state.elevations.remove(id)
       Answer { decision: :deny, elevation: none, expires_at: none, checks: [] }
     }
     :step_up(checks) => {
       Answer { decision: :step_up, elevation: id, expires_at: elevation.expires_at, checks }
+    }
+    :blocked => {
+      Answer { decision: :blocked, elevation: id, expires_at: elevation.expires_at, checks: [] }
     }
     :allow(basis) => {
       granted = Elevation {
@@ -200,9 +221,10 @@ spec fn follows_decision(
   session = before.sessions.row(elevation.intent.session) else return false
   demand = before.actions.row(elevation.intent.action) else return false
   case = evidence.Case { session, demand, confirmations: elevation.confirmations, now }
-  match case.decide(before) {
+  match case.decide(before, elevation.without) {
     :deny => reply.decision is :deny and reply.checks.is_empty() and saved is none
     :step_up(asks) => reply.decision is :step_up and reply.checks == asks and saved == elevation
+    :blocked => reply.decision is :blocked and reply.checks.is_empty() and saved == elevation
     :allow(basis) => reply.decision is :allow
       and reply.checks.is_empty()
       and saved?.stage == some(:granted(at: now, basis: basis))

@@ -2,7 +2,7 @@
 // saved, so a removal takes effect in every session at once.
 import json { Json }
 import ./planner { Factor }
-import ./state { Check, Elevation, Session, State }
+import ./state { Check, Elevation, Session, State, Without }
 import ./trust { Demand, Kind, Method }
 
 // Returns the method that a user's check was made with, or none if its trust has been canceled.
@@ -155,7 +155,13 @@ fn possible_asks(state: State, session: Session) -> List<(Ask, Factor)> {
   })
 }
 
-pub type Decision = allow(basis: List<Check>) | step_up(List<Ask>) | deny
+// Whether a check has been passed, or is one that the user is able to make.
+fn is_at_hand(factor: Factor, without: Without) -> Bool {
+  factor.is_passed()
+    or not (without.devices.has(factor.device) or without.enrollments.has(factor.enrollment))
+}
+
+pub type Decision = allow(basis: List<Check>) | step_up(List<Ask>) | blocked | deny
 
 // Whether the user has passed this check, or could be asked for it.
 spec fn Case.has_in_reach(self, state: State, factor: Factor) -> Bool {
@@ -167,9 +173,18 @@ spec fn Case.would_do(self, state: State, plan: [Factor]) -> Bool {
   plan.all(factor => @has_in_reach(state, factor)) and planner.suffices(plan, @demand)
 }
 
-spec fn Case.is_easiest(self, state: State, plan: [Factor]) -> Bool {
-  @would_do(state, plan) and every rival: [Factor] {
-    if @would_do(state, rival) { planner.is_no_harder(plan, rival) }
+// Whether a plan would do, and has no new check that the user said they can't make.
+spec fn Case.can_be_done(self, state: State, plan: [Factor], without: Without) -> Bool {
+  @would_do(state, plan) and every factor in plan {
+    if factor.bother > 0 {
+      not without.devices.has(factor.device) and not without.enrollments.has(factor.enrollment)
+    }
+  }
+}
+
+spec fn Case.is_easiest(self, state: State, plan: [Factor], without: Without) -> Bool {
+  @can_be_done(state, plan, without) and every rival: [Factor] {
+    if @can_be_done(state, rival, without) { planner.is_no_harder(plan, rival) }
   }
 }
 
@@ -181,19 +196,24 @@ spec fn Case.asks_for(self, state: State, plan: [Factor], asks: [Ask]) -> Bool {
     and new.all(factor => asks.any(ask => is_askable(state, @session, ask, factor)))
 }
 
-pub fn Case.decide(self, state: State) -> Decision {
+pub fn Case.decide(self, state: State, without: Without) -> Decision {
   // It denies just when nothing that the user has passed or could be asked for would do.
   claim (result is :deny) == not any plan: [Factor] { @would_do(state, plan) }
+
+  // Short of that, it's blocked just when nothing that the user can do now would do.
+  claim (result is :blocked | :deny)
+    == not any plan: [Factor] { @can_be_done(state, plan, without) }
 
   // It allows only on checks that are on record and meet the whole demand.
   claim if result is :allow(basis) {
     basis.all(check => @has_on_record(check)) and @is_met_by(state, basis)
   }
 
-  // Otherwise it names the new checks of an easiest combination.
+  // Otherwise it names the new checks of an easiest combination that they can.
   claim if result is :step_up(asks) {
-    asks.size > 0
-      and any plan: [Factor] { @is_easiest(state, plan) and @asks_for(state, plan, asks) }
+    asks.size > 0 and any plan: [Factor] {
+      @is_easiest(state, plan, without) and @asks_for(state, plan, asks)
+    }
   }
 
   // A user who has already proved enough is never bothered or turned away.
@@ -208,12 +228,24 @@ pub fn Case.decide(self, state: State) -> Decision {
   // A user is never asked for two checks through one device.
   claim if result is :step_up(asks) { asks.all_distinct(ask => ask.device) }
 
+  // Nor for one that they said they can't make.
+  claim if result is :step_up(asks) {
+    every ask in asks {
+      not without.devices.has(ask.device) and not without.enrollments.has(ask.enrollment)
+    }
+  }
+
   passed = @passed_checks(state)
   possible = possible_asks(state, @session)
   offers = passed.map(((_, factor)) => factor) + possible.map(((_, factor)) => factor)
   prove every factor: Factor { offers.has(factor) == @has_in_reach(state, factor) }
-  plan = planner.easiest(offers, @demand) else return :deny
-  prove @is_easiest(state, plan)
+  at_hand = offers.filter(factor => is_at_hand(factor, without))
+  plan = planner.easiest(at_hand, @demand) else {
+    if at_hand == offers or planner.easiest(offers, @demand) is none { return :deny }
+    return :blocked
+  }
+
+  prove @is_easiest(state, plan, without)
 
   new = plan.filter(factor => not factor.is_passed())
   if not new.is_empty() {

@@ -1,5 +1,5 @@
 // Helpers for the tests that run the real server on a simulated network, disk and clock.
-import json
+import json { Json }
 import server/scenarios { Reply, TestClient, as_user }
 import ./main
 
@@ -64,6 +64,32 @@ pub fn Bank.with_vendor(self, name: Str, methods: [Text]) -> Bank {
   Bank { app: @app, verifier: holder_of(issued), verifier_key: issued.text_at("id") }
 }
 
+// Ann's enrollments, and her two sessions, in each of which she has typed her password.
+pub data Ann { password: Text, sms: Text, totp: Text, key: Text, laptop: Text, tablet: Text }
+
+// A bank whose customer has several ways to prove who she is.
+pub fn with_ann(scene: fn(Bank, Ann)) {
+  with_bank(plain => {
+    define_method("sms", "possession", strength: 40, nuisance: 15, shelf_life: 1h)
+    define_action("payee", `{"strength":70,"kinds":2,"needs_confirmation":true}`)
+    define_action("export", `{"strength":70,"kinds":2,"needs_confirmation":false}`)
+    define_action("vault", `{"strength":70,"kinds":3,"needs_confirmation":false}`)
+    bank = plain.with_vendor("all", ["password", "sms", "totp", "key"])
+    ann = Ann {
+      password: bank.enroll("ann", "password"),
+      sms: bank.enroll("ann", "sms", "phone"),
+      totp: bank.enroll("ann", "totp", "phone"),
+      key: bank.enroll("ann", "key", "fob"),
+      laptop: bank.open("ann", "laptop"),
+      tablet: bank.open("ann", "tablet"),
+    }
+
+    bank.pass(ann.laptop, ann.password, "laptop")
+    bank.pass(ann.tablet, ann.password, "tablet")
+    scene(bank, ann)
+  })
+}
+
 // Returns the enrollment's id.
 pub fn Bank.enroll(self, user: Str, method: Str, device: Str? = none) -> Text {
   body = json.object().put("method", method).put("device", device).finish()
@@ -106,7 +132,19 @@ pub fn Bank.ask(self, session: Str, action: Str, details: Str = payee) -> Reply 
 
 pub fn Bank.grant(self, elevation: Str) -> Reply { @app.post("/elevations/{elevation}/grant", "") }
 
-// The checks that an answer asks for, or else "allow" or "deny".
+// What a user can't use now.
+pub data Missing is Json { devices: List<Text> = [], enrollments: List<Text> = [] }
+
+pub fn Bank.ask_without(self, session: Str, action: Str, missing: Missing) -> Reply {
+  body = "\{\"action\":\"{action}\",\"details\":{payee},\"without\":{json.encode(missing)}}"
+  @app.post("/sessions/{session}/elevations", body)
+}
+
+pub fn Bank.grant_without(self, elevation: Str, missing: Missing) -> Reply {
+  @app.post("/elevations/{elevation}/grant", json.object().put("without", missing).finish())
+}
+
+// The checks that an answer asks for, or else its decision.
 pub fn asked(answer: Reply) -> Text {
   if answer.text_at("decision") != "step_up" { return answer.text_at("decision") }
   List

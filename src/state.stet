@@ -1,5 +1,6 @@
 // The stored data, and the rules that every change has to follow.
 import error
+import json { Json }
 import server/saved_state { Tx }
 import server/store
 import ./access
@@ -49,12 +50,17 @@ pub data Intent { session: Text, action: Name, details: Text }
 // `basis` is the checks that were counted.
 pub type Stage = pending | granted(at: Moment, basis: List<Check>) | used
 
+// The devices and the enrollments' ids that a user can't use now. They needn't match any of theirs.
+pub data Without is Json { devices: Unusable = [], enrollments: Unusable = [] }
+pub type Unusable = List<Text> where it.size <= 8, "can have at most 8 entries"
+
 // `confirmations` are the checks that the user passed for this very elevation.
 pub data Elevation {
   intent: Intent,
   stage: Stage,
   expires_at: Moment,
   confirmations: List<Check> = [],
+  without: Without = Without {},
 }
 
 // Each can hold 64 KiB, so without a limit one session could fill the service's memory.

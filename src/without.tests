@@ -1,0 +1,135 @@
+// A user can say which devices and enrollments they can't use now.
+import json
+import server/scenarios { kill, start, wait }
+import ./scene { Missing, asked, define_action, with_ann }
+
+with scenarios
+
+const no_phone = Missing { devices: ["phone"] }
+const no_devices = Missing { devices: ["phone", "fob"] }
+
+test "an elevation keeps what the user can't use, until that's replaced or cleared" {
+  with_ann((bank, ann) => {
+    question = bank.ask_without(ann.laptop, "payee", Missing { enrollments: [ann.sms] })
+    expect asked(question) == "totp on phone"
+    elevation = question.text_at("elevation")
+    expect asked(bank.grant(elevation)) == "totp on phone"
+    expect asked(bank.ask(ann.laptop, "payee")) == "sms on phone"
+
+    expect asked(bank.grant_without(elevation, no_phone)) == "key on fob"
+    kill()
+    start([])
+    expect asked(bank.grant(elevation)) == "key on fob"
+    expect asked(bank.grant_without(elevation, Missing { devices: ["fob"] })) == "sms on phone"
+
+    _ = bank.grant_without(elevation, no_phone)
+    expect asked(bank.app.post("/elevations/{elevation}/grant", `{"without":{}}`)) == "sms on phone"
+  })
+}
+
+test "asking again ignores JSON that has no `without`, and refuses what it can't read" {
+  with_ann((bank, ann) => {
+    elevation = bank.ask_without(ann.laptop, "payee", no_phone).text_at("elevation")
+    path = "/elevations/{elevation}/grant"
+    for bad in [
+      `{"without":{"devices":["fob"]}`,
+      `{"without":{"device":["fob"]}}`,
+      `{"without":{"devices":"fob"}}`,
+      `{"without":[]}`,
+    ] {
+      expect bank.app.post(path, bad).status() == 400
+    }
+
+    for body in ["", "\n", "\{}", "null", `{"without":null}`, `{"action":"payee"}`] {
+      expect asked(bank.app.post(path, body)) == "key on fob"
+    }
+  })
+}
+
+test "each list takes eight entries, and those that match nothing are ignored" {
+  with_ann((bank, ann) => {
+    eight: List<Text> = ["Phone", "", "phone ", "sms", "a/b", "x".repeat(300), "fob", "fob"]
+    elevation = bank.ask(ann.laptop, "payee").text_at("elevation")
+    full = Missing { devices: eight, enrollments: eight }
+    expect asked(bank.ask_without(ann.laptop, "payee", full)) == "sms on phone"
+    expect asked(bank.grant_without(elevation, full)) == "sms on phone"
+
+    for over in [Missing { devices: eight + ["a"] }, Missing { enrollments: eight + ["a"] }] {
+      expect bank.ask_without(ann.laptop, "payee", over).status() == 400
+      expect bank.grant_without(elevation, over).status() == 400
+    }
+  })
+}
+
+test "a password isn't asked for if the user can't use the session's device" {
+  with_ann((bank, ann) => {
+    kiosk = bank.open("ann", "kiosk")
+    expect asked(bank.ask(kiosk, "export")) == "sms on phone, password on kiosk"
+    expect asked(bank.ask_without(kiosk, "export", Missing { devices: ["kiosk"] })) == "blocked"
+    expect asked(bank.ask_without(ann.laptop, "export", Missing { devices: ["laptop"] }))
+      == "sms on phone"
+  })
+}
+
+test "a check counts even if the user said that they couldn't make it" {
+  with_ann((bank, ann) => {
+    elevation = bank.ask_without(ann.laptop, "payee", no_devices).text_at("elevation")
+    bank.pass(ann.laptop, ann.sms, "phone", confirms: elevation)
+    granted = bank.grant(elevation)
+    expect asked(granted) == "allow"
+
+    everything = Missing { devices: ["laptop", "phone", "fob"], enrollments: [ann.sms] }
+    expect bank.grant_without(elevation, everything).body == granted.body
+    expect bank.redeem(elevation, ann.laptop, "payee") == "done"
+    expect asked(bank.ask_without(ann.laptop, "export", everything)) == "allow"
+  })
+}
+
+test "a blocked elevation keeps its confirmations, so the user can go back" {
+  with_ann((bank, ann) => {
+    elevation = bank.ask(ann.laptop, "payee").text_at("elevation")
+    bank.pass(ann.laptop, ann.password, "laptop", confirms: elevation)
+    expect asked(bank.grant_without(elevation, no_devices)) == "blocked"
+    expect bank.redeem(elevation, ann.laptop, "payee") == "not_granted"
+
+    bank.pass(ann.laptop, ann.key, "fob")
+    expect asked(bank.grant(elevation)) == "allow"
+  })
+}
+
+test "being blocked doesn't lengthen an elevation's ten minutes" {
+  with_ann((bank, ann) => {
+    question = bank.ask(ann.laptop, "payee")
+    elevation = question.text_at("elevation")
+    wait(9m)
+    expected = json.object()
+      .put("decision", "blocked")
+      .put("elevation", elevation)
+      .put("expires_at", question.text_at("expires_at"))
+      .put("checks", List<Text>())
+    expect bank.grant_without(elevation, no_devices).body == expected.finish()
+    wait(1m)
+    expect bank.grant(elevation).text_at("error") == "no_elevation"
+  })
+}
+
+test "a blocked question is one of its session's hundred" {
+  with_ann((bank, ann) => {
+    ids = List.filled_by(101, _ => {
+      bank.ask_without(ann.laptop, "payee", no_devices).text_at("elevation")
+    })
+
+    expect bank.grant(ids[0]).text_at("error") == "no_elevation"
+    expect asked(bank.grant(ids[1])) == "blocked"
+  })
+}
+
+test "it's denied, and not blocked, if nothing would do with everything at hand" {
+  with_ann((bank, ann) => {
+    expect asked(bank.ask_without(ann.laptop, "vault", no_phone)) == "deny"
+    elevation = bank.ask_without(ann.laptop, "payee", no_devices).text_at("elevation")
+    define_action("payee", `{"strength":70,"kinds":3,"needs_confirmation":true}`)
+    expect asked(bank.grant(elevation)) == "deny"
+    expect bank.grant(elevation).text_at("error") == "no_elevation"
+  })
+}
