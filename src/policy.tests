@@ -24,6 +24,34 @@ test "a method's values have to be in range" {
   })
 }
 
+fn password_with(fields: Str) -> Text { password.replace("}", ",{fields}}") }
+
+test "a method has both a limit on failures and a lock's length, in range, or neither" {
+  with_server(() => {
+    for bad in [
+      `"max_failures":3`,
+      `"lock_seconds":60`,
+      `"max_failures":3,"lock_seconds":null`,
+      `"max_failures":0,"lock_seconds":60`,
+      `"max_failures":101,"lock_seconds":60`,
+      `"max_failures":3,"lock_seconds":0`,
+      `"max_failures":3,"lock_seconds":31622401`,
+    ] {
+      expect admin().put("/methods/password", password_with(bad)).status() == 400
+    }
+
+    for body in [
+      password_with(`"max_failures":1,"lock_seconds":1`),
+      password_with(`"max_failures":100,"lock_seconds":31622400`),
+      password,
+    ] {
+      _ = admin().put("/methods/password", body)
+      expect admin().get("/methods").json_at("methods.0")
+        == body.replace("\{", `{"name":"password",`)
+    }
+  })
+}
+
 test "a method is listed until it's removed" {
   with_server(() => {
     _ = admin().put("/methods/password", password)

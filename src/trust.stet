@@ -11,12 +11,18 @@ pub type Nuisance = Int where 1 <= it <= 100
 // A length of time, up to a year.
 pub type Seconds = Int where 1 <= it <= 366 * 24 * 3600
 
+pub type MaxFailures = Int where 1 <= it <= 100
+
 pub data Method is Json {
   kind: Kind,
   strength: Strength,
   nuisance: Nuisance,
   shelf_life_seconds: Seconds,
+  max_failures: MaxFailures? = none,  // the count of failures that locks an enrollment
+  lock_seconds: Seconds? = none,
 }
+  where (max_failures is none) == (lock_seconds is none),
+    "needs both max_failures and lock_seconds, or neither"
 
 pub type Worth = Int where 0 <= it <= 100
 
