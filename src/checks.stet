@@ -1,5 +1,5 @@
 // The routes by which a verifier learns what a user is confirming, and reports the checks that they
-// pass.
+// pass or fail.
 import error
 import json { Json, RawJson }
 import server/http { Request, Response }
@@ -8,12 +8,14 @@ import server/verbs { Verbs }
 import ./access { Verifier }
 import ./elevations
 import ./evidence
+import ./lockout { Tally }
 import ./names { Name }
 import ./sessions
-import ./state { Check, Elevation, State, database }
+import ./state { Check, Elevation, Enrollment, State, database }
 
 pub fn add_routes(edit router: http.Router<Text>) {
   router.write("POST /sessions/:id/checks", report)
+  router.write("POST /sessions/:id/failures", report_failure)
   router.read("GET /elevations/:id", show_intent)
 }
 
@@ -84,18 +86,13 @@ fn save_check(edit state: State, id: Str, sent: Report, verifier: Str, now: Mome
     }
   }
 
+  // It clears that enrollment's failures.
+  claim if succeeds {
+    only_sets_tally(old state, state, id, sent.enrollment, Tally {})
+  }
+
   var session = sessions.live_session(state, id, now)
-  enrollment = state.enrollments.get((session.user, sent.enrollment)) else fail not_enrolled()
-  if state.method_of(enrollment) is none { fail not_enrolled() }
-
-  if not access.may_report(state, verifier, enrollment) {
-    fail error.forbidden("This key doesn't verify that method.", code: "wrong_method")
-  }
-
-  if enrollment.device is some(device) and device != sent.device {
-    fail error.conflict("That enrollment is on another device.", code: "wrong_device")
-  }
-
+  enrollment = reported_enrollment(state, session.user, sent.enrollment, sent.device, verifier)
   check = Check { enrollment: sent.enrollment, device: sent.device, passed_at: now, verifier }
   if sent.confirms is some(elevation_id) {
     var elevation = pending_elevation(state, elevation_id, now)
@@ -108,7 +105,68 @@ fn save_check(edit state: State, id: Str, sent: Report, verifier: Str, now: Mome
   }
 
   record(edit session.checks, check, state, session.user, session.device)
+  if enrollment.tally != Tally {} {
+    state.enrollments.put((session.user, sent.enrollment), Enrollment {
+      ..enrollment,
+      tally: Tally {},
+    })
+  }
+
   state.sessions.put(id, session)
+}
+
+data Failure is Json { enrollment: Text, device: Name }
+data FailureReply is Json { failures: Int }
+
+fn report_failure(verifier: Verifier, request: Request, id: Str, sent: Failure) -> Response {
+  database.write(request, verifier.caller, (state, tx) => {
+    Tally { failures } = save_failure(edit state, id, sent, tx.user_id, tx.now)
+    http.json_of(200, FailureReply { failures })
+  })
+}
+
+// Returns the enrollment's new tally.
+fn save_failure(edit state: State, id: Str, sent: Failure, verifier: Str, now: Moment) -> Tally {
+  // It's refused just where a passed check would be.
+  spec passed = Report { enrollment: sent.enrollment, device: sent.device, confirms: none }
+  claim succeeds == is_acceptable(old state, id, passed, verifier, now)
+
+  // It changes that enrollment's tally, and no check, elevation or demand.
+  claim if succeeds {
+    only_sets_tally(old state, state, id, sent.enrollment, result)
+  }
+
+  claim identical(state, State { ..old state, enrollments: state.enrollments })
+
+  user = sessions.live_session(state, id, now).user
+  enrollment = reported_enrollment(state, user, sent.enrollment, sent.device, verifier)
+  tally = enrollment.tally.after_failure()
+  state.enrollments.put((user, sent.enrollment), Enrollment { ..enrollment, tally })
+  tally
+}
+
+// Fails unless it's the user's live enrollment, on that device, in a method of that verifier's.
+fn reported_enrollment(state: State, user: Str, id: Str, device: Str, verifier: Str) -> Enrollment {
+  enrollment = state.enrollments.get((user, id)) else fail not_enrolled()
+  if state.method_of(enrollment) is none { fail not_enrolled() }
+
+  if not access.may_report(state, verifier, enrollment) {
+    fail error.forbidden("This key doesn't verify that method.", code: "wrong_method")
+  }
+
+  if enrollment.device is some(own) and own != device {
+    fail error.conflict("That enrollment is on another device.", code: "wrong_device")
+  }
+
+  enrollment
+}
+
+// Whether this enrollment of the session's user now has that tally, and the rest are as they were.
+spec fn only_sets_tally(before: State, after: State, session: Str, id: Str, tally: Tally) -> Bool {
+  user = before.sessions.row(session)?.user else return false
+  was = before.enrollments.row((user, id)) else return false
+  after.enrollments.row((user, id)) == Enrollment { ..was, tally }
+    and after.enrollments.differs_only_at(before.enrollments, (user, id))
 }
 
 // Whether a report is about a live session and enrollment, comes from a verifier of that method,

@@ -14,11 +14,16 @@ pub fn add_routes(edit router: http.Router<Text>) {
 }
 
 data NewEnrollment is Json { method: Name, device: Name? }
-data EnrollmentReply is Json { id: Text, method: Text, device: Text? }
+data EnrollmentReply is Json { id: Text, method: Text, device: Text?, failures: Int }
 data EnrollmentsReply is Json { enrollments: List<EnrollmentReply> }
 
 fn reply_for(id: Str, enrollment: Enrollment) -> EnrollmentReply {
-  EnrollmentReply { id, method: enrollment.method, device: enrollment.device }
+  EnrollmentReply {
+    id,
+    method: enrollment.method,
+    device: enrollment.device,
+    failures: enrollment.tally.failures,
+  }
 }
 
 fn enroll(app: App, request: Request, user: UserId, new: NewEnrollment) -> Response {

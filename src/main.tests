@@ -11,6 +11,7 @@ fn set_up(name: Str) -> Customer {
   bank = set_up_bank()
   (password, face) = (bank.enroll(name, "password"), bank.enroll(name, "face", "phone"))
   session = bank.open(name, "laptop")
+  _ = bank.report_failure(session, password, "laptop")
   bank.pass(session, password, "laptop")
   _ = bank.ask(session, "read-profile")
   _ = bank.ask(session, "pay")
@@ -31,8 +32,9 @@ test "no sequence of requests breaks a rule, panics or gets a 500" (seed: reques
 
 fn role_for(method: Str, pattern: Str) -> Str {
   if ["/methods", "/actions", "/keys"].any(prefix => pattern.starts_with(prefix)) { return "admin" }
-  is_for_verifier =
-    pattern.ends_with("/checks") or (method == "GET" and pattern == "/elevations/:id")
+  is_for_verifier = pattern.ends_with("/checks")
+    or pattern.ends_with("/failures")
+    or (method == "GET" and pattern == "/elevations/:id")
   if is_for_verifier { "verifier" } else { "app" }
 }
 

@@ -117,6 +117,24 @@ pub fn Bank.pass(self, session: Str, enrollment: Str, device: Str, confirms: Str
   expect @report(session, enrollment, device, confirms).status() == 204
 }
 
+pub fn Bank.report_failure(self, session: Str, enrollment: Str, device: Str) -> Reply {
+  body = json.object().put("enrollment", enrollment).put("device", device)
+  @verifier.post("/sessions/{session}/failures", body.finish())
+}
+
+// What a reply shows of an enrollment's failures.
+pub data Tally is Json { failures: Int, locked_until: Moment? = none }
+
+pub fn tally_in(reply: Reply) -> Tally { json.decode<Tally>(reply.body) }
+
+// The tally that the list of a user's enrollments shows for one of them.
+pub fn Bank.tally(self, user: Str, enrollment: Str) -> Tally {
+  list = @app.get("/users/{user}/enrollments")
+  ids = List.filled_by(list.int_at("enrollments.size"), i => list.text_at("enrollments.{i}.id"))
+  at = ids.find(enrollment) else panic("it isn't listed")
+  json.decode<Tally>(list.json_at("enrollments.{at}"))
+}
+
 // What each of the session's checks is worth now.
 pub fn Bank.worths(self, session: Str) -> List<Int> {
   reply = @app.get("/sessions/{session}")

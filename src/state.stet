@@ -5,6 +5,7 @@ import server/saved_state { Tx }
 import server/store
 import ./access
 import ./evidence
+import ./lockout { Tally }
 import ./names { Name, UserId }
 import ./trust { Demand, Method }
 
@@ -28,7 +29,7 @@ pub ApiKeyIndexes is store.Indexes<Text, ApiKey> {
 
 // One of a user's ways to prove who they are. It has no device if it can be used on any, as a
 // password can.
-pub data Enrollment { method: Name, method_id: Text, device: Name? }
+pub data Enrollment { method: Name, method_id: Text, device: Name?, tally: Tally = Tally {} }
 
 // The planner compares every combination, and each enrollment multiplies their number.
 pub const max_enrollments = 8
@@ -170,8 +171,21 @@ pub State is saved_state.Stored {
       and keys.all_changes(before.keys, (_, _, _) => is_admin)
     tx.guard_rule("only an administrator sets the policy and issues keys", by_admin)
 
-    by_app = enrollments.all_changes(before.enrollments, (_, _, _) => access.acts_as(tx, :app))
+    by_app = enrollments.all_changes(before.enrollments, (_, earlier, later) => {
+      (earlier is not none and later is not none) or access.acts_as(tx, :app)
+    })
+
     tx.guard_rule("only an app enrolls a user", by_app)
+
+    are_counted = enrollments.all_changes(before.enrollments, (_, earlier, later) => {
+      enrollment = later else return true
+      was = earlier else return enrollment.tally == Tally {}
+      was.tally == enrollment.tally or access.may_report(before, tx.user_id, was)
+    })
+
+    kept_are_counted =
+      tx.keeps_rule("failures start at 0, and only the method's verifier adds one", are_counted)
+    proved require kept_are_counted
 
     are_few = enrollments.all_changes(before.enrollments, ((user, _), _, _) => {
       enrollments.count_under(user) <= max_enrollments
@@ -180,15 +194,18 @@ pub State is saved_state.Stored {
     tx.guard_rule("a user has only a few enrollments", are_few)
 
     same_means = enrollments.all_changes(before.enrollments, (_, earlier, later) => {
-      earlier is none or later is none or earlier == later
+      was = earlier else return true
+      enrollment = later else return true
+      enrollment == Enrollment { ..was, tally: enrollment.tally }
     })
 
     kept_same_means = tx.keeps_rule("an enrollment's method and device never change", same_means)
     proved require kept_same_means
 
     // Rows from before this rule may break it, so it only looks at new ones.
-    are_distinct = enrollments.all_changes(before.enrollments, ((user, id), _, later) => {
+    are_distinct = enrollments.all_changes(before.enrollments, ((user, id), earlier, later) => {
       new = later else return true
+      if earlier is not none { return true }
       after.enrollments_of(user).all(((other_id, other)) => {
         other_id == id
           or other.method_id != new.method_id

@@ -55,6 +55,7 @@ test "only an administrator changes the policy and keys, and only an app changes
   expect is_allowed(role, state => state.actions.remove("pay")) == (role is :admin)
   expect is_allowed(role, state => state.keys.remove("w")) == (role is :admin)
   expect is_allowed(role, state => state.enrollments.remove(("ann", "e"))) == (role is :app)
+  expect is_allowed(role, state => state.enrollments.put(("bo", "y"), totp)) == (role is :app)
 }
 
 test "a user has at most eight enrollments" {
@@ -88,6 +89,10 @@ test "a pair that was saved before that rule doesn't stop a user's other changes
   var before = sample()
   before.enrollments.put(("ann", "f"), Enrollment { ..totp, device: none })
   palm = Enrollment { method: "palm", method_id: "p", device: none }
+  expect is_allowed(:verifier, before: before, state => set_tally(edit state, Tally {
+    failures: 1,
+  }))
+
   expect is_allowed(:app, before: before, state => state.enrollments.put(("ann", "y"), palm))
   expect is_allowed(
     :app,
@@ -105,6 +110,20 @@ test "an enrollment keeps its method and its device" {
   )
 
   expect not is_allowed(:app, state => state.enrollments.put(("ann", "e"), edited))
+}
+
+fn set_tally(edit state: State, tally: Tally) {
+  _ = state.enrollments.update(("ann", "e"), row => { row.tally = tally })
+}
+
+test "failures start at 0, and only the method's verifier adds one" {
+  once = Tally { failures: 1 }
+  (role, caller) =
+    each((access.Role.verifier, "v"), (:verifier, "w"), (:app, "a"), (:admin, "root"))
+  expect is_allowed(role, caller: caller, state => set_tally(edit state, once)) == (caller == "v")
+  expect not is_allowed(:app, state => {
+    state.enrollments.put(("bo", "y"), Enrollment { ..totp, tally: once })
+  })
 }
 
 test "a method, an enrollment or a key can't take an id that may have been removed" {
