@@ -95,11 +95,16 @@ fn save_check(edit state: State, id: Str, sent: Report, verifier: Str, now: Mome
   enrollment = reported_enrollment(state, session.user, sent.enrollment, sent.device, verifier)
   check = Check { enrollment: sent.enrollment, device: sent.device, passed_at: now, verifier }
   if sent.confirms is some(elevation_id) {
-    var elevation = pending_elevation(state, elevation_id, now)
-    if elevation.intent.session != id {
+    if pending_elevation(state, elevation_id, now).intent.session != id {
       fail error.conflict("That elevation is for another session.", code: "mismatch")
     }
+  }
 
+  // Every other refusal comes before this one.
+  if enrollment.tally.is_locked(now) { fail locked() }
+
+  if sent.confirms is some(elevation_id) {
+    var elevation = pending_elevation(state, elevation_id, now)
     record(edit elevation.confirmations, check, state, session.user, session.device)
     state.elevations.put(elevation_id, elevation)
   }
@@ -116,12 +121,10 @@ fn save_check(edit state: State, id: Str, sent: Report, verifier: Str, now: Mome
 }
 
 data Failure is Json { enrollment: Text, device: Name }
-data FailureReply is Json { failures: Int }
 
 fn report_failure(verifier: Verifier, request: Request, id: Str, sent: Failure) -> Response {
   database.write(request, verifier.caller, (state, tx) => {
-    Tally { failures } = save_failure(edit state, id, sent, tx.user_id, tx.now)
-    http.json_of(200, FailureReply { failures })
+    http.json_of(200, save_failure(edit state, id, sent, tx.user_id, tx.now))
   })
 }
 
@@ -130,6 +133,15 @@ fn save_failure(edit state: State, id: Str, sent: Failure, verifier: Str, now: M
   // It's refused just where a passed check would be.
   spec passed = Report { enrollment: sent.enrollment, device: sent.device, confirms: none }
   claim succeeds == is_acceptable(old state, id, passed, verifier, now)
+
+  // It's added to that enrollment's failures, under the limit that its method has now.
+  claim if succeeds {
+    (old state).sessions.row(id) is some(session)
+      and (old state).enrollments.row((session.user, sent.enrollment)) is some(was)
+      and (old state).methods.row(was.method) is some(definition)
+      and not was.tally.is_locked(now)
+      and result == was.tally.after_failure(definition.method, now)
+  }
 
   // It changes that enrollment's tally, and no check, elevation or demand.
   claim if succeeds {
@@ -140,7 +152,10 @@ fn save_failure(edit state: State, id: Str, sent: Failure, verifier: Str, now: M
 
   user = sessions.live_session(state, id, now).user
   enrollment = reported_enrollment(state, user, sent.enrollment, sent.device, verifier)
-  tally = enrollment.tally.after_failure()
+  if enrollment.tally.is_locked(now) { fail locked() }
+
+  method = state.method_of(enrollment) else panic("it's live")
+  tally = enrollment.tally.after_failure(method, now)
   state.enrollments.put((user, sent.enrollment), Enrollment { ..enrollment, tally })
   tally
 }
@@ -169,8 +184,8 @@ spec fn only_sets_tally(before: State, after: State, session: Str, id: Str, tall
     and after.enrollments.differs_only_at(before.enrollments, (user, id))
 }
 
-// Whether a report is about a live session and enrollment, comes from a verifier of that method,
-// and confirms nothing but a pending elevation of the same session.
+// Whether a report is about a live session and a live enrollment that isn't locked, comes from a
+// verifier of that method, and confirms nothing but a pending elevation of the same session.
 spec fn is_acceptable(state: State, id: Str, sent: Report, verifier: Str, now: Moment) -> Bool {
   session = state.sessions.row(id) else return false
   enrollment = state.enrollments.row((session.user, sent.enrollment)) else return false
@@ -178,6 +193,7 @@ spec fn is_acceptable(state: State, id: Str, sent: Report, verifier: Str, now: M
     and state.methods.row(enrollment.method)?.id == some(enrollment.method_id)
     and access.may_report(state, verifier, enrollment)
     and (enrollment.device is none or enrollment.device == sent.device)
+    and not (enrollment.tally.locked_until is some(end) and now < end)
     and if sent.confirms is some(elevation_id) {
       state.elevations.row(elevation_id) is some(elevation)
         and elevation.stage is :pending
@@ -197,6 +213,10 @@ fn record(edit checks: List<Check>, latest: Check, state: State, user: Str, sess
   })
 
   checks.push(latest)
+}
+
+fn locked() -> error.Error {
+  error.conflict("That enrollment is locked after too many failures.", code: "locked")
 }
 
 fn not_enrolled() -> error.Error {

@@ -1,9 +1,11 @@
-// The routes by which an app says which methods each user has.
+// The routes by which an app says which methods each user has, and lifts their locks.
 import error
+import format { Flat }
 import json { Json }
 import server/http { Request, Response }
 import server/verbs { Verbs }
 import ./access { App }
+import ./lockout { Tally }
 import ./names { Name, UserId }
 import ./state { Enrollment, State, database, max_enrollments }
 
@@ -11,19 +13,16 @@ pub fn add_routes(edit router: http.Router<Text>) {
   router.write("POST /users/:user/enrollments", enroll)
   router.read("GET /users/:user/enrollments", list)
   router.write("DELETE /users/:user/enrollments/:id", remove)
+  router.write("DELETE /users/:user/enrollments/:id/lock", lift_lock)
 }
 
 data NewEnrollment is Json { method: Name, device: Name? }
-data EnrollmentReply is Json { id: Text, method: Text, device: Text?, failures: Int }
+data EnrollmentReply is Json { id: Text, method: Text, device: Text?, tally: Flat<Tally> }
 data EnrollmentsReply is Json { enrollments: List<EnrollmentReply> }
 
-fn reply_for(id: Str, enrollment: Enrollment) -> EnrollmentReply {
-  EnrollmentReply {
-    id,
-    method: enrollment.method,
-    device: enrollment.device,
-    failures: enrollment.tally.failures,
-  }
+fn reply_for(id: Str, enrollment: Enrollment, now: Moment) -> EnrollmentReply {
+  Enrollment { method, device, tally, .. } = enrollment
+  EnrollmentReply { id, method, device, tally: Flat(tally.as_of(now)) }
 }
 
 fn enroll(app: App, request: Request, user: UserId, new: NewEnrollment) -> Response {
@@ -44,7 +43,7 @@ fn enroll(app: App, request: Request, user: UserId, new: NewEnrollment) -> Respo
 
     id = state.unused_id(edit tx)
     state.enrollments.insert((user, id), enrollment)
-    http.json_of(201, reply_for(id, enrollment))
+    http.json_of(201, reply_for(id, enrollment, tx.now))
   })
 }
 
@@ -75,11 +74,11 @@ spec fn only_drops_dead(before: State, after: State) -> Bool {
   }
 }
 
-fn list(_: App, request: Request, user: UserId) -> EnrollmentsReply {
-  database.read(request, state => {
-    live = state.enrollments_of(user).filter(((_, row)) => state.method_of(row) is not none)
-    EnrollmentsReply { enrollments: live.map(((id, row)) => reply_for(id, row)) }
-  })
+fn list(_: App, user: UserId) -> EnrollmentsReply {
+  state = database.state()
+  now = Clock.now()
+  live = state.enrollments_of(user).filter(((_, row)) => state.method_of(row) is not none)
+  EnrollmentsReply { enrollments: live.map(((id, row)) => reply_for(id, row, now)) }
 }
 
 fn remove(app: App, request: Request, user: UserId, id: Str) -> Response {
@@ -87,6 +86,15 @@ fn remove(app: App, request: Request, user: UserId, id: Str) -> Response {
     if not state.enrollments.has((user, id)) { fail error.not_found() }
     state.enrollments.remove((user, id))
     state.retire(id)
+    http.empty(204)
+  })
+}
+
+fn lift_lock(app: App, request: Request, user: UserId, id: Str) -> Response {
+  database.write(request, app.caller, (state, _) => {
+    enrollment = state.enrollments.get((user, id)) else fail error.not_found()
+    if state.method_of(enrollment) is none { fail error.not_found() }
+    state.enrollments.put((user, id), Enrollment { ..enrollment, tally: Tally {} })
     http.empty(204)
   })
 }

@@ -12,6 +12,7 @@ fn set_up(name: Str) -> Customer {
   (password, face) = (bank.enroll(name, "password"), bank.enroll(name, "face", "phone"))
   session = bank.open(name, "laptop")
   _ = bank.report_failure(session, password, "laptop")
+  _ = bank.lift_lock(name, password)
   bank.pass(session, password, "laptop")
   _ = bank.ask(session, "read-profile")
   _ = bank.ask(session, "pay")

@@ -18,12 +18,22 @@ pub fn holder_of(issued: Reply) -> TestClient {
   as_user(issued.text_at("name")).with_header("authorization", "Bearer {issued.text_at("token")}")
 }
 
-pub fn define_method(name: Str, kind: Str, strength: Int, nuisance: Int, shelf_life: Duration) {
+// `locks` is after how many failures, and for how long.
+pub fn define_method(
+  name: Str,
+  kind: Str,
+  strength: Int,
+  nuisance: Int,
+  shelf_life: Duration,
+  locks: (Int, Duration)? = none,
+) {
   body = json.object()
     .put("kind", kind)
     .put("strength", strength)
     .put("nuisance", nuisance)
     .put("shelf_life_seconds", shelf_life.seconds())
+    .put("max_failures", locks.map(((limit, _)) => limit))
+    .put("lock_seconds", locks.map(((_, length)) => length.seconds()))
   expect admin().put("/methods/{name}", body.finish()).status() is 200 | 201
 }
 
@@ -70,7 +80,8 @@ pub data Ann { password: Text, sms: Text, totp: Text, key: Text, laptop: Text, t
 // A bank whose customer has several ways to prove who she is.
 pub fn with_ann(scene: fn(Bank, Ann)) {
   with_bank(plain => {
-    define_method("sms", "possession", strength: 40, nuisance: 15, shelf_life: 1h)
+    define_method("sms", "possession", strength: 40, nuisance: 15, shelf_life: 1h, locks: (3, 5m))
+    define_method("totp", "possession", strength: 40, nuisance: 30, shelf_life: 1h, locks: (2, 10m))
     define_action("payee", `{"strength":70,"kinds":2,"needs_confirmation":true}`)
     define_action("export", `{"strength":70,"kinds":2,"needs_confirmation":false}`)
     define_action("vault", `{"strength":70,"kinds":3,"needs_confirmation":false}`)
@@ -133,6 +144,21 @@ pub fn Bank.tally(self, user: Str, enrollment: Str) -> Tally {
   ids = List.filled_by(list.int_at("enrollments.size"), i => list.text_at("enrollments.{i}.id"))
   at = ids.find(enrollment) else panic("it isn't listed")
   json.decode<Tally>(list.json_at("enrollments.{at}"))
+}
+
+// Reports failures until one locks the enrollment, and returns when the lock ends.
+pub fn Bank.lock(self, session: Str, enrollment: Str, device: Str) -> Moment {
+  for _ in 0..100 {
+    if tally_in(@report_failure(session, enrollment, device)).locked_until is some(end) {
+      return end
+    }
+  }
+
+  panic("it never locks")
+}
+
+pub fn Bank.lift_lock(self, user: Str, enrollment: Str) -> Reply {
+  @app.delete("/users/{user}/enrollments/{enrollment}/lock")
 }
 
 // What each of the session's checks is worth now.

@@ -138,6 +138,7 @@ fn State.is_fair_report(self, user: Str, check: Check, sender: Str, now: Moment)
   enrollment = @enrollments.get((user, check.enrollment)) else return false
   access.may_report(self, sender, enrollment)
     and (enrollment.device is none or enrollment.device == check.device)
+    and not enrollment.tally.is_locked(now)
     and check.verifier == sender
     and check.passed_at == now
 }
@@ -180,12 +181,31 @@ pub State is saved_state.Stored {
     are_counted = enrollments.all_changes(before.enrollments, (_, earlier, later) => {
       enrollment = later else return true
       was = earlier else return enrollment.tally == Tally {}
-      was.tally == enrollment.tally or access.may_report(before, tx.user_id, was)
+      if enrollment.tally == was.tally or enrollment.tally == Tally {} { return true }
+      method = before.method_of(was) else return false
+      access.may_report(before, tx.user_id, was)
+        and not was.tally.is_locked(tx.now)
+        and enrollment.tally == was.tally.after_failure(method, tx.now)
     })
 
-    kept_are_counted =
-      tx.keeps_rule("failures start at 0, and only the method's verifier adds one", are_counted)
+    kept_are_counted = tx.keeps_rule(
+      "failures start at 0, and only the method's verifier adds one, while it's unlocked",
+      are_counted,
+    )
     proved require kept_are_counted
+
+    are_cleared = enrollments.all_changes(before.enrollments, (_, earlier, later) => {
+      was = earlier else return true
+      enrollment = later else return true
+      enrollment.tally == was.tally
+        or access.acts_as(tx, :app)
+        or (access.may_report(before, tx.user_id, was) and not was.tally.is_locked(tx.now))
+    })
+
+    tx.guard_rule(
+      "only an app lifts a lock, and only it or the verifier clears a count",
+      are_cleared,
+    )
 
     are_few = enrollments.all_changes(before.enrollments, ((user, _), _, _) => {
       enrollments.count_under(user) <= max_enrollments

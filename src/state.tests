@@ -126,6 +126,58 @@ test "failures start at 0, and only the method's verifier adds one" {
   })
 }
 
+// The sample, where a second failure locks Ann's enrollment for a minute.
+fn sample_with(tally: Tally) -> State {
+  var state = sample()
+  _ = state.methods.update("totp", row => {
+    row.method = Method { ..row.method, max_failures: 2, lock_seconds: 60 }
+  })
+
+  set_tally(edit state, tally)
+  state
+}
+
+const locked = Tally { failures: 2, locked_until: now + 1m }
+
+test "a failure adds just one, locks just as its method says, and never moves a lock" {
+  (was, tally, is_right) = each(
+    (Tally {}, Tally { failures: 2 }, false),
+    (Tally {}, Tally { ..locked, failures: 1 }, false),
+    (Tally { failures: 1 }, locked, true),
+    (Tally { failures: 1 }, Tally { failures: 2 }, false),
+    (Tally { failures: 1 }, Tally { ..locked, locked_until: now + 59s }, false),
+    (Tally { ..locked, locked_until: now + 1s }, Tally { ..locked, failures: 3 }, false),
+    (Tally { ..locked, locked_until: now }, Tally { failures: 1 }, true),
+  )
+
+  expect is_right
+    == is_allowed(:verifier, before: sample_with(was), state => set_tally(edit state, tally))
+}
+
+test "only an app lifts a lock, and only it or the method's verifier clears a count" {
+  (role, caller) =
+    each((access.Role.verifier, "v"), (:verifier, "w"), (:app, "a"), (:admin, "root"))
+  was = each(Tally { failures: 1 }, locked)
+  expect (role is :app or (caller == "v" and was != locked)) == is_allowed(
+    role,
+    caller: caller,
+    before: sample_with(was),
+    state => set_tally(edit state, Tally {}),
+  )
+}
+
+test "no check or confirmation is recorded while its enrollment is locked" {
+  (end, has_ended) = each((now + 1ms, false), (now, true))
+  before = sample_with(Tally { ..locked, locked_until: end })
+  expect has_ended == is_allowed(:verifier, before: before, state => {
+    _ = state.sessions.update("s", row => row.checks.push(fresh))
+  })
+
+  expect has_ended == is_allowed(:verifier, before: before, state => {
+    _ = state.elevations.update("pending", row => row.confirmations.push(fresh))
+  })
+}
+
 test "a method, an enrollment or a key can't take an id that may have been removed" {
   (id, is_unused) = each(("a", false), ("x", false), ("y", true))
   definition = Definition { ..sample().methods.get("totp") else panic("it's in the sample"), id }
