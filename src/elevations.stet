@@ -77,7 +77,14 @@ pub proof fn only_the_same_matches(session: Str, asked: Question, sent: Redempti
 data Question is Json { action: Name, details: RawJson, without: Without? }
 
 type Verdict = allow | step_up | blocked | deny
-data Answer is Json { decision: Verdict, elevation: Text?, expires_at: Moment?, checks: List<Ask> }
+
+data Answer is Json {
+  decision: Verdict,
+  elevation: Text?,
+  expires_at: Moment?,
+  checks: List<Ask>,
+  retry_at: Moment? = none,
+}
 
 fn ask(app: App, request: Request, id: Str, question: Question) -> Response {
   intent = intent_of(id, question.action, question.details)
@@ -195,8 +202,14 @@ fn answer(edit state: State, id: Str, elevation: Elevation, now: Moment) -> Answ
     :step_up(checks) => {
       Answer { decision: :step_up, elevation: id, expires_at: elevation.expires_at, checks }
     }
-    :blocked => {
-      Answer { decision: :blocked, elevation: id, expires_at: elevation.expires_at, checks: [] }
+    :blocked(retry_at) => {
+      Answer {
+        decision: :blocked,
+        elevation: id,
+        expires_at: elevation.expires_at,
+        checks: [],
+        retry_at,
+      }
     }
     :allow(basis) => {
       granted = Elevation {
@@ -224,7 +237,10 @@ spec fn follows_decision(
   match case.decide(before, elevation.without) {
     :deny => reply.decision is :deny and reply.checks.is_empty() and saved is none
     :step_up(asks) => reply.decision is :step_up and reply.checks == asks and saved == elevation
-    :blocked => reply.decision is :blocked and reply.checks.is_empty() and saved == elevation
+    :blocked(retry_at) => reply.decision is :blocked
+      and reply.checks.is_empty()
+      and reply.retry_at == retry_at
+      and saved == elevation
     :allow(basis) => reply.decision is :allow
       and reply.checks.is_empty()
       and saved?.stage == some(:granted(at: now, basis: basis))

@@ -155,13 +155,12 @@ fn possible_asks(state: State, session: Session) -> List<(Ask, Factor)> {
   })
 }
 
-// Whether a check has been passed, or is one that the user is able to make.
-fn is_at_hand(factor: Factor, without: Without) -> Bool {
-  factor.is_passed()
-    or not (without.devices.has(factor.device) or without.enrollments.has(factor.enrollment))
-}
-
-pub type Decision = allow(basis: List<Check>) | step_up(List<Ask>) | blocked | deny
+// `retry_at` is when enough will have been unlocked, if waiting would help.
+pub type Decision =
+  | allow(basis: List<Check>)
+  | step_up(List<Ask>)
+  | blocked(retry_at: Moment?)
+  | deny
 
 // Whether the user has passed this check, or could be asked for it.
 spec fn Case.has_in_reach(self, state: State, factor: Factor) -> Bool {
@@ -173,19 +172,85 @@ spec fn Case.would_do(self, state: State, plan: [Factor]) -> Bool {
   plan.all(factor => @has_in_reach(state, factor)) and planner.suffices(plan, @demand)
 }
 
-// Whether a plan would do, and has no new check that the user said they can't make.
-spec fn Case.can_be_done(self, state: State, plan: [Factor], without: Without) -> Bool {
-  @would_do(state, plan) and every factor in plan {
-    if factor.bother > 0 {
-      not without.devices.has(factor.device) and not without.enrollments.has(factor.enrollment)
-    }
-  }
+// Whether a check isn't one that the user said they can't make, and isn't locked at that time.
+spec fn Case.can_make(self, state: State, factor: Factor, without: Without, time: Moment) -> Bool {
+  not without.devices.has(factor.device)
+    and not without.enrollments.has(factor.enrollment)
+    and not is_locked(state, @session.user, factor.enrollment, time)
+}
+
+spec fn is_locked(state: State, user: Str, enrollment: Str, time: Moment) -> Bool {
+  state.enrollments.row((user, enrollment)) is some(row)
+    and row.tally.locked_until is some(end)
+    and time < end
+}
+
+// Whether a plan would do, and the user can make all of its new checks at that time. Passed checks
+// keep their present worth.
+spec fn Case.can_be_done(
+  self,
+  state: State,
+  plan: [Factor],
+  without: Without,
+  time: Moment,
+) -> Bool {
+  @would_do(state, plan)
+    and plan.all(factor => factor.bother == 0 or @can_make(state, factor, without, time))
+}
+
+spec fn Case.has_a_way(self, state: State, without: Without, time: Moment) -> Bool {
+  any plan: [Factor] { @can_be_done(state, plan, without, time) }
 }
 
 spec fn Case.is_easiest(self, state: State, plan: [Factor], without: Without) -> Bool {
-  @can_be_done(state, plan, without) and every rival: [Factor] {
-    if @can_be_done(state, rival, without) { planner.is_no_harder(plan, rival) }
+  @can_be_done(state, plan, without, @now) and every rival: [Factor] {
+    if @can_be_done(state, rival, without, @now) { planner.is_no_harder(plan, rival) }
   }
+}
+
+spec fn Case.is_all_in_reach(self, state: State, offers: [Factor]) -> Bool {
+  every factor: Factor { offers.has(factor) == @has_in_reach(state, factor) }
+}
+
+// The checks that have been passed, and those that the user will be able to make at that time.
+fn Case.at_hand(
+  self,
+  state: State,
+  offers: [Factor],
+  without: Without,
+  time: Moment,
+) -> List<Factor> {
+  claim every factor: Factor {
+    result.has(factor)
+      == (offers.has(factor) and (factor.bother == 0 or @can_make(state, factor, without, time)))
+  }
+
+  offers.filter(factor => {
+    if factor.is_passed() { return true }
+    not without.devices.has(factor.device)
+      and not without.enrollments.has(factor.enrollment)
+      and not (@lock_end(state, factor) is some(end) and time < end)
+  })
+}
+
+fn Case.lock_end(self, state: State, factor: Factor) -> Moment? {
+  (try state.enrollments.get((@session.user, factor.enrollment))).tally.locked_until
+}
+
+// The first end of a lock by which some combination can be made, for a user who can make none now.
+fn Case.retry_at(self, state: State, offers: [Factor], without: Without) -> Moment? {
+  proved require @is_all_in_reach(state, offers) and not @has_a_way(state, without, @now)
+  claim every time: Moment {
+    @has_a_way(state, without, time) == (result is some(first) and first <= time)
+  }
+
+  new = offers.filter(factor => not factor.is_passed())
+  ends = new.filter_map(factor => @lock_end(state, factor)).filter(end => end > @now).sorted()
+  for end in ends {
+    if planner.easiest(@at_hand(state, offers, without, end), @demand) is not none { return end }
+  }
+
+  none
 }
 
 // Whether `asks` has each of the plan's new checks once, and no others.
@@ -201,8 +266,14 @@ pub fn Case.decide(self, state: State, without: Without) -> Decision {
   claim (result is :deny) == not any plan: [Factor] { @would_do(state, plan) }
 
   // Short of that, it's blocked just when nothing that the user can do now would do.
-  claim (result is :blocked | :deny)
-    == not any plan: [Factor] { @can_be_done(state, plan, without) }
+  claim (result is :blocked(_) | :deny) == not @has_a_way(state, without, @now)
+
+  // Then waiting helps from `retry_at` on, and never before it or without it.
+  claim if result is :blocked(retry_at) {
+    every time: Moment {
+      @has_a_way(state, without, time) == (retry_at is some(first) and first <= time)
+    }
+  }
 
   // It allows only on checks that are on record and meet the whole demand.
   claim if result is :allow(basis) {
@@ -228,21 +299,23 @@ pub fn Case.decide(self, state: State, without: Without) -> Decision {
   // A user is never asked for two checks through one device.
   claim if result is :step_up(asks) { asks.all_distinct(ask => ask.device) }
 
-  // Nor for one that they said they can't make.
+  // Nor for one that's locked, or that they said they can't make.
   claim if result is :step_up(asks) {
     every ask in asks {
-      not without.devices.has(ask.device) and not without.enrollments.has(ask.enrollment)
+      not is_locked(state, @session.user, ask.enrollment, @now)
+        and not without.devices.has(ask.device)
+        and not without.enrollments.has(ask.enrollment)
     }
   }
 
   passed = @passed_checks(state)
   possible = possible_asks(state, @session)
   offers = passed.map(((_, factor)) => factor) + possible.map(((_, factor)) => factor)
-  prove every factor: Factor { offers.has(factor) == @has_in_reach(state, factor) }
-  at_hand = offers.filter(factor => is_at_hand(factor, without))
+  prove @is_all_in_reach(state, offers)
+  at_hand = @at_hand(state, offers, without, @now)
   plan = planner.easiest(at_hand, @demand) else {
     if at_hand == offers or planner.easiest(offers, @demand) is none { return :deny }
-    return :blocked
+    return :blocked(@retry_at(state, offers, without))
   }
 
   prove @is_easiest(state, plan, without)

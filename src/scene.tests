@@ -198,6 +198,15 @@ pub fn asked(answer: Reply) -> Text {
     .join(", ")
 }
 
+data Blocked is Json { decision: Text, retry_at: Moment? }
+
+// When a blocked answer says to try again, if it does.
+pub fn retry_at(answer: Reply) -> Moment? {
+  blocked = json.decode<Blocked>(answer.body)
+  expect blocked.decision == "blocked"
+  blocked.retry_at
+}
+
 // Returns "done", or the error's code.
 pub fn Bank.redeem(self, elevation: Str, session: Str, action: Str, details: Str = payee) -> Text {
   body = "\{\"session\":\"{session}\",\"action\":\"{action}\",\"details\":{details}}"

@@ -1,7 +1,8 @@
-// A user can say which devices and enrollments they can't use now.
+// A user can say which devices and enrollments they can't use now. Those, and the ones that are
+// locked, aren't asked for.
 import json
 import server/scenarios { kill, start, wait }
-import ./scene { Missing, asked, define_action, with_ann }
+import ./scene { Missing, asked, define_action, define_method, retry_at, with_ann }
 
 with scenarios
 
@@ -131,5 +132,51 @@ test "it's denied, and not blocked, if nothing would do with everything at hand"
     define_action("payee", `{"strength":70,"kinds":3,"needs_confirmation":true}`)
     expect asked(bank.grant(elevation)) == "deny"
     expect bank.grant(elevation).text_at("error") == "no_elevation"
+  })
+}
+
+test "a locked enrollment isn't asked for until its lock ends, even by a question from before" {
+  with_ann((bank, ann) => {
+    elevation = bank.ask(ann.laptop, "payee").text_at("elevation")
+    _ = bank.lock(ann.tablet, ann.sms, "phone")
+    wait(4m + 59s)
+    expect asked(bank.grant(elevation)) == "totp on phone"
+    wait(1s)
+    expect asked(bank.grant(elevation)) == "sms on phone"
+  })
+}
+
+test "`retry_at` is when enough is unlocked, which may take more than one lock" {
+  with_ann((bank, ann) => {
+    define_method("password", "knowledge", 30, 20, 8h, locks: (1, 7m))
+    ends = [
+      bank.lock(ann.tablet, ann.sms, "phone"),
+      bank.lock(ann.tablet, ann.password, "tablet"),
+      bank.lock(ann.tablet, ann.totp, "phone"),
+    ]
+
+    kiosk = bank.open("ann", "kiosk")
+    question = bank.ask(kiosk, "export")
+    expect retry_at(question) == ends[1]
+    no_sms = Missing { devices: ["fob"], enrollments: [ann.sms] }
+    expect retry_at(bank.ask_without(kiosk, "export", no_sms)) == ends[2]
+    expect retry_at(bank.ask_without(kiosk, "export", no_devices)) is none
+    expect asked(bank.ask(kiosk, "vault")) == "deny"
+
+    wait(5m)
+    expect bank.grant(question.text_at("elevation")).body == question.body
+    wait(2m)
+    expect asked(bank.grant(question.text_at("elevation"))) == "sms on phone, password on kiosk"
+  })
+}
+
+test "`retry_at` takes passed checks at their present worth, and may be after the session's end" {
+  with_ann((bank, ann) => {
+    define_method("sms", "possession", 40, 15, 1h, locks: (1, 24h * 366))
+    end = bank.lock(ann.tablet, ann.sms, "phone")
+    only_sms = Missing { devices: ["laptop", "fob"], enrollments: [ann.totp] }
+    expect retry_at(bank.ask_without(ann.laptop, "export", only_sms)) == end
+    wait(5h)  // The password has begun to fade.
+    expect retry_at(bank.ask_without(ann.laptop, "export", only_sms)) is none
   })
 }
