@@ -2,19 +2,22 @@
 // The model is written from README.md and NOTES.md, and calls none of the server's code.
 import json
 import server/scenarios { Reply, TestClient, wait }
-import ./scene { Bank, admin, define_action, define_method, holder_of, with_bank }
+import ./scene {
+  Bank, Missing, Tally, admin, define_action, define_method, holder_of, retry_at, tally_in,
+  with_bank,
+}
 
 with scenarios
 
-data Way { kind: Text, strength: Int, nuisance: Int, life: Int }
+data Way { kind: Text, strength: Int, nuisance: Int, life: Int, locks: (Int, Int)? = none }
 
 // The model counts only the minutes that it waits, and not the milliseconds that requests take.
-// With these shelf lives, no check's worth drops in the ten seconds after a whole minute.
+// With these times, no check's worth drops and no lock ends within ten seconds of a whole minute.
 const ways = [
   Way { kind: "knowledge", strength: 3, nuisance: 2, life: 1199 },
-  Way { kind: "possession", strength: 4, nuisance: 3, life: 639 },
-  Way { kind: "possession", strength: 6, nuisance: 5, life: 589 },
-  Way { kind: "inherence", strength: 4, nuisance: 1, life: 319 },
+  Way { kind: "possession", strength: 4, nuisance: 3, life: 639, locks: (2, 750) },
+  Way { kind: "possession", strength: 6, nuisance: 5, life: 589, locks: (3, 270) },
+  Way { kind: "inherence", strength: 4, nuisance: 1, life: 319, locks: (1, 450) },
 ]
 
 // Each starts out as the way in the same place, and an edit gives it another.
@@ -40,6 +43,9 @@ data Want { strength: Pick, kinds: Kinds, needs_confirmation: Bool, is_urgent: B
 // What a user does about the checks that an answer names.
 type Reaction = passes_all(repeats: Bool) | passes_one(which: Pick, confirms: Bool) | passes_none
 
+// What a user says that they can't use: one of the devices, and one of anybody's enrollments.
+data Lack { device: Pick?, enrollment: Pick? }
+
 type Step =
   | enroll(session: Pick, method: Pick, device: Pick?)
   | unenroll(Pick)
@@ -48,14 +54,27 @@ type Step =
   | revoke_key(Pick)
   | end_session(Pick)
   | pass(session: Pick, enrollment: Pick, device: Pick, key: Pick)
+  | guess(session: Pick, enrollment: Pick, device: Pick, key: Pick, times: Pick)
+  | lift_lock(Pick)
   | wait(minutes: Pick)
-  | act(session: Pick, want: Want, reaction: Reaction)
+  | act(session: Pick, want: Want, reaction: Reaction, lack: Lack?)
   | confirm(question: Pick, enrollment: Pick, device: Pick, key: Pick)
-  | ask_again(question: Pick, reaction: Reaction)
+  | ask_again(question: Pick, reaction: Reaction, lack: Lack?)
   | edit_action(question: Pick, want: Want)
   | redeem(question: Pick, is_from_elsewhere: Bool)
 
-data Enrolled { id: Text, user: Text, method: Int, device: Text? }
+// `ends` is in the model's seconds, and `until` is the time that the server gave.
+data Lock { ends: Int, until: Moment }
+
+data Enrolled {
+  id: Text,
+  user: Text,
+  method: Int,
+  device: Text?,
+  failures: Int = 0,
+  lock: Lock? = none,
+}
+
 data Key { id: Text, client: TestClient, methods: List<Text> }
 data Passed { enrollment: Text, device: Text, at: Int, key: Text, confirms: Text? }
 data Session { id: Text, user: Text, device: Text, passed: List<Passed> = [] }
@@ -79,6 +98,7 @@ data Question {
   want: Want,
   at: Int,
   stage: Stage = :pending,
+  missing: Missing = Missing {},
 }
 
 type Model {
@@ -124,7 +144,7 @@ fn Session.latest_of(self, checks: [Passed]) -> List<Passed> {
 // A question can count each enrollment's latest checks, its latest confirmations, or a new check.
 fn Model.uses(self, session: Session, question: Question) -> List<Use> {
   var uses = List<Use>()
-  for Enrolled { id, user, method, device } in @enrolled {
+  for Enrolled { id, user, method, device, .. } in @enrolled {
     if user != session.user { continue }
     Way { kind, strength, nuisance, .. } = @defined[method]
     uses.push(Use {
@@ -176,14 +196,37 @@ fn named_in(answer: Reply) -> List<(Text, Text)> {
   })
 }
 
+// The locks that keep a user from making a set's new checks.
+fn Model.locks_on(self, set: [Use]) -> List<Lock> {
+  @enrolled
+    .filter(row => set.any(use => use.id == row.id and use.check is none))
+    .filter_map(row => row.lock)
+}
+
+fn Question.rules_out(self, use: Use) -> Bool {
+  use.check is none and (@missing.devices.has(use.device) or @missing.enrollments.has(use.id))
+}
+
 // Compares the answer to a pending question with the model's, and notes a grant or a deny.
 fn Model.judge(self, session: Session, edit question: Question, answer: Reply) {
-  sets = sufficient_sets(@uses(session, question), question)
-  least = sets.map(set => effort(set)).min() else {
+  sufficient = sufficient_sets(@uses(session, question), question)
+  if sufficient.is_empty() {
     expect answer.text_at("decision") == "deny"
     question.stage = :denied
     return
   }
+
+  at_hand = sufficient.filter(set => not set.any(use => question.rules_out(use)))
+  sets = at_hand.filter(set => @locks_on(set).is_empty())
+  least = sets.map(set => effort(set)).min() else {
+    // A set is free once the last of its locks has ended.
+    free_from = at_hand.filter_map(set => @locks_on(set).map(lock => lock.until).max())
+    expect retry_at(answer) == free_from.min()
+    expect answer.text_at("elevation") == question.id and named_in(answer).is_empty()
+    return
+  }
+
+  expect not answer.contains("retry_at")
 
   // Several sets may tie, so the server's has to be one of the easiest.
   easiest = sets.filter(set => effort(set) == least)
@@ -200,7 +243,8 @@ fn Model.judge(self, session: Session, edit question: Question, answer: Reply) {
 }
 
 fn Model.pass(edit self, at: Int, enrollment: Str, device: Str, key: Int, confirms: Text? = none) {
-  row = @enrolled.first_where(row => row.id == enrollment) else panic("it's enrolled")
+  place = @enrolled.find_where(row => row.id == enrollment) else panic("it's enrolled")
+  row = copy @enrolled[place]
   reporter = @keys[key % 2]
   if not reporter.methods.has(methods[row.method]) {
     stale = Bank { ..@bank, verifier: reporter.client }
@@ -213,7 +257,14 @@ fn Model.pass(edit self, at: Int, enrollment: Str, device: Str, key: Int, confir
   }
 
   Key { id, client, .. } = copy @keys[key % 2]
-  Bank { ..@bank, verifier: client }.pass(@sessions[at].id, enrollment, device, confirms)
+  reply = Bank { ..@bank, verifier: client }.report(@sessions[at].id, enrollment, device, confirms)
+  if row.lock is not none {
+    expect reply.text_at("error") == "locked"
+    return
+  }
+
+  expect reply.status() == 204
+  @enrolled[place].failures = 0
   @sessions[at].passed.push(Passed { enrollment, device, at: @seconds, key: id, confirms })
 }
 
@@ -225,6 +276,47 @@ fn Model.pass_any(edit self, at: Int, pick: Pick, on: Pick, key: Pick, confirms:
   @pass(at, row.id, row.device else devices[on % 3], key, confirms)
 }
 
+// Fails a check with any of the enrollments of the session's user.
+fn Model.guess(edit self, at: Int, pick: Pick, on: Pick, key: Pick) {
+  own = @enrolled.filter(row => row.user == @sessions[at].user)
+  if own.is_empty() { return }
+  edit row =
+    @enrolled.first_where(row => row.id == own[pick % own.size].id) else panic("it's there")
+  reporter = Bank { ..@bank, verifier: @keys[key % 2].client }
+  reply = reporter.report_failure(@sessions[at].id, row.id, row.device else devices[on % 3])
+  if not @keys[key % 2].methods.has(methods[row.method]) {
+    expect reply.text_at("error") == "wrong_method"
+  } else if row.lock is not none {
+    expect reply.text_at("error") == "locked"
+  } else {
+    row.failures += 1
+    if @defined[row.method].locks is some((limit, seconds)) and row.failures >= limit {
+      expect reply.is_time_near("locked_until", Duration.from_seconds(seconds))
+      until = tally_in(reply).locked_until else panic("it was just read")
+      row.lock = Lock { ends: @seconds + seconds, until }
+    }
+
+    expect tally_in(reply) == row.tally()
+  }
+}
+
+fn Enrolled.tally(self) -> Tally { Tally { failures: @failures, locked_until: @lock?.until } }
+
+fn Enrolled.unlock(edit self) {
+  @failures = 0
+  @lock = none
+}
+
+fn Model.missing(self, lack: Lack) -> Missing {
+  var missing = Missing {}
+  if lack.device is some(pick) { missing.devices.push(devices[pick % 3]) }
+  if lack.enrollment is some(pick) {
+    missing.enrollments.push(@enrolled.get(pick % 6)?.id else "nobodys")
+  }
+
+  missing
+}
+
 fn define_demand(action: Str, want: Want) {
   demand = json.object()
     .put("strength", want.strength)
@@ -234,13 +326,27 @@ fn define_demand(action: Str, want: Want) {
   define_action(action, demand.finish())
 }
 
-fn Model.act(edit self, at: Int, action: Str, want: Want, reaction: Reaction) {
+fn Model.act(edit self, at: Int, action: Str, want: Want, reaction: Reaction, lack: Lack? = none) {
   define_demand(action, want)
   session = copy @sessions[at].id
-  answer = @bank.ask(session, action)
+  missing = lack.map(said => @missing(said))
+  answer = if missing is some(said) {
+    @bank.ask_without(session, action, said)
+  } else {
+    @bank.ask(session, action)
+  }
+
   id: Text = if answer.text_at("decision") == "deny" { "" } else { answer.text_at("elevation") }
   if id != "" { @make_room(session) }
-  var question = Question { id, session, action, want, at: @seconds }
+  var question = Question {
+    id,
+    session,
+    action,
+    want,
+    at: @seconds,
+    missing: missing else Missing {},
+  }
+
   @react(at, edit question, answer, reaction)
   if id != "" { @questions.push(question) }
 }
@@ -262,9 +368,9 @@ fn Model.make_room(edit self, session: Str) {
 // Judges an answer, passes some of the checks that it names, and judges the next answer.
 fn Model.react(edit self, at: Int, edit question: Question, answer: Reply, reaction: Reaction) {
   @judge(@sessions[at], edit question, answer)
-  if question.stage is not :pending { return }
-
   named = named_in(answer)
+  if named.is_empty() { return }
+
   match reaction {
     :passes_none => return
     :passes_one(which, confirms) => {
@@ -325,8 +431,14 @@ fn Model.judge_use(self, edit question: Question, outcome: Str, success: Str) {
   }
 }
 
-fn Model.ask_again(edit self, edit question: Question, reaction: Reaction) {
-  reply = @bank.grant(question.id)
+fn Model.ask_again(edit self, edit question: Question, reaction: Reaction, lack: Lack? = none) {
+  if lack is some(said) { question.missing = @missing(said) }
+  reply = if lack is none {
+    @bank.grant(question.id)
+  } else {
+    @bank.grant_without(question.id, question.missing)
+  }
+
   outcome = reply.text_at(if reply.status() == 200 { "decision" } else { "error" })
   if @ending(question) is some(code) {
     expect outcome == code
@@ -366,6 +478,7 @@ fn Model.define(edit self, method: Int, way: Way) {
     way.strength,
     way.nuisance,
     Duration.from_seconds(way.life),
+    way.locks.map(((limit, seconds)) => (limit, Duration.from_seconds(seconds))),
   )
   @defined[method] = way
 }
@@ -420,19 +533,31 @@ fn Model.take_step(edit self, number: Int, step: Step) {
       @sessions[pick % 3] = open(@bank, user, device)
     }
     :pass(session, pick, on, key) => @pass_any(seat(session), pick, on, key)
+    :guess(session, pick, on, key, times) => for i in 0..=times % 6 {
+      @guess(seat(session), (pick + i / 3) % 12, on, key)
+    }
+    :lift_lock(pick) => if not @enrolled.is_empty() {
+      edit row = @enrolled[pick % @enrolled.size]
+      expect @bank.lift_lock(row.user, row.id).status() == 204
+      row.unlock()
+    }
     :wait(minutes) => {
       wait(1m * minutes)
       @seconds += 60 * minutes
+      for edit row in @enrolled {
+        if row.lock is some(lock) and lock.ends <= @seconds { row.unlock() }
+      }
     }
-    :act(session, want, reaction) => @act(seat(session), "action-{number}", want, reaction)
+    :act(session, want, reaction, lack) =>
+      @act(seat(session), "action-{number}", want, reaction, lack)
     :confirm(which, pick, on, key) => @revisit(which, (model, question) => {
       if question.stage is :pending and model.ending(question) is none {
         at = model.seat_of(question) else panic("it hasn't ended")
         model.pass_any(at, pick, on, key, question.id)
       }
     })
-    :ask_again(which, reaction) => {
-      @revisit(which, (model, question) => model.ask_again(edit question, reaction))
+    :ask_again(which, reaction, lack) => {
+      @revisit(which, (model, question) => model.ask_again(edit question, reaction, lack))
     }
     :edit_action(which, want) => @revisit(which, (_, question) => {
       define_demand(question.action, want)
@@ -467,7 +592,7 @@ fn set_up_model(bank: Bank, first: [(Pick, Pick?)]) -> Model {
   model
 }
 
-test "the server agrees with the model" (first: [(Pick, Pick?); 8], steps: [Step; 80]) {
+test "the server agrees with the model" (first: [(Pick, Pick?); 8], steps: [Step; 96]) {
   set_time_limit(120s)
   with_bank(bank => {
     var model = set_up_model(bank, first)
@@ -476,6 +601,9 @@ test "the server agrees with the model" (first: [(Pick, Pick?); 8], steps: [Step
       model.take_step(number, step)
       session = model.sessions[number % 3]
       expect bank.worths(session.id).sorted() == model.worths(session).sorted()
+      if model.enrolled.get(number % 6) is some(row) {
+        expect bank.tally(row.user, row.id) == row.tally()
+      }
     }
 
     expect Clock.now() - began < Duration.from_seconds(model.seconds + 10)
@@ -483,7 +611,14 @@ test "the server agrees with the model" (first: [(Pick, Pick?); 8], steps: [Step
 }
 
 // A question that's asked while the first session is nearly full.
-type Crowder = waits | is_granted | is_used | is_denied | is_elsewhere | uses_earlier(Pick)
+type Crowder =
+  | waits
+  | is_granted
+  | is_used
+  | is_denied
+  | is_blocked
+  | is_elsewhere
+  | uses_earlier(Pick)
 
 fn Model.crowd(edit self, crowder: Crowder) {
   free = Want { strength: 0, kinds: 0, needs_confirmation: false, is_urgent: false }
@@ -495,6 +630,10 @@ fn Model.crowd(edit self, crowder: Crowder) {
       @revisit(0, (model, question) => model.redeem(edit question, false))
     }
     :is_denied => @act(0, "impossible", Want { ..free, kinds: 3 }, :passes_none)
+    :is_blocked => {
+      no_laptop = Lack { device: 0, enrollment: none }
+      @act(0, "hard", Want { ..free, needs_confirmation: true }, :passes_none, no_laptop)
+    }
     :is_elsewhere => @act(1, "free", free, :passes_none)
     :uses_earlier(pick) => if not @questions.is_empty() {
       at = pick * 9 % @questions.size
