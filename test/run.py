@@ -50,13 +50,12 @@ def longest_name(prefix):
     return prefix.rjust(100, "a")
 
 
-def grant_largest(app, verifier, methods, loose):
-    """Earns an elevation for a user with eight enrollments, of which `loose` have no device.
+def enroll_largest(app, user, methods, loose):
+    """Gives a user eight enrollments, of which `loose` have no device.
 
-    Each can be counted as a confirmation, counted as a later check, asked for again or left out.
-    One with no device has those checks twice over, so three of them give the planner most to do.
+    Returns a session, and every report that it can keep at once.
     """
-    user, laptop = str(loose) * 200, longest_name("laptop")
+    laptop = longest_name("laptop")
     session = must(201, app, "POST", "/sessions", {"user": user, "device": laptop})["id"]
     reports = []
     for i, name in enumerate(methods):
@@ -65,7 +64,23 @@ def grant_largest(app, verifier, methods, loose):
         enrolled = must(201, app, "POST", f"/users/{user}/enrollments", enrollment)["id"]
         for used in [device, laptop] if i < loose else [device]:
             reports.append({"enrollment": enrolled, "device": used})
+    return session, reports
 
+
+def report_twice(verifier, session, reports, elevation):
+    for extra in [{"confirms": elevation}, {}]:
+        time.sleep(0.01)
+        for report in reports:
+            must(204, verifier, "POST", f"/sessions/{session}/checks", {**report, **extra})
+
+
+def grant_largest(app, verifier, methods, loose):
+    """Earns an elevation for a user with eight enrollments, of which `loose` have no device.
+
+    Each can be counted as a confirmation, counted as a later check, asked for again or left out.
+    One with no device has those checks twice over, so three of them give the planner most to do.
+    """
+    session, reports = enroll_largest(app, str(loose) * 200, methods, loose)
     askable = 8 - max(loose - 1, 0)  # Only one of them can be asked for on the laptop.
     demand = {"strength": 100 * askable, "kinds": 3, "needs_confirmation": True}
     must(201, ADMIN, "PUT", f"/actions/pay{loose}", demand)
@@ -76,15 +91,51 @@ def grant_largest(app, verifier, methods, loose):
     assert len(answer["checks"]) == askable
     assert must(200, verifier, "GET", elevation)["details"] == details
 
-    for extra in [{"confirms": answer["elevation"]}, {}]:
-        time.sleep(0.01)
-        for report in reports:
-            must(204, verifier, "POST", f"/sessions/{session}/checks", {**report, **extra})
-
+    report_twice(verifier, session, reports, answer["elevation"])
     began = time.monotonic()
     assert must(200, app, "POST", f"{elevation}/grant")["decision"] == "allow"
     print(f"with {loose} loose, the decision took {(time.monotonic() - began) * 1000:.0f} ms")
     return elevation, {"session": session, **question}
+
+
+def block_largest(app, method, loose):
+    """Locks all eight enrollments, so that only the end of the last lock would help.
+
+    The planner then runs for now, for the end of each lock, and with everything at hand.
+    """
+    names = [longest_name(f"locking{loose}-{i}") for i in range(8)]
+    locking = {**method, "max_failures": 100, "lock_seconds": 31622400}
+    for name in names:
+        must(201, ADMIN, "PUT", f"/methods/{name}", locking)
+    key = {"name": "locker", "role": "verifier", "methods": names}
+    verifier = must(201, ADMIN, "POST", "/keys", key)["token"]
+
+    session, reports = enroll_largest(app, str(loose).rjust(200, "b"), names, loose)
+    action = f"/actions/block{loose}"
+    must(201, ADMIN, "PUT", action, {"strength": 1, "kinds": 1, "needs_confirmation": True})
+    question = {"action": f"block{loose}", "details": {"memo": "x" * 65_000}}
+    elevation = must(200, app, "POST", f"/sessions/{session}/elevations", question)["elevation"]
+    report_twice(verifier, session, reports, elevation)
+
+    # Sixteen connections guess at once, and just a hundred guesses are counted for each enrollment.
+    with ThreadPoolExecutor(16) as pool:
+        for report in {report["enrollment"]: report for report in reports}.values():
+            guess = (verifier, "POST", f"/sessions/{session}/failures", report)
+            replies = list(pool.map(lambda _: call(*guess), range(116)))
+            assert sorted(status for status, _ in replies) == [200] * 100 + [409] * 16
+            [end] = [body["locked_until"] for _, body in replies if "locked_until" in body]
+
+    # The action now needs the full strength of all eight, and the last one fades at once.
+    must(200, ADMIN, "PUT", f"/methods/{names[-1]}", {**locking, "shelf_life_seconds": 1})
+    must(200, ADMIN, "PUT", action, {"strength": 800, "kinds": 1, "needs_confirmation": True})
+    time.sleep(0.6)
+
+    unknown = [str(i) * 4000 for i in range(8)]  # nearly 64 KiB in all
+    retry = {"without": {"devices": unknown, "enrollments": unknown}}
+    began = time.monotonic()
+    answer = must(200, app, "POST", f"/elevations/{elevation}/grant", retry)
+    print(f"with {loose} loose, being blocked took {(time.monotonic() - began) * 1000:.0f} ms")
+    assert (answer["decision"], answer["retry_at"]) == ("blocked", end), answer
 
 
 def repeat_for(seconds, request):
@@ -167,6 +218,8 @@ try:
     remove_from_longest_keys(method)
     flood_one_session(server, app, methods[0])
     read_while_reporting(app, verifier, methods[0])
+    for loose in [0, 3]:
+        block_largest(app, method, loose)
     grant_largest(app, verifier, methods, loose=3)
     elevation, redemption = grant_largest(app, verifier, methods, loose=0)
 
