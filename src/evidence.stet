@@ -246,11 +246,45 @@ fn Case.retry_at(self, state: State, offers: [Factor], without: Without) -> Mome
 
   new = offers.filter(factor => not factor.is_passed())
   ends = new.filter_map(factor => @lock_end(state, factor)).filter(end => end > @now).sorted()
-  for end in ends {
-    if planner.easiest(@at_hand(state, offers, without, end), @demand) is not none { return end }
+  prove every time: Moment {
+    if @has_a_way(state, without, time) {
+      any end in ends { end <= time and @has_a_way(state, without, end) }
+    }
+  } by {
+    ways_open_as_locks_end(self, state, without, ends, time)
   }
 
-  none
+  ends.first_where(end => @finds_a_way(state, offers, without, end))
+}
+
+fn Case.finds_a_way(self, state: State, offers: [Factor], without: Without, time: Moment) -> Bool {
+  proved require @is_all_in_reach(state, offers)
+  claim result == @has_a_way(state, without, time)
+
+  planner.easiest(@at_hand(state, offers, without, time), @demand) is not none
+}
+
+// Nothing changes between the end of one lock and the next.
+proof fn ways_open_as_locks_end(
+  case: Case,
+  state: State,
+  without: Without,
+  ends: [Moment],
+  time: Moment,
+) {
+  require not case.has_a_way(state, without, case.now), case.has_a_way(state, without, time)
+  require every factor: Factor {
+    if case.has_in_reach(state, factor) and factor.bother > 0 {
+      if case.lock_end(state, factor) is some(end) and end > case.now { ends.has(end) }
+    }
+  }
+
+  claim any end in ends { end <= time and case.has_a_way(state, without, end) }
+
+  last = ends.filter(end => end <= time).max() else case.now
+  prove every plan: [Factor] {
+    if case.can_be_done(state, plan, without, time) { case.can_be_done(state, plan, without, last) }
+  }
 }
 
 // Whether `asks` has each of the plan's new checks once, and no others.
