@@ -1,8 +1,9 @@
 // What the checks on record count for. That's worked out each time that it's needed and never
 // saved, so a removal takes effect in every session at once.
 import json { Json }
+import ./lockout { Tally }
 import ./planner { Factor }
-import ./state { Check, Elevation, Session, State, Without }
+import ./state { Check, Elevation, Enrollment, Session, State, Without }
 import ./trust { Demand, Kind, Method }
 
 // Returns the method that a user's check was made with, or none if its trust has been canceled.
@@ -424,6 +425,28 @@ pub spec fn Case.is_met_by(self, state: State, checks: [Check]) -> Bool {
     and checks.sum(check => worth_of(state, user, check, @now)) >= @demand.strength
     and kinds_among(state, user, checks) >= @demand.kinds
     and (not @demand.needs_confirmation or checks.any(check => @confirmations.has(check)))
+}
+
+// Whatever a guesser does to the counts and locks, the same checks meet the same demands, and the
+// same elevations are backed. `without` has no part in either.
+pub proof fn guessing_changes_no_trust(
+  before: State,
+  after: State,
+  case: Case,
+  checks: [Check],
+  elevation: Elevation,
+) {
+  require identical(after, State { ..before, enrollments: after.enrollments })
+  require every key: (Text, Text) {
+    apart_from_tally(after.enrollments.row(key)) == apart_from_tally(before.enrollments.row(key))
+  }
+
+  claim case.is_met_by(after, checks) == case.is_met_by(before, checks)
+  claim is_well_founded(after, elevation) == is_well_founded(before, elevation)
+}
+
+spec fn apart_from_tally(row: Enrollment?) -> Enrollment? {
+  row.map(enrollment => Enrollment { ..enrollment, tally: Tally {} })
 }
 
 // A password can be on record more than once, from different devices.
