@@ -9,10 +9,10 @@
 1. Nothing is allowed in my name on less proof than the action demands, or on proof that has gone stale.
 2. Two checks that I made through one device never count as two.
 3. I'm never asked for more bother than the action needs of the methods that I can use now, nor blocked
-   when those would do, nor denied when all of my methods would.
-   There's a limit for a method with no device, such as a password. It's asked for only on my session's
-   device, so I can be denied, or asked for more, where typing it on another would have done. Once
-   it's reported there, it counts there, until I type it on a third.
+   when those would do, nor denied when all of my methods would. There's a limit for a method with no
+   device, such as a password. It's asked for only on my session's device, so I can be denied, blocked
+   or asked for more, where typing it on another would have done. Once it's reported there, it counts
+   there, until I type it on a third.
 4. My elevation works once, and only for my session, that action and exactly those details.
 5. Once a method is removed, nothing that was proved with it works, and no key that was issued before
    then can vouch for it, even if it's defined again.
@@ -43,8 +43,8 @@
 - A `without` of null is the same as none. Asking again gets 400 for a body that isn't JSON, and for a
   bad `without` even if the elevation is granted.
 - `retry_at` can be after the elevation or its session has ended, and then the app has to ask afresh.
-- A lock ends when its method said at the time of the failure. Defining a method again with neither
-  `max_failures` nor `lock_seconds` stops new locks.
+- An edit replaces the whole method, so one that leaves out `max_failures` and `lock_seconds` stops new
+  locks.
 - Setting the clock back lengthens a lock, and can bring back one that had run out, if nothing has been
   reported or lifted for that enrollment since.
 - Lifting the lock of an enrollment whose method was removed gets 404, since it's no longer listed.

@@ -4,9 +4,9 @@ An HTTP service that lets a session's trust fade over time, and picks the least 
 checks that a sensitive action needs.
 
 Administrators define **methods** and **actions**. An app **enrolls** its users and opens
-**sessions**. Verifiers report the **checks** that users pass. Before a sensitive action the app asks
-about it, and gets either an **elevation** or the easiest checks that would earn one. It then redeems
-the elevation, and does the action only if that succeeds.
+**sessions**. Verifiers report the **checks** that users pass or fail. Before a sensitive action the
+app asks about it, and gets either an **elevation** or the easiest checks that would earn one. It then
+redeems the elevation, and does the action only if that succeeds.
 
 ## Running it
 
@@ -71,6 +71,25 @@ call $app POST /elevations/$elevation/redeem '{"session":"'$session'",'$what'}' 
   A key with no method left stays listed until it's revoked. It gets 403 `wrong_method` when it
   reports a check or asks to see an elevation.
 
+### What the user can't use now
+
+A question, or asking again, can have a `without`, with the optional lists `devices` and `enrollments`
+(ids), of up to 8 entries each. Entries that match nothing are ignored. The answer asks for no check on
+those devices or with those enrollments, though one that's passed still counts. The elevation keeps its
+`without` until asking again gives another, and `"without": {}` clears it. It has no effect on an
+elevation that's granted, and redeeming doesn't repeat it.
+
+### Failed checks
+
+- Each enrollment has one count of `failures`, across all of its user's sessions. A verifier's report of
+  a failure adds one, and is refused wherever a passed check would be. An accepted check sets it to 0.
+- A method can have `max_failures` (1 to 100) and `lock_seconds` (up to 366 days), both or neither. A
+  failure that leaves the count at `max_failures` or more locks the enrollment for that long. At
+  `locked_until` it's unlocked, with a count of 0. An app can do the same at any time.
+- A locked enrollment is never asked for. A report of it, passed or failed, that would otherwise be
+  accepted gets 409 `locked` and changes nothing. Earlier checks still count, and grants stay usable.
+- Editing the method, revoking a key, ending a session and restarting change no count or lock.
+
 ## The API
 
 Callers send a bearer token, and each route serves one role. Bodies are JSON of up to 64 KiB, or 65 KiB
@@ -78,40 +97,49 @@ to redeem, and `?` marks an optional field. An error is `{"error": code, "messag
 
 | Role | Route | Body, or reply |
 |-|-|-|
-| admin | `PUT /methods/:name` | `kind`, `strength`, `nuisance`, `shelf_life_seconds` |
+| admin | `PUT /methods/:name` | `kind`, `strength`, `nuisance`, `shelf_life_seconds`, `max_failures?`, `lock_seconds?` |
 | admin | `PUT /actions/:name` | `strength`, `kinds`, `needs_confirmation`, `max_age_seconds?` |
 | admin | `POST /keys` | `name`, `role` (`app` or `verifier`), and a verifier's `methods`. The reply has its `token`, once |
 | admin | `GET /methods`, `/actions`, `/keys` | The whole list |
 | admin | `DELETE /methods/:name`, `/actions/:name`, `/keys/:id` | |
 | app | `POST /users/:user/enrollments` | `method`, `device?` |
-| app | `GET /users/:user/enrollments` | The user's enrollments |
+| app | `GET /users/:user/enrollments` | The user's enrollments, each with its `failures`, and `locked_until` while it's locked |
 | app | `DELETE /users/:user/enrollments/:id` | |
+| app | `DELETE /users/:user/enrollments/:id/lock` | Lifts any lock, and sets the count to 0 |
 | app | `POST /sessions` | `user`, `device`, `lifetime_seconds?` (a day by default) |
 | app | `GET /sessions/:id` | The session, with what each check is `worth` now |
 | app | `DELETE /sessions/:id` | |
-| app | `POST /sessions/:id/elevations` | `action`, `details` (any object). The reply is an answer |
-| app | `POST /elevations/:id/grant` | Asks again, after the checks. The reply is an answer |
+| app | `POST /sessions/:id/elevations` | `action`, `details` (any object), `without?`. The reply is an answer |
+| app | `POST /elevations/:id/grant` | Asks again, with no body or with `without`. The reply is an answer |
 | app | `POST /elevations/:id/redeem` | `session`, `action`, `details`. 204 means go ahead |
 | verifier | `GET /elevations/:id` | A pending elevation's `session`, `user`, `action` and `details`, to show the user |
 | verifier | `POST /sessions/:id/checks` | `enrollment`, `device`, `confirms?` (an elevation's id) |
+| verifier | `POST /sessions/:id/failures` | `enrollment`, `device`. The reply has `failures`, and `locked_until` if this one locked it |
 | anyone | `GET /healthz` | |
 
-An answer is a 200 whose `decision` is `allow`, `step_up` (with the `checks` to pass) or `deny`. The
-first two have an `elevation` and its `expires_at`.
+An answer is a 200 whose `decision` is `allow`, `step_up` (with the `checks` to pass), `blocked` or
+`deny`. The first three have an `elevation` and its `expires_at`.
+
+`blocked` means that no combination would do now, but one would with no `without` and no locks. The
+elevation stays pending with its confirmations, for the rest of its ten minutes. If waiting would help,
+`retry_at` is the earliest `locked_until` by which enough would be unlocked, keeping `without` and
+taking passed checks at their present worth.
 
 `deny` means that no combination is enough, of the checks that were passed and those that the service
-can ask for. It asks for a password only on the session's device, since it can't tell which others
-have a keyboard. So a laptop session that needs both a password and the laptop's passkey is denied,
-though it's allowed once the passkey is passed and the password is reported on a phone.
+could ask for with everything at hand and unlocked. It asks for a password only on the session's device,
+since it can't tell which others have a keyboard. So a laptop session that needs both a password and the
+laptop's passkey is denied, though it's allowed once the passkey is passed and the password is reported
+on a phone.
 
 Redeeming is refused with 409 `mismatch`, `not_granted`, `already_used` or `canceled`, or with 404
 `no_elevation` or `no_session`.
 
 The service takes its callers' word for two things. Each physical device has to have just one name,
-and an app has to guard enrolling a method as the sensitive action that it is.
+and an app has to guard enrolling a method, and lifting a lock, as the sensitive actions that they are.
 
 Limiting how many sessions are opened, and how fast questions come, is the app's job. Each session can
-hold 100 questions of 64 KiB, and once memory is full every app gets 507, though removals still work.
+hold 100 questions of 64 KiB, each with a later `without` of as much again. Once memory is full every
+app gets 507, though removals still work.
 
 ## What's proved, and what isn't
 
@@ -125,21 +153,31 @@ setting that back can make a faded check count again (NOTES.md).
   nothing, rounded down. From the time of its report on, it never gains by waiting.
 - A decision weighs every standing check of the session and the elevation, and a new check with each
   of the user's live enrollments, and nothing else. One with no device is weighed as a new check only
-  on the session's device, so the next three points say nothing of typing a password elsewhere.
+  on the session's device, so the next four points say nothing of typing a password elsewhere.
 - It's `allow` just when checks on record meet the demand: each still has its enrollment, its method
   and its verifier's key, is fresh and worth something, and has a device and an enrollment of its own.
   Together they have the strength and the kinds, and a confirmation if one is needed.
-- It's `deny` just when no combination would do, and that removes the elevation.
-- Otherwise it's `step_up`, and names just the new checks of an easiest combination, no two of them on
-  one device.
+- It's `deny` just when no combination would do, even with no `without` and no locks, and that removes
+  the elevation.
+- It's `blocked` just when some would, but each has a new check that's locked or in the elevation's
+  `without`. That leaves the elevation as it was. `retry_at` is the first time at which one of them could
+  be made, with passed checks at their present worth, and is left out just when there's no such time.
+- Otherwise it's `step_up`, and names just the new checks of an easiest combination that can be made
+  now. No two of them are on one device, and none is locked or in the elevation's `without`.
+- Counts, locks and `without` have no part in which checks meet a demand. Nor do counts and locks have
+  any in whether a grant is still backed.
 - A question about a live session and a defined action is always answered, with that decision and the
   elevation's real id and expiry. One that's allowed can be redeemed at that moment.
 - Redeeming succeeds just when it's for the elevation's own session, action and details, between its
   grant and its expiry, and the counted checks still stand and meet today's demand as of the grant. It
   marks the elevation as used, and a used one is refused. Details that differ as JSON never match.
-- A report is accepted just when it comes from a verifier of that method, about a live session and
-  enrollment, on the enrollment's device, and confirms nothing but a pending elevation of that
-  session. It goes on record for that session and that elevation, and no others.
+- A report is accepted just when it comes from a verifier of that method, about a live session and a
+  live enrollment that isn't locked, on the enrollment's device, and confirms nothing but a pending
+  elevation of that session. It goes on record for that session and that elevation, and no others, and
+  sets that enrollment's count to 0.
+- A failure is accepted just when a passed check would be. It adds one to that enrollment's count, which
+  starts afresh after a lock, and locks it just when that reaches the method's limit or is over it, for
+  the method's time. It changes nothing else.
 - Making room for a question ends no more elevations than it has to, and never the new one. Expired
   ones go first, then the used ones by id, and then the others by id. It leaves every session's
   checks alone. That ids rise in the order of asking is the store's promise.
@@ -148,8 +186,11 @@ setting that back can make a faded check count again (NOTES.md).
 
 **Proved for every route and job,** and checked on every write as well
 - A check or a confirmation is recorded only if the caller's key verifies that method, with the present
-  time and the enrollment's device. While it stands, only another for the same enrollment replaces it:
-  one from the session's device if it was made there, and otherwise one from elsewhere.
+  time and the enrollment's device, and never while the enrollment is locked. While it stands, only
+  another for the same enrollment replaces it: one from the session's device if it was made there, and
+  otherwise one from elsewhere.
+- An enrollment starts with no failures and no lock. Apart from being cleared, those change only as one
+  failure would change them, for a verifier of that method, while it's unlocked. So a lock never moves.
 - A grant rests on checks of its own session or elevation that meet the whole demand. It ends within a
   minute, and no later than its session. A pending elevation ends within ten, and with its session too.
 - While an elevation is on record, what it's for never changes. Once granted it can only become used,
@@ -167,13 +208,18 @@ setting that back can make a faded check count again (NOTES.md).
   removed one is checked each time that one is made. Removals from before this rule aren't covered.
 
 **Checked on every write**, which is refused otherwise
-- Only administrators change methods, actions and keys. Only apps change enrollments, and a user has
-  at most 8.
+- Only administrators change methods, actions and keys. Only apps add and remove enrollments, and a
+  user has at most 8.
+- Only an app lifts a lock, and only an app or a verifier of that method clears a count.
 
 **Only tested**
 - Reading requests, passing them to those functions, and writing replies. The whole server is compared
   with a plain model over generated histories of two users and three sessions, which also revoke keys,
-  edit methods and actions, and ask again after only some of the named checks.
+  edit methods and actions, guess, lift locks, and ask again after only some of the named checks.
+- That an elevation gets the `without` that was sent, and keeps it until it's replaced.
+- Which error a refused report gets, what the list of enrollments shows, and lifting a lock.
+- That counts and locks outlast edits, revoked keys, ended sessions and restarts, and that guesses which
+  race are each counted once, up to the limit.
 - That passing the named checks is enough, that a grant counts no check that it doesn't need, and that
   a session keeps at most two checks for each enrollment.
 - That a user gets all of the ten minutes, the answer about an elevation that's already granted, and
