@@ -315,7 +315,7 @@ pub fn Case.decide(self, state: State, without: Without) -> Decision {
     basis.all(check => @has_on_record(check)) and @is_met_by(state, basis)
   }
 
-  // Otherwise it names the new checks of an easiest combination that they can.
+  // Otherwise it names the new checks of an easiest combination that can be made now.
   claim if result is :step_up(asks) {
     asks.size > 0 and any plan: [Factor] {
       @is_easiest(state, plan, without) and @asks_for(state, plan, asks)

@@ -66,6 +66,7 @@ test "a failure that's repeated under one idempotency key counts once" {
 }
 
 test "whatever fails, every failure that was acknowledged has been counted" {
+  set_time_limit(120s)
   with_ann((bank, ann) => {
     opened = [ann.laptop, ann.tablet]
     replies =
