@@ -1,9 +1,13 @@
 # Notes
 
 ## Open questions about the spec
-- **Should asking again refuse a body that has no `without`?** Any body used to be ignored, so JSON with
-  no `without` still is. The cost is that a misspelled `without` goes unnoticed there, where a question
-  would get 400.
+- **Should a rename to the name of another of the user's devices always be refused?** The ticket gives
+  no such refusal, so it gets 409 only where rule 9 or 13 is at stake: the two devices share a method, or
+  one session has checks from both. Otherwise they become one device, whose checks count as one, so the
+  user can be asked for more or denied. Only enrolling afresh parts them again.
+- **Should a device's old name be refused for a while?** It's free at once, as for a new phone. So if a
+  caller goes on using it, for a password's report or a new session, that's taken for another device, and
+  a password typed there counts apart from the renamed device's code. Rule 2 rests on callers here.
 
 ## Rules that must always hold
 1. Nothing is allowed in my name on less proof than the action demands, or on proof that has gone stale.
@@ -25,6 +29,8 @@
 11. A failure, a lock or `without` never lowers what an action demands, and never takes away trust that
     I have.
 12. I'm never asked for a check that's locked, or that I said I can't make.
+13. Renaming my device never makes me prove myself again, and never lifts a lock.
+14. Renaming my device changes nothing for any other user.
 
 ## Other rules that a user would notice
 - Revoking a verifier's key cancels the checks that it reported, so rotating one makes users prove
@@ -40,8 +46,13 @@
   still missing. A `deny` ends the elevation.
 - A method with no device is asked for on the session's, so a `without` that has that device rules it
   out. An entry that matches nothing is kept, and applies if the user then enrolls on that device.
-- A `without` of null is the same as none. Asking again gets 400 for a body that isn't JSON, and for a
-  bad `without` even if the elevation is granted.
+- A `without` of null is the same as none. Asking again gets 400 for a body that isn't a JSON object,
+  has any other field or has a bad `without`, even if the elevation is granted. A blank body is no body.
+- A rename reaches all that the user has on record under the old name: the device that a session runs on,
+  checks and confirmations (a password's too), and each elevation's `without`. Rules 2 and 12 need that.
+  A `without` that already has the new name applies to the device from then on.
+- A check stands in the way of joining two devices until it's canceled or replaced, or its session ends,
+  even if it has faded, since an edit can revive it.
 - `retry_at` can be after the elevation or its session has ended, and then the app has to ask afresh.
 - An edit replaces the whole method, so one that leaves out `max_failures` and `lock_seconds` stops new
   locks.
