@@ -110,7 +110,7 @@ to redeem, and `?` marks an optional field. An error is `{"error": code, "messag
 | app | `GET /sessions/:id` | The session, with what each check is `worth` now |
 | app | `DELETE /sessions/:id` | |
 | app | `POST /sessions/:id/elevations` | `action`, `details` (any object), `without?`. The reply is an answer |
-| app | `POST /elevations/:id/grant` | Asks again, with no body or with `without`. The reply is an answer |
+| app | `POST /elevations/:id/grant` | Asks again, with no body or with just `without?`. The reply is an answer |
 | app | `POST /elevations/:id/redeem` | `session`, `action`, `details`. 204 means go ahead |
 | verifier | `GET /elevations/:id` | A pending elevation's `session`, `user`, `action` and `details`, to show the user |
 | verifier | `POST /sessions/:id/checks` | `enrollment`, `device`, `confirms?` (an elevation's id) |

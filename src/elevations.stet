@@ -124,17 +124,15 @@ fn add_question(edit state: State, id: Str, elevation: Elevation, now: Moment) -
 
 data Retry is Json { without: Without? }
 
-// The body is optional, and JSON that has no `without` is ignored.
+// The body is optional.
 fn ask_again(
   app: App,
   request: Request,
   id: Str,
   body: http.Body,
-  document: http.Later<json.Doc>,
   retry: http.Later<Retry>,
 ) -> Response {
-  has_without = not body.bytes.trim().is_empty() and document.read().at("without").has_value()
-  new_without = if has_without { retry.read().without } else { none }
+  new_without = if body.bytes.trim().is_empty() { none } else { retry.read().without }
   database.write(request, afresh(app), (state, tx) => {
     var elevation = live_elevation(state, id, tx.now)
     if elevation.stage is :pending {

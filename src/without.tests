@@ -28,7 +28,7 @@ test "an elevation keeps what the user can't use, until that's replaced or clear
   })
 }
 
-test "asking again ignores JSON that has no `without`, and refuses what it can't read" {
+test "asking again takes no body, or an object with no field but `without`" {
   with_ann((bank, ann) => {
     elevation = bank.ask_without(ann.laptop, "payee", no_phone).text_at("elevation")
     path = "/elevations/{elevation}/grant"
@@ -37,11 +37,20 @@ test "asking again ignores JSON that has no `without`, and refuses what it can't
       `{"without":{"device":["fob"]}}`,
       `{"without":{"devices":"fob"}}`,
       `{"without":[]}`,
+      `{"action":"payee"}`,
+      `{"devices":["fob"]}`,
+      `{"witout":null}`,
+      `{"without":{},"action":"payee"}`,
+      `{"without":null,"action":"payee"}`,
+      "null",
+      "[]",
+      "7",
+      `""`,
     ] {
       expect bank.app.post(path, bad).status() == 400
     }
 
-    for body in ["", "\n", "\{}", "null", `{"without":null}`, `{"action":"payee"}`] {
+    for body in ["", "\n", "\{}", `{"without":null}`] {
       expect asked(bank.app.post(path, body)) == "key on fob"
     }
   })
