@@ -11,6 +11,7 @@ import server/saved_state
 import ./access
 import ./api_keys
 import ./checks
+import ./devices
 import ./elevations
 import ./enrollments
 import ./policy
@@ -21,6 +22,7 @@ fn add_routes(edit router: http.Router<Text>) {
   policy.add_routes(edit router)
   api_keys.add_routes(edit router)
   enrollments.add_routes(edit router)
+  devices.add_routes(edit router)
   sessions.add_routes(edit router)
   checks.add_routes(edit router)
   elevations.add_routes(edit router)

@@ -21,6 +21,7 @@ fn set_up(name: Str) -> Customer {
   _ = bank.verifier.get("/elevations/{elevation}")
   bank.pass(session, face, "phone", confirms: elevation)
   _ = bank.grant(elevation)
+  expect bank.rename(name, "phone", "pixel") == "done"
   expect bank.redeem(elevation, session, "pay") == "done"
 
   Customer { people: [admin(), bank.app, bank.verifier] }

@@ -161,6 +161,12 @@ pub fn Bank.lift_lock(self, user: Str, enrollment: Str) -> Reply {
   @app.delete("/users/{user}/enrollments/{enrollment}/lock")
 }
 
+// Returns "done", or the error's code.
+pub fn Bank.rename(self, user: Str, device: Str, to: Str) -> Text {
+  body = json.object().put("to", to).finish()
+  outcome_of(@app.post("/users/{user}/devices/{device}/rename", body))
+}
+
 // What each of the session's checks is worth now.
 pub fn Bank.worths(self, session: Str) -> List<Int> {
   reply = @app.get("/sessions/{session}")
@@ -210,7 +216,10 @@ pub fn retry_at(answer: Reply) -> Moment? {
 // Returns "done", or the error's code.
 pub fn Bank.redeem(self, elevation: Str, session: Str, action: Str, details: Str = payee) -> Text {
   body = "\{\"session\":\"{session}\",\"action\":\"{action}\",\"details\":{details}}"
-  reply = @app.post("/elevations/{elevation}/redeem", body)
+  outcome_of(@app.post("/elevations/{elevation}/redeem", body))
+}
+
+fn outcome_of(reply: Reply) -> Text {
   match reply.end {
     :status(204) => "done"
     :status(_) => reply.text_at("error")

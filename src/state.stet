@@ -7,6 +7,7 @@ import ./access
 import ./evidence
 import ./lockout { Tally }
 import ./names { Name, UserId }
+import ./renaming
 import ./trust { Demand, Method }
 
 // A method as an administrator defined it. `id` stays the same through edits, but a method that's
@@ -39,10 +40,13 @@ pub data Check { enrollment: Text, device: Name, passed_at: Moment, verifier: Te
 
 // `device` is the one that the session runs on.
 pub data Session { user: UserId, device: Name, expires_at: Moment, checks: List<Check> = [] }
-pub data SessionIndexes { expiry: store.Due }
+pub data SessionIndexes { expiry: store.Due, user: store.Index<Text> }
 
 pub SessionIndexes is store.Indexes<Text, Session> {
-  fn add_keys(edit self, _id: Text, session: Session) { @expiry.add(session.expires_at) }
+  fn add_keys(edit self, _id: Text, session: Session) {
+    @expiry.add(session.expires_at)
+    @user.add(session.user)
+  }
 }
 
 // What an elevation is for. `details` is a JSON object in a normal form.
@@ -173,10 +177,11 @@ pub State is saved_state.Stored {
     tx.guard_rule("only an administrator sets the policy and issues keys", by_admin)
 
     by_app = enrollments.all_changes(before.enrollments, (_, earlier, later) => {
-      (earlier is not none and later is not none) or access.acts_as(tx, :app)
+      (earlier is some(was) and later is some(enrollment) and enrollment.device == was.device)
+        or access.acts_as(tx, :app)
     })
 
-    tx.guard_rule("only an app enrolls a user", by_app)
+    tx.guard_rule("only an app enrolls a user or renames a device", by_app)
 
     are_counted = enrollments.all_changes(before.enrollments, (_, earlier, later) => {
       enrollment = later else return true
@@ -213,23 +218,30 @@ pub State is saved_state.Stored {
 
     tx.guard_rule("a user has only a few enrollments", are_few)
 
-    same_means = enrollments.all_changes(before.enrollments, (_, earlier, later) => {
+    same_means = enrollments.all_changes(before.enrollments, ((user, _), earlier, later) => {
       was = earlier else return true
       enrollment = later else return true
       enrollment == Enrollment { ..was, tally: enrollment.tally }
+        or (renaming.made_by(before, after, user) is some(made)
+          and enrollment == made.enrollment(was))
     })
 
-    kept_same_means = tx.keeps_rule("an enrollment's method and device never change", same_means)
+    kept_same_means = tx.keeps_rule(
+      "an enrollment keeps its method, and its device unless that's just renamed",
+      same_means,
+    )
     proved require kept_same_means
 
-    // Rows from before this rule may break it, so it only looks at new ones.
+    // Rows from before this rule may break it, so it only looks at new ones and renamed ones. A
+    // renamed one may still share its method with one that has no device.
     are_distinct = enrollments.all_changes(before.enrollments, ((user, id), earlier, later) => {
       new = later else return true
-      if earlier is not none { return true }
+      if earlier is some(was) and was.device == new.device { return true }
       after.enrollments_of(user).all(((other_id, other)) => {
         other_id == id
           or other.method_id != new.method_id
           or (other.device is some(device) and new.device is some(own) and device != own)
+          or (earlier is not none and other.device is none)
       })
     })
 
@@ -288,7 +300,7 @@ pub State is saved_state.Stored {
       session.checks.all(check => {
         (earlier is some(was) and was.checks.has(check))
           or before.is_fair_report(session.user, check, tx.user_id, tx.now)
-      })
+      }) or renaming.explains_session(before, after, earlier, session)
     })
 
     kept_are_vouched =
@@ -301,7 +313,7 @@ pub State is saved_state.Stored {
         (earlier is some(was) and was.confirmations.has(check))
           or (before.sessions.get(elevation.intent.session) is some(session)
             and before.is_fair_report(session.user, check, tx.user_id, tx.now))
-      })
+      }) or renaming.explains_elevation(before, after, earlier, elevation)
     })
 
     kept_are_confirmed =
@@ -312,12 +324,14 @@ pub State is saved_state.Stored {
       was = earlier else return true
       session = later else return true
       after.keeps_checks(was, was.checks, session.checks)
+        or renaming.explains_session(before, after, earlier, session)
     })
       and elevations.all_changes(before.elevations, (_, earlier, later) => {
         was = earlier else return true
         elevation = later else return true
         session = before.sessions.get(was.intent.session) else return true
         after.keeps_checks(session, was.confirmations, elevation.confirmations)
+          or renaming.explains_elevation(before, after, earlier, elevation)
       })
 
     kept_are_kept =
@@ -358,6 +372,7 @@ pub State is saved_state.Stored {
       elevation = later else return true
       :granted(at, basis) = elevation.stage else return true
       if earlier == later { return true }
+      if renaming.explains_elevation(before, after, earlier, elevation) { return true }
       session = before.sessions.get(elevation.intent.session) else return false
       at == tx.now
         and basis.all(check => session.checks.has(check) or elevation.confirmations.has(check))
@@ -371,6 +386,7 @@ pub State is saved_state.Stored {
     end_soon = elevations.all_changes(before.elevations, (_, earlier, later) => {
       elevation = later else return true
       if elevation.stage is not :granted(_, _) or earlier == later { return true }
+      if renaming.explains_elevation(before, after, earlier, elevation) { return true }
       before.sessions.get(elevation.intent.session) is some(session)
         and elevation.expires_at <= min(tx.now + 1m, session.expires_at)
     })
@@ -401,6 +417,7 @@ pub State is saved_state.Stored {
           and was.stage is :granted(at, _)
           and at <= tx.now < was.expires_at
           and evidence.is_backed(before, was))
+        or renaming.explains_elevation(before, after, earlier, elevation)
     })
 
     kept_work_once = tx.keeps_rule(

@@ -101,15 +101,71 @@ test "a pair that was saved before that rule doesn't stop a user's other changes
   )
 }
 
-test "an enrollment keeps its method and its device" {
+test "an enrollment keeps its method, and never loses its device" {
   edited = each(
     Enrollment { ..totp, method: "sms" },
     Enrollment { ..totp, method_id: "y" },
-    Enrollment { ..totp, device: "tablet" },
+    Enrollment { ..totp, method: "sms", device: "tablet" },
     Enrollment { ..totp, device: none },
   )
 
   expect not is_allowed(:app, state => state.enrollments.put(("ann", "e"), edited))
+}
+
+const to_pixel = renaming.Renaming { user: "ann", from: "phone", to: "pixel" }
+
+fn rename_phone(edit state: State) {
+  _ = state.enrollments.update(("ann", "e"), row => { row.device = "pixel" })
+}
+
+test "only an app renames a device, and that lifts no lock" {
+  (role, does_lift) = (each(access.Role.all), each(false, true))
+  expect (role is :app and not does_lift)
+    == is_allowed(role, before: sample_with(locked), state => {
+      rename_phone(edit state)
+      if does_lift { set_tally(edit state, Tally {}) }
+    })
+}
+
+test "a rename gives no device to an enrollment that has none" {
+  var before = sample()
+  before.enrollments.put(("ann", "e"), Enrollment { ..totp, device: none })
+  expect not is_allowed(:app, before: before, state => rename_phone(edit state))
+}
+
+test "a rename doesn't put a method twice on one device, and an old pair doesn't stop it" {
+  device = each<Name?>("pixel", "tablet", none)
+  var before = sample()
+  before.enrollments.put(("ann", "f"), Enrollment { ..totp, device })
+  expect is_allowed(:app, before: before, state => rename_phone(edit state)) == (device != "pixel")
+}
+
+test "a check follows its user's rename, and changes in no other way with it" {
+  moved = Check { ..passed, device: "pixel" }
+  (does_rename, check, is_right) = each(
+    (true, moved, true),
+    (false, moved, false),
+    (true, Check { ..moved, device: "tablet" }, false),
+    (true, Check { ..moved, passed_at: now }, false),
+  )
+
+  user = each("ann", "bo")
+  var before = sample()
+  _ = before.sessions.update("s", row => { row.user = user })
+  expect (is_right and user == "ann") == is_allowed(:app, before: before, state => {
+    if does_rename { rename_phone(edit state) }
+    _ = state.sessions.update("s", row => { row.checks = [check] })
+  })
+}
+
+test "a grant follows a rename, and isn't lengthened by it" {
+  (does_rename, extra) = (each(true, false), each(0s, 1s))
+  expect (does_rename and extra == 0s) == is_allowed(:app, state => {
+    if does_rename { rename_phone(edit state) }
+    _ = state.elevations.update(each("granted", "expired"), row => {
+      row = Elevation { ..to_pixel.elevation(row), expires_at: row.expires_at + extra }
+    })
+  })
 }
 
 fn set_tally(edit state: State, tally: Tally) {

@@ -1,0 +1,121 @@
+import server/scenarios { wait }
+import ./scene { Missing, admin, asked, with_ann }
+
+with scenarios
+
+test "a password that was typed on the device never counts apart from the device's code" {
+  with_ann((bank, ann) => {
+    session = bank.open("ann", each("phone", "kiosk"))
+    elevation = bank.ask(session, "payee").text_at("elevation")
+    bank.pass(session, ann.password, "phone", confirms: elevation)
+    expect bank.rename("ann", "phone", "pixel") == "done"
+
+    bank.pass(session, ann.totp, "pixel", confirms: elevation)
+    expect bank.grant(elevation).text_at("decision") == "step_up"
+    expect bank.app.get("/sessions/{session}").text_at("checks.0.device") == "pixel"
+  })
+}
+
+test "a session that runs on the device takes its new name" {
+  with_ann((bank, _) => {
+    (anns, bobs) = (bank.open("ann", "phone"), bank.open("bob", "phone"))
+    expect bank.rename("ann", "phone", "pixel") == "done"
+    expect asked(bank.ask(anns, "export")) == "password on pixel, key on fob"
+    expect bank.app.get("/sessions/{anns}").text_at("device") == "pixel"
+    expect bank.app.get("/sessions/{bobs}").text_at("device") == "phone"
+  })
+}
+
+test "a device that the user can't use, by either name, isn't asked for after a rename" {
+  with_ann((bank, ann) => {
+    missing = Missing { devices: List.filled_by(7, i => "other-{i}") + [each("phone", "pixel")] }
+    elevation = bank.ask_without(ann.laptop, "payee", missing).text_at("elevation")
+    expect bank.rename("ann", "phone", "pixel") == "done"
+    expect asked(bank.grant(elevation)) == "key on fob"
+  })
+}
+
+test "an elevation goes on through a rename at each of its stages, and works once" {
+  with_ann((bank, ann) => {
+    elevation = bank.ask(ann.laptop, "payee").text_at("elevation")
+    bank.pass(ann.laptop, ann.totp, "phone", confirms: elevation)
+    wait(10s)
+    expect bank.rename("ann", "phone", "pixel") == "done"
+    granted = bank.grant(elevation)
+    expect asked(granted) == "allow"
+
+    wait(10s)
+    expect bank.rename("ann", "pixel", "work-phone") == "done"
+    expect bank.grant(elevation).body == granted.body
+    expect bank.redeem(elevation, ann.laptop, "payee") == "done"
+
+    expect bank.rename("ann", "work-phone", "phone") == "done"
+    expect bank.redeem(elevation, ann.laptop, "payee") == "already_used"
+  })
+}
+
+test "a canceled grant doesn't stop a rename, and stays canceled" {
+  with_ann((bank, ann) => {
+    bank.pass(ann.laptop, ann.totp, "phone")
+    elevation = bank.ask(ann.laptop, "export").text_at("elevation")
+    expect admin().delete(each("/methods/totp", "/keys/{bank.verifier_key}")).status() == 204
+    expect bank.rename("ann", "phone", "pixel") == "done"
+    expect bank.redeem(elevation, ann.laptop, "export") == "canceled"
+  })
+}
+
+test "a device whose methods were all removed isn't found" {
+  with_ann((bank, _) => {
+    expect admin().delete("/methods/key").status() == 204
+    expect bank.rename("ann", each("fob", "Phone"), each("fob", "blue-fob")) == "not_found"
+  })
+}
+
+test "two devices that share a method don't get one name" {
+  with_ann((bank, _) => {
+    _ = bank.enroll("ann", "totp", "watch")
+    list = bank.app.get("/users/ann/enrollments").body
+    expect bank.rename("ann", "phone", "watch") == "already_enrolled"
+    expect bank.app.get("/users/ann/enrollments").body == list
+
+    expect admin().delete("/methods/totp").status() == 204
+    expect bank.rename("ann", "phone", "watch") == "done"
+  })
+}
+
+test "two devices don't get one name while a session has checks from both" {
+  with_ann((bank, ann) => {
+    bank.pass(ann.laptop, ann.totp, "phone")
+    bank.pass(ann.laptop, ann.key, "fob")
+    other = each("laptop", "fob")
+    shown = bank.app.get("/sessions/{ann.laptop}").body
+    expect bank.rename("ann", "phone", other) == "device_in_use"
+    expect bank.app.get("/sessions/{ann.laptop}").body == shown
+
+    if each(true, false) { wait(24h) } else { _ = admin().delete("/methods/totp") }
+    expect bank.rename("ann", "phone", other) == "done"
+  })
+}
+
+test "a check that only an elevation still holds keeps two devices apart too" {
+  with_ann((bank, ann) => {
+    session = bank.open("ann", "kiosk")
+    elevation = bank.ask(session, "export").text_at("elevation")
+    is_granted = each(true, false)
+    bank.pass(session, ann.password, "desk", confirms: if is_granted { none } else { elevation })
+    bank.pass(session, ann.totp, "phone")
+    if is_granted { expect asked(bank.grant(elevation)) == "allow" }
+    bank.pass(session, ann.password, "phone")  // In the session, this replaces the desk's.
+
+    expect bank.rename("ann", "phone", "desk") == "device_in_use"
+    expect asked(bank.grant(elevation)) == "allow"
+  })
+}
+
+test "two devices that get one name count as one from then on" {
+  with_ann((bank, ann) => {
+    expect bank.rename("ann", "phone", "laptop") == "done"
+    bank.pass(ann.laptop, ann.totp, "laptop")
+    expect asked(bank.ask(ann.laptop, "export")) == "key on fob"
+  })
+}
