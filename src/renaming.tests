@@ -1,0 +1,122 @@
+// One story, in which Ann renames her devices and Bob keeps his. Each part goes on from the last.
+import server/scenarios { kill, start }
+import ./scene { Bank, Tally, asked, define_action, define_method, with_bank }
+
+with scenarios
+
+// A user's enrollments, and the session in which they have typed their password.
+data Customer { password: Text, totp: Text, key: Text, laptop: Text }
+
+fn sign_up(bank: Bank, user: Str) -> Customer {
+  customer = Customer {
+    password: bank.enroll(user, "password"),
+    totp: bank.enroll(user, "totp", "phone"),
+    key: bank.enroll(user, "key", "fob"),
+    laptop: bank.open(user, "laptop"),
+  }
+
+  bank.pass(customer.laptop, customer.password, "laptop")
+  customer
+}
+
+fn list_of(bank: Bank, user: Str) -> Text { bank.app.get("/users/{user}/enrollments").body }
+
+test "Ann renames her devices, and keeps her failures, her trust and her lock" {
+  with_bank(bank => {
+    define_method("totp", "possession", strength: 40, nuisance: 30, shelf_life: 1h, locks: (3, 5m))
+    define_method("key", "possession", strength: 60, nuisance: 40, shelf_life: 1h, locks: (1, 10m))
+    define_action("export", `{"strength":70,"kinds":2,"needs_confirmation":false}`)
+    define_action("payee", `{"strength":70,"kinds":2,"needs_confirmation":true}`)
+    (ann, bob) = (sign_up(bank, "ann"), sign_up(bank, "bob"))
+    bobs_list = list_of(bank, "bob")
+
+    elevation = renames_while_asked(bank, ann)
+    confirms_under_the_new_name(bank, ann, elevation)
+    renames_while_granted(bank, ann)
+    renames_while_locked(bank, ann)
+
+    expect list_of(bank, "bob") == bobs_list
+    bobs_question = bank.ask(bob.laptop, "export")
+    expect asked(bobs_question) == "totp on phone"
+
+    changes_nothing(bank)
+    asks_again(bank, bobs_question.text_at("elevation"))
+  })
+}
+
+// Returns the elevation's id.
+fn renames_while_asked(bank: Bank, ann: Customer) -> Text {
+  _ = bank.report_failure(ann.laptop, ann.totp, "phone")
+  question = bank.ask(ann.laptop, "payee")
+  expect asked(question) == "totp on phone"
+  list = list_of(bank, "ann")
+
+  expect bank.rename("ann", "phone", "work-phone") == "done"
+  expect list_of(bank, "ann") == list.replace(`"phone"`, `"work-phone"`)
+  expect bank.tally("ann", ann.totp) == Tally { failures: 1 }
+  elevation = question.text_at("elevation")
+  expect bank.grant(elevation).body == question.body.replace(`"phone"`, `"work-phone"`)
+  elevation
+}
+
+fn confirms_under_the_new_name(bank: Bank, ann: Customer, elevation: Str) {
+  for reply in [
+    bank.report(ann.laptop, ann.totp, "phone"),
+    bank.report_failure(ann.laptop, ann.totp, "phone"),
+  ] {
+    expect reply.status() == 409 and reply.text_at("error") == "wrong_device"
+  }
+
+  bank.pass(ann.laptop, ann.totp, "work-phone", confirms: elevation)
+  expect asked(bank.grant(elevation)) == "allow"
+  expect bank.redeem(elevation, ann.laptop, "payee") == "done"
+}
+
+fn renames_while_granted(bank: Bank, ann: Customer) {
+  granted = bank.ask(ann.laptop, "export")
+  expect asked(granted) == "allow"
+  expect bank.rename("ann", "work-phone", "pixel") == "done"
+  expect bank.redeem(granted.text_at("elevation"), ann.laptop, "export") == "done"
+  expect asked(bank.ask(ann.laptop, "export")) == "allow"
+}
+
+fn renames_while_locked(bank: Bank, ann: Customer) {
+  end = bank.lock(ann.laptop, ann.key, "fob")
+  expected = list_of(bank, "ann").replace(`"fob"`, `"blue-fob"`)
+  expect bank.rename("ann", "fob", "blue-fob") == "done"
+  expect list_of(bank, "ann") == expected
+  expect bank.tally("ann", ann.key) == Tally { failures: 1, locked_until: end }
+  refusal = bank.report(ann.laptop, ann.key, "blue-fob")
+  expect refusal.status() == 409 and refusal.text_at("error") == "locked"
+
+  kill()
+  start([])
+  expect list_of(bank, "ann") == expected
+}
+
+fn changes_nothing(bank: Bank) {
+  list = list_of(bank, "ann")
+  for (client, user, device, body, status) in [
+    (bank.app, "ann", "phone", `{"to":"old-phone"}`, 404),
+    (bank.app, "nobody", "phone", `{"to":"old-phone"}`, 404),
+    (bank.app, "ann", "pixel", `{"to":"My Phone"}`, 400),
+    (bank.app, "ann", "pixel", `{}`, 400),
+    (bank.verifier, "ann", "pixel", `{"to":"old-phone"}`, 403),
+    (bank.app, "ann", "pixel", `{"to":"pixel"}`, 204),
+  ] {
+    expect client.post("/users/{user}/devices/{device}/rename", body).status() == status
+    expect list_of(bank, "ann") == list
+  }
+}
+
+fn asks_again(bank: Bank, elevation: Str) {
+  path = "/elevations/{elevation}/grant"
+  expect asked(bank.app.post(path, `{"without":{"devices":["phone"]}}`)) == "key on fob"
+  for bad in [`{"devices":["fob"]}`, `{"witout":{}}`, "[]"] {
+    expect bank.app.post(path, bad).status() == 400
+  }
+
+  for body in [`{}`, `{"without":null}`, ""] {
+    expect asked(bank.app.post(path, body)) == "key on fob"
+  }
+}
