@@ -51,18 +51,18 @@ fn listed_on(state: State, user: Str, device: Name) -> List<(Text, Enrollment)> 
 
 // Such checks would count as one under one name, and the user would have to prove themselves again.
 fn has_checks_from_both(state: State, id: Str, wanted: Renaming, now: Moment) -> Bool {
-  state.sessions.get(id) is some(session)
-    and now < session.expires_at
-    and has_check_from(state, id, session, wanted.to)
-    and has_check_from(state, id, session, wanted.from)
+  has_check_from(state, id, wanted.to, now) and has_check_from(state, id, wanted.from, now)
 }
 
-// Whether the session, or one of its elevations, holds a standing check from this device.
-fn has_check_from(state: State, id: Str, session: Session, device: Name) -> Bool {
-  if any_is_from(state, session.user, session.checks, device) { return true }
+// Whether a live session, or one of its unexpired elevations, holds a standing check from there.
+fn has_check_from(state: State, id: Str, device: Name, now: Moment) -> Bool {
+  Session { user, expires_at, checks, .. } = state.sessions.get(id) else return false
+  if expires_at <= now { return false }
+  if any_is_from(state, user, checks, device) { return true }
   state.elevations.all_with_key(it => it.session, id).values().any(elevation => {
-    any_is_from(state, session.user, elevation.confirmations, device)
-      or (elevation.stage is :granted(_, basis) and any_is_from(state, session.user, basis, device))
+    if elevation.expires_at <= now { return false }
+    any_is_from(state, user, elevation.confirmations, device)
+      or (elevation.stage is :granted(_, basis) and any_is_from(state, user, basis, device))
   })
 }
 

@@ -23,6 +23,7 @@ const ways = [
 // Each starts out as the way in the same place, and an edit gives it another.
 const methods: List<Text> = ["password", "totp", "key", "face"]
 const devices: List<Text> = ["laptop", "phone", "fob"]
+const device_names: List<Text> = devices + ["pixel"]  // Only a rename gives the last.
 
 fn Way.worth(self, age: Int) -> Int {
   if 2 * age <= @life { @strength } else { max(@strength * 2 * (@life - age) / @life, 0) }
@@ -56,6 +57,7 @@ type Step =
   | pass(session: Pick, enrollment: Pick, device: Pick, key: Pick)
   | guess(session: Pick, enrollment: Pick, device: Pick, key: Pick, times: Pick)
   | lift_lock(Pick)
+  | rename(session: Pick, from: Pick, to: Pick)
   | wait(minutes: Pick)
   | act(session: Pick, want: Want, reaction: Reaction, lack: Lack?)
   | confirm(question: Pick, enrollment: Pick, device: Pick, key: Pick)
@@ -76,7 +78,17 @@ data Enrolled {
 }
 
 data Key { id: Text, client: TestClient, methods: List<Text> }
-data Passed { enrollment: Text, device: Text, at: Int, key: Text, confirms: Text? }
+
+// `is_replaced` marks a confirmation that its session no longer had at the time of a rename.
+data Passed {
+  enrollment: Text,
+  device: Text,
+  at: Int,
+  key: Text,
+  confirms: Text?,
+  is_replaced: Bool = false,
+}
+
 data Session { id: Text, user: Text, device: Text, passed: List<Passed> = [] }
 
 // One way to count an enrollment. `check` is none if the user has yet to pass it.
@@ -141,6 +153,14 @@ fn Session.latest_of(self, checks: [Passed]) -> List<Passed> {
   })
 }
 
+fn Session.checks_of(self, enrollment: Str) -> List<Passed> {
+  @latest_of(@passed.filter(check => check.enrollment == enrollment and not check.is_replaced))
+}
+
+fn Session.confirmations_of(self, enrollment: Str, question: Str) -> List<Passed> {
+  @latest_of(@passed.filter(check => check.enrollment == enrollment and check.confirms == question))
+}
+
 // A question can count each enrollment's latest checks, its latest confirmations, or a new check.
 fn Model.uses(self, session: Session, question: Question) -> List<Use> {
   var uses = List<Use>()
@@ -156,9 +176,7 @@ fn Model.uses(self, session: Session, question: Question) -> List<Use> {
       check: none,
     })
 
-    passed = session.passed.filter(check => check.enrollment == id)
-    confirmed = passed.filter(check => check.confirms == question.id)
-    for check in session.latest_of(passed) + session.latest_of(confirmed) {
+    for check in session.checks_of(id) + session.confirmations_of(id, question.id) {
       uses.push_unique(@use_of(check, question.want, @seconds) else continue)
     }
   }
@@ -471,6 +489,91 @@ fn Model.revisit(edit self, pick: Pick, step: fn(edit Model, edit Question)) {
   @questions[at] = question
 }
 
+// The standing checks that a session has, with the confirmations of its unexpired questions.
+fn Model.held_by(self, session: Session) -> List<Passed> {
+  @enrolled
+    .flat_map(row => {
+      session.checks_of(row.id)
+        + @kept_by(session.id).flat_map(i => session.confirmations_of(row.id, @questions[i].id))
+    })
+    .filter(check => @way_behind(check) is not none)
+}
+
+// The standing checks that the session's unexpired grants may rest on.
+fn Model.maybe_counted_in(self, session: Session) -> List<Passed> {
+  var checks = List<Passed>()
+  for i in @kept_by(session.id) {
+    :granted(_, bases) = @questions[i].stage else continue
+    for basis in bases {
+      checks += basis.filter(check => @way_behind(check) is not none)
+    }
+  }
+
+  checks
+}
+
+fn spans(checks: [Passed], from: Str, to: Str) -> Bool {
+  checks.any(check => check.device == from) and checks.any(check => check.device == to)
+}
+
+fn Model.methods_on(self, user: Str, device: Str) -> List<Int> {
+  @enrolled.filter(row => row.user == user and row.device == device).map(row => row.method)
+}
+
+fn Model.rename(edit self, user: Str, from: Str, to: Str) {
+  outcome = @bank.rename(user, from, to)
+  own = @sessions.filter(session => session.user == user)
+  if @methods_on(user, from).is_empty() {
+    expect outcome == "not_found"
+  } else if from == to {
+    expect outcome == "done"
+  } else if @methods_on(user, from).any(method => @methods_on(user, to).has(method)) {
+    expect outcome == "already_enrolled"
+  } else if outcome == "device_in_use" {
+    expect own.any(session => spans(@held_by(session) + @maybe_counted_in(session), from, to))
+  } else {
+    expect outcome == "done" and not own.any(session => spans(@held_by(session), from, to))
+    @follow_rename(user, from, to)
+  }
+}
+
+fn move_checks(edit checks: List<Passed>, from: Str, to: Str) {
+  for edit check in checks {
+    if check.device == from { check.device = to }
+  }
+}
+
+fn Model.follow_rename(edit self, user: Str, from: Str, to: Str) {
+  for edit row in @enrolled {
+    if row.user == user and row.device == from { row.device = to }
+  }
+
+  for at, was in copy @sessions {
+    if was.user != user { continue }
+
+    // A check that was replaced doesn't come back if its device becomes the session's own.
+    held = @held_by(was)
+    edit session = @sessions[at]
+    session.passed = was.passed.filter(check => held.has(check)).map(check => {
+      Passed { ..check, is_replaced: not was.checks_of(check.enrollment).has(check) }
+    })
+
+    move_checks(edit session.passed, from, to)
+    if session.device == from { session.device = to }
+
+    for edit question in @questions {
+      if question.session != was.id { continue }
+      for edit device in question.missing.devices {
+        if device == from { device = to }
+      }
+
+      if edit question.stage is :granted(_, bases) {
+        for edit basis in bases { move_checks(edit basis, from, to) }
+      }
+    }
+  }
+}
+
 fn Model.define(edit self, method: Int, way: Way) {
   define_method(
     methods[method],
@@ -541,6 +644,9 @@ fn Model.take_step(edit self, number: Int, step: Step) {
       expect @bank.lift_lock(row.user, row.id).status() == 204
       row.unlock()
     }
+    :rename(session, from, to) => {
+      @rename(@sessions[seat(session)].user, device_names[from % 4], device_names[to % 4])
+    }
     :wait(minutes) => {
       wait(1m * minutes)
       @seconds += 60 * minutes
@@ -572,7 +678,7 @@ fn Model.take_step(edit self, number: Int, step: Step) {
 // What each enrollment's latest checks in a session are worth, unless they have been canceled.
 fn Model.worths(self, session: Session) -> List<Int> {
   @enrolled
-    .flat_map(row => session.latest_of(session.passed.filter(check => check.enrollment == row.id)))
+    .flat_map(row => session.checks_of(row.id))
     .filter_map(check => (try @way_behind(check)).worth(@seconds - check.at))
 }
 
