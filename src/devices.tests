@@ -1,4 +1,5 @@
-import server/scenarios { wait }
+import tasks
+import server/scenarios { power_loss, start, wait }
 import ./scene { Missing, admin, asked, with_ann }
 
 with scenarios
@@ -117,5 +118,48 @@ test "two devices that get one name count as one from then on" {
     expect bank.rename("ann", "phone", "laptop") == "done"
     bank.pass(ann.laptop, ann.totp, "laptop")
     expect asked(bank.ask(ann.laptop, "export")) == "key on fob"
+  })
+}
+
+test "of two renames of one device at once, one gets it" {
+  with_ann((bank, ann) => {
+    wanted = ["pixel", "work-phone"]
+    outcomes =
+      simulate(only: [], () => tasks.map_index(2, i => bank.rename("ann", "phone", wanted[i])))
+
+    expect outcomes.sorted() == ["done", "not_found"]
+    winner = wanted[if outcomes[0] == "done" { 0 } else { 1 }]
+    expect asked(bank.ask(ann.laptop, "export")) == "sms on {winner}"
+  })
+}
+
+test "a check that races with a rename takes the new name, or is refused" {
+  with_ann((bank, ann) => {
+    (report, outcome) = simulate(
+      only: [],
+      () => tasks.all(
+        () => bank.report(ann.laptop, ann.totp, "phone"),
+        () => bank.rename("ann", "phone", "pixel"),
+      ),
+    )
+
+    shown = bank.app.get("/sessions/{ann.laptop}")
+    expect outcome == "done" and not shown.contains("phone")
+    expect [(204, true), (409, false)].has((report.status(), shown.contains("pixel")))
+  })
+}
+
+test "whatever fails, a rename is made everywhere or nowhere" {
+  set_time_limit(120s)
+  with_ann((bank, ann) => {
+    bank.pass(ann.laptop, ann.totp, "phone")
+    outcome = simulate(() => bank.rename("ann", "phone", "pixel"))
+    power_loss()
+    start([])
+
+    device = bank.app.get("/sessions/{ann.laptop}").text_at("checks.1.device")
+    if outcome == "done" { expect device == "pixel" }
+    list = bank.app.get("/users/ann/enrollments")
+    for at in [1, 2] { expect list.text_at("enrollments.{at}.device") == device }
   })
 }
