@@ -203,6 +203,32 @@ def remove_from_longest_keys(method):
     assert must(200, ADMIN, "GET", "/keys")["keys"][-1]["methods"] == others
 
 
+def rename_largest(app, verifier, methods):
+    """Renames a device that's in eight enrollments, 1,000 sessions and 100 of the largest questions."""
+    user, phone, pixel = "r" * 200, longest_name("phone"), longest_name("pixel")
+    for _ in range(1000):
+        session = must(201, app, "POST", "/sessions", {"user": user, "device": phone})["id"]
+    for name in methods:
+        enrollment = {"method": name, "device": phone}
+        enrolled = must(201, app, "POST", f"/users/{user}/enrollments", enrollment)["id"]
+        check = {"enrollment": enrolled, "device": phone}
+        must(204, verifier, "POST", f"/sessions/{session}/checks", check)
+
+    must(201, ADMIN, "PUT", "/actions/sign", {"strength": 1, "kinds": 1, "needs_confirmation": True})
+    question = {"action": "sign", "details": {"memo": "x" * 65_000}}
+    for _ in range(100):
+        elevation = must(200, app, "POST", f"/sessions/{session}/elevations", question)["elevation"]
+        ask_again = (app, "POST", f"/elevations/{elevation}/grant")
+        must(200, *ask_again, {"without": {"devices": [phone, "y" * 65_000]}})
+
+    began = time.monotonic()
+    must(204, app, "POST", f"/users/{user}/devices/{phone}/rename", {"to": pixel})
+    print(f"the rename took {(time.monotonic() - began) * 1000:.0f} ms")
+    shown = must(200, app, "GET", f"/sessions/{session}")
+    assert [row["device"] for row in [shown] + shown["checks"]] == [pixel] * 9
+    assert must(200, *ask_again)["decision"] == "blocked"
+
+
 server = start()
 try:
     methods = [longest_name(f"method{i}") for i in range(8)]
@@ -218,6 +244,7 @@ try:
     remove_from_longest_keys(method)
     flood_one_session(server, app, methods[0])
     read_while_reporting(app, verifier, methods[0])
+    rename_largest(app, verifier, methods)
     for loose in [0, 3]:
         block_largest(app, method, loose)
     grant_largest(app, verifier, methods, loose=3)
