@@ -23,6 +23,14 @@ fn rename(app: App, request: Request, user: UserId, device: Name, new: NewName) 
 }
 
 fn rename_device(edit state: State, wanted: Renaming, now: Moment) {
+  spec renames = wanted.from != wanted.to
+  claim if succeeds and renames { wanted.leads(old state, state) }
+  claim if fails or not renames { identical(state, old state) }
+
+  // The stored rules recognize it, and it puts no method on one device twice.
+  claim if succeeds and renames { wanted.is_shown_by(old state, state) }
+  claim if succeeds and renames { not shares_a_method(old state, wanted) }
+
   moving = listed_on(state, wanted.user, wanted.from)
   if moving.is_empty() { fail error.not_found() }
   if wanted.from == wanted.to { return }
@@ -37,14 +45,39 @@ fn rename_device(edit state: State, wanted: Renaming, now: Moment) {
     fail error.conflict("A session has checks from both devices.", code: "device_in_use")
   }
 
-  for (id, row) in moving {
-    state.enrollments.put((wanted.user, id), wanted.enrollment(row))
-  }
+  rename_in_enrollments(edit state, wanted)
+  rename_in_sessions(edit state, wanted)
+  prove state.enrollments.row((wanted.user, moving[0].0))?.device == wanted.to
+}
 
-  for id in session_ids { rename_in_session(edit state, id, wanted) }
+spec fn shares_a_method(state: State, wanted: Renaming) -> Bool {
+  any id: Text {
+    any other_id: Text {
+      is_listed_on(state, wanted.user, id, wanted.from)
+        and state.enrollments.row((wanted.user, other_id)) is some(other)
+        and other.device == wanted.to
+        and state.enrollments.row((wanted.user, id))?.method_id == other.method_id
+    }
+  }
+}
+
+spec fn is_listed_on(state: State, user: Str, id: Str, device: Name) -> Bool {
+  state.enrollments.row((user, id)) is some(row)
+    and row.device == device
+    and state.methods.row(row.method)?.id == some(row.method_id)
 }
 
 fn listed_on(state: State, user: Str, device: Name) -> List<(Text, Enrollment)> {
+  claim every (id, row) in result {
+    state.enrollments.row((user, id)) == row and is_listed_on(state, user, id, device)
+  }
+
+  claim every id: Text {
+    if is_listed_on(state, user, id, device) and state.enrollments.row((user, id)) is some(row) {
+      result.has((id, row))
+    }
+  }
+
   state.enrollments_of(user)
     .filter(((_, row)) => { row.device == device and state.method_of(row) is not none })
 }
@@ -72,14 +105,73 @@ fn any_is_from(state: State, user: Str, checks: [Check], device: Name) -> Bool {
   })
 }
 
-// A row that's put is written whole, so this skips those that don't name the device.
-fn rename_in_session(edit state: State, id: Str, wanted: Renaming) {
-  session = state.sessions.get(id) else panic("it was just listed")
-  if wanted.session(session) != session { state.sessions.put(id, wanted.session(session)) }
+fn rename_in_enrollments(edit state: State, wanted: Renaming) {
+  claim every key: (Text, Text) {
+    state.enrollments.row(key) == wanted.enrollment_in(old state, key)
+  }
 
-  for elevation_id in state.elevations.all_with_key(it => it.session, id).keys() {
-    was = state.elevations.get(elevation_id) else panic("it was just listed")
+  moving = listed_on(state, wanted.user, wanted.from)
+  for done, (id, row) in moving {
+    invariant every key: (Text, Text) {
+      if key.0 == wanted.user and moving[..done].any(((moved, _)) => moved == key.1) {
+        state.enrollments.row(key) == wanted.enrollment_in(old state, key)
+      } else {
+        state.enrollments.row(key) == (old state).enrollments.row(key)
+      }
+    }
+
+    state.enrollments.put((wanted.user, id), wanted.enrollment(row))
+  }
+}
+
+// A row that's put is written whole, so this and the next skip those that don't name the device.
+fn rename_in_sessions(edit state: State, wanted: Renaming) {
+  claim every id: Text { state.sessions.row(id) == wanted.session_in(old state, id) }
+  claim every id: Text {
+    state.elevations.row(id) == wanted.elevation_in(old state, id)
+  }
+
+  ids = state.sessions.all_with_key(it => it.user, wanted.user).keys()
+  for done, id in ids {
+    invariant every other: Text {
+      state.sessions.row(other)
+        == if ids[..done].has(other) {
+          wanted.session_in(old state, other)
+        } else {
+          (old state).sessions.row(other)
+        }
+    }
+
+    invariant every other: Text {
+      state.elevations.row(other) == (old state).elevations.row(other).map(row => {
+        if ids[..done].has(row.intent.session) { wanted.elevation(row) } else { row }
+      })
+    }
+
+    was = state.sessions.get(id) else panic("it was just listed")
+    renamed = wanted.session(was)
+    if renamed != was { state.sessions.put(id, renamed) }
+    rename_in_elevations(edit state, id, wanted)
+  }
+}
+
+fn rename_in_elevations(edit state: State, session: Str, wanted: Renaming) {
+  claim every id: Text {
+    state.elevations.row(id) == (old state).elevations.row(id).map(row => {
+      if row.intent.session == session { wanted.elevation(row) } else { row }
+    })
+  }
+
+  ids = state.elevations.all_with_key(it => it.session, session).keys()
+  for done, id in ids {
+    invariant every other: Text {
+      state.elevations.row(other) == (old state).elevations.row(other).map(row => {
+        if ids[..done].has(other) { wanted.elevation(row) } else { row }
+      })
+    }
+
+    was = state.elevations.get(id) else panic("it was just listed")
     renamed = wanted.elevation(was)
-    if renamed != was { state.elevations.put(elevation_id, renamed) }
+    if renamed != was { state.elevations.put(id, renamed) }
   }
 }

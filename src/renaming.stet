@@ -37,6 +37,10 @@ pub fn Renaming.elevation(self, was: Elevation) -> Elevation {
 
 // The renaming that a change makes for this user, as their enrollments show it.
 pub fn made_by(before: State, after: State, user: Str) -> Renaming? {
+  claim every made: Renaming {
+    if made.user == user and made.is_shown_by(before, after) { result == made }
+  }
+
   for (id, was) in before.enrollments_of(user) {
     from = was.device else continue
     to = after.enrollments.get((user, id))?.device else continue
@@ -44,6 +48,22 @@ pub fn made_by(before: State, after: State, user: Str) -> Renaming? {
   }
 
   none
+}
+
+// Whether some of the user's enrollments changed their device, and all in just this way.
+pub spec fn Renaming.is_shown_by(self, before: State, after: State) -> Bool {
+  @from != @to
+    and (any id: Text {
+      @device_of(before, id) == @from and @device_of(after, id) == @to
+    })
+    and every id: Text {
+      (earlier, later) = (@device_of(before, id), @device_of(after, id))
+      earlier == later or (earlier == @from and later == @to)
+    }
+}
+
+spec fn Renaming.device_of(self, state: State, id: Str) -> Name? {
+  (try state.enrollments.row((@user, id))).device
 }
 
 // Whether all that a change does to a session is to follow its user's renaming.
@@ -62,4 +82,33 @@ pub fn explains_elevation(
   was = earlier else return false
   session = before.sessions.get(was.intent.session) else return false
   made_by(before, after, session.user) is some(made) and later == made.elevation(was)
+}
+
+// Whether the device has its new name in all of its user's rows, and nothing else has changed.
+pub spec fn Renaming.leads(self, before: State, after: State) -> Bool {
+  identical(after, State {
+    ..before,
+    enrollments: after.enrollments,
+    sessions: after.sessions,
+    elevations: after.elevations,
+  })
+    and (every key: (Text, Text) { after.enrollments.row(key) == @enrollment_in(before, key) })
+    and (every id: Text { after.sessions.row(id) == @session_in(before, id) })
+    and (every id: Text { after.elevations.row(id) == @elevation_in(before, id) })
+}
+
+pub spec fn Renaming.enrollment_in(self, state: State, key: (Text, Text)) -> Enrollment? {
+  was = try state.enrollments.row(key)
+  is_listed = state.methods.row(was.method)?.id == some(was.method_id)
+  if key.0 == @user and is_listed { @enrollment(was) } else { was }
+}
+
+pub spec fn Renaming.session_in(self, state: State, id: Str) -> Session? {
+  was = try state.sessions.row(id)
+  if was.user == @user { @session(was) } else { was }
+}
+
+pub spec fn Renaming.elevation_in(self, state: State, id: Str) -> Elevation? {
+  was = try state.elevations.row(id)
+  if state.sessions.row(was.intent.session)?.user == @user { @elevation(was) } else { was }
 }

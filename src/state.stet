@@ -233,7 +233,7 @@ pub State is saved_state.Stored {
     proved require kept_same_means
 
     // Rows from before this rule may break it, so it only looks at new ones and renamed ones. A
-    // renamed one may still share its method with one that has no device.
+    // pair that already broke it can be renamed.
     are_distinct = enrollments.all_changes(before.enrollments, ((user, id), earlier, later) => {
       new = later else return true
       if earlier is some(was) and was.device == new.device { return true }
@@ -241,7 +241,9 @@ pub State is saved_state.Stored {
         other_id == id
           or other.method_id != new.method_id
           or (other.device is some(device) and new.device is some(own) and device != own)
-          or (earlier is not none and other.device is none)
+          or (earlier is some(was)
+            and (other.device is none
+              or before.enrollments.get((user, other_id))?.device == was.device))
       })
     })
 
