@@ -4,7 +4,7 @@ import json { Json }
 import server/http { Request, Response }
 import server/verbs { Verbs }
 import ./access { App }
-import ./evidence
+import ./evidence { Case }
 import ./names { Name, UserId }
 import ./renaming { Renaming }
 import ./state { Check, Enrollment, Session, State, database }
@@ -23,13 +23,23 @@ fn rename(app: App, request: Request, user: UserId, device: Name, new: NewName) 
 }
 
 fn rename_device(edit state: State, wanted: Renaming, now: Moment) {
+  // It's refused just when nothing is listed on the device, or two devices can't be joined.
   spec renames = wanted.from != wanted.to
+  spec is_found = any id: Text { is_listed_on(old state, wanted.user, id, wanted.from) }
+  spec would_clash = shares_a_method(old state, wanted) or would_join_checks(old state, wanted, now)
+  claim succeeds == (is_found and not (renames and would_clash))
+
+  // It's made everywhere or nowhere, in a way that the stored rules recognize.
   claim if succeeds and renames { wanted.leads(old state, state) }
   claim if fails or not renames { identical(state, old state) }
-
-  // The stored rules recognize it, and it puts no method on one device twice.
   claim if succeeds and renames { wanted.is_shown_by(old state, state) }
-  claim if succeeds and renames { not shares_a_method(old state, wanted) }
+
+  // It lifts no lock, and changes nothing for any other user.
+  claim every key: (Text, Text) {
+    state.enrollments.row(key)?.tally == (old state).enrollments.row(key)?.tally
+  }
+
+  claim every user: Text { user == wanted.user or has_same_rows(old state, state, user) }
 
   moving = listed_on(state, wanted.user, wanted.from)
   if moving.is_empty() { fail error.not_found() }
@@ -48,6 +58,69 @@ fn rename_device(edit state: State, wanted: Renaming, now: Moment) {
   rename_in_enrollments(edit state, wanted)
   rename_in_sessions(edit state, wanted)
   prove state.enrollments.row((wanted.user, moving[0].0))?.device == wanted.to
+}
+
+spec fn has_same_rows(before: State, after: State, user: Str) -> Bool {
+  every id: Text {
+    is_own_elevation = before.elevations.row(id) is some(elevation)
+      and before.sessions.row(elevation.intent.session)?.user == user
+    after.enrollments.row((user, id)) == before.enrollments.row((user, id))
+      and (if before.sessions.row(id)?.user == user {
+        after.sessions.row(id) == before.sessions.row(id)
+      })
+      and (if is_own_elevation { after.elevations.row(id) == before.elevations.row(id) })
+  }
+}
+
+// A rename never makes the user prove themselves again, and never adds trust. Checks that a live
+// session holds meet just the same demands afterwards, as of any time.
+pub proof fn renaming_changes_no_trust(
+  before: State,
+  after: State,
+  made: Renaming,
+  now: Moment,
+  id: Str,
+  case: Case,
+  checks: List<Check>,
+) {
+  require made.leads(before, after), not would_join_checks(before, made, now)
+  require before.sessions.row(id) == case.session, case.session.user == made.user
+  require checks.all(check => holds(before, id, check, now))
+  require case.confirmations.all(check => holds(before, id, check, now))
+  claim case.is_met_by(before, checks)
+    == Case {
+      ..case,
+      session: made.session(case.session),
+      confirmations: made.checks(case.confirmations),
+    }.is_met_by(after, made.checks(checks))
+}
+
+spec fn would_join_checks(state: State, wanted: Renaming, now: Moment) -> Bool {
+  any id: Text {
+    state.sessions.row(id)?.user == wanted.user
+      and holds_one_from(state, id, wanted.from, now)
+      and holds_one_from(state, id, wanted.to, now)
+  }
+}
+
+spec fn holds_one_from(state: State, id: Str, device: Name, now: Moment) -> Bool {
+  user = state.sessions.row(id)?.user else return false
+  any check: Check {
+    holds(state, id, check, now) and check.device == device and evidence.stands(state, user, check)
+  }
+}
+
+// Whether a session is live, and has this check on record itself or in an unexpired elevation.
+spec fn holds(state: State, id: Str, check: Check, now: Moment) -> Bool {
+  session = state.sessions.row(id) else return false
+  now < session.expires_at
+    and (session.checks.has(check) or any elevation_id: Text {
+      state.elevations.row(elevation_id) is some(elevation)
+        and elevation.intent.session == id
+        and now < elevation.expires_at
+        and (elevation.confirmations.has(check)
+          or (elevation.stage is :granted(_, basis) and basis.has(check)))
+    })
 }
 
 spec fn shares_a_method(state: State, wanted: Renaming) -> Bool {
@@ -89,6 +162,8 @@ fn has_checks_from_both(state: State, id: Str, wanted: Renaming, now: Moment) ->
 
 // Whether a live session, or one of its unexpired elevations, holds a standing check from there.
 fn has_check_from(state: State, id: Str, device: Name, now: Moment) -> Bool {
+  claim result == holds_one_from(state, id, device, now)
+
   Session { user, expires_at, checks, .. } = state.sessions.get(id) else return false
   if expires_at <= now { return false }
   if any_is_from(state, user, checks, device) { return true }
@@ -107,14 +182,14 @@ fn any_is_from(state: State, user: Str, checks: [Check], device: Name) -> Bool {
 
 fn rename_in_enrollments(edit state: State, wanted: Renaming) {
   claim every key: (Text, Text) {
-    state.enrollments.row(key) == wanted.enrollment_in(old state, key)
+    state.enrollments.row(key) == wanted.enrollment_row(old state, key)
   }
 
   moving = listed_on(state, wanted.user, wanted.from)
   for done, (id, row) in moving {
     invariant every key: (Text, Text) {
       if key.0 == wanted.user and moving[..done].any(((moved, _)) => moved == key.1) {
-        state.enrollments.row(key) == wanted.enrollment_in(old state, key)
+        state.enrollments.row(key) == wanted.enrollment_row(old state, key)
       } else {
         state.enrollments.row(key) == (old state).enrollments.row(key)
       }
@@ -126,9 +201,12 @@ fn rename_in_enrollments(edit state: State, wanted: Renaming) {
 
 // A row that's put is written whole, so this and the next skip those that don't name the device.
 fn rename_in_sessions(edit state: State, wanted: Renaming) {
-  claim every id: Text { state.sessions.row(id) == wanted.session_in(old state, id) }
   claim every id: Text {
-    state.elevations.row(id) == wanted.elevation_in(old state, id)
+    state.sessions.row(id) == wanted.session_row((old state).sessions.row(id))
+  }
+
+  claim every id: Text {
+    state.elevations.row(id) == wanted.elevation_row(old state, (old state).elevations.row(id))
   }
 
   ids = state.sessions.all_with_key(it => it.user, wanted.user).keys()
@@ -136,7 +214,7 @@ fn rename_in_sessions(edit state: State, wanted: Renaming) {
     invariant every other: Text {
       state.sessions.row(other)
         == if ids[..done].has(other) {
-          wanted.session_in(old state, other)
+          wanted.session_row((old state).sessions.row(other))
         } else {
           (old state).sessions.row(other)
         }

@@ -19,10 +19,20 @@ pub fn Renaming.enrollment(self, was: Enrollment) -> Enrollment {
 }
 
 pub fn Renaming.session(self, was: Session) -> Session {
+  claim result.expires_at == was.expires_at
+  claim every check in was.checks { result.checks.has(@check(check)) }
+
   Session { ..was, device: @name(was.device), checks: @checks(was.checks) }
 }
 
 pub fn Renaming.elevation(self, was: Elevation) -> Elevation {
+  // It has the same expiry, and what the user couldn't use is still ruled out.
+  claim result.expires_at == was.expires_at
+    and result.without.enrollments == was.without.enrollments
+  claim every device: Name {
+    if was.without.devices.has(device) { result.without.devices.has(@name(device)) }
+  }
+
   devices = was.without.devices.map(entry => if entry == @from { copy @to } else { copy entry })
   Elevation {
     ..was,
@@ -37,6 +47,7 @@ pub fn Renaming.elevation(self, was: Elevation) -> Elevation {
 
 // The renaming that a change makes for this user, as their enrollments show it.
 pub fn made_by(before: State, after: State, user: Str) -> Renaming? {
+  claim if result is some(made) { made.user == user and made.moves_one(before, after) }
   claim every made: Renaming {
     if made.user == user and made.is_shown_by(before, after) { result == made }
   }
@@ -52,14 +63,17 @@ pub fn made_by(before: State, after: State, user: Str) -> Renaming? {
 
 // Whether some of the user's enrollments changed their device, and all in just this way.
 pub spec fn Renaming.is_shown_by(self, before: State, after: State) -> Bool {
-  @from != @to
-    and (any id: Text {
-      @device_of(before, id) == @from and @device_of(after, id) == @to
-    })
-    and every id: Text {
-      (earlier, later) = (@device_of(before, id), @device_of(after, id))
-      earlier == later or (earlier == @from and later == @to)
-    }
+  @moves_one(before, after) and every id: Text {
+    (earlier, later) = (@device_of(before, id), @device_of(after, id))
+    earlier == later or (earlier == @from and later == @to)
+  }
+}
+
+// Whether one of the user's enrollments changed its device in this way.
+pub spec fn Renaming.moves_one(self, before: State, after: State) -> Bool {
+  @from != @to and any id: Text {
+    @device_of(before, id) == @from and @device_of(after, id) == @to
+  }
 }
 
 spec fn Renaming.device_of(self, state: State, id: Str) -> Name? {
@@ -92,23 +106,27 @@ pub spec fn Renaming.leads(self, before: State, after: State) -> Bool {
     sessions: after.sessions,
     elevations: after.elevations,
   })
-    and (every key: (Text, Text) { after.enrollments.row(key) == @enrollment_in(before, key) })
-    and (every id: Text { after.sessions.row(id) == @session_in(before, id) })
-    and (every id: Text { after.elevations.row(id) == @elevation_in(before, id) })
+    and (every key: (Text, Text) { after.enrollments.row(key) == @enrollment_row(before, key) })
+    and (every id: Text {
+      after.sessions.row(id) == @session_row(before.sessions.row(id))
+    })
+    and (every id: Text {
+      after.elevations.row(id) == @elevation_row(before, before.elevations.row(id))
+    })
 }
 
-pub spec fn Renaming.enrollment_in(self, state: State, key: (Text, Text)) -> Enrollment? {
+pub spec fn Renaming.enrollment_row(self, state: State, key: (Text, Text)) -> Enrollment? {
   was = try state.enrollments.row(key)
   is_listed = state.methods.row(was.method)?.id == some(was.method_id)
   if key.0 == @user and is_listed { @enrollment(was) } else { was }
 }
 
-pub spec fn Renaming.session_in(self, state: State, id: Str) -> Session? {
-  was = try state.sessions.row(id)
+pub spec fn Renaming.session_row(self, row: Session?) -> Session? {
+  was = try row
   if was.user == @user { @session(was) } else { was }
 }
 
-pub spec fn Renaming.elevation_in(self, state: State, id: Str) -> Elevation? {
-  was = try state.elevations.row(id)
+pub spec fn Renaming.elevation_row(self, state: State, row: Elevation?) -> Elevation? {
+  was = try row
   if state.sessions.row(was.intent.session)?.user == @user { @elevation(was) } else { was }
 }

@@ -232,6 +232,11 @@ pub State is saved_state.Stored {
     )
     proved require kept_same_means
 
+    // No change renames a device in only some of its user's rows, or does anything else with it.
+    proved require every made: renaming.Renaming {
+      if made.moves_one(before, after) { made.leads(before, after) }
+    }
+
     // Rows from before this rule may break it, so it only looks at new ones and renamed ones. A
     // pair that already broke it can be renamed.
     are_distinct = enrollments.all_changes(before.enrollments, ((user, id), earlier, later) => {
