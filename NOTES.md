@@ -52,8 +52,8 @@
   checks and confirmations (a password's too), and each elevation's `without`. Rules 2 and 12 need that.
   A `without` that already has the new name applies to the device from then on.
 - A rename rewrites the sessions and elevations that name the device in one change. If they come to over
-  64 MiB, which takes six sessions full of the largest questions, it gets 413. Some 50,000 busy sessions
-  would also take too long. Nothing then changes, until some of them expire or the app ends them.
+  64 MiB, as six sessions full of the largest questions do, or 50,000 with eight checks each, it's refused
+  and nothing changes. It works once enough of them have expired, or the app has ended them.
 - A check stands in the way of joining two devices until it's canceled or replaced, or its session ends,
   even if it has faded, since an edit can revive it.
 - `retry_at` can be after the elevation or its session has ended, and then the app has to ask afresh.

@@ -90,6 +90,17 @@ elevation that's granted, and redeeming doesn't repeat it.
   accepted gets 409 `locked` and changes nothing. Earlier checks still count, and grants stay usable.
 - Editing the method, revoking a key, ending a session and restarting change no count or lock.
 
+### Renaming a device
+
+- The user's enrollments on it are listed, asked for and reported under the new name, and keep their ids,
+  failures and locks. A report of one under the old name gets 409 `wrong_device`.
+- The name also changes in that user's sessions, their checks and each elevation's `without`. So passed
+  checks still count, and elevations go on with the same expiry.
+- It gets 404 unless a listed enrollment is on the device. Giving it the name that it has changes nothing.
+- If another of the user's devices has the new name, the two become one, and their checks count as one
+  from then on. That gets 409 `already_enrolled` if they share a method. It gets 409 `device_in_use` if
+  one live session, with its unexpired elevations, has checks from both.
+
 ## The API
 
 Callers send a bearer token, and each route serves one role. Bodies are JSON of up to 64 KiB, or 65 KiB
@@ -106,6 +117,7 @@ to redeem, and `?` marks an optional field. An error is `{"error": code, "messag
 | app | `GET /users/:user/enrollments` | The user's enrollments, each with its `failures`, and `locked_until` while it's locked |
 | app | `DELETE /users/:user/enrollments/:id` | |
 | app | `DELETE /users/:user/enrollments/:id/lock` | Lifts any lock, and sets the count to 0 |
+| app | `POST /users/:user/devices/:device/rename` | `to` |
 | app | `POST /sessions` | `user`, `device`, `lifetime_seconds?` (a day by default) |
 | app | `GET /sessions/:id` | The session, with what each check is `worth` now |
 | app | `DELETE /sessions/:id` | |
@@ -135,7 +147,8 @@ Redeeming is refused with 409 `mismatch`, `not_granted`, `already_used` or `canc
 `no_elevation` or `no_session`.
 
 The service takes its callers' word for two things. Each physical device has to have just one name,
-and an app has to guard enrolling a method, and lifting a lock, as the sensitive actions that they are.
+so apps and verifiers have to stop using the old one after a rename. And an app has to guard enrolling a
+method, renaming a device and lifting a lock, as the sensitive actions that they are.
 
 Limiting how many sessions are opened, and how fast questions come, is the app's job. Each session can
 hold 100 questions of 64 KiB, each with a later `without` of as much again. Once memory is full every
@@ -182,9 +195,19 @@ setting that back can make a faded check count again (NOTES.md).
   ones go first, then the used ones by id, and then the others by id. It leaves every session's
   checks alone. That ids rise in the order of asking is the store's promise.
 - Deciding about one elevation, as asking again does, touches no other. A denied question ends nothing.
+- A rename is refused just when no listed enrollment is on the device, or it would join two that share a
+  method or have standing checks in one live session. A refusal changes nothing, and nor does keeping the
+  name. No rename changes a count, a lock, an expiry or any other user's rows.
+- The checks that a live session and its elevations hold meet just the same demands after a rename as
+  before it. What an elevation's `without` ruled out is still ruled out.
 - Showing a session or an elevation takes the saved data before it reads the clock.
 
-**Proved for every route and job,** and checked on every write as well
+**Proved for every route and job**
+- An enrollment's device changes only by a rename. That changes the name in all of its user's listed
+  enrollments, sessions and elevations at once, and changes nothing else.
+
+**Proved for every route and job,** and checked on every write as well. Each allows for a device's being
+renamed in a check or a grant.
 - A check or a confirmation is recorded only if the caller's key verifies that method, with the present
   time and the enrollment's device, and never while the enrollment is locked. While it stands, only
   another for the same enrollment replaces it: one from the session's device if it was made there, and
@@ -197,9 +220,9 @@ setting that back can make a faded check count again (NOTES.md).
   between its grant and its expiry and while backed, and then it stays used.
 - A question that adds an elevation leaves its session with 100 at most, and ends none of another
   session. The id of one that it ends is never given to another, so it never works again.
-- A new enrollment shares its method with another of that user's only if they're on two named devices.
-  A pair from before this rule isn't covered.
-- A session keeps its user, and an enrollment its method and its device.
+- A new or renamed enrollment shares its method with another of that user's only if they're on two named
+  devices. A pair from before this rule isn't covered.
+- A session keeps its user, and an enrollment its method. An enrollment never gains or loses a device.
 - A removed method is taken from every key. A key never gains a method, and loses only one that's
   removed. So no key that was issued before a removal can report that method again. A key that
   outlasted a removal from before this rule keeps the name.
@@ -208,14 +231,18 @@ setting that back can make a faded check count again (NOTES.md).
   removed one is checked each time that one is made. Removals from before this rule aren't covered.
 
 **Checked on every write**, which is refused otherwise
-- Only administrators change methods, actions and keys. Only apps add and remove enrollments, and a
-  user has at most 8.
+- Only administrators change methods, actions and keys. Only apps add and remove enrollments or rename
+  devices, and a user has at most 8 enrollments.
 - Only an app lifts a lock, and only an app or a verifier of that method clears a count.
 
 **Only tested**
 - Reading requests, passing them to those functions, and writing replies. The whole server is compared
   with a plain model over generated histories of two users and three sessions, which also revoke keys,
-  edit methods and actions, guess, lift locks, and ask again after only some of the named checks.
+  edit methods and actions, guess, lift locks, rename devices, and ask again after only some of the named
+  checks.
+- That a rename finds every field that has a device's name, since its claims share that list with the
+  code. Also that a grant can be redeemed after one, which error a refused one gets, and that it's made
+  wholly or not at all through races, crashes and disk faults.
 - That an elevation gets the `without` that was sent, and keeps it until it's replaced.
 - Which error a refused report gets, what the list of enrollments shows, and lifting a lock.
 - That counts and locks outlast edits, revoked keys, ended sessions and restarts, and that guesses which
