@@ -161,15 +161,24 @@ has been read and signed in, and stop before its reply is written as JSON. They 
 or a limit, either of which fails the request. Every age and deadline is by the machine's clock, so
 setting that back can make a faded check count again (NOTES.md).
 
+Several of the rules below share two gaps:
+- **To the proofs, a device is just its name.** One device counts as two if its checks are on record under
+  two names. That can happen if an old name is used after a rename, or if a rename joins two devices and
+  the app then tries to part them (REVIEWS.md).
+- **What a rename does inside a session or an elevation is only partly proved.** It's only tested that a
+  session gains no check, and that an elevation keeps its confirmations and stays pending, granted or
+  used as it was. So the rules on those are proved for every change but a rename.
+
 **Proved of the functions that the routes call**
 - A check is worth its full strength for half of its shelf life, and then falls in a straight line to
   nothing, rounded down. From the time of its report on, it never gains by waiting.
+- A check *stands* until its enrollment, its method or its verifier's key is removed, which cancels it.
 - A decision weighs every standing check of the session and the elevation, and a new check with each
-  of the user's live enrollments, and nothing else. One with no device is weighed as a new check only
-  on the session's device, so the next four points say nothing of typing a password elsewhere.
-- It's `allow` just when checks on record meet the demand: each still has its enrollment, its method
-  and its verifier's key, is fresh and worth something, and has a device and an enrollment of its own.
-  Together they have the strength and the kinds, and a confirmation if one is needed.
+  of the user's live enrollments, and nothing else. A new check with an enrollment that has no device is
+  weighed only on the session's device, so the next four points say nothing of typing a password elsewhere.
+- It's `allow` just when checks on record meet the demand: each stands, is fresh and worth something, and
+  has a device and an enrollment of its own. Together they have the strength and the kinds, and a
+  confirmation if one is needed.
 - It's `deny` just when no combination would do, even with no `without` and no locks, and that removes
   the elevation.
 - It's `blocked` just when some would, but each has a new check that's locked or in the elevation's
@@ -192,22 +201,22 @@ setting that back can make a faded check count again (NOTES.md).
   starts afresh after a lock, and locks it just when that reaches the method's limit or is over it, for
   the method's time. It changes nothing else.
 - Making room for a question ends no more elevations than it has to, and never the new one. Expired
-  ones go first, then the used ones by id, and then the others by id. It leaves every session's
-  checks alone. That ids rise in the order of asking is the store's promise.
+  ones go first, then used ones and then the rest, the earliest asked first. That order relies on the
+  store's ids. It leaves every session's checks alone.
 - Deciding about one elevation, as asking again does, touches no other. A denied question ends nothing.
-- A rename is refused just when no listed enrollment is on the device, or it would join two that share a
-  method or have standing checks in one live session. A refusal changes nothing, and nor does keeping the
-  name. No rename changes a count, a lock, an expiry or any other user's rows.
-- The checks that a live session and its elevations hold meet just the same demands after a rename as
-  before it. What an elevation's `without` ruled out is still ruled out.
-- Showing a session or an elevation takes the saved data before it reads the clock.
+- A rename is refused just when no listed enrollment is on the device, or it would join two devices that
+  share a method or both have standing checks in one live session. A refusal changes nothing, and nor does
+  keeping the name. No rename changes a count, a lock, an expiry or anything of another user's.
+- A live session keeps its checks through a rename, and they meet just the same demands as before. What
+  an elevation's `without` ruled out is still ruled out.
+- Showing a session or an elevation reads the saved data before the clock, so that a check which has just
+  been reported doesn't seem to be from the future.
 
 **Proved for every route and job**
 - An enrollment's device changes only by a rename. That changes the name in all of its user's listed
-  enrollments, sessions and elevations at once, and changes nothing else.
+  enrollments, sessions and elevations at once, and changes nothing outside them.
 
-**Proved for every route and job,** and checked on every write as well. Each allows for a device's being
-renamed in a check or a grant.
+**Proved for every route and job,** and checked on every write as well
 - A check or a confirmation is recorded only if the caller's key verifies that method, with the present
   time and the enrollment's device, and never while the enrollment is locked. While it stands, only
   another for the same enrollment replaces it: one from the session's device if it was made there, and
@@ -240,9 +249,10 @@ renamed in a check or a grant.
   with a plain model over generated histories of two users and three sessions, which also revoke keys,
   edit methods and actions, guess, lift locks, rename devices, and ask again after only some of the named
   checks.
-- That a rename finds every field that has a device's name, since its claims share that list with the
-  code. Also that a grant can be redeemed after one, which error a refused one gets, and that it's made
-  wholly or not at all through races, crashes and disk faults.
+- That a rename finds every place where a session or an elevation names the device, and that a grant can
+  be redeemed after it.
+- Which error a refused rename gets, and that a rename is made wholly or not at all through races,
+  crashes and disk faults.
 - That an elevation gets the `without` that was sent, and keeps it until it's replaced.
 - Which error a refused report gets, what the list of enrollments shows, and lifting a lock.
 - That counts and locks outlast edits, revoked keys, ended sessions and restarts, and that guesses which
