@@ -73,3 +73,66 @@ The claims and stored rules about a rename share `Renaming.elevation` with the c
 had it drop every confirmation, and then had it turn a used elevation back into a pending one. Each time,
 all 123 claims were still proved, though README.md said that the proofs rule both out. A test in
 src/devices.tests fails for each.
+
+## 2027-01-07, at 13bd00a
+
+I looked where the last review didn't, and found one small bug. **The last review's bug is still there.**
+The cases use TICKET.md's methods and actions unless they say otherwise. Those that move the clock or
+fill the disk ran the unchanged server in scenario tests, and the rest ran on the built server.
+
+### Bug (small): after the clock steps back a few seconds, a session shows no trust but is allowed
+
+1. Ann passes her password on `laptop` and `totp` on `phone`, and is granted `export`.
+2. The machine's clock is set back 5 s, as a time service might do. 50 s gives the same.
+3. The app reads her session, asks about `export` afresh, and redeems the grant from step 1.
+
+**The right answer** is worths of 0 and 0, `step_up` and 409 `canceled`. NOTES.md says that a check is
+worth nothing while the clock is set back before it, and that a grant is refused in the same way. The
+program does answer so after a step of 70 s, or after one of 50 s and a restart.
+
+**The program** showed worths of 0 and 0, but answered `allow`, and redeeming gave 204. A `totp` check
+that was reported 2 s after the step was shown as worth 0 too, where README.md gives it its full 40.
+Her checks really were fresh, so the owner may prefer the `allow`. Then it's the worths and NOTES.md
+that are wrong.
+
+### For the owner to decide
+
+I saw each one, and each could hurt a user.
+1. **A rename to a free name can also let one phone count as two,** if two phones shared the old name.
+   Ann's `totp` is on her work phone, as `phone`. Her own phone is `phone` too, and has her session and her
+   password check. She renames `phone` to `work-phone` to tell them apart, and that session and check go
+   with it. She enrolls `key` on her own phone, still `phone`, and passes it. `export` gives `allow` and is
+   redeemed, on two checks from her own phone. Refusing renames to names that are in use wouldn't stop
+   this. README.md asks for one name for each device. Should it also ask for one device for each name?
+2. **The weakest method can confirm the riskiest action.** In a session that has passed the password and
+   `totp`, `payee` asks only for the password. So a hijacker who knows it changes the payee without her
+   phone. With a method of strength 1 and nuisance 1 on a third device, it asks only for that, and then
+   allows. Should an action be able to say how strong its confirmation has to be?
+3. **Revoking an app's key leaves what it did.** The enrollments and sessions that a leaked key added
+   still take checks, and the API doesn't show which key added them.
+4. **A clock that was fast leaves long locks.** A five-minute lock that began while it was 30 days fast
+   still held a day after it was put right. NOTES.md names this, and an app has to lift each such lock.
+5. **`retry_at` can be too early.** With two methods locked and a passed check that faded meanwhile, a
+   user was told to wait 3 s, and was then blocked for ten minutes more. NOTES.md and README.md allow it.
+6. **`/healthz` says 200 while the disk is full or failing.** Reports and redemptions get 507 or 503 then,
+   so no failure is counted. A verifier that still tells users whether they guessed right has no limit.
+7. **A journal that's cut short after a kill can undo a removal.** With its last 60 bytes gone, the server
+   logged that it dropped a torn line, and started with the removed enrollment listed again. This is the
+   store's way. Cutting off half, or cutting at all after a clean stop, made it refuse to start.
+
+### What I tried that held
+- With no free disk space, removing an enrollment, a session or a method worked, canceled its grants and
+  outlasted a power loss. When no write at all could be saved, each was refused and nothing changed.
+- With memory full, every kind of removal worked, with an idempotency key or without, and the server
+  restarted. Failures with no such key were counted, and locked.
+- 600 removals, revocations and weakened methods, each followed at once by reads, questions and
+  redemptions on eight other connections. None saw the old trust.
+- A clock that ran 30 days fast and was put right over a power loss. Enrolling, renaming and asking
+  went on, and an elevation still worked once.
+- One idempotency key on two routes, two sessions and two apps, from eight callers at once, and after a
+  kill. A second server on the same data, data reached through a link, and a flipped bit in it.
+- Details that are 100 levels deep, have huge numbers or differ only in escapes, through the verifier's
+  view to redeeming. Repeated fields, and policies with fractions, strings or nulls for numbers.
+- Twenty largest decisions with demands that most combinations meet took up to 0.07 s. 148,000 sessions
+  that expired while the server was down didn't slow its start. A 64 MB server kept up with 3,200
+  two-second sessions a second. At about 7,000 it gave some 507s, and recovered by itself.
