@@ -121,6 +121,15 @@ test "two devices that get one name count as one from then on" {
   })
 }
 
+test "a rename that's undone doesn't let the laptop count as two" {
+  with_ann((bank, ann) => {
+    _ = bank.rename("ann", "phone", "laptop")
+    _ = bank.rename("ann", "laptop", "phone")
+    bank.pass(ann.laptop, bank.enroll("ann", "key", "laptop"), "laptop")
+    expect asked(bank.ask(ann.laptop, "export")) == "sms on phone"
+  })
+}
+
 test "of two renames of one device at once, one gets it" {
   with_ann((bank, ann) => {
     wanted = ["pixel", "work-phone"]
