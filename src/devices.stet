@@ -6,7 +6,7 @@ import server/verbs { Verbs }
 import ./access { App }
 import ./evidence { Case }
 import ./names { Name, UserId }
-import ./renaming { Renaming }
+import ./renaming { Renaming, holds, holds_one_from, is_listed_on }
 import ./state { Check, Enrollment, Session, State, database }
 
 pub fn add_routes(edit router: http.Router<Text>) {
@@ -103,26 +103,6 @@ spec fn would_join_checks(state: State, wanted: Renaming, now: Moment) -> Bool {
   }
 }
 
-spec fn holds_one_from(state: State, id: Str, device: Name, now: Moment) -> Bool {
-  user = state.sessions.row(id)?.user else return false
-  any check: Check {
-    holds(state, id, check, now) and check.device == device and evidence.stands(state, user, check)
-  }
-}
-
-// Whether a session is live, and has this check on record itself or in an unexpired elevation.
-spec fn holds(state: State, id: Str, check: Check, now: Moment) -> Bool {
-  session = state.sessions.row(id) else return false
-  now < session.expires_at
-    and (session.checks.has(check) or any elevation_id: Text {
-      state.elevations.row(elevation_id) is some(elevation)
-        and elevation.intent.session == id
-        and now < elevation.expires_at
-        and (elevation.confirmations.has(check)
-          or (elevation.stage is :granted(_, basis) and basis.has(check)))
-    })
-}
-
 spec fn shares_a_method(state: State, wanted: Renaming) -> Bool {
   any id: Text {
     any other_id: Text {
@@ -132,12 +112,6 @@ spec fn shares_a_method(state: State, wanted: Renaming) -> Bool {
         and state.enrollments.row((wanted.user, id))?.method_id == other.method_id
     }
   }
-}
-
-spec fn is_listed_on(state: State, user: Str, id: Str, device: Name) -> Bool {
-  state.enrollments.row((user, id)) is some(row)
-    and row.device == device
-    and state.methods.row(row.method)?.id == some(row.method_id)
 }
 
 fn listed_on(state: State, user: Str, device: Name) -> List<(Text, Enrollment)> {

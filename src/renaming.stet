@@ -1,6 +1,7 @@
 // What renaming a device does to the stored rows. A name is all that tells one device from another,
 // so it has to change everywhere at once. A check that kept the old one would count as independent
 // of the device's later checks, and a `without` that kept it would stop ruling the device out.
+import ./evidence
 import ./names { Name }
 import ./state { Check, Elevation, Enrollment, Session, State, Without }
 
@@ -129,4 +130,51 @@ pub spec fn Renaming.session_row(self, row: Session?) -> Session? {
 pub spec fn Renaming.elevation_row(self, state: State, row: Elevation?) -> Elevation? {
   was = try row
   if state.sessions.row(was.intent.session)?.user == @user { @elevation(was) } else { was }
+}
+
+// Whether no two of the user's devices end up with one name. If they did, their checks would count
+// as one, and the next rename would carry one device's checks off to the other.
+pub spec fn Renaming.keeps_apart(self, state: State, now: Moment) -> Bool {
+  every one: Name {
+    every other: Name {
+      are_in_use = is_in_use(state, @user, one, now) and is_in_use(state, @user, other, now)
+      if are_in_use and one != other { @name(one) != @name(other) }
+    }
+  }
+}
+
+// Whether the user has this name on anything that a decision could still go by.
+pub spec fn is_in_use(state: State, user: Str, device: Name, now: Moment) -> Bool {
+  (any id: Text { is_listed_on(state, user, id, device) }) or any id: Text {
+    state.sessions.row(id) is some(session)
+      and session.user == user
+      and ((now < session.expires_at and session.device == device)
+        or holds_one_from(state, id, device, now))
+  }
+}
+
+pub spec fn is_listed_on(state: State, user: Str, id: Str, device: Name) -> Bool {
+  state.enrollments.row((user, id)) is some(row)
+    and row.device == device
+    and state.methods.row(row.method)?.id == some(row.method_id)
+}
+
+pub spec fn holds_one_from(state: State, id: Str, device: Name, now: Moment) -> Bool {
+  user = state.sessions.row(id)?.user else return false
+  any check: Check {
+    holds(state, id, check, now) and check.device == device and evidence.stands(state, user, check)
+  }
+}
+
+// Whether a session is live, and has this check on record itself or in an unexpired elevation.
+pub spec fn holds(state: State, id: Str, check: Check, now: Moment) -> Bool {
+  session = state.sessions.row(id) else return false
+  now < session.expires_at
+    and (session.checks.has(check) or any elevation_id: Text {
+      state.elevations.row(elevation_id) is some(elevation)
+        and elevation.intent.session == id
+        and now < elevation.expires_at
+        and (elevation.confirmations.has(check)
+          or (elevation.stage is :granted(_, basis) and basis.has(check)))
+    })
 }

@@ -237,6 +237,11 @@ pub State is saved_state.Stored {
       if made.moves_one(before, after) { made.leads(before, after) }
     }
 
+    // No change gives two of a user's devices one name.
+    proved require every made: renaming.Renaming {
+      if made.moves_one(before, after) { made.keeps_apart(before, tx.now) }
+    }
+
     // Rows from before this rule may break it, so it only looks at new ones and renamed ones. A
     // pair that already broke it can be renamed.
     are_distinct = enrollments.all_changes(before.enrollments, ((user, id), earlier, later) => {
