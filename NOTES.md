@@ -1,10 +1,6 @@
 # Notes
 
 ## Open questions about the spec
-- **Should a rename to the name of another of the user's devices always be refused?** The ticket gives
-  no such refusal, so it gets 409 only where rule 9 or 13 is at stake: the two devices share a method, or
-  one session has checks from both. Otherwise they become one device, whose checks count as one, so the
-  user can be asked for more or denied. Only enrolling afresh parts them again.
 - **Should a device's old name be refused for a while?** It's free at once, as for a new phone. So if a
   caller goes on using it, for a password's report or a new session, that's taken for another device, and
   a password typed there counts apart from the renamed device's code. Rule 2 rests on callers here.
@@ -31,6 +27,8 @@
 12. I'm never asked for a check that's locked, or that I said I can't make.
 13. Renaming my device never makes me prove myself again, and never lifts a lock.
 14. Renaming my device changes nothing for any other user.
+15. Renaming my device, or undoing that, never lets it count as two, or two of mine as one. That takes
+    each name to stand for just one device (README.md).
 
 ## Other rules that a user would notice
 - Revoking a verifier's key cancels the checks that it reported, so rotating one makes users prove
@@ -54,8 +52,8 @@
 - A rename rewrites the sessions and elevations that name the device in one change. If they come to over
   64 MiB, as six sessions full of the largest questions do, or 50,000 with eight checks each, it's refused
   and nothing changes. It works once enough of them have expired, or the app has ended them.
-- A check stands in the way of joining two devices until it's canceled or replaced, or its session ends,
-  even if it has faded, since an edit can revive it.
+- A check keeps its device's name in use until it's canceled or replaced, or its session ends, even if
+  it has faded, since an edit can revive it. A `without` keeps no name in use.
 - `retry_at` can be after the elevation or its session has ended, and then the app has to ask afresh.
 - An edit replaces the whole method, so one that leaves out `max_failures` and `lock_seconds` stops new
   locks.

@@ -97,9 +97,10 @@ elevation that's granted, and redeeming doesn't repeat it.
 - The name also changes in that user's sessions, their checks and each elevation's `without`. So passed
   checks still count, and elevations go on with the same expiry.
 - It gets 404 unless a listed enrollment is on the device. Giving it the name that it has changes nothing.
-- If another of the user's devices has the new name, the two become one, and their checks count as one
-  from then on. That gets 409 `already_enrolled` if they share a method. It gets 409 `device_in_use` if
-  one live session, with its unexpired elevations, has checks from both.
+- It never joins two devices. It gets 409 `already_enrolled` if the user has one of the device's methods
+  under the new name. Otherwise it gets 409 `device_in_use` if the name is *in use*: that user has it on a
+  listed enrollment, as a live session's device, or on a standing check in a live session or its unexpired
+  elevations.
 
 ## The API
 
@@ -163,8 +164,7 @@ setting that back can make a faded check count again (NOTES.md).
 
 Several of the rules below share two gaps:
 - **To the proofs, a device is just its name.** One device counts as two if its checks are on record under
-  two names. That can happen if an old name is used after a rename, or if a rename joins two devices and
-  the app then tries to part them (REVIEWS.md).
+  two names. That can happen if an old name is used after a rename.
 - **What a rename does inside a session or an elevation is only partly proved.** It's only tested that a
   session gains no check, and that an elevation keeps its confirmations and stays pending, granted or
   used as it was. So the rules on those are proved for every change but a rename.
@@ -204,9 +204,9 @@ Several of the rules below share two gaps:
   ones go first, then used ones and then the rest, the earliest asked first. That order relies on the
   store's ids. It leaves every session's checks alone.
 - Deciding about one elevation, as asking again does, touches no other. A denied question ends nothing.
-- A rename is refused just when no listed enrollment is on the device, or it would join two devices that
-  share a method or both have standing checks in one live session. A refusal changes nothing, and nor does
-  keeping the name. No rename changes a count, a lock, an expiry or anything of another user's.
+- A rename is refused just when no listed enrollment is on the device, or it's to another name that's in
+  use or has one of the device's methods. A refusal changes nothing, and nor does keeping the name. No
+  rename changes a count, a lock, an expiry or anything of another user's.
 - A live session keeps its checks through a rename, and they meet just the same demands as before. What
   an elevation's `without` ruled out is still ruled out.
 - Showing a session or an elevation reads the saved data before the clock, so that a check which has just
@@ -215,6 +215,7 @@ Several of the rules below share two gaps:
 **Proved for every route and job**
 - An enrollment's device changes only by a rename. That changes the name in all of its user's listed
   enrollments, sessions and elevations at once, and changes nothing outside them.
+- No rename gives one name to two devices whose names are in use.
 
 **Proved for every route and job,** and checked on every write as well
 - A check or a confirmation is recorded only if the caller's key verifies that method, with the present

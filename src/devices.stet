@@ -6,7 +6,7 @@ import server/verbs { Verbs }
 import ./access { App }
 import ./evidence { Case }
 import ./names { Name, UserId }
-import ./renaming { Renaming, holds, holds_one_from, is_listed_on }
+import ./renaming { Renaming, holds, holds_one_from, is_in_use, is_listed_on }
 import ./state { Check, Enrollment, Session, State, database }
 
 pub fn add_routes(edit router: http.Router<Text>) {
@@ -23,10 +23,11 @@ fn rename(app: App, request: Request, user: UserId, device: Name, new: NewName) 
 }
 
 fn rename_device(edit state: State, wanted: Renaming, now: Moment) {
-  // It's refused just when nothing is listed on the device, or two devices can't be joined.
+  // It's refused just when nothing is listed on the device, or the new name is in use.
   spec renames = wanted.from != wanted.to
   spec is_found = any id: Text { is_listed_on(old state, wanted.user, id, wanted.from) }
-  spec would_clash = shares_a_method(old state, wanted) or would_join_checks(old state, wanted, now)
+  spec would_clash =
+    shares_a_method(old state, wanted) or is_in_use(old state, wanted.user, wanted.to, now)
   claim succeeds == (is_found and not (renames and would_clash))
 
   // It's made everywhere or nowhere, in a way that the stored rules recognize.
@@ -50,9 +51,8 @@ fn rename_device(edit state: State, wanted: Renaming, now: Moment) {
     fail error.conflict("The user already has that method there.", code: "already_enrolled")
   }
 
-  session_ids = state.sessions.all_with_key(it => it.user, wanted.user).keys()
-  if session_ids.any(id => has_checks_from_both(state, id, wanted, now)) {
-    fail error.conflict("A session has checks from both devices.", code: "device_in_use")
+  if has_device(state, wanted.user, wanted.to, now) {
+    fail error.conflict("Another of the user's devices has that name.", code: "device_in_use")
   }
 
   rename_in_enrollments(edit state, wanted)
@@ -83,7 +83,7 @@ pub proof fn renaming_changes_no_trust(
   case: Case,
   checks: List<Check>,
 ) {
-  require made.leads(before, after), not would_join_checks(before, made, now)
+  require made.leads(before, after), made.keeps_apart(before, now)
   require before.sessions.row(id) == case.session, case.session.user == made.user
   require checks.all(check => holds(before, id, check, now))
   require case.confirmations.all(check => holds(before, id, check, now))
@@ -93,14 +93,6 @@ pub proof fn renaming_changes_no_trust(
       session: made.session(case.session),
       confirmations: made.checks(case.confirmations),
     }.is_met_by(after, made.checks(checks))
-}
-
-spec fn would_join_checks(state: State, wanted: Renaming, now: Moment) -> Bool {
-  any id: Text {
-    state.sessions.row(id)?.user == wanted.user
-      and holds_one_from(state, id, wanted.from, now)
-      and holds_one_from(state, id, wanted.to, now)
-  }
 }
 
 spec fn shares_a_method(state: State, wanted: Renaming) -> Bool {
@@ -129,9 +121,16 @@ fn listed_on(state: State, user: Str, device: Name) -> List<(Text, Enrollment)> 
     .filter(((_, row)) => { row.device == device and state.method_of(row) is not none })
 }
 
-// Such checks would count as one under one name, and the user would have to prove themselves again.
-fn has_checks_from_both(state: State, id: Str, wanted: Renaming, now: Moment) -> Bool {
-  has_check_from(state, id, wanted.to, now) and has_check_from(state, id, wanted.from, now)
+// Whether the name is on a listed enrollment, a live session or a check that such a session holds.
+fn has_device(state: State, user: Str, device: Name, now: Moment) -> Bool {
+  claim result == is_in_use(state, user, device, now)
+
+  if not listed_on(state, user, device).is_empty() { return true }
+  state.sessions.all_with_key(it => it.user, user).keys().any(id => {
+    session = state.sessions.get(id) else panic("it was just listed")
+    (now < session.expires_at and session.device == device)
+      or has_check_from(state, id, device, now)
+  })
 }
 
 // Whether a live session, or one of its unexpired elevations, holds a standing check from there.

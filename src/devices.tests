@@ -84,17 +84,36 @@ test "two devices that share a method don't get one name" {
   })
 }
 
-test "two devices don't get one name while a session has checks from both" {
+test "an enrollment's device keeps its name to itself until it's no longer listed" {
   with_ann((bank, ann) => {
-    bank.pass(ann.laptop, ann.totp, "phone")
-    bank.pass(ann.laptop, ann.key, "fob")
-    other = each("laptop", "fob")
+    expect bank.rename("ann", "phone", "fob") == "device_in_use"
+    (client, path) = each((bank.app, "/users/ann/enrollments/{ann.key}"), (admin(), "/methods/key"))
+    expect client.delete(path).status() == 204
+    expect bank.rename("ann", "phone", "fob") == "done"
+  })
+}
+
+test "a session's device keeps its name to itself until the session ends" {
+  with_ann((bank, _) => {
+    session = bank.open("ann", "kiosk")
+    _ = bank.open("bob", "kiosk")
+    expect bank.rename("ann", "phone", "kiosk") == "device_in_use"
+
+    if each(true, false) { wait(24h) } else { _ = bank.app.delete("/sessions/{session}") }
+    expect bank.rename("ann", "phone", "kiosk") == "done"
+  })
+}
+
+test "a check's device keeps its name to itself, even once it has faded, until it's canceled" {
+  with_ann((bank, ann) => {
+    bank.pass(ann.laptop, ann.password, "desk")
+    wait(each(0s, 9h))
     shown = bank.app.get("/sessions/{ann.laptop}").body
-    expect bank.rename("ann", "phone", other) == "device_in_use"
+    expect bank.rename("ann", "phone", "desk") == "device_in_use"
     expect bank.app.get("/sessions/{ann.laptop}").body == shown
 
-    if each(true, false) { wait(24h) } else { _ = admin().delete("/methods/totp") }
-    expect bank.rename("ann", "phone", other) == "done"
+    if each(true, false) { wait(24h) } else { _ = admin().delete("/methods/password") }
+    expect bank.rename("ann", "phone", "desk") == "done"
   })
 }
 
@@ -108,16 +127,10 @@ test "a check that only an elevation still holds keeps two devices apart too" {
     if is_granted { expect asked(bank.grant(elevation)) == "allow" }
     bank.pass(session, ann.password, "phone")  // In the session, this replaces the desk's.
 
-    expect bank.rename("ann", "phone", "desk") == "device_in_use"
+    expect bank.rename("ann", each("phone", "fob"), "desk") == "device_in_use"
     expect asked(bank.grant(elevation)) == "allow"
-  })
-}
-
-test "two devices that get one name count as one from then on" {
-  with_ann((bank, ann) => {
-    expect bank.rename("ann", "phone", "laptop") == "done"
-    bank.pass(ann.laptop, ann.totp, "laptop")
-    expect asked(bank.ask(ann.laptop, "export")) == "key on fob"
+    wait(1m)
+    expect bank.rename("ann", "phone", "desk") == "done"
   })
 }
 
@@ -139,6 +152,16 @@ test "of two renames of one device at once, one gets it" {
     expect outcomes.sorted() == ["done", "not_found"]
     winner = wanted[if outcomes[0] == "done" { 0 } else { 1 }]
     expect asked(bank.ask(ann.laptop, "export")) == "sms on {winner}"
+  })
+}
+
+test "of two devices that are given one name at once, one gets it" {
+  with_ann((bank, _) => {
+    names = ["phone", "fob"]
+    outcomes =
+      simulate(only: [], () => tasks.map_index(2, i => bank.rename("ann", names[i], "pixel")))
+
+    expect outcomes.sorted() == ["device_in_use", "done"]
   })
 }
 

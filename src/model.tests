@@ -23,7 +23,7 @@ const ways = [
 // Each starts out as the way in the same place, and an edit gives it another.
 const methods: List<Text> = ["password", "totp", "key", "face"]
 const devices: List<Text> = ["laptop", "phone", "fob"]
-const device_names: List<Text> = devices + ["pixel"]  // Only a rename gives the last.
+const device_names: List<Text> = devices + ["pixel", "blue", "spare"]  // for renames
 
 fn Way.worth(self, age: Int) -> Int {
   if 2 * age <= @life { @strength } else { max(@strength * 2 * (@life - age) / @life, 0) }
@@ -512,10 +512,6 @@ fn Model.maybe_counted_in(self, session: Session) -> List<Passed> {
   checks
 }
 
-fn spans(checks: [Passed], from: Str, to: Str) -> Bool {
-  checks.any(check => check.device == from) and checks.any(check => check.device == to)
-}
-
 fn Model.methods_on(self, user: Str, device: Str) -> List<Int> {
   @enrolled.filter(row => row.user == user and row.device == device).map(row => row.method)
 }
@@ -523,16 +519,21 @@ fn Model.methods_on(self, user: Str, device: Str) -> List<Int> {
 fn Model.rename(edit self, user: Str, from: Str, to: Str) {
   outcome = @bank.rename(user, from, to)
   own = @sessions.filter(session => session.user == user)
+  is_in_use = not @methods_on(user, to).is_empty()
+    or own.any(session => session.device == to or @held_by(session).any(held => held.device == to))
+
   if @methods_on(user, from).is_empty() {
     expect outcome == "not_found"
   } else if from == to {
     expect outcome == "done"
   } else if @methods_on(user, from).any(method => @methods_on(user, to).has(method)) {
     expect outcome == "already_enrolled"
+  } else if is_in_use {
+    expect outcome == "device_in_use"
   } else if outcome == "device_in_use" {
-    expect own.any(session => spans(@held_by(session) + @maybe_counted_in(session), from, to))
+    expect own.any(session => @maybe_counted_in(session).any(check => check.device == to))
   } else {
-    expect outcome == "done" and not own.any(session => spans(@held_by(session), from, to))
+    expect outcome == "done"
     @follow_rename(user, from, to)
   }
 }
@@ -645,7 +646,9 @@ fn Model.take_step(edit self, number: Int, step: Step) {
       row.unlock()
     }
     :rename(session, from, to) => {
-      @rename(@sessions[seat(session)].user, device_names[from % 4], device_names[to % 4])
+      user = copy @sessions[seat(session)].user
+      listed = @enrolled.filter(row => row.user == user).filter_map(row => copy row.device)
+      @rename(user, listed.get(from) else device_names[from % 6], device_names[to % 6])
     }
     :wait(minutes) => {
       wait(1m * minutes)
