@@ -1,7 +1,7 @@
 // One story, in which each of a bank's customers meets a way to be allowed on too little proof.
 // Each part goes on from the last.
-import server/scenarios
-import ./scene { Bank, asked, define_action, define_method, with_bank }
+import server/scenarios { Reply, kill, start }
+import ./scene { Bank, Tally, asked, define_action, define_method, with_bank }
 
 with scenarios
 
@@ -27,6 +27,8 @@ test "no customer is allowed on too little proof" {
 
     ann_renames_by_mistake(bank, sign_up(bank, "ann"))
     bob_picks_names_in_use(bank, sign_up(bank, "bob", has_key: true))
+    cal_renames_while_asked(bank, sign_up(bank, "cal", has_key: true))
+    cal_takes_names_again(bank)
   })
 }
 
@@ -56,4 +58,40 @@ fn bob_picks_names_in_use(bank: Bank, bob: Customer) {
   for name in ["laptop", "tablet"] { expect bank.rename("bob", "phone", name) == "device_in_use" }
   expect bank.app.delete("/sessions/{session}").status() == 204
   expect bank.rename("bob", "phone", "tablet") == "done"
+}
+
+fn is_wrong_device(reply: Reply) -> Bool {
+  reply.status() == 409 and reply.text_at("error") == "wrong_device"
+}
+
+fn cal_renames_while_asked(bank: Bank, cal: Customer) {
+  session = bank.open("cal", "phone")
+  bank.pass(session, cal.totp, "phone")
+  question = bank.ask(session, "payee")
+  expect asked(question) == "password on phone, key on fob"
+  elevation = question.text_at("elevation")
+
+  expect bank.rename("cal", "phone", "pixel") == "done"
+  expect is_wrong_device(bank.report(session, cal.password, "phone", confirms: elevation))
+  expect is_wrong_device(bank.report_failure(session, cal.password, "phone"))
+  expect bank.tally("cal", cal.password) == Tally { failures: 0 }
+  expect asked(bank.grant(elevation)) == "password on pixel, key on fob"
+
+  expect is_wrong_device(bank.try_to_open("cal", "phone"))
+  kill()
+  start([])
+  expect is_wrong_device(bank.try_to_open("cal", "phone"))
+  expect bank.try_to_open("ann", "phone").status() == 201
+}
+
+fn cal_takes_names_again(bank: Bank) {
+  expect bank.rename("cal", "pixel", "blue") == "done"
+  for name in ["phone", "pixel"] { expect is_wrong_device(bank.try_to_open("cal", name)) }
+
+  expect bank.rename("cal", "blue", "phone") == "done"
+  expect bank.try_to_open("cal", "phone").status() == 201
+  for name in ["pixel", "blue"] { expect is_wrong_device(bank.try_to_open("cal", name)) }
+
+  _ = bank.enroll("cal", "key", "pixel")
+  expect bank.try_to_open("cal", "pixel").status() == 201
 }

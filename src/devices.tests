@@ -143,6 +143,17 @@ test "a rename that's undone doesn't let the laptop count as two" {
   })
 }
 
+test "a password that's reported under the phone's old name doesn't let it count as two" {
+  with_ann((bank, ann) => {
+    session = bank.open("ann", "phone")
+    bank.pass(session, ann.totp, "phone")
+    elevation = bank.ask(session, "payee").text_at("elevation")
+    expect bank.rename("ann", "phone", "pixel") == "done"
+    _ = bank.report(session, ann.password, "phone", confirms: elevation)
+    expect asked(bank.grant(elevation)) == "password on pixel, key on fob"
+  })
+}
+
 test "of two renames of one device at once, one gets it" {
   with_ann((bank, ann) => {
     wanted = ["pixel", "work-phone"]

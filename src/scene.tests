@@ -107,11 +107,12 @@ pub fn Bank.enroll(self, user: Str, method: Str, device: Str? = none) -> Text {
   @app.post("/users/{user}/enrollments", body).text_at("id")
 }
 
-// Returns the session's id.
-pub fn Bank.open(self, user: Str, device: Str) -> Text {
-  body = json.object().put("user", user).put("device", device).finish()
-  @app.post("/sessions", body).text_at("id")
+pub fn Bank.try_to_open(self, user: Str, device: Str = "laptop") -> Reply {
+  @app.post("/sessions", json.object().put("user", user).put("device", device).finish())
 }
+
+// Returns the session's id.
+pub fn Bank.open(self, user: Str, device: Str) -> Text { @try_to_open(user, device).text_at("id") }
 
 pub fn Bank.report(
   self,

@@ -1,4 +1,4 @@
-import server/scenarios { Reply, day, move_clock, wait }
+import server/scenarios { day, move_clock, wait }
 import ./scene { Bank, with_bank }
 
 with scenarios
@@ -25,10 +25,6 @@ test "a session expires, and setting the clock back doesn't revive it" {
     move_clock(-2h)
     expect bank.app.get("/sessions/{usual}").status() == 404
   })
-}
-
-fn Bank.try_to_open(self, user: Str) -> Reply {
-  @app.post("/sessions", json.object().put("user", user).put("device", "laptop").finish())
 }
 
 test "a session doesn't open for a user who could never be enrolled" {
