@@ -1,9 +1,7 @@
 # Notes
 
 ## Open questions about the spec
-- **Should a device's old name be refused for a while?** It's free at once, as for a new phone. So if a
-  caller goes on using it, for a password's report or a new session, that's taken for another device, and
-  a password typed there counts apart from the renamed device's code. Rule 2 rests on callers here.
+None.
 
 ## Rules that must always hold
 1. Nothing is allowed in my name on less proof than the action demands, or on proof that has gone stale.
@@ -49,6 +47,9 @@
 - A rename reaches all that the user has on record under the old name: the device that a session runs on,
   checks and confirmations (a password's too), and each elevation's `without`. Rules 2 and 12 need that.
   A `without` that already has the new name applies to the device from then on.
+- Undoing a rename leaves the mistaken name as an old one. If that's the name of a device that wasn't in
+  use at the time, no session opens on it until the user enrolls on it.
+- An old name in a `without` that's sent after the rename matches nothing, and isn't refused.
 - A rename rewrites the sessions and elevations that name the device in one change. If they come to over
   64 MiB, as six sessions full of the largest questions do, or 50,000 with eight checks each, it's refused
   and nothing changes. It works once enough of them have expired, or the app has ended them.

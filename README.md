@@ -93,7 +93,7 @@ elevation that's granted, and redeeming doesn't repeat it.
 ### Renaming a device
 
 - The user's enrollments on it are listed, asked for and reported under the new name, and keep their ids,
-  failures and locks. A report of one under the old name gets 409 `wrong_device`.
+  failures and locks.
 - The name also changes in that user's sessions, their checks and each elevation's `without`. So passed
   checks still count, and elevations go on with the same expiry.
 - It gets 404 unless a listed enrollment is on the device. Giving it the name that it has changes nothing.
@@ -101,6 +101,15 @@ elevation that's granted, and redeeming doesn't repeat it.
   under the new name. Otherwise it gets 409 `device_in_use` if the name is *in use*: that user has it on a
   listed enrollment, as a live session's device, or on a standing check in a live session or its unexpired
   elevations.
+- The old name then gets 409 `wrong_device` in that user's reports, passed or failed, and new sessions, and
+  nothing changes. The app should ask again, which gives the new name. That outlasts restarts, removals and
+  further renames, until the user enrolls on that name or renames a device to it.
+
+That has three limits:
+- **A name that's taken again means the new device.** A caller that still uses it for the old one is believed.
+- **Each name must stand for just one device.** No rename can part two that shared it, since all that's on
+  record under the name moves together.
+- **Renames from before old names were kept aren't covered.**
 
 ## The API
 
@@ -148,12 +157,12 @@ Redeeming is refused with 409 `mismatch`, `not_granted`, `already_used` or `canc
 `no_elevation` or `no_session`.
 
 The service takes its callers' word for two things. Each physical device has to have just one name,
-so apps and verifiers have to stop using the old one after a rename. And an app has to guard enrolling a
-method, renaming a device and lifting a lock, as the sensitive actions that they are.
+and each name just one device. And an app has to guard enrolling a method, renaming a device and lifting a
+lock, as the sensitive actions that they are.
 
-Limiting how many sessions are opened, and how fast questions come, is the app's job. Each session can
-hold 100 questions of 64 KiB, each with a later `without` of as much again. Once memory is full every
-app gets 507, though removals still work.
+Limiting how many sessions are opened, how fast questions come and how often devices are renamed is the
+app's job. Each session can hold 100 questions of 64 KiB, each with a later `without` of as much again, and
+old names never expire. Once memory is full every app gets 507, though removals still work.
 
 ## What's proved, and what isn't
 
@@ -164,7 +173,7 @@ setting that back can make a faded check count again (NOTES.md).
 
 Several of the rules below share two gaps:
 - **To the proofs, a device is just its name.** One device counts as two if its checks are on record under
-  two names. That can happen if an old name is used after a rename.
+  two names. The rules below stop a rename from causing that, within the limits in "Renaming a device".
 - **What a rename does inside a session or an elevation is only partly proved.** It's only tested that a
   session gains no check, and that an elevation keeps its confirmations and stays pending, granted or
   used as it was. So the rules on those are proved for every change but a rename.
@@ -194,9 +203,9 @@ Several of the rules below share two gaps:
   grant and its expiry, and the counted checks still stand and meet today's demand as of the grant. It
   marks the elevation as used, and a used one is refused. Details that differ as JSON never match.
 - A report is accepted just when it comes from a verifier of that method, about a live session and a
-  live enrollment that isn't locked, on the enrollment's device, and confirms nothing but a pending
-  elevation of that session. It goes on record for that session and that elevation, and no others, and
-  sets that enrollment's count to 0.
+  live enrollment that isn't locked, on the enrollment's device and under no old name, and confirms
+  nothing but a pending elevation of that session. It goes on record for that session and that elevation,
+  and no others, and sets that enrollment's count to 0.
 - A failure is accepted just when a passed check would be. It adds one to that enrollment's count, which
   starts afresh after a lock, and locks it just when that reaches the method's limit or is over it, for
   the method's time. It changes nothing else.
@@ -214,7 +223,8 @@ Several of the rules below share two gaps:
 
 **Proved for every route and job**
 - An enrollment's device changes only by a rename. That changes the name in all of its user's listed
-  enrollments, sessions and elevations at once, and changes nothing outside them.
+  enrollments, sessions and elevations at once. It makes the former name an old one and frees the new one,
+  and changes nothing else.
 - No rename gives one name to two devices whose names are in use.
 
 **Proved for every route and job,** and checked on every write as well
@@ -222,6 +232,8 @@ Several of the rules below share two gaps:
   time and the enrollment's device, and never while the enrollment is locked. While it stands, only
   another for the same enrollment replaces it: one from the session's device if it was made there, and
   otherwise one from elsewhere.
+- A name is old only from a rename, and until one of that user's enrollments takes it. Meanwhile no new
+  session, check or confirmation of theirs has it.
 - An enrollment starts with no failures and no lock. Apart from being cleared, those change only as one
   failure would change them, for a verifier of that method, while it's unlocked. So a lock never moves.
 - A grant rests on checks of its own session or elevation that meet the whole demand. It ends within a
@@ -250,6 +262,8 @@ Several of the rules below share two gaps:
   with a plain model over generated histories of two users and three sessions, which also revoke keys,
   edit methods and actions, guess, lift locks, rename devices, and ask again after only some of the named
   checks.
+- That a user who renames her devices, and whose callers go on using old names, gets the same answers as a
+  twin who doesn't, over generated histories.
 - That a rename finds every place where a session or an elevation names the device, and that a grant can
   be redeemed after it.
 - Which error a refused rename gets, and that a rename is made wholly or not at all through races,

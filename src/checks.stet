@@ -173,6 +173,7 @@ fn reported_enrollment(state: State, user: Str, id: Str, device: Str, verifier: 
     fail error.conflict("That enrollment is on another device.", code: "wrong_device")
   }
 
+  state.refuse_old_name(user, device)
   enrollment
 }
 
@@ -185,7 +186,8 @@ spec fn only_sets_tally(before: State, after: State, session: Str, id: Str, tall
 }
 
 // Whether a report is about a live session and a live enrollment that isn't locked, comes from a
-// verifier of that method, and confirms nothing but a pending elevation of the same session.
+// verifier of that method, uses no old name, and confirms nothing but a pending elevation of the
+// same session.
 spec fn is_acceptable(state: State, id: Str, sent: Report, verifier: Str, now: Moment) -> Bool {
   session = state.sessions.row(id) else return false
   enrollment = state.enrollments.row((session.user, sent.enrollment)) else return false
@@ -193,6 +195,7 @@ spec fn is_acceptable(state: State, id: Str, sent: Report, verifier: Str, now: M
     and state.methods.row(enrollment.method)?.id == some(enrollment.method_id)
     and access.may_report(state, verifier, enrollment)
     and (enrollment.device is none or enrollment.device == sent.device)
+    and state.old_names.row((session.user, sent.device)) is none
     and not (enrollment.tally.locked_until is some(end) and now < end)
     and if sent.confirms is some(elevation_id) {
       state.elevations.row(elevation_id) is some(elevation)

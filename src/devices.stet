@@ -57,6 +57,8 @@ fn rename_device(edit state: State, wanted: Renaming, now: Moment) {
 
   rename_in_enrollments(edit state, wanted)
   rename_in_sessions(edit state, wanted)
+  state.old_names.put((wanted.user, wanted.from), ())
+  state.old_names.remove((wanted.user, wanted.to))
   prove state.enrollments.row((wanted.user, moving[0].0))?.device == wanted.to
 }
 
@@ -65,6 +67,7 @@ spec fn has_same_rows(before: State, after: State, user: Str) -> Bool {
     is_own_elevation = before.elevations.row(id) is some(elevation)
       and before.sessions.row(elevation.intent.session)?.user == user
     after.enrollments.row((user, id)) == before.enrollments.row((user, id))
+      and after.old_names.row((user, id)) == before.old_names.row((user, id))
       and (if before.sessions.row(id)?.user == user {
         after.sessions.row(id) == before.sessions.row(id)
       })

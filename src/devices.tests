@@ -1,5 +1,6 @@
+import json
 import tasks
-import server/scenarios { power_loss, start, wait }
+import server/scenarios { day, move_clock, power_loss, start, wait }
 import ./scene { Missing, admin, asked, with_ann }
 
 with scenarios
@@ -154,6 +155,32 @@ test "a password that's reported under the phone's old name doesn't let it count
   })
 }
 
+test "an old name outlasts removals, refusals and time" {
+  with_ann((bank, ann) => {
+    expect bank.rename("ann", "fob", "blue-fob") == "done"
+    expect bank.app.delete("/users/ann/enrollments/{ann.key}").status() == 204
+    expect admin().delete("/methods/key").status() == 204
+    for (method, code) in [("key", "unknown_method"), ("password", "already_enrolled")] {
+      body = json.object().put("method", method).put("device", "fob").finish()
+      expect bank.app.post("/users/ann/enrollments", body).text_at("error") == code
+    }
+
+    _ = bank.enroll("bob", "totp", "fob")
+    move_clock(day * 400)
+    power_loss()
+    start([])
+    expect bank.try_to_open("ann", "fob").text_at("error") == "wrong_device"
+  })
+}
+
+test "a rename that's refused, or keeps the name, leaves no old name" {
+  with_ann((bank, _) => {
+    (to, outcome) = each(("phone", "done"), ("laptop", "device_in_use"))
+    expect bank.rename("ann", "phone", to) == outcome
+    expect bank.try_to_open("ann", "phone").status() == 201
+  })
+}
+
 test "of two renames of one device at once, one gets it" {
   with_ann((bank, ann) => {
     wanted = ["pixel", "work-phone"]
@@ -178,10 +205,11 @@ test "of two devices that are given one name at once, one gets it" {
 
 test "a check that races with a rename takes the new name, or is refused" {
   with_ann((bank, ann) => {
+    enrollment = each(ann.totp, ann.password)
     (report, outcome) = simulate(
       only: [],
       () => tasks.all(
-        () => bank.report(ann.laptop, ann.totp, "phone"),
+        () => bank.report(ann.laptop, enrollment, "phone"),
         () => bank.rename("ann", "phone", "pixel"),
       ),
     )
@@ -189,6 +217,21 @@ test "a check that races with a rename takes the new name, or is refused" {
     shown = bank.app.get("/sessions/{ann.laptop}")
     expect outcome == "done" and not shown.contains("phone")
     expect [(204, true), (409, false)].has((report.status(), shown.contains("pixel")))
+  })
+}
+
+test "a session that races with a rename takes the new name, or is refused" {
+  with_ann((bank, _) => {
+    (opened, outcome) = simulate(only: [], () => {
+      tasks.all(() => bank.try_to_open("ann", "phone"), () => bank.rename("ann", "phone", "pixel"))
+    })
+
+    expect outcome == "done"
+    if opened.status() == 201 {
+      expect bank.app.get("/sessions/{opened.text_at("id")}").text_at("device") == "pixel"
+    } else {
+      expect opened.text_at("error") == "wrong_device"
+    }
   })
 }
 
@@ -204,5 +247,6 @@ test "whatever fails, a rename is made everywhere or nowhere" {
     if outcome == "done" { expect device == "pixel" }
     list = bank.app.get("/users/ann/enrollments")
     for at in [1, 2] { expect list.text_at("enrollments.{at}.device") == device }
+    expect bank.try_to_open("ann", "phone").status() == if device == "pixel" { 409 } else { 201 }
   })
 }

@@ -43,6 +43,7 @@ fn enroll(app: App, request: Request, user: UserId, new: NewEnrollment) -> Respo
 
     id = state.unused_id(edit tx)
     state.enrollments.insert((user, id), enrollment)
+    if new.device is some(device) { state.old_names.remove((user, device)) }
     http.json_of(201, reply_for(id, enrollment, tx.now))
   })
 }

@@ -23,7 +23,7 @@ const ways = [
 // Each starts out as the way in the same place, and an edit gives it another.
 const methods: List<Text> = ["password", "totp", "key", "face"]
 const devices: List<Text> = ["laptop", "phone", "fob"]
-const device_names: List<Text> = devices + ["pixel", "blue", "spare"]  // for renames
+const device_names: List<Text> = devices + ["pixel", "blue", "spare"]
 
 fn Way.worth(self, age: Int) -> Int {
   if 2 * age <= @life { @strength } else { max(@strength * 2 * (@life - age) / @life, 0) }
@@ -54,6 +54,7 @@ type Step =
   | edit_method(method: Pick, way: Pick)
   | revoke_key(Pick)
   | end_session(Pick)
+  | visit(session: Pick, device: Pick)
   | pass(session: Pick, enrollment: Pick, device: Pick, key: Pick)
   | guess(session: Pick, enrollment: Pick, device: Pick, key: Pick, times: Pick)
   | lift_lock(Pick)
@@ -119,6 +120,7 @@ type Model {
   sessions: List<Session>,
   defined: List<Way> = copy ways,
   enrolled: List<Enrolled> = [],
+  old_names: List<(Text, Text)> = [],  // with their users
   questions: List<Question> = [],
   seconds: Int = 0,
 }
@@ -260,6 +262,14 @@ fn Model.judge(self, session: Session, edit question: Question, answer: Reply) {
   }
 }
 
+fn Model.is_old_name(self, user: Str, device: Str) -> Bool {
+  @old_names.any(((owner, name)) => owner == user and name == device)
+}
+
+fn Model.take_name(edit self, user: Str, device: Str) {
+  @old_names.retain(((owner, name)) => owner != user or name != device)
+}
+
 fn Model.pass(edit self, at: Int, enrollment: Str, device: Str, key: Int, confirms: Text? = none) {
   place = @enrolled.find_where(row => row.id == enrollment) else panic("it's enrolled")
   row = copy @enrolled[place]
@@ -276,6 +286,11 @@ fn Model.pass(edit self, at: Int, enrollment: Str, device: Str, key: Int, confir
 
   Key { id, client, .. } = copy @keys[key % 2]
   reply = Bank { ..@bank, verifier: client }.report(@sessions[at].id, enrollment, device, confirms)
+  if @is_old_name(row.user, device) {
+    expect reply.text_at("error") == "wrong_device"
+    return
+  }
+
   if row.lock is not none {
     expect reply.text_at("error") == "locked"
     return
@@ -298,12 +313,16 @@ fn Model.pass_any(edit self, at: Int, pick: Pick, on: Pick, key: Pick, confirms:
 fn Model.guess(edit self, at: Int, pick: Pick, on: Pick, key: Pick) {
   own = @enrolled.filter(row => row.user == @sessions[at].user)
   if own.is_empty() { return }
+  device = own[pick % own.size].device else devices[on % 3]
+  is_old_name = @is_old_name(@sessions[at].user, device)
   edit row =
     @enrolled.first_where(row => row.id == own[pick % own.size].id) else panic("it's there")
   reporter = Bank { ..@bank, verifier: @keys[key % 2].client }
-  reply = reporter.report_failure(@sessions[at].id, row.id, row.device else devices[on % 3])
+  reply = reporter.report_failure(@sessions[at].id, row.id, device)
   if not @keys[key % 2].methods.has(methods[row.method]) {
     expect reply.text_at("error") == "wrong_method"
+  } else if is_old_name {
+    expect reply.text_at("error") == "wrong_device"
   } else if row.lock is not none {
     expect reply.text_at("error") == "locked"
   } else {
@@ -545,6 +564,8 @@ fn move_checks(edit checks: List<Passed>, from: Str, to: Str) {
 }
 
 fn Model.follow_rename(edit self, user: Str, from: Str, to: Str) {
+  @old_names.push((user, from))
+  @take_name(user, to)
   for edit row in @enrolled {
     if row.user == user and row.device == from { row.device = to }
   }
@@ -614,6 +635,7 @@ fn Model.take_step(edit self, number: Int, step: Step) {
       if own.size == 8 { return }
       id = @bank.enroll(user, methods[method], device)
       @enrolled.push(Enrolled { id, user, method, device })
+      if device is some(name) { @take_name(user, name) }
     }
     :unenroll(pick) => if not @enrolled.is_empty() {
       removed = @enrolled.remove(pick % @enrolled.size)
@@ -635,6 +657,15 @@ fn Model.take_step(edit self, number: Int, step: Step) {
       Session { id, user, device, .. } = copy @sessions[pick % 3]
       expect @bank.app.delete("/sessions/{id}").status() == 204
       @sessions[pick % 3] = open(@bank, user, device)
+    }
+    :visit(session, on) => {
+      (user, device) = (copy @sessions[seat(session)].user, device_names[on % 6])
+      reply = @bank.try_to_open(user, device)
+      if @is_old_name(user, device) {
+        expect reply.text_at("error") == "wrong_device"
+      } else {
+        expect @bank.app.delete("/sessions/{reply.text_at("id")}").status() == 204
+      }
     }
     :pass(session, pick, on, key) => @pass_any(seat(session), pick, on, key)
     :guess(session, pick, on, key, times) => for i in 0..=times % 6 {

@@ -99,14 +99,19 @@ pub fn explains_elevation(
   made_by(before, after, session.user) is some(made) and later == made.elevation(was)
 }
 
-// Whether the device has its new name in all of its user's rows, and nothing else has changed.
+// Whether the device has its new name in all of its user's rows, its old name is on record as that,
+// and nothing else has changed.
 pub spec fn Renaming.leads(self, before: State, after: State) -> Bool {
   identical(after, State {
     ..before,
     enrollments: after.enrollments,
     sessions: after.sessions,
     elevations: after.elevations,
+    old_names: after.old_names,
   })
+    and (every key: (Text, Text) {
+      (after.old_names.row(key) is not none) == @leaves_old(before, key)
+    })
     and (every key: (Text, Text) { after.enrollments.row(key) == @enrollment_row(before, key) })
     and (every id: Text {
       after.sessions.row(id) == @session_row(before.sessions.row(id))
@@ -114,6 +119,12 @@ pub spec fn Renaming.leads(self, before: State, after: State) -> Bool {
     and (every id: Text {
       after.elevations.row(id) == @elevation_row(before, before.elevations.row(id))
     })
+}
+
+spec fn Renaming.leaves_old(self, state: State, key: (Text, Text)) -> Bool {
+  if key.0 == @user and key.1 == @from { return true }
+  if key.0 == @user and key.1 == @to { return false }
+  state.old_names.row(key) is not none
 }
 
 pub spec fn Renaming.enrollment_row(self, state: State, key: (Text, Text)) -> Enrollment? {

@@ -64,6 +64,7 @@ fn reply_for(state: State, id: Str, session: Session, now: Moment) -> SessionRep
 
 fn open(app: App, request: Request, new: NewSession) -> Response {
   database.write(request, app.caller, (state, tx) => {
+    state.refuse_old_name(new.user, new.device)
     expires_at = tx.now + Duration.from_seconds(new.lifetime_seconds)
     (id, session) = (tx.new_id(), Session { user: new.user, device: new.device, expires_at })
     state.sessions.insert(id, session)

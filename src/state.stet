@@ -88,6 +88,10 @@ pub type State {
   pub sessions: store.Table<Text, Session, store.InMemory, SessionIndexes> = store.Table(),
   pub elevations: store.Table<Text, Elevation, store.InMemory, ElevationIndexes> = store.Table(),
 
+  // By user, the names that their devices were renamed from, until a device takes one again.
+  // Callers may not have heard of a rename, and an old name would pass for another device.
+  pub old_names: store.Table<(Text, Text), ()> = store.Table(),
+
   // The greatest id of any method, enrollment or key that has been removed. New ones have to be
   // greater, so a removed id can't come back, and there's no list of them to keep.
   pub retired_through: Text = "",
@@ -112,6 +116,13 @@ pub fn State.enrollments_of(self, user: Str) -> List<(Text, Enrollment)> {
   }
 
   @enrollments.all().under(user).to_list().map((((_, id), enrollment)) => (id, enrollment))
+}
+
+// Fails if the user's device has been renamed from this name.
+pub fn State.refuse_old_name(self, user: Str, device: Str) {
+  if @old_names.has((user, device)) {
+    fail error.conflict("That device has been renamed.", code: "wrong_device")
+  }
 }
 
 // Returns an id for a new method, enrollment or key.
@@ -142,6 +153,7 @@ fn State.is_fair_report(self, user: Str, check: Check, sender: Str, now: Moment)
   enrollment = @enrollments.get((user, check.enrollment)) else return false
   access.may_report(self, sender, enrollment)
     and (enrollment.device is none or enrollment.device == check.device)
+    and not @old_names.has((user, check.device))
     and not enrollment.tally.is_locked(now)
     and check.verifier == sender
     and check.passed_at == now
@@ -168,7 +180,16 @@ pub State is saved_state.Stored {
 
   fn rules(before: State, after: State, edit tx: Tx) {
     // A new table won't compile until it's listed here.
-    State { methods, actions, keys, enrollments, sessions, elevations, retired_through } = after
+    State {
+      methods,
+      actions,
+      keys,
+      enrollments,
+      sessions,
+      elevations,
+      old_names,
+      retired_through,
+    } = after
 
     is_admin = access.acts_as(tx, :admin)
     by_admin = methods.all_changes(before.methods, (_, _, _) => is_admin)
@@ -241,6 +262,33 @@ pub State is saved_state.Stored {
     proved require every made: renaming.Renaming {
       if made.moves_one(before, after) { made.keeps_apart(before, tx.now) }
     }
+
+    stay_old = old_names.all_changes(before.old_names, ((user, name), earlier, later) => {
+      if later is not none {
+        return earlier is not none or renaming.made_by(before, after, user)?.from == name
+      }
+
+      earlier is none or after.enrollments_of(user).any(((id, row)) => {
+        row.device == name and before.enrollments.get((user, id))?.device != name
+      })
+    })
+
+    kept_stay_old =
+      tx.keeps_rule("a name is old only from a rename, and until an enrollment takes it", stay_old)
+    proved require kept_stay_old
+
+    take_no_old_name = enrollments.all_changes(before.enrollments, ((user, _), earlier, later) => {
+      device = later?.device else return true
+      earlier?.device == device or not old_names.has((user, device))
+    })
+      and sessions.all_changes(before.sessions, (_, earlier, later) => {
+        session = later else return true
+        earlier?.device == session.device or not old_names.has((session.user, session.device))
+      })
+
+    kept_take_no_old_name =
+      tx.keeps_rule("no enrollment or session takes a name that's still old", take_no_old_name)
+    proved require kept_take_no_old_name
 
     // Rows from before this rule may break it, so it only looks at new ones and renamed ones. A
     // pair that already broke it can be renamed.
