@@ -171,12 +171,8 @@ has been read and signed in, and stop before its reply is written as JSON. They 
 or a limit, either of which fails the request. Every age and deadline is by the machine's clock, so
 setting that back can make a faded check count again (NOTES.md).
 
-Several of the rules below share two gaps:
-- **To the proofs, a device is just its name.** One device counts as two if its checks are on record under
-  two names. The rules below stop a rename from causing that, within the limits in "Renaming a device".
-- **What a rename does inside a session or an elevation is only partly proved.** It's only tested that a
-  session gains no check, and that an elevation keeps its confirmations and stays pending, granted or
-  used as it was. So the rules on those are proved for every change but a rename.
+**To the proofs, a device is just its name.** One device counts as two if its checks are on record under two
+names. The rules below stop a rename from causing that, within the limits in "Renaming a device".
 
 **Proved of the functions that the routes call**
 - A check is worth its full strength for half of its shelf life, and then falls in a straight line to
@@ -225,6 +221,9 @@ Several of the rules below share two gaps:
 - An enrollment's device changes only by a rename. That changes the name in all of its user's listed
   enrollments, sessions and elevations at once. It makes the former name an old one and frees the new one,
   and changes nothing else.
+- Through a rename, a session gains no check and loses none. An elevation keeps just its confirmations, and
+  stays pending, granted or used, with a grant's time and the checks that it rests on. Nothing in those
+  checks changes but the device's name.
 - No rename gives one name to two devices whose names are in use.
 
 **Proved for every route and job,** and checked on every write as well

@@ -143,6 +143,40 @@ pub spec fn Renaming.elevation_row(self, state: State, row: Elevation?) -> Eleva
   if state.sessions.row(was.intent.session)?.user == @user { @elevation(was) } else { was }
 }
 
+// Whether each session has just the checks that it had, and each elevation just its confirmations
+// and its stage. This and its parts mustn't call the code above, or they would share its mistakes.
+pub spec fn Renaming.keeps_records(self, before: State, after: State) -> Bool {
+  every id: Text {
+    @keeps_session(before.sessions.row(id), after.sessions.row(id))
+      and @keeps_elevation(before.elevations.row(id), after.elevations.row(id))
+  }
+}
+
+spec fn Renaming.keeps_session(self, earlier: Session?, later: Session?) -> Bool {
+  was = earlier else return later is none
+  later is some(session) and @are_same_checks(was.checks, session.checks)
+}
+
+spec fn Renaming.keeps_elevation(self, earlier: Elevation?, later: Elevation?) -> Bool {
+  was = earlier else return later is none
+  elevation = later else return false
+  @are_same_checks(was.confirmations, elevation.confirmations)
+    and match (was.stage, elevation.stage) {
+      (:pending, :pending) | (:used, :used) => true
+      (:granted(at, basis), :granted(later_at, later_basis)) =>
+        later_at == at and @are_same_checks(basis, later_basis)
+      (_, _) => false
+    }
+}
+
+// One for one, and differing in nothing but the renamed device's name.
+spec fn Renaming.are_same_checks(self, earlier: [Check], later: [Check]) -> Bool {
+  later.size == earlier.size and every i in 0..earlier.size {
+    later[i] == earlier[i]
+      or (earlier[i].device == @from and later[i] == Check { ..earlier[i], device: @to })
+  }
+}
+
 // Whether no two of the user's devices end up with one name. If they did, their checks would count
 // as one, and the next rename would carry one device's checks off to the other.
 pub spec fn Renaming.keeps_apart(self, state: State, now: Moment) -> Bool {

@@ -258,6 +258,11 @@ pub State is saved_state.Stored {
       if made.moves_one(before, after) { made.leads(before, after) }
     }
 
+    // So the rules below, which let a row follow a rename, let nothing else through with it.
+    proved require every made: renaming.Renaming {
+      if made.moves_one(before, after) { made.keeps_records(before, after) }
+    }
+
     // No change gives two of a user's devices one name.
     proved require every made: renaming.Renaming {
       if made.moves_one(before, after) { made.keeps_apart(before, tx.now) }
