@@ -1,7 +1,8 @@
 // One story, in which each of a bank's customers meets a way to be allowed on too little proof.
 // Each part goes on from the last.
+import json
 import server/scenarios { Reply, kill, start }
-import ./scene { Bank, Tally, asked, define_action, define_method, with_bank }
+import ./scene { Bank, Missing, Tally, admin, asked, define_action, define_method, with_bank }
 
 with scenarios
 
@@ -18,17 +19,29 @@ fn sign_up(bank: Bank, user: Str, has_key: Bool = false) -> Customer {
   customer
 }
 
+fn payout_with(confirmation_strength: Int, needs_confirmation: Bool = true) -> Text {
+  json.object()
+    .put("strength", 70)
+    .put("kinds", 2)
+    .put("needs_confirmation", needs_confirmation)
+    .put("confirmation_strength", confirmation_strength)
+    .finish()
+}
+
 test "no customer is allowed on too little proof" {
   with_bank(bank => {
     define_method("totp", "possession", strength: 40, nuisance: 30, shelf_life: 1h, locks: (3, 5m))
     define_method("key", "possession", strength: 60, nuisance: 40, shelf_life: 1h, locks: (1, 10m))
     define_action("export", `{"strength":70,"kinds":2,"needs_confirmation":false}`)
     define_action("payee", `{"strength":70,"kinds":2,"needs_confirmation":true}`)
+    define_action("payout", payout_with(40))
 
     ann_renames_by_mistake(bank, sign_up(bank, "ann"))
     bob_picks_names_in_use(bank, sign_up(bank, "bob", has_key: true))
     cal_renames_while_asked(bank, sign_up(bank, "cal", has_key: true))
     cal_takes_names_again(bank)
+    (session, elevation) = dee_confirms_a_payout(bank, sign_up(bank, "dee", has_key: true))
+    payouts_get_stricter(bank, session, elevation)
   })
 }
 
@@ -94,4 +107,37 @@ fn cal_takes_names_again(bank: Bank) {
 
   _ = bank.enroll("cal", "key", "pixel")
   expect bank.try_to_open("cal", "pixel").status() == 201
+}
+
+// Returns her session, and the elevation that she's granted.
+fn dee_confirms_a_payout(bank: Bank, dee: Customer) -> (Text, Text) {
+  session = bank.open("dee", "laptop")
+  bank.pass(session, dee.password, "laptop")
+  bank.pass(session, dee.totp, "phone")
+  expect asked(bank.ask(session, "payee")) == "password on laptop"
+  question = bank.ask(session, "payout")
+  expect asked(question) == "totp on phone"
+
+  elevation = question.text_at("elevation")
+  bank.pass(session, dee.password, "laptop", confirms: elevation)
+  expect asked(bank.grant(elevation)) == "totp on phone"
+  expect asked(bank.grant_without(elevation, Missing { devices: ["phone"] })) == "key on fob"
+  expect asked(bank.grant_without(elevation, Missing { devices: ["phone", "fob"] })) == "blocked"
+
+  bank.pass(session, dee.totp, "phone", confirms: elevation)
+  expect asked(bank.grant(elevation)) == "allow"
+  (session, elevation)
+}
+
+fn payouts_get_stricter(bank: Bank, session: Str, elevation: Str) {
+  define_action("payout", payout_with(41))
+  expect admin().get("/actions").contains(`"confirmation_strength":41`)
+  expect bank.redeem(elevation, session, "payout") == "canceled"
+  expect asked(bank.ask(session, "payout")) == "key on fob"
+
+  define_action("payout", payout_with(61))
+  expect asked(bank.ask(session, "payout")) == "deny"
+  for bad in [payout_with(0), payout_with(101), payout_with(40, needs_confirmation: false)] {
+    expect admin().put("/actions/payout", bad).status() == 400
+  }
 }
