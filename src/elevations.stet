@@ -276,6 +276,18 @@ fn use_up(edit state: State, id: Str, intent: Intent, now: Moment) {
     (old state).elevations.row(id) is some(was) and evidence.is_well_founded(old state, was)
   }
 
+  // However much else the session has proved, it never works on a weaker confirmation than the
+  // action demands today.
+  claim if succeeds
+      and (old state).actions.row(intent.action)?.confirmation_strength is some(least) {
+    (old state).sessions.row(intent.session) is some(session)
+      and (old state).elevations.row(id) is some(was)
+      and any check in was.confirmations {
+        evidence.stands(old state, session.user, check)
+          and evidence.strength_of(old state, session.user, check) >= least
+      }
+  }
+
   // It never works twice.
   claim if succeeds { state.elevations.row(id)?.stage == some(:used) }
   claim if (old state).elevations.row(id)?.stage == some(:used) { fails }

@@ -416,7 +416,8 @@ pub spec fn is_well_founded(state: State, elevation: Elevation) -> Bool {
 }
 
 // Each check still stands, is fresh, and has a device and an enrollment of its own. Together they
-// have the strength and the kinds that are demanded, and a confirmation if one is needed.
+// have the strength and the kinds that are demanded, and a strong enough confirmation if one is
+// needed.
 pub spec fn Case.is_met_by(self, state: State, checks: [Check]) -> Bool {
   user = @session.user
   checks.all(check => stands(state, user, check) and is_fresh(state, user, check, @demand, @now))
@@ -424,7 +425,15 @@ pub spec fn Case.is_met_by(self, state: State, checks: [Check]) -> Bool {
     and are_separate(checks)
     and checks.sum(check => worth_of(state, user, check, @now)) >= @demand.strength
     and kinds_among(state, user, checks) >= @demand.kinds
-    and (not @demand.needs_confirmation or checks.any(check => @confirmations.has(check)))
+    and (not @demand.needs_confirmation or checks.any(check => @is_confirmed_by(state, check)))
+}
+
+// It's the method's strength that matters here, and not what the check has faded to.
+spec fn Case.is_confirmed_by(self, state: State, check: Check) -> Bool {
+  @confirmations.has(check)
+    and if @demand.confirmation_strength is some(least) {
+      strength_of(state, @session.user, check) >= least
+    }
 }
 
 // Whatever a guesser does to the counts and locks, the same checks meet the same demands, and the
@@ -465,6 +474,11 @@ spec fn kinds_among(state: State, user: Str, checks: [Check]) -> Int {
 spec fn kind_of(state: State, user: Str, check: Check) -> Kind? {
   enrollment = try state.enrollments.row((user, check.enrollment))
   state.methods.row(enrollment.method)?.method.kind
+}
+
+pub spec fn strength_of(state: State, user: Str, check: Check) -> Int {
+  enrollment = state.enrollments.row((user, check.enrollment)) else return 0
+  state.methods.row(enrollment.method)?.method.strength else 0
 }
 
 spec fn worth_of(state: State, user: Str, check: Check, now: Moment) -> Int {

@@ -39,7 +39,19 @@ test "the model's shelf lives leave ten seconds for the requests" {
 
 type Pick = Int where 0 <= it <= 11
 type Kinds = Int where 0 <= it <= 3
-data Want { strength: Pick, kinds: Kinds, needs_confirmation: Bool, is_urgent: Bool }
+
+data Want {
+  strength: Pick,
+  kinds: Kinds,
+  needs_confirmation: Bool,
+  is_urgent: Bool,
+  confirmer: Pick? = none,
+}
+
+// The strength that a confirmation's method needs, from below the weakest to above the strongest.
+fn Want.confirmation_strength(self) -> Int? {
+  if @needs_confirmation { @confirmer.map(pick => [4, 5, 6, 3, 7, 2][pick % 6]) } else { none }
+}
 
 // What a user does about the checks that an answer names.
 type Reaction = passes_all(repeats: Bool) | passes_one(which: Pick, confirms: Bool) | passes_none
@@ -93,7 +105,15 @@ data Passed {
 data Session { id: Text, user: Text, device: Text, passed: List<Passed> = [] }
 
 // One way to count an enrollment. `check` is none if the user has yet to pass it.
-data Use { id: Text, device: Text, kind: Text, worth: Int, cost: Int, check: Passed? }
+data Use {
+  id: Text,
+  device: Text,
+  kind: Text,
+  strength: Int,
+  worth: Int,
+  cost: Int,
+  check: Passed?,
+}
 
 // `bases` are the sets of checks that the server may have counted. It doesn't say which.
 type Stage =
@@ -142,6 +162,7 @@ fn Model.use_of(self, check: Passed, want: Want, time: Int) -> Use? {
     id: check.enrollment,
     device: check.device,
     kind: way.kind,
+    strength: way.strength,
     worth: way.worth(age),
     cost: 0,
     check,
@@ -173,6 +194,7 @@ fn Model.uses(self, session: Session, question: Question) -> List<Use> {
       id,
       device: device else session.device,
       kind,
+      strength,
       worth: strength,
       cost: nuisance,
       check: none,
@@ -187,7 +209,11 @@ fn Model.uses(self, session: Session, question: Question) -> List<Use> {
 }
 
 fn Question.is_met_by(self, set: [Use]) -> Bool {
-  is_confirmed = set.any(use => use.check is none or use.check?.confirms == @id)
+  is_confirmed = set.any(use => {
+    (use.check is none or use.check?.confirms == @id)
+      and use.strength >= (@want.confirmation_strength() else 0)
+  })
+
   set.sum(use => use.worth) >= @want.strength
     and Set.of(set.map(use => copy use.kind)).size >= @want.kinds
     and (is_confirmed or not @want.needs_confirmation)
@@ -359,6 +385,7 @@ fn define_demand(action: Str, want: Want) {
     .put("strength", want.strength)
     .put("kinds", want.kinds)
     .put("needs_confirmation", want.needs_confirmation)
+    .put("confirmation_strength", want.confirmation_strength())
     .put("max_age_seconds", if want.is_urgent { some(150) } else { none })
   define_action(action, demand.finish())
 }

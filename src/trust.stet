@@ -60,8 +60,11 @@ pub type KindCount = Int where 0 <= it <= 3
 
 // What an action demands of a set of independent checks.
 pub data Demand is Json {
-  strength: TotalStrength,    // what they have to be worth together
-  kinds: KindCount,           // how many different kinds they have to include
-  needs_confirmation: Bool,   // whether one of them has to be passed for the action's very details
+  strength: TotalStrength,  // what they have to be worth together
+  kinds: KindCount,  // how many different kinds they have to include
+  needs_confirmation: Bool,  // whether one of them has to be passed for the action's very details
   max_age_seconds: Seconds?,  // the age at which a check stops counting for this action
+  confirmation_strength: Strength? = none,  // the least that the confirming method may have
 }
+  where needs_confirmation or confirmation_strength is none,
+    "can have a confirmation_strength only if needs_confirmation is true"
