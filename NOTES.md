@@ -27,6 +27,7 @@ None.
 14. Renaming my device changes nothing for any other user.
 15. Renaming my device, or undoing that, never lets it count as two, or two of mine as one. That takes
     each name to stand for just one device (README.md).
+16. Nothing is allowed in my name on a weaker confirmation than the action demands.
 
 ## Other rules that a user would notice
 - Revoking a verifier's key cancels the checks that it reported, so rotating one makes users prove
@@ -55,6 +56,8 @@ None.
   and nothing changes. It works once enough of them have expired, or the app has ended them.
 - A check keeps its device's name in use until it's canceled or replaced, or its session ends, even if
   it has faded, since an edit can revive it. A `without` keeps no name in use.
+- A `confirmation_strength` of null is the same as none. An edit replaces the whole action, so one that
+  leaves it out lets any method confirm.
 - `retry_at` can be after the elevation or its session has ended, and then the app has to ask afresh.
 - An edit replaces the whole method, so one that leaves out `max_failures` and `lock_seconds` stops new
   locks.

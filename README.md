@@ -51,7 +51,10 @@ call $app POST /elevations/$elevation/redeem '{"session":"'$session'",'$what'}' 
 - An **action** demands a total `strength` (0 to 1000) and a number of different `kinds` (0 to 3).
   With `max_age_seconds`, checks of that age or more don't count. With `needs_confirmation`, one of
   the counted checks has to be reported as confirming that very elevation. Set that for anything
-  that a hijacked session mustn't do on the trust it already has.
+  that a hijacked session mustn't do on the trust it already has. Such an action may also have a
+  `confirmation_strength` (1 to 100), and any other gets 400 for one. The counted confirmation's method
+  then needs at least that `strength`, whatever the check has faded to. A weaker confirmation is accepted,
+  and counts as an ordinary check.
 - A combination counts at most one check from each device, and one from each enrollment.
 - The **easiest** combination has the least total nuisance of new checks, and then the fewest of
   them. Checks that have been passed are free.
@@ -119,7 +122,7 @@ to redeem, and `?` marks an optional field. An error is `{"error": code, "messag
 | Role | Route | Body, or reply |
 |-|-|-|
 | admin | `PUT /methods/:name` | `kind`, `strength`, `nuisance`, `shelf_life_seconds`, `max_failures?`, `lock_seconds?` |
-| admin | `PUT /actions/:name` | `strength`, `kinds`, `needs_confirmation`, `max_age_seconds?` |
+| admin | `PUT /actions/:name` | `strength`, `kinds`, `needs_confirmation`, `confirmation_strength?`, `max_age_seconds?` |
 | admin | `POST /keys` | `name`, `role` (`app` or `verifier`), and a verifier's `methods`. The reply has its `token`, once |
 | admin | `GET /methods`, `/actions`, `/keys` | The whole list |
 | admin | `DELETE /methods/:name`, `/actions/:name`, `/keys/:id` | |
@@ -183,7 +186,7 @@ names. The rules below stop a rename from causing that, within the limits in "Re
   weighed only on the session's device, so the next four points say nothing of typing a password elsewhere.
 - It's `allow` just when checks on record meet the demand: each stands, is fresh and worth something, and
   has a device and an enrollment of its own. Together they have the strength and the kinds, and a
-  confirmation if one is needed.
+  confirmation if one is needed, whose method is as strong as the action demands.
 - It's `deny` just when no combination would do, even with no `without` and no locks, and that removes
   the elevation.
 - It's `blocked` just when some would, but each has a new check that's locked or in the elevation's
@@ -198,6 +201,8 @@ names. The rules below stop a rename from causing that, within the limits in "Re
 - Redeeming succeeds just when it's for the elevation's own session, action and details, between its
   grant and its expiry, and the counted checks still stand and meet today's demand as of the grant. It
   marks the elevation as used, and a used one is refused. Details that differ as JSON never match.
+- Redeeming never succeeds without a standing confirmation of that elevation whose method has the action's
+  `confirmation_strength`, if it has one, both as they are at that moment.
 - A report is accepted just when it comes from a verifier of that method, about a live session and a
   live enrollment that isn't locked, on the enrollment's device and under no old name, and confirms
   nothing but a pending elevation of that session. It goes on record for that session and that elevation,

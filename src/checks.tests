@@ -159,6 +159,58 @@ test "a confirmation backs only the elevation whose details the user was shown" 
   })
 }
 
+const payout = `{"strength":70,"kinds":2,"needs_confirmation":true,"confirmation_strength":40}`
+
+test "a confirmation is as strong as its method is today, however far it has faded" {
+  with_bank(bank => {
+    define_action("payout", payout.replace("70", "50"))
+    define_method("face", "inherence", strength: 40, nuisance: 5, shelf_life: 4m)
+    (password, face) = (bank.enroll("ann", "password"), bank.enroll("ann", "face", "phone"))
+    session = bank.open("ann", "laptop")
+    elevation = bank.ask(session, "payout").text_at("elevation")
+    bank.pass(session, face, "phone", confirms: elevation)
+    bank.pass(session, password, "laptop")
+    wait(2m + 28s)
+    expect bank.worths(session) == [30, 30] and asked(bank.grant(elevation)) == "allow"
+
+    for (strength, outcome) in [(39, "canceled"), (40, "done")] {
+      define_method("face", "inherence", strength: strength, nuisance: 5, shelf_life: 4m)
+      expect bank.redeem(elevation, session, "payout") == outcome
+    }
+  })
+}
+
+test "a weak confirmation counts as an ordinary check, and doesn't undo a strong one" {
+  with_bank(bank => {
+    define_action("payout", payout)
+    enrolled = [bank.enroll("ann", "password"), bank.enroll("ann", "totp", "phone")]
+    session = bank.open("ann", "laptop")
+    elevation = bank.ask(session, "payout").text_at("elevation")
+    for at in each([0, 1], [1, 0]) {
+      bank.pass(session, enrolled[at], ["laptop", "phone"][at], confirms: elevation)
+    }
+
+    expect asked(bank.grant(elevation)) == "allow"
+  })
+}
+
+test "a strong confirmation has to be among the checks that are counted" {
+  with_bank(bank => {
+    define_action("payout", payout)
+    (password, totp) = (bank.enroll("ann", "password"), bank.enroll("ann", "totp", "laptop"))
+    (key, session) = (bank.enroll("ann", "key", "fob"), bank.open("ann", "laptop"))
+    bank.pass(session, key, "fob")
+    elevation = bank.ask(session, "payout").text_at("elevation")
+
+    // The second kind has to be the password, which leaves no room for the laptop's code.
+    for enrollment in [password, totp] {
+      bank.pass(session, enrollment, "laptop", confirms: elevation)
+    }
+
+    expect asked(bank.grant(elevation)) == "key on fob"
+  })
+}
+
 test "a confirmation has to be for a pending elevation of the same session" {
   with_bank(bank => {
     (key, session) = (bank.enroll("ann", "key", "fob"), bank.open("ann", "laptop"))

@@ -69,7 +69,7 @@ spec fn Case.counts_as(self, state: State, check: Check, factor: Factor) -> Bool
     and factor.device == check.device
     and kind_of(state, user, check) == factor.kind
     and factor.worth == (if is_young { worth_of(state, user, check, @now) } else { 0 })
-    and factor.confirms == @confirmations.has(check)
+    and factor.confirms == @is_confirmed_by(state, check)
     and factor.bother == 0
 }
 
@@ -86,7 +86,7 @@ fn Case.factor_of(self, state: State, check: Check) -> Factor? {
     device: check.device,
     kind: method.kind,
     worth: if is_too_old { 0 } else { method.worth_at(age_ms) },
-    confirms: @confirmations.has(check),
+    confirms: @confirmations.has(check) and @demand.lets_confirm(method),
     bother: 0,
   }
 }
@@ -117,17 +117,17 @@ pub data Ask is Json { enrollment: Text, method: Text, kind: Kind, device: Text,
 
 // Whether this is how one of the user's live enrollments is asked for, and what it would count as.
 // A method that isn't tied to a device is asked for on the session's own.
-spec fn is_askable(state: State, session: Session, ask: Ask, factor: Factor) -> Bool {
-  enrollment = state.enrollments.row((session.user, ask.enrollment)) else return false
+spec fn Case.is_askable(self, state: State, ask: Ask, factor: Factor) -> Bool {
+  enrollment = state.enrollments.row((@session.user, ask.enrollment)) else return false
   definition = state.methods.row(enrollment.method) else return false
   definition.id == enrollment.method_id
     and ask.method == enrollment.method
     and ask.kind == definition.method.kind
     and ask.nuisance == definition.method.nuisance
-    and ask.device == (enrollment.device else session.device)
+    and ask.device == (enrollment.device else @session.device)
     and ask.names(factor)
     and factor.worth == definition.method.strength
-    and factor.confirms
+    and factor.confirms == (definition.method.strength >= (@demand.confirmation_strength else 0))
 }
 
 spec fn Ask.names(self, factor: Factor) -> Bool {
@@ -138,20 +138,22 @@ spec fn Ask.names(self, factor: Factor) -> Bool {
 }
 
 // Every check that the user could be asked to make.
-fn possible_asks(state: State, session: Session) -> List<(Ask, Factor)> {
-  claim every (ask, factor) in result { is_askable(state, session, ask, factor) }
+fn Case.possible_asks(self, state: State) -> List<(Ask, Factor)> {
+  claim every (ask, factor) in result { @is_askable(state, ask, factor) }
   claim every ask: Ask {
     every factor: Factor {
-      if is_askable(state, session, ask, factor) { result.has((ask, factor)) }
+      if @is_askable(state, ask, factor) { result.has((ask, factor)) }
     }
   }
 
-  state.enrollments_of(session.user).filter_map(((id, enrollment)) => {
-    Method { kind, strength, nuisance, .. } = try state.method_of(enrollment)
-    device = enrollment.device else session.device
+  state.enrollments_of(@session.user).filter_map(((id, enrollment)) => {
+    method = try state.method_of(enrollment)
+    Method { kind, strength, nuisance, .. } = method
+    device = enrollment.device else @session.device
+    confirms = @demand.lets_confirm(method)
     (
       Ask { enrollment: id, method: enrollment.method, kind, device, nuisance },
-      Factor { enrollment: id, device, kind, worth: strength, confirms: true, bother: nuisance },
+      Factor { enrollment: id, device, kind, worth: strength, confirms, bother: nuisance },
     )
   })
 }
@@ -166,7 +168,7 @@ pub type Decision =
 // Whether the user has passed this check, or could be asked for it.
 spec fn Case.has_in_reach(self, state: State, factor: Factor) -> Bool {
   (any check: Check { @has_on_record(check) and @counts_as(state, check, factor) })
-    or (any ask: Ask { is_askable(state, @session, ask, factor) })
+    or (any ask: Ask { @is_askable(state, ask, factor) })
 }
 
 spec fn Case.would_do(self, state: State, plan: [Factor]) -> Bool {
@@ -292,8 +294,8 @@ proof fn ways_open_as_locks_end(
 spec fn Case.asks_for(self, state: State, plan: [Factor], asks: [Ask]) -> Bool {
   new = plan.filter(factor => factor.bother > 0)
   asks.size == new.size
-    and asks.all(ask => new.any(factor => is_askable(state, @session, ask, factor)))
-    and new.all(factor => asks.any(ask => is_askable(state, @session, ask, factor)))
+    and asks.all(ask => new.any(factor => @is_askable(state, ask, factor)))
+    and new.all(factor => asks.any(ask => @is_askable(state, ask, factor)))
 }
 
 pub fn Case.decide(self, state: State, without: Without) -> Decision {
@@ -344,7 +346,7 @@ pub fn Case.decide(self, state: State, without: Without) -> Decision {
   }
 
   passed = @passed_checks(state)
-  possible = possible_asks(state, @session)
+  possible = @possible_asks(state)
   offers = passed.map(((_, factor)) => factor) + possible.map(((_, factor)) => factor)
   prove @is_all_in_reach(state, offers)
   at_hand = @at_hand(state, offers, without, @now)
@@ -359,6 +361,7 @@ pub fn Case.decide(self, state: State, without: Without) -> Decision {
   if not new.is_empty() {
     asks = sources_of(possible, new).sorted_by(ask => (ask.nuisance, ask.method[..]))
     prove @asks_for(state, plan, asks)
+    prove plan.sum(factor => factor.bother) > 0
     return :step_up(asks)
   }
 
@@ -430,10 +433,8 @@ pub spec fn Case.is_met_by(self, state: State, checks: [Check]) -> Bool {
 
 // It's the method's strength that matters here, and not what the check has faded to.
 spec fn Case.is_confirmed_by(self, state: State, check: Check) -> Bool {
-  @confirmations.has(check)
-    and if @demand.confirmation_strength is some(least) {
-      strength_of(state, @session.user, check) >= least
-    }
+  least = @demand.confirmation_strength else 0
+  @confirmations.has(check) and strength_of(state, @session.user, check) >= least
 }
 
 // Whatever a guesser does to the counts and locks, the same checks meet the same demands, and the

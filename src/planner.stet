@@ -11,7 +11,7 @@ pub data Factor {
   device: Text,
   kind: Kind,
   worth: Worth,
-  confirms: Bool,  // whether it's made for the very details that are being asked about
+  confirms: Bool,  // whether it's made for the very details, with a method that's strong enough
   bother: Bother,  // its method's nuisance, or 0 if the user has already passed it
 }
 

@@ -74,6 +74,16 @@ test "an action is defined, edited and removed" {
   })
 }
 
+test "an action shows a confirmation's strength just while it has one" {
+  with_server(() => {
+    for field in [`,"confirmation_strength":1`, `,"confirmation_strength":100`, ""] {
+      body = pay.replace("}", "{field}}")
+      _ = admin().put("/actions/pay", body)
+      expect admin().get("/actions").json_at("actions.0") == body.replace("\{", `{"name":"pay",`)
+    }
+  })
+}
+
 test "a demand that's misspelled or incomplete is refused, and not read as a weaker one" {
   with_server(() => {
     for bad in [pay.replace("max_age", "maxage"), pay.replace(`"kinds":2,`, ""), "\{}"] {

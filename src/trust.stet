@@ -68,3 +68,9 @@ pub data Demand is Json {
 }
   where needs_confirmation or confirmation_strength is none,
     "can have a confirmation_strength only if needs_confirmation is true"
+
+// Whether a method is strong enough to give the confirmation. A weaker one is an ordinary check.
+pub fn Demand.lets_confirm(self, method: Method) -> Bool {
+  least = @confirmation_strength else return true
+  method.strength >= least
+}
