@@ -31,9 +31,11 @@ def call(*request):
         return call_on(connection, *request)
 
 
-def call_on(connection, token, method, path, body=None):
+def call_on(connection, token, method, path, body=None, idempotency_key=None):
     """Returns the reply's status and its JSON."""
     headers = {"authorization": f"Bearer {token}", "content-type": "application/json"}
+    if idempotency_key:
+        headers["idempotency-key"] = idempotency_key
     connection.request(method, path, None if body is None else json.dumps(body), headers)
     reply = connection.getresponse()
     text = reply.read()
@@ -229,6 +231,40 @@ def rename_largest(app, verifier, methods):
     assert must(200, *ask_again)["decision"] == "blocked"
 
 
+def report_under_keys(request, numbers):
+    with connect() as connection:
+        for number in numbers:
+            status, body = call_on(connection, *request, f"passed-{number}")
+            assert status == 204, (number, status, body)
+
+
+def fail_after_a_busy_day(server, app):
+    """A verifier's failures still count, and each just once, after 100,000 idempotency keys."""
+    totp = {"kind": "possession", "strength": 40, "nuisance": 30, "shelf_life_seconds": 3600}
+    must(201, ADMIN, "PUT", "/methods/totp", {**totp, "max_failures": 3, "lock_seconds": 300})
+    key = {"name": "busy", "role": "verifier", "methods": ["totp"]}
+    verifier = must(201, ADMIN, "POST", "/keys", key)["token"]
+
+    def report_for(user, outcome):
+        session = must(201, app, "POST", "/sessions", {"user": user, "device": "laptop"})["id"]
+        enrollment = {"method": "totp", "device": "phone"}
+        enrolled = must(201, app, "POST", f"/users/{user}/enrollments", enrollment)["id"]
+        check = {"enrollment": enrolled, "device": "phone"}
+        return verifier, "POST", f"/sessions/{session}/{outcome}", check
+
+    passed, failed = report_for("ann", "checks"), report_for("dee", "failures")
+    before = resident_mb(server)
+    with multiprocessing.get_context("fork").Pool(32) as pool:
+        pool.starmap(report_under_keys, [(passed, range(i, 100_000, 32)) for i in range(32)])
+    print(f"100,000 idempotency keys took {resident_mb(server) - before} MB")
+
+    replies = [must(200, *failed, f"failed-{i}") for i in range(3)]
+    assert [reply["failures"] for reply in replies] == [1, 2, 3], replies
+    assert ["locked_until" in reply for reply in replies] == [False, False, True], replies
+    assert must(200, *failed, "failed-1") == replies[1]
+    assert must(200, app, "GET", "/users/dee/enrollments")["enrollments"][0]["failures"] == 3
+
+
 server = start()
 try:
     methods = [longest_name(f"method{i}") for i in range(8)]
@@ -243,6 +279,7 @@ try:
 
     remove_from_longest_keys(method)
     flood_one_session(server, app, methods[0])
+    fail_after_a_busy_day(server, app)
     read_while_reporting(app, verifier, methods[0])
     rename_largest(app, verifier, methods)
     for loose in [0, 3]:
