@@ -167,6 +167,19 @@ Limiting how many sessions are opened, how fast questions come and how often dev
 app's job. Each session can hold 100 questions of 64 KiB, each with a later `without` of as much again, and
 old names never expire. Once memory is full every app gets 507, though removals still work.
 
+### Repeats, and reports that aren't saved
+
+A write that's repeated under one `idempotency-key` header gets its first reply, and counts once. Asking,
+granting and redeeming ignore the header. A key is remembered for 24 hours, through restarts, and no caller
+is refused for how many it has used. A report's key takes about 300 bytes of memory, or 30 MB for 100,000,
+and one with a longer reply takes more. So allow about 26 MB for each report a second, all day. Memory counts
+as full at three quarters of `STET_MEMORY`, or of the machine's. Then a report with a new key gets 507,
+whoever sends it.
+
+**A verifier whose report gets 503 or 507 mustn't tell the user whether the guess was right.** The failure may
+not have been counted, so a guesser would have no limit. **`/healthz` doesn't show a full disk,** or a failing
+one. It gives 200 all the same, so watch the disk and those replies.
+
 ## What's proved, and what isn't
 
 The proofs take the store and Stet's other libraries at their word. They start from a request that
@@ -282,6 +295,7 @@ names. The rules below stop a rename from causing that, within the limits in "Re
   that details match however they're spaced, ordered or escaped.
 - That the largest question can be redeemed, and that a check shows its worth while others are reported.
 - That a flood of the largest questions in one session doesn't fill the memory.
+- That failures still count, and repeats count once, after 100,000 idempotency keys.
 - That a session opens just for the users who can be enrolled.
 - That a removal route removes what it names, and that an idempotency key replays no `allow`.
 - Signing in, the role that each route needs, that a revoked key stops a write that's on its way, and

@@ -36,9 +36,12 @@ fn main() {
   admins = config.tokens_from_env("ADMIN_TOKENS")
   http_config = http.Config { max_body: 65_536, logged_params: ["name", "id"] }
 
+  // A limit on idempotency keys would stop a busy verifier's failures from being counted.
+  store_options = saved_state.Options { max_idempotency_keys_per_caller: system.no_limit }
+
   // Check the settings first, since opening the data may upgrade it, and that can't be undone.
   http_config.validate(host)
-  with saved_state.Store = database.open() {
+  with saved_state.Store = database.open(store_options) {
     cores.each(config.core_count(port), _ => {
       http.serve(
         host,
