@@ -1,7 +1,7 @@
-// One story, in which each of a bank's customers meets a way to be allowed on too little proof.
+// One story, in which a bank's customers rename devices, confirm a payout and see the clock step.
 // Each part goes on from the last.
 import json
-import server/scenarios { Reply, kill, start }
+import server/scenarios { Reply, kill, move_clock, start }
 import ./scene { Bank, Missing, Tally, admin, asked, define_action, define_method, with_bank }
 
 with scenarios
@@ -28,7 +28,7 @@ fn payout_with(confirmation_strength: Int, needs_confirmation: Bool = true) -> T
     .finish()
 }
 
-test "no customer is allowed on too little proof" {
+test "each customer is allowed on just the proof that they have" {
   with_bank(bank => {
     define_method("totp", "possession", strength: 40, nuisance: 30, shelf_life: 1h, locks: (3, 5m))
     define_method("key", "possession", strength: 60, nuisance: 40, shelf_life: 1h, locks: (1, 10m))
@@ -42,6 +42,9 @@ test "no customer is allowed on too little proof" {
     cal_takes_names_again(bank)
     (session, elevation) = dee_confirms_a_payout(bank, sign_up(bank, "dee", has_key: true))
     payouts_get_stricter(bank, session, elevation)
+
+    // test/run.py has the part in which a busy verifier reports Dee's failures.
+    eves_clock_steps_back(bank, sign_up(bank, "eve"))
   })
 }
 
@@ -140,4 +143,19 @@ fn payouts_get_stricter(bank: Bank, session: Str, elevation: Str) {
   for bad in [payout_with(0), payout_with(101), payout_with(40, needs_confirmation: false)] {
     expect admin().put("/actions/payout", bad).status() == 400
   }
+}
+
+fn eves_clock_steps_back(bank: Bank, eve: Customer) {
+  session = bank.open("eve", "laptop")
+  bank.pass(session, eve.password, "laptop")
+  bank.pass(session, eve.totp, "phone")
+  granted = bank.ask(session, "export")
+  expect asked(granted) == "allow"
+
+  (step, worths, decision, outcome) =
+    each((5s, [30, 40], "allow", "done"), (70s, [0, 0], "step_up", "canceled"))
+  move_clock(-step)
+  expect bank.worths(session) == worths
+  expect bank.ask(session, "export").text_at("decision") == decision
+  expect bank.redeem(granted.text_at("elevation"), session, "export") == outcome
 }
