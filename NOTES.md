@@ -61,6 +61,13 @@ None.
 - `retry_at` can be after the elevation or its session has ended, and then the app has to ask afresh.
 - An edit replaces the whole method, so one that leaves out `max_failures` and `lock_seconds` stops new
   locks.
+- **A small step back of the clock** makes time stand still. While the clock is up to a minute behind the
+  last change that was saved, everything goes by that change's time. So fresh checks keep their worth, grants
+  can be redeemed, and nothing fades or expires until the clock catches up. A larger step is followed at
+  once, and so is a small one after a restart. Where these notes set the clock back, they mean those.
+- A session, a verifier's view of an elevation and a listed lock are shown as of the time that a question
+  would go by. To learn it they wait their turn with writes, so a slow disk delays them. While the disk is
+  failing they go by the machine's clock. Their three routes get 405 for HEAD, and are logged as writes are.
 - Setting the clock back lengthens a lock, and can bring back one that had run out, if nothing has been
   reported or lifted for that enrollment since.
 - Lifting the lock of an enrollment whose method was removed gets 404, since it's no longer listed.

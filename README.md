@@ -132,7 +132,7 @@ to redeem, and `?` marks an optional field. An error is `{"error": code, "messag
 | app | `DELETE /users/:user/enrollments/:id/lock` | Lifts any lock, and sets the count to 0 |
 | app | `POST /users/:user/devices/:device/rename` | `to` |
 | app | `POST /sessions` | `user`, `device`, `lifetime_seconds?` (a day by default) |
-| app | `GET /sessions/:id` | The session, with what each check is `worth` now |
+| app | `GET /sessions/:id` | The session, with what each check is `worth` to a question now |
 | app | `DELETE /sessions/:id` | |
 | app | `POST /sessions/:id/elevations` | `action`, `details` (any object), `without?`. The reply is an answer |
 | app | `POST /elevations/:id/grant` | Asks again, with no body or with just `without?`. The reply is an answer |
@@ -185,7 +185,7 @@ one. It gives 200 all the same, so watch the disk and those replies.
 The proofs take the store and Stet's other libraries at their word. They start from a request that
 has been read and signed in, and stop before its reply is written as JSON. They don't rule out a panic
 or a limit, either of which fails the request. Every age and deadline is by the machine's clock, so
-setting that back can make a faded check count again (NOTES.md).
+setting that back by over a minute, or before a restart, can make a faded check count again (NOTES.md).
 
 **To the proofs, a device is just its name.** One device counts as two if its checks are on record under two
 names. The rules below stop a rename from causing that, within the limits in "Renaming a device".
@@ -232,7 +232,7 @@ names. The rules below stop a rename from causing that, within the limits in "Re
   rename changes a count, a lock, an expiry or anything of another user's.
 - A live session keeps its checks through a rename, and they meet just the same demands as before. What
   an elevation's `without` ruled out is still ruled out.
-- Showing a session or an elevation reads the saved data before the clock, so that a check which has just
+- Showing a session or an elevation reads the saved data before the time, so that a check which has just
   been reported doesn't seem to be from the future.
 
 **Proved for every route and job**
@@ -294,6 +294,8 @@ names. The rules below stop a rename from causing that, within the limits in "Re
 - That a user gets all of the ten minutes, the answer about an elevation that's already granted, and
   that details match however they're spaced, ordered or escaped.
 - That the largest question can be redeemed, and that a check shows its worth while others are reported.
+- That a session shows the worths that a question goes by, and a list the locks that a report does, however
+  the clock moves. That reads go on while the disk is full or failing.
 - That a flood of the largest questions in one session doesn't fill the memory.
 - That failures still count, and repeats count once, after 100,000 idempotency keys.
 - That a session opens just for the users who can be enrolled.

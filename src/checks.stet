@@ -6,6 +6,7 @@ import server/http { Request, Response }
 import server/saved_state
 import server/verbs { Verbs }
 import ./access { Verifier }
+import ./clock
 import ./elevations
 import ./evidence
 import ./lockout { Tally }
@@ -16,7 +17,7 @@ import ./state { Check, Elevation, Enrollment, State, database }
 pub fn add_routes(edit router: http.Router<Text>) {
   router.write("POST /sessions/:id/checks", report)
   router.write("POST /sessions/:id/failures", report_failure)
-  router.read("GET /elevations/:id", show_intent)
+  router.write("GET /elevations/:id", show_intent)
 }
 
 data IntentReply is Json { session: Text, user: Text, action: Text, details: RawJson }
@@ -24,14 +25,14 @@ data IntentReply is Json { session: Text, user: Text, action: Text, details: Raw
 // A verifier reads the details from here, so that the user sees just what will be granted.
 fn show_intent(verifier: Verifier, id: Str) -> IntentReply {
   // The data comes before the time, so nothing in it can seem to be from the future.
-  claim before Clock.now() { saved_state.Database.state called }
+  claim before clock.now() { saved_state.Database.state called }
 
   state = database.state()
   if not access.may_see_intents(state, verifier.caller.id) {
     fail error.forbidden("This key has no method left to verify.", code: "wrong_method")
   }
 
-  now = Clock.now()
+  now = clock.now()
   intent = pending_elevation(state, id, now).intent
   IntentReply {
     session: intent.session,

@@ -1,6 +1,6 @@
 // Whatever the clock does, what's shown is what a write at that moment goes by.
 import json
-import server/scenarios { kill, move_clock, start }
+import server/scenarios { kill, move_clock, set_disk_fault, start }
 import ./scene { Bank, asked, define_action, define_method, with_bank }
 
 with scenarios
@@ -78,5 +78,20 @@ test "an elevation that has expired isn't shown to a verifier after a small step
     for step in [Step.write_elsewhere, :step_back(1)] { ann.take_step(bank, step) }
     expect bank.verifier.get("/elevations/{elevation}").status() == 404
     expect bank.report(ann.session, ann.totp, "phone", confirms: elevation).status() == 404
+  })
+}
+
+test "reads go on while the disk is full or failing" {
+  with_bank(bank => {
+    ann = set_up_ann(bank)
+    ann.take_step(bank, :pass)
+    elevation = bank.ask(ann.session, "needs-11").text_at("elevation")
+    ann.take_step(bank, :guess)
+    (fault, status) = each((scenarios.DiskFault.full, 507), (:error, 503))
+    set_disk_fault(fault)
+    expect bank.try_to_open("bo").status() == status
+
+    expect bank.worths(ann.session) == [10] and bank.tally("ann", ann.key).failures == 1
+    expect bank.verifier.get("/elevations/{elevation}").status() == 200
   })
 }

@@ -5,13 +5,14 @@ import json { Json }
 import server/http { Request, Response }
 import server/verbs { Verbs }
 import ./access { App }
+import ./clock
 import ./lockout { Tally }
 import ./names { Name, UserId }
 import ./state { Enrollment, State, database, max_enrollments }
 
 pub fn add_routes(edit router: http.Router<Text>) {
   router.write("POST /users/:user/enrollments", enroll)
-  router.read("GET /users/:user/enrollments", list)
+  router.write("GET /users/:user/enrollments", list)
   router.write("DELETE /users/:user/enrollments/:id", remove)
   router.write("DELETE /users/:user/enrollments/:id/lock", lift_lock)
 }
@@ -77,8 +78,11 @@ spec fn only_drops_dead(before: State, after: State) -> Bool {
 
 fn list(_: App, user: UserId) -> EnrollmentsReply {
   state = database.state()
-  now = Clock.now()
   live = state.enrollments_of(user).filter(((_, row)) => state.method_of(row) is not none)
+
+  // Only a lock depends on the time, so most lists needn't take a turn with writes.
+  has_lock = live.any(((_, row)) => row.tally.locked_until is not none)
+  now = if has_lock { clock.now() } else { Clock.now() }
   EnrollmentsReply { enrollments: live.map(((id, row)) => reply_for(id, row, now)) }
 }
 

@@ -6,6 +6,7 @@ import server/jobs
 import server/saved_state
 import server/verbs { Verbs }
 import ./access { App }
+import ./clock
 import ./evidence
 import ./names { EnrollableId, Name }
 import ./state { Check, Session, State, database }
@@ -13,7 +14,7 @@ import ./trust { Kind, Seconds }
 
 pub fn add_routes(edit router: http.Router<Text>) {
   router.write("POST /sessions", open)
-  router.read("GET /sessions/:id", show)
+  router.write("GET /sessions/:id", show)
   router.write("DELETE /sessions/:id", end)
 
   // This only frees the space. `live_session` is what ends a session on time.
@@ -74,10 +75,10 @@ fn open(app: App, request: Request, new: NewSession) -> Response {
 
 fn show(_: App, id: Str) -> SessionReply {
   // The data comes before the time, so nothing in it can seem to be from the future.
-  claim before Clock.now() { saved_state.Database.state called }
+  claim before clock.now() { saved_state.Database.state called }
 
   state = database.state()
-  now = Clock.now()
+  now = clock.now()
   reply_for(state, id, live_session(state, id, now), now)
 }
 
