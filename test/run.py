@@ -85,7 +85,7 @@ def grant_largest(app, verifier, methods, loose):
     session, reports = enroll_largest(app, str(loose) * 200, methods, loose)
     askable = 8 - max(loose - 1, 0)  # Only one of them can be asked for on the laptop.
     demand = {"strength": 100 * askable, "kinds": 3, "needs_confirmation": True}
-    must(201, ADMIN, "PUT", f"/actions/pay{loose}", demand)
+    must(201, ADMIN, "PUT", f"/actions/pay{loose}", {**demand, "confirmation_strength": 100})
     details = {f"{i:04}": i for i in range(4500)}  # nearly 64 KiB
     question = {"action": f"pay{loose}", "details": details}
     answer = must(200, app, "POST", f"/sessions/{session}/elevations", question)
@@ -229,6 +229,8 @@ def rename_largest(app, verifier, methods):
     shown = must(200, app, "GET", f"/sessions/{session}")
     assert [row["device"] for row in [shown] + shown["checks"]] == [pixel] * 9
     assert must(200, *ask_again)["decision"] == "blocked"
+    stale = {"user": user, "device": phone}
+    assert must(409, app, "POST", "/sessions", stale)["error"] == "wrong_device"
 
 
 def report_under_keys(request, numbers):
