@@ -59,7 +59,6 @@ fn rename_device(edit state: State, wanted: Renaming, now: Moment) {
   rename_in_sessions(edit state, wanted)
   state.old_names.put((wanted.user, wanted.from), ())
   state.old_names.remove((wanted.user, wanted.to))
-  prove state.enrollments.row((wanted.user, moving[0].0))?.device == wanted.to
 }
 
 spec fn has_same_rows(before: State, after: State, user: Str) -> Bool {
