@@ -28,6 +28,7 @@ None.
 15. Renaming my device, or undoing that, never lets it count as two, or two of mine as one. That takes
     each name to stand for just one device (README.md).
 16. Nothing is allowed in my name on a weaker confirmation than the action demands.
+17. A GET saves nothing.
 
 ## Other rules that a user would notice
 - Revoking a verifier's key cancels the checks that it reported, so rotating one makes users prove
