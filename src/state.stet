@@ -8,6 +8,10 @@ import ./evidence
 import ./lockout { Tally }
 import ./names { Name, UserId }
 import ./renaming
+import ./rules/enrollments as enrollment_rules
+import ./rules/failures as failure_rules
+import ./rules/policy as policy_rules
+import ./rules/removals as removal_rules
 import ./trust { Demand, Method }
 
 // A method as an administrator defined it. `id` stays the same through edits, but a method that's
@@ -137,18 +141,6 @@ pub fn State.retire(edit self, id: Str) {
   if id > @retired_through { @retired_through = id }
 }
 
-// Whether a row's id, which is none where there's no row, may change in this way.
-fn may_change_id(before: State, after: State, earlier: Text?, later: Text?) -> Bool {
-  earlier == later
-    or ((if earlier is some(id) { id <= after.retired_through } else { true })
-      and (if later is some(id) { id > before.retired_through } else { true }))
-}
-
-// Whether a change ends the method that had this name, even if it defines another in its place.
-fn removes_method(before: State, after: State, name: Str) -> Bool {
-  before.methods.get(name) is some(was) and after.methods.get(name)?.id != was.id
-}
-
 fn State.is_fair_report(self, user: Str, check: Check, sender: Str, now: Moment) -> Bool {
   enrollment = @enrollments.get((user, check.enrollment)) else return false
   access.may_report(self, sender, enrollment)
@@ -181,9 +173,9 @@ pub State is saved_state.Stored {
   fn rules(before: State, after: State, edit tx: Tx) {
     // A new table won't compile until it's listed here.
     State {
-      methods,
-      actions,
-      keys,
+      methods: _,
+      actions: _,
+      keys: _,
       enrollments,
       sessions,
       elevations,
@@ -191,67 +183,20 @@ pub State is saved_state.Stored {
       retired_through,
     } = after
 
-    is_admin = access.acts_as(tx, :admin)
-    by_admin = methods.all_changes(before.methods, (_, _, _) => is_admin)
-      and actions.all_changes(before.actions, (_, _, _) => is_admin)
-      and keys.all_changes(before.keys, (_, _, _) => is_admin)
-    tx.guard_rule("only an administrator sets the policy and issues keys", by_admin)
+    policy_rules.only_an_admin_edits(before, after, edit tx)
+    policy_rules.keys_lose_removed_methods(before, after, edit tx)
+    policy_rules.keys_keep_other_methods(before, after, edit tx)
 
-    by_app = enrollments.all_changes(before.enrollments, (_, earlier, later) => {
-      (earlier is some(was) and later is some(enrollment) and enrollment.device == was.device)
-        or access.acts_as(tx, :app)
-    })
+    enrollment_rules.only_an_app_enrolls(before, after, edit tx)
+    enrollment_rules.stay_few(before, after, edit tx)
+    enrollment_rules.keep_method_and_device(before, after, edit tx)
+    enrollment_rules.never_overlap(before, after, edit tx)
 
-    tx.guard_rule("only an app enrolls a user or renames a device", by_app)
+    failure_rules.grow_one_at_a_time(before, after, edit tx)
+    failure_rules.only_an_app_unlocks(before, after, edit tx)
 
-    are_counted = enrollments.all_changes(before.enrollments, (_, earlier, later) => {
-      enrollment = later else return true
-      was = earlier else return enrollment.tally == Tally {}
-      if enrollment.tally == was.tally or enrollment.tally == Tally {} { return true }
-      method = before.method_of(was) else return false
-      access.may_report(before, tx.user_id, was)
-        and not was.tally.is_locked(tx.now)
-        and enrollment.tally == was.tally.after_failure(method, tx.now)
-    })
-
-    kept_are_counted = tx.keeps_rule(
-      "failures start at 0, and only the method's verifier adds one, while it's unlocked",
-      are_counted,
-    )
-    proved require kept_are_counted
-
-    are_cleared = enrollments.all_changes(before.enrollments, (_, earlier, later) => {
-      was = earlier else return true
-      enrollment = later else return true
-      enrollment.tally == was.tally
-        or access.acts_as(tx, :app)
-        or (access.may_report(before, tx.user_id, was) and not was.tally.is_locked(tx.now))
-    })
-
-    tx.guard_rule(
-      "only an app lifts a lock, and only it or the verifier clears a count",
-      are_cleared,
-    )
-
-    are_few = enrollments.all_changes(before.enrollments, ((user, _), _, _) => {
-      enrollments.count_under(user) <= max_enrollments
-    })
-
-    tx.guard_rule("a user has only a few enrollments", are_few)
-
-    same_means = enrollments.all_changes(before.enrollments, ((user, _), earlier, later) => {
-      was = earlier else return true
-      enrollment = later else return true
-      enrollment == Enrollment { ..was, tally: enrollment.tally }
-        or (renaming.made_by(before, after, user) is some(made)
-          and enrollment == made.enrollment(was))
-    })
-
-    kept_same_means = tx.keeps_rule(
-      "an enrollment keeps its method, and its device unless that's just renamed",
-      same_means,
-    )
-    proved require kept_same_means
+    removal_rules.ids_stay_retired(before, after, edit tx)
+    proved require evidence.revives_nothing(before, after)
 
     // No change renames a device in only some of its user's rows, or does anything else with it.
     proved require every made: renaming.Renaming {
@@ -294,64 +239,6 @@ pub State is saved_state.Stored {
     kept_take_no_old_name =
       tx.keeps_rule("no enrollment or session takes a name that's still old", take_no_old_name)
     proved require kept_take_no_old_name
-
-    // Rows from before this rule may break it, so it only looks at new ones and renamed ones. A
-    // pair that already broke it can be renamed.
-    are_distinct = enrollments.all_changes(before.enrollments, ((user, id), earlier, later) => {
-      new = later else return true
-      if earlier is some(was) and was.device == new.device { return true }
-      after.enrollments_of(user).all(((other_id, other)) => {
-        other_id == id
-          or other.method_id != new.method_id
-          or (other.device is some(device) and new.device is some(own) and device != own)
-          or (earlier is some(was)
-            and (other.device is none
-              or before.enrollments.get((user, other_id))?.device == was.device))
-      })
-    })
-
-    kept_are_distinct =
-      tx.keeps_rule("a user has a method twice only on two named devices", are_distinct)
-    proved require kept_are_distinct
-
-    stay_gone = retired_through >= before.retired_through
-      and methods.all_changes(before.methods, (_, earlier, later) => {
-        may_change_id(before, after, earlier?.id, later?.id)
-      })
-      and enrollments.all_changes(before.enrollments, ((_, id), earlier, later) => {
-        may_change_id(before, after, earlier.map(_ => copy id), later.map(_ => copy id))
-      })
-      and keys.all_changes(before.keys, (id, earlier, later) => {
-        may_change_id(before, after, earlier.map(_ => copy id), later.map(_ => copy id))
-      })
-
-    kept_stay_gone =
-      tx.keeps_rule("a removed method, enrollment or key never comes back", stay_gone)
-    proved require kept_stay_gone
-
-    // This is what those two rules are for.
-    proved require if same_means and stay_gone { evidence.revives_nothing(before, after) }
-
-    are_cut_off = methods.all_changes(before.methods, (name, _, _) => {
-      not removes_method(before, after, name)
-        or keys.all()
-          .keys()
-          .all(id => not (keys.get(id) is some(key) and key.holder.verifies(name)))
-    })
-
-    kept_are_cut_off = tx.keeps_rule("a removed method is taken from every key", are_cut_off)
-    proved require kept_are_cut_off
-
-    same_methods = keys.all_changes(before.keys, (_, earlier, later) => {
-      was = earlier else return true
-      key = later else return true
-      :verifier(had) = was.holder else return key.holder is :app
-      key.holder == :verifier(had.filter(name => not removes_method(before, after, name)))
-    })
-
-    kept_same_methods =
-      tx.keeps_rule("a key never gains a method, and only loses one that's removed", same_methods)
-    proved require kept_same_methods
 
     same_user = sessions.all_changes(before.sessions, (_, earlier, later) => {
       earlier is none or later is none or earlier?.user == later?.user

@@ -1,115 +1,9 @@
-// These tests break each rule in `State.rules` on purpose. The routes never do, so nothing else
-// would notice if a rule were weakened or removed.
-
-const now = Moment.epoch() + 1h
-const passed = Check { enrollment: "e", device: "phone", passed_at: now - 1m, verifier: "v" }
-const fresh = Check { ..passed, passed_at: now }
-const totp = Enrollment { method: "totp", method_id: "m", device: "phone" }
-
-// Ann has passed one check, which is just enough to pay. She has an elevation at each stage.
-fn sample() -> State {
-  var state = State {}
-  method = Method { kind: :possession, strength: 40, nuisance: 30, shelf_life_seconds: 3600 }
-  state.methods.put("totp", Definition { id: "m", method })
-  state.methods.put("palm", Definition { id: "p", method })  // which no key lists
-  demand = Demand { strength: 40, kinds: 1, needs_confirmation: false, max_age_seconds: none }
-  state.actions.put("pay", demand)
-  state.keys.put("v", ApiKey { name: "v", holder: :verifier(["totp"]), hash: "1" })
-  state.keys.put("w", ApiKey { name: "w", holder: :verifier(["sms"]), hash: "2" })
-  state.enrollments.put(("ann", "e"), totp)
-  session = Session { user: "ann", device: "laptop", expires_at: now + 1h, checks: [passed] }
-  state.sessions.put("s", session)
-  state.retired_through = "x"  // which covers the ids above, so that any of them can be removed
-
-  intent = Intent { session: "s", action: "pay", details: "\{}" }
-  granted = Elevation { intent, stage: :granted(at: now, basis: [passed]), expires_at: now + 1m }
-  state.elevations.put("granted", granted)
-  state.elevations.put("expired", Elevation { ..granted, expires_at: now })
-  early = Elevation { ..granted, stage: :granted(at: now + 1ms, basis: [passed]) }
-  state.elevations.put("early", early)
-  state.elevations.put("unbacked", Elevation { ..granted, stage: :granted(at: now, basis: []) })
-  state.elevations.put("pending", Elevation { ..granted, stage: :pending })
-  state.elevations.put("used", Elevation { ..granted, stage: :used })
-  state
-}
-
-fn is_allowed(
-  role: access.Role,
-  make_edit: fn(edit State),
-  caller: Str = "v",
-  before: State = sample(),
-) -> Bool {
-  var after = copy before, tx = saved_state.fake_tx(caller, now, role.number)
-  make_edit(edit after)
-  saved_state.run_rules(before, after, edit tx)
-  tx.broken_rule is none
+import ./rules/sample {
+  fresh, is_allowed, locked, now, passed, sample, sample_with, set_tally, totp,
 }
 
 fn may_move(id: Str, stage: Stage) -> Bool {
   is_allowed(:app, state => _ = state.elevations.update(id, row => { row.stage = stage }))
-}
-
-test "only an administrator changes the policy and keys, and only an app changes enrollments" {
-  role = each(access.Role.all)
-  expect is_allowed(role, state => state.methods.remove("palm")) == (role is :admin)
-  expect is_allowed(role, state => state.actions.remove("pay")) == (role is :admin)
-  expect is_allowed(role, state => state.keys.remove("w")) == (role is :admin)
-  expect is_allowed(role, state => state.enrollments.remove(("ann", "e"))) == (role is :app)
-  expect is_allowed(role, state => state.enrollments.put(("bo", "y"), totp)) == (role is :app)
-}
-
-test "a user has at most eight enrollments" {
-  added = each(7, 8)
-  expect (added == 7) == is_allowed(
-    :app,
-    state => for i in 0..added {
-      state.enrollments.put(("ann", "y{i}"), Enrollment { ..totp, device: "fob-{i}" })
-    },
-  )
-}
-
-test "a user has a method twice only on two named devices" {
-  (first, second, is_distinct) = each<(Name?, Name?, Bool)>(
-    ("phone", "tablet", true),
-    ("phone", "phone", false),
-    ("phone", none, false),
-    (none, "phone", false),
-    (none, none, false),
-  )
-
-  var before = sample()
-  before.enrollments.put(("ann", "e"), Enrollment { ..totp, device: first })
-  user = each("ann", "bo")
-  expect (is_distinct or user == "bo") == is_allowed(:app, before: before, state => {
-    state.enrollments.put((user, "y"), Enrollment { ..totp, device: second })
-  })
-}
-
-test "a pair that was saved before that rule doesn't stop a user's other changes" {
-  var before = sample()
-  before.enrollments.put(("ann", "f"), Enrollment { ..totp, device: none })
-  palm = Enrollment { method: "palm", method_id: "p", device: none }
-  expect is_allowed(:verifier, before: before, state => set_tally(edit state, Tally {
-    failures: 1,
-  }))
-
-  expect is_allowed(:app, before: before, state => state.enrollments.put(("ann", "y"), palm))
-  expect is_allowed(
-    :app,
-    before: before,
-    state => state.enrollments.remove(("ann", each("e", "f"))),
-  )
-}
-
-test "an enrollment keeps its method, and never loses its device" {
-  edited = each(
-    Enrollment { ..totp, method: "sms" },
-    Enrollment { ..totp, method_id: "y" },
-    Enrollment { ..totp, method: "sms", device: "tablet" },
-    Enrollment { ..totp, device: none },
-  )
-
-  expect not is_allowed(:app, state => state.enrollments.put(("ann", "e"), edited))
 }
 
 const to_pixel = renaming.Renaming { user: "ann", from: "phone", to: "pixel" }
@@ -204,60 +98,6 @@ test "a grant follows a rename, and isn't lengthened by it" {
   })
 }
 
-fn set_tally(edit state: State, tally: Tally) {
-  _ = state.enrollments.update(("ann", "e"), row => { row.tally = tally })
-}
-
-test "failures start at 0, and only the method's verifier adds one" {
-  once = Tally { failures: 1 }
-  (role, caller) =
-    each((access.Role.verifier, "v"), (:verifier, "w"), (:app, "a"), (:admin, "root"))
-  expect is_allowed(role, caller: caller, state => set_tally(edit state, once)) == (caller == "v")
-  expect not is_allowed(:app, state => {
-    state.enrollments.put(("bo", "y"), Enrollment { ..totp, tally: once })
-  })
-}
-
-// The sample, where a second failure locks Ann's enrollment for a minute.
-fn sample_with(tally: Tally) -> State {
-  var state = sample()
-  _ = state.methods.update("totp", row => {
-    row.method = Method { ..row.method, max_failures: 2, lock_seconds: 60 }
-  })
-
-  set_tally(edit state, tally)
-  state
-}
-
-const locked = Tally { failures: 2, locked_until: now + 1m }
-
-test "a failure adds just one, locks just as its method says, and never moves a lock" {
-  (was, tally, is_right) = each(
-    (Tally {}, Tally { failures: 2 }, false),
-    (Tally {}, Tally { ..locked, failures: 1 }, false),
-    (Tally { failures: 1 }, locked, true),
-    (Tally { failures: 1 }, Tally { failures: 2 }, false),
-    (Tally { failures: 1 }, Tally { ..locked, locked_until: now + 59s }, false),
-    (Tally { ..locked, locked_until: now + 1s }, Tally { ..locked, failures: 3 }, false),
-    (Tally { ..locked, locked_until: now }, Tally { failures: 1 }, true),
-  )
-
-  expect is_right
-    == is_allowed(:verifier, before: sample_with(was), state => set_tally(edit state, tally))
-}
-
-test "only an app lifts a lock, and only it or the method's verifier clears a count" {
-  (role, caller) =
-    each((access.Role.verifier, "v"), (:verifier, "w"), (:app, "a"), (:admin, "root"))
-  was = each(Tally { failures: 1 }, locked)
-  expect (role is :app or (caller == "v" and was != locked)) == is_allowed(
-    role,
-    caller: caller,
-    before: sample_with(was),
-    state => set_tally(edit state, Tally {}),
-  )
-}
-
 test "no check or confirmation is recorded while its enrollment is locked" {
   (end, has_ended) = each((now + 1ms, false), (now, true))
   before = sample_with(Tally { ..locked, locked_until: end })
@@ -268,72 +108,6 @@ test "no check or confirmation is recorded while its enrollment is locked" {
   expect has_ended == is_allowed(:verifier, before: before, state => {
     _ = state.elevations.update("pending", row => row.confirmations.push(fresh))
   })
-}
-
-test "a method, an enrollment or a key can't take an id that may have been removed" {
-  (id, is_unused) = each(("a", false), ("x", false), ("y", true))
-  definition = Definition { ..sample().methods.get("totp") else panic("it's in the sample"), id }
-  expect is_unused
-    == is_allowed(:admin, state => state.methods.put(each("sms", "palm"), definition))
-  expect is_unused == is_allowed(:app, state => state.enrollments.put(("bo", id), totp))
-  expect is_unused == is_allowed(:admin, state => {
-    state.keys.put(id, ApiKey { name: "shop", holder: :app, hash: "3" })
-  })
-}
-
-test "a removal retires its id, and no id is ever let out of retirement" {
-  var before = sample()
-  before.retired_through = ""
-  (role, id) = each((access.Role.admin, "p"), (:admin, "w"), (:app, "e"))
-  does_retire = each(true, false)
-  expect does_retire == is_allowed(role, before: before, state => {
-    match id {
-      "p" => state.methods.remove("palm")
-      "w" => state.keys.remove(id)
-      else => state.enrollments.remove(("ann", id))
-    }
-
-    if does_retire { state.retire(id) }
-  })
-
-  expect not is_allowed(role, state => { state.retired_through = "w" })
-}
-
-fn set_holder(edit state: State, id: Str, holder: Holder) {
-  _ = state.keys.update(id, key => { key.holder = holder })
-}
-
-test "a method that's removed or replaced is taken from every key, and no other is" {
-  var before = sample()
-  set_holder(edit before, "w", :verifier(["sms", "totp", "palm"]))
-  (first, second, is_right) = each<(List<Name>, List<Name>, Bool)>(
-    ([], ["sms", "palm"], true),
-    (["totp"], ["sms", "palm"], false),
-    ([], ["sms", "totp", "palm"], false),
-    ([], ["sms"], false),
-    ([], ["palm"], false),
-  )
-
-  is_replaced = each(false, true)
-  expect is_right == is_allowed(:admin, before: before, state => {
-    _ = state.methods.update("totp", row => { row.id = "y" })
-    if not is_replaced { state.methods.remove("totp") }
-    set_holder(edit state, "v", :verifier(first))
-    set_holder(edit state, "w", :verifier(second))
-  })
-}
-
-test "a key keeps its role and its methods while none is removed" {
-  var before = sample()
-  before.keys.put("a", ApiKey { name: "a", holder: :app, hash: "3" })
-  (id, holder) = each(
-    ("v", Holder.verifier(["totp", "sms"])),
-    ("v", :verifier([])),
-    ("v", :app),
-    ("a", :verifier(["totp"])),
-  )
-
-  expect not is_allowed(:admin, before: before, state => set_holder(edit state, id, holder))
 }
 
 test "a session keeps its user, and an elevation its details" {
