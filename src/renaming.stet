@@ -46,22 +46,6 @@ pub fn Renaming.elevation(self, was: Elevation) -> Elevation {
   }
 }
 
-// The renaming that a change makes for this user, as their enrollments show it.
-pub fn made_by(before: State, after: State, user: Str) -> Renaming? {
-  claim if result is some(made) { made.user == user and made.moves_one(before, after) }
-  claim every made: Renaming {
-    if made.user == user and made.is_shown_by(before, after) { result == made }
-  }
-
-  for (id, was) in before.enrollments_of(user) {
-    from = was.device else continue
-    to = after.enrollments.get((user, id))?.device else continue
-    if from != to { return Renaming { user, from, to } }
-  }
-
-  none
-}
-
 // Whether some of the user's enrollments changed their device, and all in just this way.
 pub spec fn Renaming.is_shown_by(self, before: State, after: State) -> Bool {
   @moves_one(before, after) and every id: Text {
@@ -79,24 +63,6 @@ pub spec fn Renaming.moves_one(self, before: State, after: State) -> Bool {
 
 spec fn Renaming.device_of(self, state: State, id: Str) -> Name? {
   (try state.enrollments.row((@user, id))).device
-}
-
-// Whether all that a change does to a session is to follow its user's renaming.
-pub fn explains_session(before: State, after: State, earlier: Session?, later: Session) -> Bool {
-  was = earlier else return false
-  made_by(before, after, was.user) is some(made) and later == made.session(was)
-}
-
-// The same for an elevation.
-pub fn explains_elevation(
-  before: State,
-  after: State,
-  earlier: Elevation?,
-  later: Elevation,
-) -> Bool {
-  was = earlier else return false
-  session = before.sessions.get(was.intent.session) else return false
-  made_by(before, after, session.user) is some(made) and later == made.elevation(was)
 }
 
 // Whether the device has its new name in all of its user's rows, its old name is on record as that,

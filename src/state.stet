@@ -1,17 +1,19 @@
-// The stored data, and the rules that every change has to follow.
+// The stored data, and the list of rules that every change has to follow.
 import error
 import json { Json }
 import server/saved_state { Tx }
 import server/store
-import ./access
 import ./evidence
 import ./lockout { Tally }
 import ./names { Name, UserId }
-import ./renaming
+import ./renaming { Renaming }
+import ./rules/elevations as elevation_rules
 import ./rules/enrollments as enrollment_rules
 import ./rules/failures as failure_rules
 import ./rules/policy as policy_rules
 import ./rules/removals as removal_rules
+import ./rules/renames as rename_rules
+import ./rules/sessions as session_rules
 import ./trust { Demand, Method }
 
 // A method as an administrator defined it. `id` stays the same through edits, but a method that's
@@ -141,27 +143,6 @@ pub fn State.retire(edit self, id: Str) {
   if id > @retired_through { @retired_through = id }
 }
 
-fn State.is_fair_report(self, user: Str, check: Check, sender: Str, now: Moment) -> Bool {
-  enrollment = @enrollments.get((user, check.enrollment)) else return false
-  access.may_report(self, sender, enrollment)
-    and (enrollment.device is none or enrollment.device == check.device)
-    and not @old_names.has((user, check.device))
-    and not enrollment.tally.is_locked(now)
-    and check.verifier == sender
-    and check.passed_at == now
-}
-
-// Whether each standing check among `earlier` has one among `later` with its enrollment and its
-// device. One that was made away from the session's device may give way to another that was too.
-fn State.keeps_checks(self, session: Session, earlier: [Check], later: [Check]) -> Bool {
-  earlier.all(check => {
-    later.any(other => {
-      are_both_away = check.device != session.device and other.device != session.device
-      other.enrollment == check.enrollment and (other.device == check.device or are_both_away)
-    }) or evidence.method_behind(self, session.user, check) is none
-  })
-}
-
 pub State is saved_state.Stored {
   // A key can be revoked while a request that used it is waiting for its turn.
   fn check_caller(self, user: saved_state.AppUser, _now: Moment) {
@@ -170,17 +151,18 @@ pub State is saved_state.Stored {
     }
   }
 
+  // Every change has to pass these. They're in src/rules/, in a file for each group.
   fn rules(before: State, after: State, edit tx: Tx) {
-    // A new table won't compile until it's listed here.
+    // A new table won't compile until it's listed here, as a reminder to give it rules.
     State {
       methods: _,
       actions: _,
       keys: _,
-      enrollments,
-      sessions,
-      elevations,
-      old_names,
-      retired_through,
+      enrollments: _,
+      sessions: _,
+      elevations: _,
+      old_names: _,
+      retired_through: _,
     } = after
 
     policy_rules.only_an_admin_edits(before, after, edit tx)
@@ -195,187 +177,43 @@ pub State is saved_state.Stored {
     failure_rules.grow_one_at_a_time(before, after, edit tx)
     failure_rules.only_an_app_unlocks(before, after, edit tx)
 
+    session_rules.keep_their_user(before, after, edit tx)
+    session_rules.checks_are_vouched_for(before, after, edit tx)
+    session_rules.confirmations_are_vouched_for(before, after, edit tx)
+    session_rules.checks_stay_on_record(before, after, edit tx)
+
+    elevation_rules.keep_their_intent(before, after, edit tx)
+    elevation_rules.questions_have_room(before, after, edit tx)
+    elevation_rules.questions_spare_other_sessions(before, after, edit tx)
+    elevation_rules.questions_end_in_time(before, after, edit tx)
+    elevation_rules.grants_are_earned(before, after, edit tx)
+    elevation_rules.grants_end_in_time(before, after, edit tx)
+    elevation_rules.grants_work_once(before, after, edit tx)
+
     removal_rules.ids_stay_retired(before, after, edit tx)
-    proved require evidence.revives_nothing(before, after)
+
+    rename_rules.old_names_stay_old(before, after, edit tx)
+    rename_rules.old_names_go_unused(before, after, edit tx)
+
+    // The rest are only proved, and aren't checked on each write. Keep them here, since a function
+    // passes the proofs above on to the routes only while it has a `proved require` of its own.
 
     // No change renames a device in only some of its user's rows, or does anything else with it.
-    proved require every made: renaming.Renaming {
+    proved require every made: Renaming {
       if made.moves_one(before, after) { made.leads(before, after) }
     }
 
-    // So the rules below, which let a row follow a rename, let nothing else through with it.
-    proved require every made: renaming.Renaming {
+    // A rename adds and drops no check, and moves no elevation to another stage.
+    proved require every made: Renaming {
       if made.moves_one(before, after) { made.keeps_records(before, after) }
     }
 
     // No change gives two of a user's devices one name.
-    proved require every made: renaming.Renaming {
+    proved require every made: Renaming {
       if made.moves_one(before, after) { made.keeps_apart(before, tx.now) }
     }
 
-    stay_old = old_names.all_changes(before.old_names, ((user, name), earlier, later) => {
-      if later is not none {
-        return earlier is not none or renaming.made_by(before, after, user)?.from == name
-      }
-
-      earlier is none or after.enrollments_of(user).any(((id, row)) => {
-        row.device == name and before.enrollments.get((user, id))?.device != name
-      })
-    })
-
-    kept_stay_old =
-      tx.keeps_rule("a name is old only from a rename, and until an enrollment takes it", stay_old)
-    proved require kept_stay_old
-
-    take_no_old_name = enrollments.all_changes(before.enrollments, ((user, _), earlier, later) => {
-      device = later?.device else return true
-      earlier?.device == device or not old_names.has((user, device))
-    })
-      and sessions.all_changes(before.sessions, (_, earlier, later) => {
-        session = later else return true
-        earlier?.device == session.device or not old_names.has((session.user, session.device))
-      })
-
-    kept_take_no_old_name =
-      tx.keeps_rule("no enrollment or session takes a name that's still old", take_no_old_name)
-    proved require kept_take_no_old_name
-
-    same_user = sessions.all_changes(before.sessions, (_, earlier, later) => {
-      earlier is none or later is none or earlier?.user == later?.user
-    })
-
-    kept_same_user = tx.keeps_rule("a session never passes to another user", same_user)
-    proved require kept_same_user
-
-    are_vouched = sessions.all_changes(before.sessions, (_, earlier, later) => {
-      session = later else return true
-      session.checks.all(check => {
-        (earlier is some(was) and was.checks.has(check))
-          or before.is_fair_report(session.user, check, tx.user_id, tx.now)
-      }) or renaming.explains_session(before, after, earlier, session)
-    })
-
-    kept_are_vouched =
-      tx.keeps_rule("only a method's verifier reports a check, and can't misdate it", are_vouched)
-    proved require kept_are_vouched
-
-    are_confirmed = elevations.all_changes(before.elevations, (_, earlier, later) => {
-      elevation = later else return true
-      elevation.confirmations.all(check => {
-        (earlier is some(was) and was.confirmations.has(check))
-          or (before.sessions.get(elevation.intent.session) is some(session)
-            and before.is_fair_report(session.user, check, tx.user_id, tx.now))
-      }) or renaming.explains_elevation(before, after, earlier, elevation)
-    })
-
-    kept_are_confirmed =
-      tx.keeps_rule("only a method's verifier reports a confirmation", are_confirmed)
-    proved require kept_are_confirmed
-
-    are_kept = sessions.all_changes(before.sessions, (_, earlier, later) => {
-      was = earlier else return true
-      session = later else return true
-      after.keeps_checks(was, was.checks, session.checks)
-        or renaming.explains_session(before, after, earlier, session)
-    })
-      and elevations.all_changes(before.elevations, (_, earlier, later) => {
-        was = earlier else return true
-        elevation = later else return true
-        session = before.sessions.get(was.intent.session) else return true
-        after.keeps_checks(session, was.confirmations, elevation.confirmations)
-          or renaming.explains_elevation(before, after, earlier, elevation)
-      })
-
-    kept_are_kept =
-      tx.keeps_rule("a check or a confirmation is kept until it's replaced or canceled", are_kept)
-    proved require kept_are_kept
-
-    same_intent = elevations.all_changes(before.elevations, (_, earlier, later) => {
-      earlier is none or later is none or earlier?.intent == later?.intent
-    })
-
-    kept_same_intent =
-      tx.keeps_rule("an elevation's session, action and details never change", same_intent)
-    proved require kept_same_intent
-
-    have_room = elevations.all_changes(before.elevations, (_, earlier, later) => {
-      question = later else return true
-      earlier is not none or elevations.count_by(it => it.session, question.intent.session) <= 100
-    })
-
-    kept_have_room = tx.keeps_rule("no question takes its session past 100 elevations", have_room)
-    proved require kept_have_room
-
-    end_own = elevations.all_changes(before.elevations, (new_id, earlier, later) => {
-      question = later else return true
-      if earlier is not none { return true }
-      new_id > before.retired_through
-        and elevations.all_changes(before.elevations, (id, was, left) => {
-          left is not none
-            or (was?.intent.session == question.intent.session and id <= retired_through)
-        })
-    })
-
-    kept_end_own =
-      tx.keeps_rule("a question ends only its own session's elevations, and for good", end_own)
-    proved require kept_end_own
-
-    are_earned = elevations.all_changes(before.elevations, (_, earlier, later) => {
-      elevation = later else return true
-      :granted(at, basis) = elevation.stage else return true
-      if earlier == later { return true }
-      if renaming.explains_elevation(before, after, earlier, elevation) { return true }
-      session = before.sessions.get(elevation.intent.session) else return false
-      at == tx.now
-        and basis.all(check => session.checks.has(check) or elevation.confirmations.has(check))
-        and evidence.is_backed(before, elevation)
-    })
-
-    kept_are_earned =
-      tx.keeps_rule("an elevation is granted only on enough of its session's checks", are_earned)
-    proved require kept_are_earned
-
-    end_soon = elevations.all_changes(before.elevations, (_, earlier, later) => {
-      elevation = later else return true
-      if elevation.stage is not :granted(_, _) or earlier == later { return true }
-      if renaming.explains_elevation(before, after, earlier, elevation) { return true }
-      before.sessions.get(elevation.intent.session) is some(session)
-        and elevation.expires_at <= min(tx.now + 1m, session.expires_at)
-    })
-
-    kept_end_soon = tx.keeps_rule("a grant ends within a minute, and with its session", end_soon)
-    proved require kept_end_soon
-
-    wait_briefly = elevations.all_changes(before.elevations, (_, earlier, later) => {
-      elevation = later else return true
-      if elevation.stage is not :pending or earlier?.expires_at == elevation.expires_at {
-        return true
-      }
-
-      before.sessions.get(elevation.intent.session) is some(session)
-        and elevation.expires_at <= min(tx.now + 10m, session.expires_at)
-    })
-
-    kept_wait_briefly =
-      tx.keeps_rule("a question ends within ten minutes, and with its session", wait_briefly)
-    proved require kept_wait_briefly
-
-    work_once = elevations.all_changes(before.elevations, (_, earlier, later) => {
-      elevation = later else return true
-      was = earlier else return elevation.stage is not :used
-      if was.stage is :pending { return elevation.stage is not :used }
-      was == elevation
-        or (elevation.stage is :used
-          and was.stage is :granted(at, _)
-          and at <= tx.now < was.expires_at
-          and evidence.is_backed(before, was))
-        or renaming.explains_elevation(before, after, earlier, elevation)
-    })
-
-    kept_work_once = tx.keeps_rule(
-      "a granted elevation can only be used, once, in time and while backed",
-      work_once,
-    )
-    proved require kept_work_once
+    // A canceled check never counts again.
+    proved require evidence.revives_nothing(before, after)
   }
 }

@@ -1,8 +1,8 @@
 // The rules about which enrollments a user has.
 import server/saved_state { Tx }
 import ../access
-import ../renaming
 import ../state { Enrollment, State }
+import ./renames
 
 pub fn only_an_app_enrolls(before: State, after: State, edit tx: Tx) {
   holds = after.enrollments.all_changes(before.enrollments, (_, earlier, later) => {
@@ -13,6 +13,7 @@ pub fn only_an_app_enrolls(before: State, after: State, edit tx: Tx) {
   tx.guard_rule("only an app enrolls a user or renames a device", holds)
 }
 
+// The 8 is written out, so that a slip in `max_enrollments`, which the route goes by, breaks this.
 pub fn stay_few(before: State, after: State, edit tx: Tx) {
   holds = after.enrollments.all_changes(before.enrollments, ((user, _), _, _) => {
     after.enrollments.count_under(user) <= 8
@@ -26,8 +27,7 @@ pub fn keep_method_and_device(before: State, after: State, edit tx: Tx) {
     was = earlier else return true
     enrollment = later else return true
     enrollment == Enrollment { ..was, tally: enrollment.tally }
-      or (renaming.made_by(before, after, user) is some(made)
-        and enrollment == made.enrollment(was))
+      or (renames.made_by(before, after, user) is some(made) and enrollment == made.enrollment(was))
   })
 
   kept = tx.keeps_rule(
