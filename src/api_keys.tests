@@ -1,7 +1,7 @@
 import sha256
 import server/scenarios { anonymous, checkpoint, count_writes_containing }
 import server/two_worlds
-import ./scene { admin, holder_of, set_up_bank, with_server }
+import ./scene { admin, holder_of, issue_app_key, set_up_bank, with_server }
 
 with scenarios
 
@@ -58,7 +58,7 @@ test "a token is shown once, and is never logged or saved" {
 test "nobody without a key can tell that a user has asked about an action" {
   two_worlds.run(with_server, worlds => {
     bank = set_up_bank()
-    former = admin().post("/keys", `{"name":"former","role":"app"}`)
+    former = issue_app_key("former")
     expect admin().delete("/keys/{former.text_at("id")}").status() == 204
     session = bank.open("ann", "laptop")
     _ = bank.enroll("ann", "password")

@@ -1,6 +1,9 @@
 import tasks
 import server/scenarios { day, move_clock, power_loss, start, wait }
-import ./scene { Bank, admin, asked, define_action, define_method, holder_of, with_bank }
+import ./scene {
+  Bank, admin, asked, define_action, define_method, define_usual, holder_of, issue_app_key,
+  issue_verifier_key, with_bank,
+}
 
 with scenarios
 
@@ -54,7 +57,7 @@ test "confirming with a password on another device doesn't undo its first confir
     (password, totp) = (bank.enroll("ann", "password"), bank.enroll("ann", "totp", "phone"))
     session = bank.open("ann", "laptop")
     bank.pass(session, totp, "phone")
-    elevation = bank.ask(session, "pay").text_at("elevation")
+    elevation = bank.ask(session, "payee").text_at("elevation")
     for device in ["laptop", "phone"] { bank.pass(session, password, device, confirms: elevation) }
     expect asked(bank.grant(elevation)) == "allow"
   })
@@ -63,7 +66,7 @@ test "confirming with a password on another device doesn't undo its first confir
 test "a report has to come from the method's verifier, about that user's enrollment and device" {
   with_bank(bank => {
     (totp, session) = (bank.enroll("ann", "totp", "phone"), bank.open("ann", "laptop"))
-    other = holder_of(admin().post("/keys", `{"name":"v","role":"verifier","methods":["key"]}`))
+    other = holder_of(issue_verifier_key("v", ["key"]))
     for (client, code) in [
       (bank.app, "wrong_role"),
       (admin(), "wrong_role"),
@@ -95,7 +98,7 @@ test "a removal cancels trust in every session, and adding the same again doesn'
     expect client.delete(path).status() == 204
     for session in opened { expect bank.worths(session).is_empty() }
 
-    define_method("totp", "possession", strength: 40, nuisance: 30, shelf_life: 1h)
+    define_usual(:totp)
     _ = bank.app.post("/users/ann/enrollments", `{"method":"totp","device":"phone"}`)
     expect bank.report(opened[0], totp, "phone").status()
       == if path.contains("keys") { 401 } else { 422 }
@@ -114,9 +117,9 @@ test "what's added again gets a new id, even after a power loss and with the clo
     move_clock(-day)
     start([])
 
-    define_method("totp", "possession", strength: 40, nuisance: 30, shelf_life: 1h)
+    define_usual(:totp)
     expect bank.enroll("ann", "totp", "phone") > totp
-    expect admin().post("/keys", `{"name":"shop","role":"app"}`).text_at("id") > totp
+    expect issue_app_key("shop").text_at("id") > totp
     move_clock(day)
     expect bank.worths(session).is_empty()
   })
@@ -142,9 +145,10 @@ test "a confirmation backs only the elevation whose details the user was shown" 
     bank.pass(session, face, "phone")
 
     // The session has enough trust, so it only takes the easiest check to confirm.
-    question = bank.ask(session, "pay", `{"to":"bo","cents":5}`)
+    question = bank.ask(session, "payee", `{"to":"bo","cents":5}`)
     expect asked(question) == "face on phone"
-    (mine, thiefs) = (question.text_at("elevation"), bank.ask(session, "pay").text_at("elevation"))
+    (mine, thiefs) =
+      (question.text_at("elevation"), bank.ask(session, "payee").text_at("elevation"))
     shown = bank.verifier.get("/elevations/{mine}")
     expect shown.json_at("details") == `{"cents":5,"to":"bo"}` and shown.text_at("user") == "ann"
 
@@ -154,8 +158,8 @@ test "a confirmation backs only the elevation whose details the user was shown" 
     wait(1s)
     bank.pass(session, face, "phone")  // A later check doesn't undo the confirmation.
     expect asked(bank.grant(mine)) == "allow"
-    expect bank.redeem(mine, session, "pay", `{"to":"bo","cents":5}`) == "done"
-    expect asked(bank.ask(session, "pay", `{"to":"bo","cents":5}`)) == "face on phone"
+    expect bank.redeem(mine, session, "payee", `{"to":"bo","cents":5}`) == "done"
+    expect asked(bank.ask(session, "payee", `{"to":"bo","cents":5}`)) == "face on phone"
   })
 }
 
@@ -233,7 +237,7 @@ test "a confirmation is canceled with its enrollment" {
     (face, key) = (bank.enroll("ann", "face", "phone"), bank.enroll("ann", "key", "fob"))
     bank.pass(session, password, "laptop")
     bank.pass(session, key, "fob")
-    elevation = bank.ask(session, "pay").text_at("elevation")
+    elevation = bank.ask(session, "payee").text_at("elevation")
     bank.pass(session, face, "phone", confirms: elevation)
     _ = bank.app.delete("/users/ann/enrollments/{face}")
     expect asked(bank.grant(elevation)) == "password on laptop"
@@ -245,13 +249,13 @@ test "an elevation keeps a confirmation for each enrollment, so either can outla
     (password, session) = (bank.enroll("ann", "password"), bank.open("ann", "laptop"))
     (face, key) = (bank.enroll("ann", "face", "phone"), bank.enroll("ann", "key", "fob"))
     bank.pass(session, password, "laptop")
-    elevation = bank.ask(session, "pay").text_at("elevation")
+    elevation = bank.ask(session, "payee").text_at("elevation")
     bank.pass(session, face, "phone", confirms: elevation)
     bank.pass(session, key, "fob", confirms: elevation)
 
     expect bank.app.delete("/users/ann/enrollments/{each(key, face)}").status() == 204
     expect asked(bank.grant(elevation)) == "allow"
-    expect bank.redeem(elevation, session, "pay") == "done"
+    expect bank.redeem(elevation, session, "payee") == "done"
   })
 }
 

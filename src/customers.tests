@@ -2,7 +2,7 @@
 // Each part goes on from the last.
 import json
 import server/scenarios { Reply, kill, move_clock, start }
-import ./scene { Bank, Missing, Tally, admin, asked, define_action, define_method, with_bank }
+import ./scene { Bank, Missing, Tally, admin, asked, define_action, define_usual, with_bank }
 
 with scenarios
 
@@ -30,10 +30,8 @@ fn payout_with(confirmation_strength: Int, needs_confirmation: Bool = true) -> T
 
 test "each customer is allowed on just the proof that they have" {
   with_bank(bank => {
-    define_method("totp", "possession", strength: 40, nuisance: 30, shelf_life: 1h, locks: (3, 5m))
-    define_method("key", "possession", strength: 60, nuisance: 40, shelf_life: 1h, locks: (1, 10m))
-    define_action("export", `{"strength":70,"kinds":2,"needs_confirmation":false}`)
-    define_action("payee", `{"strength":70,"kinds":2,"needs_confirmation":true}`)
+    define_usual(:totp, locks: (3, 5m))
+    define_usual(:key, locks: (1, 10m))
     define_action("payout", payout_with(40))
 
     ann_renames_by_mistake(bank, sign_up(bank, "ann"))

@@ -1,11 +1,14 @@
 import json
 import tasks
 import server/scenarios { move_clock, power_loss, start, wait }
-import ./scene { Bank, admin, asked, define_action, define_method, holder_of, with_bank }
+import ./scene {
+  Bank, admin, asked, define_action, define_method, define_usual, holder_of, issue_app_key,
+  with_bank,
+}
 
 with scenarios
 
-test "a password is enough to read a profile, but a change of payee needs another kind of check" {
+test "a password is enough to read a profile, but showing a card needs another kind of check" {
   with_bank(bank => {
     (password, totp) = (bank.enroll("ann", "password"), bank.enroll("ann", "totp", "phone"))
     _ = bank.enroll("ann", "key", "fob")
@@ -14,7 +17,7 @@ test "a password is enough to read a profile, but a change of payee needs anothe
 
     bank.pass(session, password, "laptop")
     expect asked(bank.ask(session, "read-profile")) == "allow"
-    question = bank.ask(session, "change-payee")
+    question = bank.ask(session, "show-card")
     expect asked(question) == "totp on phone" and question.text_at("checks.0.enrollment") == totp
 
     elevation = question.text_at("elevation")
@@ -32,9 +35,9 @@ test "faded trust has to be renewed, and sooner for an action with a maximum age
     bank.pass(session, password, "laptop")
     bank.pass(session, totp, "phone")
     wait(14m)
-    expect asked(bank.ask(session, "change-payee")) == "allow"
+    expect asked(bank.ask(session, "show-card")) == "allow"
     wait(1m)
-    expect asked(bank.ask(session, "change-payee")) == "password on laptop, totp on phone"
+    expect asked(bank.ask(session, "show-card")) == "password on laptop, totp on phone"
 
     wait(5h)  // The password is now worth 20, which is just what a profile demands.
     expect asked(bank.ask(session, "read-profile")) == "allow"
@@ -52,10 +55,10 @@ test "a password that's typed on the phone isn't independent of the phone's code
       bank.pass(session, totp, "phone")
     }
 
-    expect asked(bank.ask(laptop, "change-payee")) == "password on laptop"
-    expect asked(bank.ask(phone, "change-payee")) == "deny"
+    expect asked(bank.ask(laptop, "show-card")) == "password on laptop"
+    expect asked(bank.ask(phone, "show-card")) == "deny"
     _ = bank.enroll("ann", "key", "fob")
-    expect asked(bank.ask(phone, "change-payee")) == "key on fob"
+    expect asked(bank.ask(phone, "show-card")) == "key on fob"
   })
 }
 
@@ -83,7 +86,7 @@ test "a password is asked for only on the session's device, even if another woul
     _ = bank.enroll("ann", "totp", "phone")
     session = bank.open("ann", "laptop")
     bank.pass(session, face, "laptop")
-    question = bank.ask(session, "change-payee")
+    question = bank.ask(session, "show-card")
     expect asked(question) == "totp on phone"
 
     bank.pass(session, password, "phone")
@@ -173,17 +176,17 @@ test "a question needs a live session, a defined action and unambiguous details"
   })
 }
 
-// An elevation to change Ann's payee, which was granted on her password and her phone's code.
+// An elevation to show Ann's card, which was granted on her password and her phone's code.
 data Granted { id: Text, session: Text, totp: Text }
 
-fn granted_by(bank: Bank, details: Str = scene.payee) -> Granted {
+fn granted_by(bank: Bank, details: Str = scene.usual_details) -> Granted {
   (session, totp) = (bank.open("ann", "laptop"), bank.enroll("ann", "totp", "phone"))
   bank.pass(session, bank.enroll("ann", "password"), "laptop")
   bank.pass(session, totp, "phone")
-  Granted { id: bank.ask(session, "change-payee", details).text_at("elevation"), session, totp }
+  Granted { id: bank.ask(session, "show-card", details).text_at("elevation"), session, totp }
 }
 
-fn Granted.redeem(self, bank: Bank) -> Text { bank.redeem(@id, @session, "change-payee") }
+fn Granted.redeem(self, bank: Bank) -> Text { bank.redeem(@id, @session, "show-card") }
 
 test "an elevation works once, even under the same idempotency key" {
   with_bank(bank => {
@@ -200,11 +203,11 @@ test "a repeated idempotency key doesn't replay an allow that's no longer true" 
     granted = granted_by(bank)
     asker = Bank { ..bank, app: bank.app.with_header("idempotency-key", "ask") }
     granter = Bank { ..bank, app: bank.app.with_header("idempotency-key", "grant") }
-    expect asked(asker.ask(granted.session, "change-payee")) == "allow"
+    expect asked(asker.ask(granted.session, "show-card")) == "allow"
     expect asked(granter.grant(granted.id)) == "allow"
 
     expect bank.app.delete("/users/ann/enrollments/{granted.totp}").status() == 204
-    expect asked(asker.ask(granted.session, "change-payee")) == "deny"
+    expect asked(asker.ask(granted.session, "show-card")) == "deny"
     expect granter.grant(granted.id).text_at("error") == "canceled"
   })
 }
@@ -221,13 +224,13 @@ test "an elevation works only for its session, its action and exactly its detail
       `{"to":["a","b"],"cents":9007199254740993.0}`,
       `{"to":["a","b"]}`,
     ] {
-      expect bank.redeem(id, session, "change-payee", other) == "mismatch"
+      expect bank.redeem(id, session, "show-card", other) == "mismatch"
     }
 
     same = ` { "cents": 9007199254740993, "to": ["\u0061", "b"] }`
     expect bank.redeem(id, session, "read-profile", same) == "mismatch"
-    expect bank.redeem(id, bank.open("ann", "laptop"), "change-payee", same) == "mismatch"
-    expect bank.redeem(id, session, "change-payee", same) == "done"
+    expect bank.redeem(id, bank.open("ann", "laptop"), "show-card", same) == "mismatch"
+    expect bank.redeem(id, session, "show-card", same) == "done"
   })
 }
 
@@ -239,9 +242,9 @@ fn details_filling(size: Int, action: Str) -> Text {
 
 test "the largest question can be redeemed" {
   with_bank(bank => {
-    details = details_filling(65_536, "change-payee")
+    details = details_filling(65_536, "show-card")
     Granted { id, session, .. } = granted_by(bank, details)
-    expect bank.redeem(id, session, "change-payee", details) == "done"
+    expect bank.redeem(id, session, "show-card", details) == "done"
   })
 }
 
@@ -310,7 +313,7 @@ test "a removal cancels an elevation that has already been granted" {
     expect client.delete(path).status() == 204
     expect granted.redeem(bank) == code and bank.grant(granted.id).text_at("error") == code
 
-    define_method("totp", "possession", strength: 40, nuisance: 30, shelf_life: 1h)
+    define_usual(:totp)
     again = bank.app.post("/users/ann/enrollments", `{"method":"totp","device":"phone"}`)
     if again.status() == 201 {
       bank.with_vendor("new", ["totp"]).pass(granted.session, again.text_at("id"), "phone")
@@ -325,8 +328,8 @@ test "a stricter policy applies to an elevation that has already been granted" {
     granted = granted_by(bank)
     match each(0..3) {
       0 => define_method("totp", "possession", strength: 39, nuisance: 30, shelf_life: 1h)
-      1 => define_action("change-payee", `{"strength":70,"kinds":3,"needs_confirmation":false}`)
-      else => _ = admin().delete("/actions/change-payee")
+      1 => define_action("show-card", `{"strength":70,"kinds":3,"needs_confirmation":false}`)
+      else => _ = admin().delete("/actions/show-card")
     }
 
     expect granted.redeem(bank) == "canceled"
@@ -359,7 +362,7 @@ test "whatever fails, a removal that was acknowledged has canceled its trust" {
     removal = simulate(() => bank.app.delete("/users/ann/enrollments/{granted.totp}"))
     if removal.end is :status(204) {
       expect granted.redeem(bank) != "done"
-      expect asked(bank.ask(granted.session, "change-payee")) == "deny"
+      expect asked(bank.ask(granted.session, "show-card")) == "deny"
     }
   })
 }
@@ -367,7 +370,7 @@ test "whatever fails, a removal that was acknowledged has canceled its trust" {
 test "a request that's already on its way is refused once its key is revoked" {
   with_bank(bank => {
     granted = granted_by(bank)
-    issued = admin().post("/keys", `{"name":"shop","role":"app"}`)
+    issued = issue_app_key("shop")
 
     // After a long wait, the server library turns the request away before it reaches the store. Its
     // code depends on whether the route has a larger limit on its body than the server's.
@@ -376,7 +379,7 @@ test "a request that's already on its way is refused once its key is revoked" {
     slow = Bank { ..bank, app: holder_of(issued).with_slow_body(sending) }
     (outcome, answer, _) = tasks.all(
       () => granted.redeem(slow),
-      () => slow.ask(granted.session, "change-payee"),
+      () => slow.ask(granted.session, "show-card"),
       () => {
         wait(200ms)
         expect admin().delete("/keys/{issued.text_at("id")}").status() == 204

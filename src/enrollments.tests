@@ -1,6 +1,6 @@
 import tasks
 import server/scenarios
-import ./scene { admin, define_method, with_bank }
+import ./scene { admin, define_method, define_usual, with_bank }
 
 with scenarios
 
@@ -69,7 +69,7 @@ test "a user can have one method on two devices, but not both with a device and 
 
     (client, removed) = each((bank.app, "{bobs}/{password}"), (admin(), "/methods/password"))
     expect client.delete(removed).status() == 204
-    define_method("password", "knowledge", strength: 30, nuisance: 20, shelf_life: 8h)
+    define_usual(:password)
     expect bank.app.post(bobs, on_phone).status() == 201
     expect bank.app.post(path, typed).status() == 201
   })

@@ -1,7 +1,7 @@
 // One story, from a flat phone to a thief who guesses codes. Each part goes on from the last.
 import server/scenarios { kill, move_clock, start }
 import ./scene {
-  Ann, Bank, Missing, Tally, admin, asked, define_method, retry_at, tally_in, with_ann,
+  Ann, Bank, Missing, Tally, admin, asked, define_usual, retry_at, tally_in, with_ann,
 }
 
 with scenarios
@@ -96,7 +96,7 @@ fn runs_out_of_ways(bank: Bank, ann: Ann, sms_end: Moment) {
 }
 
 fn is_unlocked(bank: Bank, ann: Ann, sms_end: Moment) {
-  define_method("sms", "possession", strength: 40, nuisance: 15, shelf_life: 1h)
+  define_usual(:sms)
   expect bank.tally("ann", ann.sms).locked_until == sms_end
 
   expect Bank { ..bank, app: bank.verifier }.lift_lock("ann", ann.totp).status() == 403
@@ -120,7 +120,7 @@ fn has_password_guessed(bank: Bank, ann: Ann) {
     expect tally_in(bank.report_failure(ann.tablet, ann.password, "tablet")) == Tally { failures }
   }
 
-  define_method("password", "knowledge", strength: 30, nuisance: 20, shelf_life: 8h, locks: (3, 1m))
+  define_usual(:password, locks: (3, 1m))
   expect bank.tally("ann", ann.password) == Tally { failures: 5 }
   sixth = bank.report_failure(ann.tablet, ann.password, "tablet")
   expect sixth.int_at("failures") == 6 and sixth.is_time_near("locked_until", 1m)

@@ -15,14 +15,14 @@ fn set_up(name: Str) -> Customer {
   _ = bank.lift_lock(name, password)
   bank.pass(session, password, "laptop")
   _ = bank.ask(session, "read-profile")
-  _ = bank.ask(session, "pay")
+  _ = bank.ask(session, "payee")
 
-  elevation = bank.ask(session, "pay").text_at("elevation")
+  elevation = bank.ask(session, "payee").text_at("elevation")
   _ = bank.verifier.get("/elevations/{elevation}")
   bank.pass(session, face, "phone", confirms: elevation)
   _ = bank.grant(elevation)
   expect bank.rename(name, "phone", "pixel") == "done"
-  expect bank.redeem(elevation, session, "pay") == "done"
+  expect bank.redeem(elevation, session, "payee") == "done"
 
   Customer { people: [admin(), bank.app, bank.verifier] }
 }

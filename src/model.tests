@@ -3,8 +3,8 @@
 import json
 import server/scenarios { Reply, TestClient, wait }
 import ./scene {
-  Bank, Missing, Tally, admin, define_action, define_method, holder_of, retry_at, tally_in,
-  with_bank,
+  Bank, Missing, Tally, admin, define_action, define_method, holder_of, issue_verifier_key,
+  retry_at, tally_in, with_bank,
 }
 
 with scenarios
@@ -636,8 +636,7 @@ fn Model.define(edit self, method: Int, way: Way) {
 }
 
 fn issue_key() -> Key {
-  body = json.object().put("name", "verifier").put("role", "verifier").put("methods", methods)
-  issued = admin().post("/keys", body.finish())
+  issued = issue_verifier_key("verifier", methods)
   Key { id: issued.text_at("id"), client: holder_of(issued), methods }
 }
 

@@ -1,6 +1,6 @@
 // One story, in which Ann renames her devices and Bob keeps his. Each part goes on from the last.
 import server/scenarios { kill, start }
-import ./scene { Bank, Tally, asked, define_action, define_method, with_bank }
+import ./scene { Bank, Tally, asked, define_usual, with_bank }
 
 with scenarios
 
@@ -23,10 +23,8 @@ fn list_of(bank: Bank, user: Str) -> Text { bank.app.get("/users/{user}/enrollme
 
 test "Ann renames her devices, and keeps her failures, her trust and her lock" {
   with_bank(bank => {
-    define_method("totp", "possession", strength: 40, nuisance: 30, shelf_life: 1h, locks: (3, 5m))
-    define_method("key", "possession", strength: 60, nuisance: 40, shelf_life: 1h, locks: (1, 10m))
-    define_action("export", `{"strength":70,"kinds":2,"needs_confirmation":false}`)
-    define_action("payee", `{"strength":70,"kinds":2,"needs_confirmation":true}`)
+    define_usual(:totp, locks: (3, 5m))
+    define_usual(:key, locks: (1, 10m))
     (ann, bob) = (sign_up(bank, "ann"), sign_up(bank, "bob"))
     bobs_list = list_of(bank, "bob")
 

@@ -6,7 +6,8 @@ import ./state { Elevation, Intent }
 
 with scenarios
 
-// Ann's session, in which she has typed her password. To pay, she would also need `totp`.
+// Ann's session, in which she has typed her password. To change her payee, she would also need
+// `totp`.
 data Ann { session: Text, totp: Text }
 
 fn sign_in_ann(bank: Bank) -> Ann {
@@ -24,7 +25,7 @@ fn Bank.ask_many(self, session: Str, action: Str, count: Size) -> List<Text> {
 fn Bank.ended_among(self, ids: [Text]) -> List<Int> {
   var ended = List<Int>()
   for i, id in ids {
-    outcome = @redeem(id, "elsewhere", "pay")
+    outcome = @redeem(id, "elsewhere", "payee")
     if outcome == "no_elevation" { ended.push(i) } else { expect outcome == "mismatch" }
   }
 
@@ -33,8 +34,8 @@ fn Bank.ended_among(self, ids: [Text]) -> List<Int> {
 
 test "a 101st question ends its session's earliest, and none of another session" {
   with_bank(bank => {
-    other = bank.ask(sign_in_ann(bank).session, "pay", `{"to":"bo"}`).text_at("elevation")
-    ids = bank.ask_many(bank.open("ann", "laptop"), "pay", 101)
+    other = bank.ask(sign_in_ann(bank).session, "payee", `{"to":"bo"}`).text_at("elevation")
+    ids = bank.ask_many(bank.open("ann", "laptop"), "payee", 101)
     expect bank.grant(ids[0]).text_at("error") == "no_elevation"
     for id in [ids[1], ids[100], other] { expect bank.grant(id).text_at("decision") == "step_up" }
   })
@@ -43,7 +44,7 @@ test "a 101st question ends its session's earliest, and none of another session"
 test "used elevations end before one that's waiting" {
   with_bank(bank => {
     session = sign_in_ann(bank).session
-    waiting = bank.ask(session, "pay").text_at("elevation")
+    waiting = bank.ask(session, "payee").text_at("elevation")
     used = List.filled_by(150, _ => {
       id = bank.ask(session, "read-profile").text_at("elevation")
       expect bank.redeem(id, session, "read-profile") == "done"
@@ -59,16 +60,14 @@ test "used elevations end before one that's waiting" {
 test "elevations end in the order that they were asked, however they were granted and used" {
   with_bank(bank => {
     Ann { session, totp } = sign_in_ann(bank)
-    var ids = bank.ask_many(session, "change-payee", 100)
+    var ids = bank.ask_many(session, "show-card", 100)
     bank.pass(session, totp, "phone")
     for i in [70, 30, 1] { expect asked(bank.grant(ids[i])) == "allow" }
-    for i in [70, 30] {
-      expect bank.redeem(ids[i], session, "change-payee") == "done"
-    }
+    for i in [70, 30] { expect bank.redeem(ids[i], session, "show-card") == "done" }
 
     var ended = List<Int>()
     for next in [30, 70, 0, 1, 2] {
-      ids += bank.ask_many(session, "pay", 1)
+      ids += bank.ask_many(session, "payee", 1)
       ended.push(next)
       expect bank.ended_among(ids) == ended.sorted()
     }
@@ -78,10 +77,10 @@ test "elevations end in the order that they were asked, however they were grante
 test "an elevation that ended is gone for good, but the check that confirmed it stays" {
   with_bank(bank => {
     Ann { session, totp } = sign_in_ann(bank)
-    first = bank.ask(session, "pay").text_at("elevation")
+    first = bank.ask(session, "payee").text_at("elevation")
     bank.pass(session, totp, "phone", confirms: first)
     if each(false, true) { expect asked(bank.grant(first)) == "allow" }
-    _ = bank.ask_many(session, "pay", 100)
+    _ = bank.ask_many(session, "payee", 100)
     power_loss()
     start([])
 
@@ -93,7 +92,7 @@ test "an elevation that ended is gone for good, but the check that confirmed it 
       expect reply.status() == 404 and reply.text_at("error") == "no_elevation"
     }
 
-    expect bank.redeem(first, session, "pay") == "no_elevation"
+    expect bank.redeem(first, session, "payee") == "no_elevation"
     expect bank.worths(session) == [30, 40]
   })
 }
@@ -102,10 +101,10 @@ test "a question that's denied or refused ends nothing, and nor does asking agai
   with_bank(bank => {
     define_action("launch", `{"strength":1000,"kinds":3,"needs_confirmation":false}`)
     Ann { session, totp } = sign_in_ann(bank)
-    ids = bank.ask_many(session, "pay", 100)
+    ids = bank.ask_many(session, "payee", 100)
     expect asked(bank.ask(session, "launch")) == "deny"
     expect bank.ask(session, "made-up").status() == 422
-    expect bank.ask(session, "pay", "[]").status() == 400
+    expect bank.ask(session, "payee", "[]").status() == 400
     expect asked(bank.grant(ids[99])) == "totp on phone"
     bank.pass(session, totp, "phone", confirms: ids[99])
     expect asked(bank.grant(ids[99])) == "allow"
@@ -116,10 +115,10 @@ test "a question that's denied or refused ends nothing, and nor does asking agai
 test "an elevation that has expired takes no place" {
   with_bank(bank => {
     session = sign_in_ann(bank).session
-    waiting = bank.ask_many(session, "pay", 99)
+    waiting = bank.ask_many(session, "payee", 99)
     _ = bank.ask(session, "read-profile")
     wait(1m)
-    _ = bank.ask(session, "pay")
+    _ = bank.ask(session, "payee")
     expect bank.ended_among(waiting).is_empty()
   })
 }
@@ -127,8 +126,8 @@ test "an elevation that has expired takes no place" {
 test "questions that are asked at once each end one elevation" {
   with_bank(bank => {
     session = sign_in_ann(bank).session
-    ids = bank.ask_many(session, "pay", 99)
-    answers = simulate(only: [], () => tasks.map_index(3, _ => bank.ask(session, "pay")))
+    ids = bank.ask_many(session, "payee", 99)
+    answers = simulate(only: [], () => tasks.map_index(3, _ => bank.ask(session, "payee")))
     expect answers.all(answer => asked(answer) == "totp on phone")
     expect bank.ended_among(ids[..3]) == [0, 1] and stored_rows("elevations").size == 100
   })
@@ -142,7 +141,7 @@ test "an expired row goes first, and a session that was saved over the limit com
   var saved = State {}
   for i, id in ids {
     saved.elevations.put(id, Elevation {
-      intent: Intent { session: "s", action: "pay", details: "\{}" },
+      intent: Intent { session: "s", action: "payee", details: "\{}" },
       stage: if i == 50 { :used } else { :pending },
       expires_at: if i == 90 { now } else { now + 1m },
     })

@@ -13,6 +13,15 @@ pub fn admin() -> TestClient {
   as_user("admin").with_header("authorization", "Bearer {admin_token}")
 }
 
+pub fn issue_app_key(name: Str) -> Reply {
+  admin().post("/keys", json.object().put("name", name).put("role", "app").finish())
+}
+
+pub fn issue_verifier_key(name: Str, methods: [Text]) -> Reply {
+  body = json.object().put("name", name).put("role", "verifier").put("methods", methods)
+  admin().post("/keys", body.finish())
+}
+
 // A client that has the key which this reply issued.
 pub fn holder_of(issued: Reply) -> TestClient {
   as_user(issued.text_at("name")).with_header("authorization", "Bearer {issued.text_at("token")}")
@@ -41,36 +50,45 @@ pub fn define_action(name: Str, demand: Str) {
   expect admin().put("/actions/{name}", demand).status() is 200 | 201
 }
 
+// The bank's methods. None of them locks unless a test says so.
+pub table UsualMethod | kind: Str    | strength: Int | nuisance: Int | shelf_life: Duration {
+  password            | "knowledge"  | 30            | 20            | 8h
+  sms                 | "possession" | 40            | 15            | 1h
+  totp                | "possession" | 40            | 30            | 1h
+  key                 | "possession" | 60            | 40            | 1h
+  face                | "inherence"  | 40            | 5             | 20m
+}
+
+pub fn define_usual(method: UsualMethod, locks: (Int, Duration)? = none) {
+  define_method(
+    method.name, method.kind, method.strength, method.nuisance, method.shelf_life, locks,
+  )
+}
+
 // A server with a bank's policy, its app, and a verifier of all its methods.
 pub data Bank { app: TestClient, verifier: TestClient, verifier_key: Text }
 
 pub fn with_bank(scene: fn(Bank)) { with_server(() => scene(set_up_bank())) }
 
 pub fn set_up_bank() -> Bank {
-  define_method("password", "knowledge", strength: 30, nuisance: 20, shelf_life: 8h)
-  define_method("totp", "possession", strength: 40, nuisance: 30, shelf_life: 1h)
-  define_method("key", "possession", strength: 60, nuisance: 40, shelf_life: 1h)
-  define_method("face", "inherence", strength: 40, nuisance: 5, shelf_life: 20m)
-  define_action("pay", `{"strength":70,"kinds":2,"needs_confirmation":true}`)
+  for method in UsualMethod.all { define_usual(method) }
   define_action("read-profile", `{"strength":20,"kinds":1,"needs_confirmation":false}`)
+  define_action("export", `{"strength":70,"kinds":2,"needs_confirmation":false}`)
+  define_action("payee", `{"strength":70,"kinds":2,"needs_confirmation":true}`)
+  define_action("vault", `{"strength":70,"kinds":3,"needs_confirmation":false}`)
   define_action(
-    "change-payee",
+    "show-card",
     `{"strength":70,"kinds":2,"needs_confirmation":false,"max_age_seconds":900}`,
   )
 
-  app = admin().post("/keys", `{"name":"app","role":"app"}`)
-  verifier = admin().post(
-    "/keys",
-    `{"name":"verifier","role":"verifier","methods":["password","totp","key","face"]}`,
-  )
-
+  app = issue_app_key("app")
+  verifier = issue_verifier_key("verifier", UsualMethod.all.map(method => copy method.name))
   Bank { app: holder_of(app), verifier: holder_of(verifier), verifier_key: verifier.text_at("id") }
 }
 
 // The bank as it is with a new verifier of these methods.
 pub fn Bank.with_vendor(self, name: Str, methods: [Text]) -> Bank {
-  body = json.object().put("name", name).put("role", "verifier").put("methods", methods)
-  issued = admin().post("/keys", body.finish())
+  issued = issue_verifier_key(name, methods)
   Bank { app: @app, verifier: holder_of(issued), verifier_key: issued.text_at("id") }
 }
 
@@ -79,13 +97,9 @@ pub data Ann { password: Text, sms: Text, totp: Text, key: Text, laptop: Text, t
 
 // A bank whose customer has several ways to prove who she is.
 pub fn with_ann(scene: fn(Bank, Ann)) {
-  with_bank(plain => {
-    define_method("sms", "possession", strength: 40, nuisance: 15, shelf_life: 1h, locks: (3, 5m))
-    define_method("totp", "possession", strength: 40, nuisance: 30, shelf_life: 1h, locks: (2, 10m))
-    define_action("payee", `{"strength":70,"kinds":2,"needs_confirmation":true}`)
-    define_action("export", `{"strength":70,"kinds":2,"needs_confirmation":false}`)
-    define_action("vault", `{"strength":70,"kinds":3,"needs_confirmation":false}`)
-    bank = plain.with_vendor("all", ["password", "sms", "totp", "key"])
+  with_bank(bank => {
+    define_usual(:sms, locks: (3, 5m))
+    define_usual(:totp, locks: (2, 10m))
     ann = Ann {
       password: bank.enroll("ann", "password"),
       sms: bank.enroll("ann", "sms", "phone"),
@@ -174,9 +188,9 @@ pub fn Bank.worths(self, session: Str) -> List<Int> {
   List.filled_by(reply.int_at("checks.size"), i => reply.int_at("checks.{i}.worth"))
 }
 
-pub const payee = `{"to":"DE02","limit":500}`
+pub const usual_details = `{"to":"DE02","limit":500}`
 
-pub fn Bank.ask(self, session: Str, action: Str, details: Str = payee) -> Reply {
+pub fn Bank.ask(self, session: Str, action: Str, details: Str = usual_details) -> Reply {
   body = "\{\"action\":{json.quote(action)},\"details\":{details}}"
   @app.post("/sessions/{session}/elevations", body)
 }
@@ -187,7 +201,7 @@ pub fn Bank.grant(self, elevation: Str) -> Reply { @app.post("/elevations/{eleva
 pub data Missing is Json { devices: List<Text> = [], enrollments: List<Text> = [] }
 
 pub fn Bank.ask_without(self, session: Str, action: Str, missing: Missing) -> Reply {
-  body = "\{\"action\":\"{action}\",\"details\":{payee},\"without\":{json.encode(missing)}}"
+  body = "\{\"action\":\"{action}\",\"details\":{usual_details},\"without\":{json.encode(missing)}}"
   @app.post("/sessions/{session}/elevations", body)
 }
 
@@ -215,7 +229,13 @@ pub fn retry_at(answer: Reply) -> Moment? {
 }
 
 // Returns "done", or the error's code.
-pub fn Bank.redeem(self, elevation: Str, session: Str, action: Str, details: Str = payee) -> Text {
+pub fn Bank.redeem(
+  self,
+  elevation: Str,
+  session: Str,
+  action: Str,
+  details: Str = usual_details,
+) -> Text {
   body = "\{\"session\":\"{session}\",\"action\":\"{action}\",\"details\":{details}}"
   outcome_of(@app.post("/elevations/{elevation}/redeem", body))
 }

@@ -107,7 +107,7 @@ test "a user who renames her devices gets the same answers as one who doesn't" (
         :type_password(device, age) => twins.pass(twins.enrolled[0], device % 3, age)
       }
 
-      for action in ["change-payee", "pay"] { twins.compare(action) }
+      for action in ["show-card", "payee"] { twins.compare(action) }
     }
   })
 }

@@ -1,28 +1,17 @@
 // What becomes of a verifier's key when one of its methods is removed.
 import tasks
 import server/scenarios { power_loss, start }
-import ./scene { Bank, admin, asked, define_action, define_method, holder_of, with_server }
+import ./scene { Bank, admin, asked, define_method, define_usual, with_bank }
 
 with scenarios
-
-fn define_sms(nuisance: Int = 15) {
-  define_method("sms", "possession", strength: 40, nuisance: nuisance, shelf_life: 10m)
-}
 
 // `dropped` verifies sms, and `both` verifies passwords too. Ann has typed hers in `session`.
 data Vendors { dropped: Bank, both: Bank, session: Text }
 
 fn with_vendors(scene: fn(Vendors)) {
-  with_server(() => {
-    define_method("password", "knowledge", strength: 30, nuisance: 20, shelf_life: 8h)
-    define_sms()
-    define_action("profile", `{"strength":20,"kinds":1,"needs_confirmation":false}`)
-    define_action("payee", `{"strength":70,"kinds":2,"needs_confirmation":true}`)
-
-    app = holder_of(admin().post("/keys", `{"name":"app","role":"app"}`))
-    issued = admin().post("/keys", `{"name":"old","role":"verifier","methods":["sms"]}`)
-    dropped = Bank { app, verifier: holder_of(issued), verifier_key: issued.text_at("id") }
-    both = dropped.with_vendor("both", ["password", "sms"])
+  with_bank(bank => {
+    dropped = bank.with_vendor("old", ["sms"])
+    both = bank.with_vendor("both", ["password", "sms"])
     session = both.open("ann", "laptop")
     both.pass(session, both.enroll("ann", "password"), "laptop")
     scene(Vendors { dropped, both, session })
@@ -32,7 +21,7 @@ fn with_vendors(scene: fn(Vendors)) {
 // Removes sms and defines it again. Returns Ann's enrollment in the new one.
 fn replace_sms(bank: Bank) -> Text {
   expect admin().delete("/methods/sms").status() == 204
-  define_sms()
+  define_usual(:sms)
   bank.enroll("ann", "sms", "phone")
 }
 
@@ -51,9 +40,9 @@ test "removing a method takes it from its keys for good, and leaves them their o
     }
 
     listed = admin().get("/keys")
-    expect listed.json_at("keys.1.methods") == "[]"
-    expect listed.json_at("keys.2.methods") == `["password"]`
-    expect asked(both.ask(session, "profile")) == "allow"
+    expect listed.json_at("keys.2.methods") == "[]"
+    expect listed.json_at("keys.3.methods") == `["password"]`
+    expect asked(both.ask(session, "read-profile")) == "allow"
   })
 }
 
@@ -83,13 +72,13 @@ test "a key keeps a method that's edited, or that isn't defined yet" {
     Vendors { both, session, .. } = vendors
     sms = replace_sms(both)
     new = both.with_vendor("new", ["sms"])
-    define_sms(nuisance: 16)
+    define_method("sms", "possession", strength: 40, nuisance: 16, shelf_life: 1h)
     new.pass(session, sms, "phone")
 
-    early = both.with_vendor("early", ["face"])
-    expect admin().delete("/methods/face").status() == 404
-    define_method("face", "inherence", strength: 40, nuisance: 3, shelf_life: 15m)
-    early.pass(both.open("cy", "tablet"), both.enroll("cy", "face", "tablet"), "tablet")
+    early = both.with_vendor("early", ["palm"])
+    expect admin().delete("/methods/palm").status() == 404
+    define_method("palm", "inherence", strength: 40, nuisance: 3, shelf_life: 15m)
+    early.pass(both.open("cy", "tablet"), both.enroll("cy", "palm", "tablet"), "tablet")
   })
 }
 
@@ -101,7 +90,7 @@ test "a key that's issued during a removal verifies the new method just if it st
     })
 
     expect [("[]", 403), (`["sms","sms"]`, 204)].has(
-      (admin().get("/keys").json_at("keys.3.methods"), late.report(session, sms, "phone").status())
+      (admin().get("/keys").json_at("keys.4.methods"), late.report(session, sms, "phone").status())
     )
   })
 }

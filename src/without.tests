@@ -2,7 +2,7 @@
 // locked, aren't asked for.
 import json
 import server/scenarios { kill, start, wait }
-import ./scene { Missing, asked, define_action, define_method, retry_at, with_ann }
+import ./scene { Missing, asked, define_action, define_usual, retry_at, with_ann }
 
 with scenarios
 
@@ -157,7 +157,7 @@ test "a locked enrollment isn't asked for until its lock ends, even by a questio
 
 test "`retry_at` is when enough is unlocked, which may take more than one lock" {
   with_ann((bank, ann) => {
-    define_method("password", "knowledge", 30, 20, 8h, locks: (1, 7m))
+    define_usual(:password, locks: (1, 7m))
     ends = [
       bank.lock(ann.tablet, ann.sms, "phone"),
       bank.lock(ann.tablet, ann.password, "tablet"),
@@ -181,7 +181,7 @@ test "`retry_at` is when enough is unlocked, which may take more than one lock" 
 
 test "`retry_at` takes passed checks at their present worth, and may be after the session's end" {
   with_ann((bank, ann) => {
-    define_method("sms", "possession", 40, 15, 1h, locks: (1, 24h * 366))
+    define_usual(:sms, locks: (1, 24h * 366))
     end = bank.lock(ann.tablet, ann.sms, "phone")
     only_sms = Missing { devices: ["laptop", "fob"], enrollments: [ann.totp] }
     expect retry_at(bank.ask_without(ann.laptop, "export", only_sms)) == end
