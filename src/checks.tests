@@ -1,7 +1,7 @@
 import tasks
 import server/scenarios { day, move_clock, power_loss, start, wait }
 import ./scene {
-  Bank, admin, asked, define_action, define_method, define_usual, holder_of, issue_app_key,
+  Bank, User, admin, asked, define_action, define_method, define_usual, holder_of, issue_app_key,
   issue_verifier_key, with_bank,
 }
 
@@ -54,7 +54,7 @@ test "a session keeps two checks of a password at most, and counts one" {
 
 test "confirming with a password on another device doesn't undo its first confirmation" {
   with_bank(bank => {
-    (password, totp) = (bank.enroll("ann", "password"), bank.enroll("ann", "totp", "phone"))
+    User { password, totp, .. } = bank.sign_up("ann")
     session = bank.open("ann", "laptop")
     bank.pass(session, totp, "phone")
     elevation = bank.ask(session, "payee").text_at("elevation")

@@ -11,10 +11,10 @@ type Tens = Int where 0 <= it <= 12
 
 type Step = pass | guess | step_on(Tens) | step_back(Tens) | write_elsewhere | restart
 
-// Ann passes checks with `totp`, and one failure locks her `key`.
-data Ann { session: Text, totp: Text, key: Text }
+// Ann's session and enrollments. She passes checks with `totp`, and one failure locks her `key`.
+data Timeline { session: Text, totp: Text, key: Text }
 
-fn set_up_ann(bank: Bank) -> Ann {
+fn set_up_timeline(bank: Bank) -> Timeline {
   define_method("totp", "possession", strength: 10, nuisance: 1, shelf_life: 210s)
   define_method("key", "possession", strength: 10, nuisance: 1, shelf_life: 1h, locks: (1, 45s))
   for strength in 0..=11 {
@@ -22,14 +22,14 @@ fn set_up_ann(bank: Bank) -> Ann {
     define_action("needs-{strength}", demand.put("needs_confirmation", false).finish())
   }
 
-  Ann {
+  Timeline {
     session: bank.open("ann", "laptop"),
     totp: bank.enroll("ann", "totp", "phone"),
     key: bank.enroll("ann", "key", "fob"),
   }
 }
 
-fn Ann.take_step(self, bank: Bank, step: Step) {
+fn Timeline.take_step(self, bank: Bank, step: Step) {
   match step {
     :pass => bank.pass(@session, @totp, "phone")
     :guess => {
@@ -50,48 +50,49 @@ fn Ann.take_step(self, bank: Bank, step: Step) {
 test "what's shown is what's gone by, however the clock moves" (rounds: [[Step; 3]; 20]) {
   set_time_limit(120s)
   with_bank(bank => {
-    ann = set_up_ann(bank)
-    ann.take_step(bank, :pass)
+    timeline = set_up_timeline(bank)
+    timeline.take_step(bank, :pass)
     for steps in rounds {
-      for step in steps { ann.take_step(bank, step) }
-      worth = bank.worths(ann.session).sum()
-      expect asked(bank.ask(ann.session, "needs-{worth}")) == "allow"
-      expect asked(bank.ask(ann.session, "needs-{worth + 1}")) != "allow"
+      for step in steps { timeline.take_step(bank, step) }
+      worth = bank.worths(timeline.session).sum()
+      expect asked(bank.ask(timeline.session, "needs-{worth}")) == "allow"
+      expect asked(bank.ask(timeline.session, "needs-{worth + 1}")) != "allow"
     }
   })
 }
 
 test "a lock that has run out isn't listed after a small step back" {
   with_bank(bank => {
-    ann = set_up_ann(bank)
+    timeline = set_up_timeline(bank)
     for step in [Step.guess, :step_on(5), :write_elsewhere, :step_back(1), :guess] {
-      ann.take_step(bank, step)
+      timeline.take_step(bank, step)
     }
   })
 }
 
 test "an elevation that has expired isn't shown to a verifier after a small step back" {
   with_bank(bank => {
-    ann = set_up_ann(bank)
-    elevation = bank.ask(ann.session, "needs-1").text_at("elevation")
+    timeline = set_up_timeline(bank)
+    elevation = bank.ask(timeline.session, "needs-1").text_at("elevation")
     move_clock(10m)
-    for step in [Step.write_elsewhere, :step_back(1)] { ann.take_step(bank, step) }
+    for step in [Step.write_elsewhere, :step_back(1)] { timeline.take_step(bank, step) }
     expect bank.verifier.get("/elevations/{elevation}").status() == 404
-    expect bank.report(ann.session, ann.totp, "phone", confirms: elevation).status() == 404
+    expect bank.report(timeline.session, timeline.totp, "phone", confirms: elevation).status()
+      == 404
   })
 }
 
 test "reads go on while the disk is full or failing" {
   with_bank(bank => {
-    ann = set_up_ann(bank)
-    ann.take_step(bank, :pass)
-    elevation = bank.ask(ann.session, "needs-11").text_at("elevation")
-    ann.take_step(bank, :guess)
+    timeline = set_up_timeline(bank)
+    timeline.take_step(bank, :pass)
+    elevation = bank.ask(timeline.session, "needs-11").text_at("elevation")
+    timeline.take_step(bank, :guess)
     (fault, status) = each((scenarios.DiskFault.full, 507), (:error, 503))
     set_disk_fault(fault)
     expect bank.try_to_open("bo").status() == status
 
-    expect bank.worths(ann.session) == [10] and bank.tally("ann", ann.key).failures == 1
+    expect bank.worths(timeline.session) == [10] and bank.tally("ann", timeline.key).failures == 1
     expect bank.verifier.get("/elevations/{elevation}").status() == 200
   })
 }

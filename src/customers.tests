@@ -2,22 +2,11 @@
 // Each part goes on from the last.
 import json
 import server/scenarios { Reply, kill, move_clock, start }
-import ./scene { Bank, Missing, Tally, admin, asked, define_action, define_usual, with_bank }
+import ./scene {
+  Bank, Missing, Tally, User, admin, asked, define_action, define_usual, is_conflict, with_bank,
+}
 
 with scenarios
-
-// A user's enrollments.
-data Customer { password: Text, totp: Text }
-
-fn sign_up(bank: Bank, user: Str, has_key: Bool = false) -> Customer {
-  customer = Customer {
-    password: bank.enroll(user, "password"),
-    totp: bank.enroll(user, "totp", "phone"),
-  }
-
-  if has_key { _ = bank.enroll(user, "key", "fob") }
-  customer
-}
 
 fn payout_with(confirmation_strength: Int, needs_confirmation: Bool = true) -> Text {
   json.object()
@@ -34,25 +23,25 @@ test "each customer is allowed on just the proof that they have" {
     define_usual(:key, locks: (1, 10m))
     define_action("payout", payout_with(40))
 
-    ann_renames_by_mistake(bank, sign_up(bank, "ann"))
-    bob_picks_names_in_use(bank, sign_up(bank, "bob", has_key: true))
-    cal_renames_while_asked(bank, sign_up(bank, "cal", has_key: true))
+    ann_renames_by_mistake(bank, bank.sign_up("ann"))
+    bob_picks_names_in_use(bank, bank.sign_up("bob"))
+    cal_renames_while_asked(bank, bank.sign_up("cal"))
     cal_takes_names_again(bank)
-    (session, elevation) = dee_confirms_a_payout(bank, sign_up(bank, "dee", has_key: true))
+    (session, elevation) = dee_confirms_a_payout(bank, bank.sign_up("dee"))
     payouts_get_stricter(bank, session, elevation)
 
     // test/run.py has the part in which a busy verifier reports Dee's failures.
-    eves_clock_steps_back(bank, sign_up(bank, "eve"))
+    eves_clock_steps_back(bank, bank.sign_up("eve"))
   })
 }
 
-fn ann_renames_by_mistake(bank: Bank, ann: Customer) {
+fn ann_renames_by_mistake(bank: Bank, ann: User) {
   session = bank.open("ann", "laptop")
   bank.pass(session, ann.password, "laptop")
   paths = ["/users/ann/enrollments", "/sessions/{session}"]
   shown = paths.map(path => bank.app.get(path).body)
   refusal = bank.app.post("/users/ann/devices/phone/rename", `{"to":"laptop"}`)
-  expect refusal.status() == 409 and refusal.text_at("error") == "device_in_use"
+  expect is_conflict(refusal, "device_in_use")
   expect paths.map(path => bank.app.get(path).body) == shown
 
   bank.pass(session, bank.enroll("ann", "key", "laptop"), "laptop")
@@ -62,7 +51,8 @@ fn ann_renames_by_mistake(bank: Bank, ann: Customer) {
   expect asked(bank.grant(question.text_at("elevation"))) == "allow"
 }
 
-fn bob_picks_names_in_use(bank: Bank, bob: Customer) {
+fn bob_picks_names_in_use(bank: Bank, bob: User) {
+  _ = bank.enroll("bob", "key", "fob")
   expect bank.rename("bob", "phone", "fob") == "device_in_use"
   _ = bank.enroll("bob", "key", "spare")
   expect bank.rename("bob", "spare", "fob") == "already_enrolled"
@@ -74,11 +64,8 @@ fn bob_picks_names_in_use(bank: Bank, bob: Customer) {
   expect bank.rename("bob", "phone", "tablet") == "done"
 }
 
-fn is_wrong_device(reply: Reply) -> Bool {
-  reply.status() == 409 and reply.text_at("error") == "wrong_device"
-}
-
-fn cal_renames_while_asked(bank: Bank, cal: Customer) {
+fn cal_renames_while_asked(bank: Bank, cal: User) {
+  _ = bank.enroll("cal", "key", "fob")
   session = bank.open("cal", "phone")
   bank.pass(session, cal.totp, "phone")
   question = bank.ask(session, "payee")
@@ -86,32 +73,40 @@ fn cal_renames_while_asked(bank: Bank, cal: Customer) {
   elevation = question.text_at("elevation")
 
   expect bank.rename("cal", "phone", "pixel") == "done"
-  expect is_wrong_device(bank.report(session, cal.password, "phone", confirms: elevation))
-  expect is_wrong_device(bank.report_failure(session, cal.password, "phone"))
+  expect is_conflict(
+    bank.report(session, cal.password, "phone", confirms: elevation),
+    "wrong_device",
+  )
+  expect is_conflict(bank.report_failure(session, cal.password, "phone"), "wrong_device")
   expect bank.tally("cal", cal.password) == Tally { failures: 0 }
   expect asked(bank.grant(elevation)) == "password on pixel, key on fob"
 
-  expect is_wrong_device(bank.try_to_open("cal", "phone"))
+  expect is_conflict(bank.try_to_open("cal", "phone"), "wrong_device")
   kill()
   start([])
-  expect is_wrong_device(bank.try_to_open("cal", "phone"))
+  expect is_conflict(bank.try_to_open("cal", "phone"), "wrong_device")
   expect bank.try_to_open("ann", "phone").status() == 201
 }
 
 fn cal_takes_names_again(bank: Bank) {
   expect bank.rename("cal", "pixel", "blue") == "done"
-  for name in ["phone", "pixel"] { expect is_wrong_device(bank.try_to_open("cal", name)) }
+  for name in ["phone", "pixel"] {
+    expect is_conflict(bank.try_to_open("cal", name), "wrong_device")
+  }
 
   expect bank.rename("cal", "blue", "phone") == "done"
   expect bank.try_to_open("cal", "phone").status() == 201
-  for name in ["pixel", "blue"] { expect is_wrong_device(bank.try_to_open("cal", name)) }
+  for name in ["pixel", "blue"] {
+    expect is_conflict(bank.try_to_open("cal", name), "wrong_device")
+  }
 
   _ = bank.enroll("cal", "key", "pixel")
   expect bank.try_to_open("cal", "pixel").status() == 201
 }
 
 // Returns her session, and the elevation that she's granted.
-fn dee_confirms_a_payout(bank: Bank, dee: Customer) -> (Text, Text) {
+fn dee_confirms_a_payout(bank: Bank, dee: User) -> (Text, Text) {
+  _ = bank.enroll("dee", "key", "fob")
   session = bank.open("dee", "laptop")
   bank.pass(session, dee.password, "laptop")
   bank.pass(session, dee.totp, "phone")
@@ -143,7 +138,7 @@ fn payouts_get_stricter(bank: Bank, session: Str, elevation: Str) {
   }
 }
 
-fn eves_clock_steps_back(bank: Bank, eve: Customer) {
+fn eves_clock_steps_back(bank: Bank, eve: User) {
   session = bank.open("eve", "laptop")
   bank.pass(session, eve.password, "laptop")
   bank.pass(session, eve.totp, "phone")

@@ -76,9 +76,9 @@ test "a device whose methods were all removed isn't found" {
 test "two devices that share a method don't get one name" {
   with_ann((bank, _) => {
     _ = bank.enroll("ann", "totp", "watch")
-    list = bank.app.get("/users/ann/enrollments").body
+    list = bank.list_of("ann")
     expect bank.rename("ann", "phone", "watch") == "already_enrolled"
-    expect bank.app.get("/users/ann/enrollments").body == list
+    expect bank.list_of("ann") == list
 
     expect admin().delete("/methods/totp").status() == 204
     expect bank.rename("ann", "phone", "watch") == "done"

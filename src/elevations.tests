@@ -2,7 +2,7 @@ import json
 import tasks
 import server/scenarios { move_clock, power_loss, start, wait }
 import ./scene {
-  Bank, admin, asked, define_action, define_method, define_usual, holder_of, issue_app_key,
+  Bank, User, admin, asked, define_action, define_method, define_usual, holder_of, issue_app_key,
   with_bank,
 }
 
@@ -10,7 +10,7 @@ with scenarios
 
 test "a password is enough to read a profile, but showing a card needs another kind of check" {
   with_bank(bank => {
-    (password, totp) = (bank.enroll("ann", "password"), bank.enroll("ann", "totp", "phone"))
+    User { password, totp, .. } = bank.sign_up("ann")
     _ = bank.enroll("ann", "key", "fob")
     session = bank.open("ann", "laptop")
     expect asked(bank.ask(session, "read-profile")) == "password on laptop"
@@ -30,7 +30,7 @@ test "a password is enough to read a profile, but showing a card needs another k
 
 test "faded trust has to be renewed, and sooner for an action with a maximum age" {
   with_bank(bank => {
-    (password, totp) = (bank.enroll("ann", "password"), bank.enroll("ann", "totp", "phone"))
+    User { password, totp, .. } = bank.sign_up("ann")
     session = bank.open("ann", "laptop")
     bank.pass(session, password, "laptop")
     bank.pass(session, totp, "phone")
@@ -48,7 +48,7 @@ test "faded trust has to be renewed, and sooner for an action with a maximum age
 
 test "a password that's typed on the phone isn't independent of the phone's code" {
   with_bank(bank => {
-    (password, totp) = (bank.enroll("ann", "password"), bank.enroll("ann", "totp", "phone"))
+    User { password, totp, .. } = bank.sign_up("ann")
     (laptop, phone) = (bank.open("ann", "laptop"), bank.open("ann", "phone"))
     for session in [laptop, phone] {
       bank.pass(session, password, "phone")

@@ -1,6 +1,6 @@
 import tasks
 import server/scenarios
-import ./scene { admin, define_method, define_usual, with_bank }
+import ./scene { admin, define_method, define_usual, is_conflict, with_bank }
 
 with scenarios
 
@@ -64,7 +64,7 @@ test "a user can have one method on two devices, but not both with a device and 
     for device in ["phone", "tablet"] { _ = bank.enroll("bob", "totp", device) }
     for second in [on_phone, `{"method":"totp"}`] {
       refusal = bank.app.post(bobs, second)
-      expect refusal.status() == 409 and refusal.text_at("error") == "already_enrolled"
+      expect is_conflict(refusal, "already_enrolled")
     }
 
     (client, removed) = each((bank.app, "{bobs}/{password}"), (admin(), "/methods/password"))

@@ -1,7 +1,7 @@
 // Failed checks are counted for each enrollment, and too many lock it.
 import tasks
 import server/scenarios { power_loss, start, wait }
-import ./scene { Bank, Tally, admin, asked, define_method, tally_in, with_ann }
+import ./scene { Bank, Tally, admin, asked, define_method, is_conflict, tally_in, with_ann }
 
 with scenarios
 
@@ -89,7 +89,7 @@ test "a locked enrollment refuses every report in every session, until its time 
         bank.report(session, ann.sms, "phone"),
         bank.report_failure(session, ann.sms, "phone"),
       ] {
-        expect reply.status() == 409 and reply.text_at("error") == "locked"
+        expect is_conflict(reply, "locked")
       }
     }
 

@@ -1,7 +1,7 @@
 // One story, from a flat phone to a thief who guesses codes. Each part goes on from the last.
 import server/scenarios { kill, move_clock, start }
 import ./scene {
-  Ann, Bank, Missing, Tally, admin, asked, define_usual, retry_at, tally_in, with_ann,
+  Ann, Bank, Missing, Tally, admin, asked, define_usual, is_conflict, retry_at, tally_in, with_ann,
 }
 
 with scenarios
@@ -71,7 +71,7 @@ fn does_without_sms(bank: Bank, ann: Ann, sms_end: Moment) {
       bank.report(session, ann.sms, "phone"),
       bank.report_failure(session, ann.sms, "phone"),
     ] {
-      expect reply.status() == 409 and reply.text_at("error") == "locked"
+      expect is_conflict(reply, "locked")
     }
   }
 
@@ -113,7 +113,7 @@ fn has_password_guessed(bank: Bank, ann: Ann) {
   stranger = bank.with_vendor("other", ["password"]).report_failure(ann.tablet, ann.totp, "phone")
   expect stranger.status() == 403 and stranger.text_at("error") == "wrong_method"
   elsewhere = bank.report_failure(ann.tablet, ann.totp, "fob")
-  expect elsewhere.status() == 409 and elsewhere.text_at("error") == "wrong_device"
+  expect is_conflict(elsewhere, "wrong_device")
   expect bank.tally("ann", ann.totp) == Tally { failures: 0 }
 
   for failures in 1..=5 {

@@ -1,40 +1,25 @@
 // One story, in which Ann renames her devices and Bob keeps his. Each part goes on from the last.
 import server/scenarios { kill, start }
-import ./scene { Bank, Tally, asked, define_usual, with_bank }
+import ./scene { Ann, Bank, Tally, asked, define_usual, is_conflict, with_ann }
 
 with scenarios
 
-// A user's enrollments, and the session in which they have typed their password.
-data Customer { password: Text, totp: Text, key: Text, laptop: Text }
-
-fn sign_up(bank: Bank, user: Str) -> Customer {
-  customer = Customer {
-    password: bank.enroll(user, "password"),
-    totp: bank.enroll(user, "totp", "phone"),
-    key: bank.enroll(user, "key", "fob"),
-    laptop: bank.open(user, "laptop"),
-  }
-
-  bank.pass(customer.laptop, customer.password, "laptop")
-  customer
-}
-
-fn list_of(bank: Bank, user: Str) -> Text { bank.app.get("/users/{user}/enrollments").body }
-
 test "Ann renames her devices, and keeps her failures, her trust and her lock" {
-  with_bank(bank => {
+  with_ann((bank, ann) => {
+    expect bank.app.delete("/users/ann/enrollments/{ann.sms}").status() == 204
     define_usual(:totp, locks: (3, 5m))
     define_usual(:key, locks: (1, 10m))
-    (ann, bob) = (sign_up(bank, "ann"), sign_up(bank, "bob"))
-    bobs_list = list_of(bank, "bob")
+    bobs_session = bank.sign_in(bank.sign_up("bob"), "laptop")
+    _ = bank.enroll("bob", "key", "fob")
+    bobs_list = bank.list_of("bob")
 
     elevation = renames_while_asked(bank, ann)
     confirms_under_the_new_name(bank, ann, elevation)
     renames_while_granted(bank, ann)
     renames_while_locked(bank, ann)
 
-    expect list_of(bank, "bob") == bobs_list
-    bobs_question = bank.ask(bob.laptop, "export")
+    expect bank.list_of("bob") == bobs_list
+    bobs_question = bank.ask(bobs_session, "export")
     expect asked(bobs_question) == "totp on phone"
 
     changes_nothing(bank)
@@ -43,26 +28,26 @@ test "Ann renames her devices, and keeps her failures, her trust and her lock" {
 }
 
 // Returns the elevation's id.
-fn renames_while_asked(bank: Bank, ann: Customer) -> Text {
+fn renames_while_asked(bank: Bank, ann: Ann) -> Text {
   _ = bank.report_failure(ann.laptop, ann.totp, "phone")
   question = bank.ask(ann.laptop, "payee")
   expect asked(question) == "totp on phone"
-  list = list_of(bank, "ann")
+  list = bank.list_of("ann")
 
   expect bank.rename("ann", "phone", "work-phone") == "done"
-  expect list_of(bank, "ann") == list.replace(`"phone"`, `"work-phone"`)
+  expect bank.list_of("ann") == list.replace(`"phone"`, `"work-phone"`)
   expect bank.tally("ann", ann.totp) == Tally { failures: 1 }
   elevation = question.text_at("elevation")
   expect bank.grant(elevation).body == question.body.replace(`"phone"`, `"work-phone"`)
   elevation
 }
 
-fn confirms_under_the_new_name(bank: Bank, ann: Customer, elevation: Str) {
+fn confirms_under_the_new_name(bank: Bank, ann: Ann, elevation: Str) {
   for reply in [
     bank.report(ann.laptop, ann.totp, "phone"),
     bank.report_failure(ann.laptop, ann.totp, "phone"),
   ] {
-    expect reply.status() == 409 and reply.text_at("error") == "wrong_device"
+    expect is_conflict(reply, "wrong_device")
   }
 
   bank.pass(ann.laptop, ann.totp, "work-phone", confirms: elevation)
@@ -70,7 +55,7 @@ fn confirms_under_the_new_name(bank: Bank, ann: Customer, elevation: Str) {
   expect bank.redeem(elevation, ann.laptop, "payee") == "done"
 }
 
-fn renames_while_granted(bank: Bank, ann: Customer) {
+fn renames_while_granted(bank: Bank, ann: Ann) {
   granted = bank.ask(ann.laptop, "export")
   expect asked(granted) == "allow"
   expect bank.rename("ann", "work-phone", "pixel") == "done"
@@ -78,22 +63,22 @@ fn renames_while_granted(bank: Bank, ann: Customer) {
   expect asked(bank.ask(ann.laptop, "export")) == "allow"
 }
 
-fn renames_while_locked(bank: Bank, ann: Customer) {
+fn renames_while_locked(bank: Bank, ann: Ann) {
   end = bank.lock(ann.laptop, ann.key, "fob")
-  expected = list_of(bank, "ann").replace(`"fob"`, `"blue-fob"`)
+  expected = bank.list_of("ann").replace(`"fob"`, `"blue-fob"`)
   expect bank.rename("ann", "fob", "blue-fob") == "done"
-  expect list_of(bank, "ann") == expected
+  expect bank.list_of("ann") == expected
   expect bank.tally("ann", ann.key) == Tally { failures: 1, locked_until: end }
   refusal = bank.report(ann.laptop, ann.key, "blue-fob")
-  expect refusal.status() == 409 and refusal.text_at("error") == "locked"
+  expect is_conflict(refusal, "locked")
 
   kill()
   start([])
-  expect list_of(bank, "ann") == expected
+  expect bank.list_of("ann") == expected
 }
 
 fn changes_nothing(bank: Bank) {
-  list = list_of(bank, "ann")
+  list = bank.list_of("ann")
   for (client, user, device, body, status) in [
     (bank.app, "ann", "phone", `{"to":"old-phone"}`, 404),
     (bank.app, "nobody", "phone", `{"to":"old-phone"}`, 404),
@@ -103,7 +88,7 @@ fn changes_nothing(bank: Bank) {
     (bank.app, "ann", "pixel", `{"to":"pixel"}`, 204),
   ] {
     expect client.post("/users/{user}/devices/{device}/rename", body).status() == status
-    expect list_of(bank, "ann") == list
+    expect bank.list_of("ann") == list
   }
 }
 

@@ -6,16 +6,6 @@ import ./state { Elevation, Intent }
 
 with scenarios
 
-// Ann's session, in which she has typed her password. To change her payee, she would also need
-// `totp`.
-data Ann { session: Text, totp: Text }
-
-fn sign_in_ann(bank: Bank) -> Ann {
-  session = bank.open("ann", "laptop")
-  bank.pass(session, bank.enroll("ann", "password"), "laptop")
-  Ann { session, totp: bank.enroll("ann", "totp", "phone") }
-}
-
 // Returns the elevations' ids.
 fn Bank.ask_many(self, session: Str, action: Str, count: Size) -> List<Text> {
   List.filled_by(count, _ => @ask(session, action).text_at("elevation"))
@@ -34,7 +24,8 @@ fn Bank.ended_among(self, ids: [Text]) -> List<Int> {
 
 test "a 101st question ends its session's earliest, and none of another session" {
   with_bank(bank => {
-    other = bank.ask(sign_in_ann(bank).session, "payee", `{"to":"bo"}`).text_at("elevation")
+    first_session = bank.sign_in(bank.sign_up("ann"), "laptop")
+    other = bank.ask(first_session, "payee", `{"to":"bo"}`).text_at("elevation")
     ids = bank.ask_many(bank.open("ann", "laptop"), "payee", 101)
     expect bank.grant(ids[0]).text_at("error") == "no_elevation"
     for id in [ids[1], ids[100], other] { expect bank.grant(id).text_at("decision") == "step_up" }
@@ -43,7 +34,7 @@ test "a 101st question ends its session's earliest, and none of another session"
 
 test "used elevations end before one that's waiting" {
   with_bank(bank => {
-    session = sign_in_ann(bank).session
+    session = bank.sign_in(bank.sign_up("ann"), "laptop")
     waiting = bank.ask(session, "payee").text_at("elevation")
     used = List.filled_by(150, _ => {
       id = bank.ask(session, "read-profile").text_at("elevation")
@@ -59,9 +50,10 @@ test "used elevations end before one that's waiting" {
 
 test "elevations end in the order that they were asked, however they were granted and used" {
   with_bank(bank => {
-    Ann { session, totp } = sign_in_ann(bank)
+    ann = bank.sign_up("ann")
+    session = bank.sign_in(ann, "laptop")
     var ids = bank.ask_many(session, "show-card", 100)
-    bank.pass(session, totp, "phone")
+    bank.pass(session, ann.totp, "phone")
     for i in [70, 30, 1] { expect asked(bank.grant(ids[i])) == "allow" }
     for i in [70, 30] { expect bank.redeem(ids[i], session, "show-card") == "done" }
 
@@ -76,9 +68,10 @@ test "elevations end in the order that they were asked, however they were grante
 
 test "an elevation that ended is gone for good, but the check that confirmed it stays" {
   with_bank(bank => {
-    Ann { session, totp } = sign_in_ann(bank)
+    ann = bank.sign_up("ann")
+    session = bank.sign_in(ann, "laptop")
     first = bank.ask(session, "payee").text_at("elevation")
-    bank.pass(session, totp, "phone", confirms: first)
+    bank.pass(session, ann.totp, "phone", confirms: first)
     if each(false, true) { expect asked(bank.grant(first)) == "allow" }
     _ = bank.ask_many(session, "payee", 100)
     power_loss()
@@ -87,7 +80,7 @@ test "an elevation that ended is gone for good, but the check that confirmed it 
     for reply in [
       bank.grant(first),
       bank.verifier.get("/elevations/{first}"),
-      bank.report(session, totp, "phone", confirms: first),
+      bank.report(session, ann.totp, "phone", confirms: first),
     ] {
       expect reply.status() == 404 and reply.text_at("error") == "no_elevation"
     }
@@ -100,13 +93,14 @@ test "an elevation that ended is gone for good, but the check that confirmed it 
 test "a question that's denied or refused ends nothing, and nor does asking again" {
   with_bank(bank => {
     define_action("launch", `{"strength":1000,"kinds":3,"needs_confirmation":false}`)
-    Ann { session, totp } = sign_in_ann(bank)
+    ann = bank.sign_up("ann")
+    session = bank.sign_in(ann, "laptop")
     ids = bank.ask_many(session, "payee", 100)
     expect asked(bank.ask(session, "launch")) == "deny"
     expect bank.ask(session, "made-up").status() == 422
     expect bank.ask(session, "payee", "[]").status() == 400
     expect asked(bank.grant(ids[99])) == "totp on phone"
-    bank.pass(session, totp, "phone", confirms: ids[99])
+    bank.pass(session, ann.totp, "phone", confirms: ids[99])
     expect asked(bank.grant(ids[99])) == "allow"
     expect bank.ended_among(ids).is_empty()
   })
@@ -114,7 +108,7 @@ test "a question that's denied or refused ends nothing, and nor does asking agai
 
 test "an elevation that has expired takes no place" {
   with_bank(bank => {
-    session = sign_in_ann(bank).session
+    session = bank.sign_in(bank.sign_up("ann"), "laptop")
     waiting = bank.ask_many(session, "payee", 99)
     _ = bank.ask(session, "read-profile")
     wait(1m)
@@ -125,7 +119,7 @@ test "an elevation that has expired takes no place" {
 
 test "questions that are asked at once each end one elevation" {
   with_bank(bank => {
-    session = sign_in_ann(bank).session
+    session = bank.sign_in(bank.sign_up("ann"), "laptop")
     ids = bank.ask_many(session, "payee", 99)
     answers = simulate(only: [], () => tasks.map_index(3, _ => bank.ask(session, "payee")))
     expect answers.all(answer => asked(answer) == "totp on phone")

@@ -92,26 +92,38 @@ pub fn Bank.with_vendor(self, name: Str, methods: [Text]) -> Bank {
   Bank { app: @app, verifier: holder_of(issued), verifier_key: issued.text_at("id") }
 }
 
+// A user, with the ids of the two enrollments that everyone starts with.
+pub data User { name: Text, password: Text, totp: Text }
+
+// Enrolls the user in `password` with no device, and in `totp` on `phone`.
+pub fn Bank.sign_up(self, name: Str) -> User {
+  User { name, password: @enroll(name, "password"), totp: @enroll(name, "totp", "phone") }
+}
+
+// Opens a session, and passes the user's password on its device. Returns the session's id.
+pub fn Bank.sign_in(self, user: User, device: Str) -> Text {
+  session = @open(user.name, device)
+  @pass(session, user.password, device)
+  session
+}
+
 // Ann's enrollments, and her two sessions, in each of which she has typed her password.
-pub data Ann { password: Text, sms: Text, totp: Text, key: Text, laptop: Text, tablet: Text }
+pub data Ann { password: Text, totp: Text, sms: Text, key: Text, laptop: Text, tablet: Text }
 
 // A bank whose customer has several ways to prove who she is.
 pub fn with_ann(scene: fn(Bank, Ann)) {
   with_bank(bank => {
     define_usual(:sms, locks: (3, 5m))
     define_usual(:totp, locks: (2, 10m))
-    ann = Ann {
-      password: bank.enroll("ann", "password"),
+    ann = bank.sign_up("ann")
+    scene(bank, Ann {
+      password: ann.password,
+      totp: ann.totp,
       sms: bank.enroll("ann", "sms", "phone"),
-      totp: bank.enroll("ann", "totp", "phone"),
       key: bank.enroll("ann", "key", "fob"),
-      laptop: bank.open("ann", "laptop"),
-      tablet: bank.open("ann", "tablet"),
-    }
-
-    bank.pass(ann.laptop, ann.password, "laptop")
-    bank.pass(ann.tablet, ann.password, "tablet")
-    scene(bank, ann)
+      laptop: bank.sign_in(ann, "laptop"),
+      tablet: bank.sign_in(ann, "tablet"),
+    })
   })
 }
 
@@ -147,6 +159,13 @@ pub fn Bank.report_failure(self, session: Str, enrollment: Str, device: Str) -> 
   body = json.object().put("enrollment", enrollment).put("device", device)
   @verifier.post("/sessions/{session}/failures", body.finish())
 }
+
+pub fn is_conflict(reply: Reply, code: Str) -> Bool {
+  reply.status() == 409 and reply.text_at("error") == code
+}
+
+// The user's list of enrollments, as the JSON that was sent.
+pub fn Bank.list_of(self, user: Str) -> Text { @app.get("/users/{user}/enrollments").body }
 
 // What a reply shows of an enrollment's failures.
 pub data Tally is Json { failures: Int, locked_until: Moment? = none }
