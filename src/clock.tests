@@ -96,3 +96,20 @@ test "reads go on while the disk is full or failing" {
     expect bank.verifier.get("/elevations/{elevation}").status() == 200
   })
 }
+
+test "trust stands still through a small step back, and is lost in a large one" {
+  with_bank(bank => {
+    eve = bank.sign_up("eve")
+    session = bank.sign_in(eve, "laptop")
+    bank.pass(session, eve.totp, "phone")
+    granted = bank.ask(session, "export")
+    expect asked(granted) == "allow"
+
+    (step, worths, decision, outcome) =
+      each((5s, [30, 40], "allow", "done"), (70s, [0, 0], "step_up", "canceled"))
+    move_clock(-step)
+    expect bank.worths(session) == worths
+    expect bank.ask(session, "export").text_at("decision") == decision
+    expect bank.redeem(granted.text_at("elevation"), session, "export") == outcome
+  })
+}

@@ -1,4 +1,4 @@
-// One story, from a flat phone to a thief who guesses codes. Each part goes on from the last.
+// One story, in which a thief guesses Ann's codes. Each part goes on from the last.
 import server/scenarios { kill, move_clock, start }
 import ./scene {
   Ann, Bank, Missing, Tally, admin, asked, define_usual, is_conflict, retry_at, tally_in, with_ann,
@@ -6,10 +6,8 @@ import ./scene {
 
 with scenarios
 
-test "Ann tries other ways, while her methods are guessed at, locked and unlocked" {
+test "Ann uses other methods, while hers are guessed at, locked and unlocked" {
   with_ann((bank, ann) => {
-    tries_other_ways(bank, ann)
-    keeps_her_trust(bank, ann)
     sms_end = has_sms_guessed(bank, ann)
     does_without_sms(bank, ann, sms_end)
     kill()
@@ -19,34 +17,6 @@ test "Ann tries other ways, while her methods are guessed at, locked and unlocke
     is_unlocked(bank, ann, sms_end)
     has_password_guessed(bank, ann)
   })
-}
-
-fn tries_other_ways(bank: Bank, ann: Ann) {
-  question = bank.ask(ann.laptop, "payee")
-  expect asked(question) == "sms on phone"
-  id = question.text_at("elevation")
-  expect asked(bank.grant_without(id, Missing { enrollments: [ann.sms] })) == "totp on phone"
-  expect asked(bank.grant(id)) == "totp on phone"
-  expect asked(bank.grant_without(id, Missing { devices: ["phone"] })) == "key on fob"
-
-  blocked = bank.grant_without(id, Missing { devices: ["phone", "fob"] })
-  expect retry_at(blocked) is none and blocked.text_at("elevation") == id
-  expect blocked.text_at("expires_at") == question.text_at("expires_at")
-  expect bank.redeem(id, ann.laptop, "payee") == "not_granted"
-
-  expect asked(bank.app.post("/elevations/{id}/grant", `{"without":{}}`)) == "sms on phone"
-  bank.pass(ann.laptop, ann.sms, "phone", confirms: id)
-  expect asked(bank.grant_without(id, Missing { devices: ["phone"] })) == "allow"
-  expect bank.redeem(id, ann.laptop, "payee") == "done"
-}
-
-fn keeps_her_trust(bank: Bank, ann: Ann) {
-  everything = Missing { devices: ["phone", "fob", "laptop"] }
-  expect asked(bank.ask_without(ann.laptop, "export", everything)) == "allow"
-  expect asked(bank.ask(ann.laptop, "vault")) == "deny"
-  expect asked(bank.ask_without(ann.laptop, "vault", Missing { devices: ["phone"] })) == "deny"
-  nine = Missing { devices: List.filled_by(9, i => "device-{i}") }
-  expect bank.ask_without(ann.laptop, "export", nine).status() == 400
 }
 
 // Returns when the lock ends.
@@ -105,6 +75,7 @@ fn is_unlocked(bank: Bank, ann: Ann, sms_end: Moment) {
   expect asked(bank.ask(ann.tablet, "payee")) == "totp on phone"
 
   move_clock(sms_end - Clock.now())
+  while Clock.now() < sms_end { move_clock(1ms) }  // A move can fall just short.
   expect bank.tally("ann", ann.sms) == Tally { failures: 0 }
   expect asked(bank.ask(ann.tablet, "payee")) == "sms on phone"
 }

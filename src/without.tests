@@ -2,12 +2,40 @@
 // locked, aren't asked for.
 import json
 import server/scenarios { kill, start, wait }
-import ./scene { Missing, asked, define_action, define_usual, retry_at, with_ann }
+import ./scene { Missing, asked, define_action, define_usual, retry_at, with_ann, with_bank }
 
 with scenarios
 
 const no_phone = Missing { devices: ["phone"] }
 const no_devices = Missing { devices: ["phone", "fob"] }
+
+test "a user tries other ways until one works, and then keeps her trust" {
+  with_ann((bank, ann) => {
+    question = bank.ask(ann.laptop, "payee")
+    expect asked(question) == "sms on phone"
+    id = question.text_at("elevation")
+    expect asked(bank.grant_without(id, Missing { enrollments: [ann.sms] })) == "totp on phone"
+    expect asked(bank.grant(id)) == "totp on phone"
+    expect asked(bank.grant_without(id, Missing { devices: ["phone"] })) == "key on fob"
+
+    blocked = bank.grant_without(id, Missing { devices: ["phone", "fob"] })
+    expect retry_at(blocked) is none and blocked.text_at("elevation") == id
+    expect blocked.text_at("expires_at") == question.text_at("expires_at")
+    expect bank.redeem(id, ann.laptop, "payee") == "not_granted"
+
+    expect asked(bank.app.post("/elevations/{id}/grant", `{"without":{}}`)) == "sms on phone"
+    bank.pass(ann.laptop, ann.sms, "phone", confirms: id)
+    expect asked(bank.grant_without(id, Missing { devices: ["phone"] })) == "allow"
+    expect bank.redeem(id, ann.laptop, "payee") == "done"
+
+    everything = Missing { devices: ["phone", "fob", "laptop"] }
+    expect asked(bank.ask_without(ann.laptop, "export", everything)) == "allow"
+    expect asked(bank.ask(ann.laptop, "vault")) == "deny"
+    expect asked(bank.ask_without(ann.laptop, "vault", Missing { devices: ["phone"] })) == "deny"
+    nine = Missing { devices: List.filled_by(9, i => "device-{i}") }
+    expect bank.ask_without(ann.laptop, "export", nine).status() == 400
+  })
+}
 
 test "an elevation keeps what the user can't use, until that's replaced or cleared" {
   with_ann((bank, ann) => {
@@ -51,6 +79,23 @@ test "asking again takes no body, or an object with no field but `without`" {
     }
 
     for body in ["", "\n", "\{}", `{"without":null}`] {
+      expect asked(bank.app.post(path, body)) == "key on fob"
+    }
+  })
+}
+
+test "a body that's refused or empty leaves the `without` that asking again gave" {
+  with_bank(bank => {
+    session = bank.sign_in(bank.sign_up("bob"), "laptop")
+    _ = bank.enroll("bob", "key", "fob")
+    elevation = bank.ask(session, "export").text_at("elevation")
+    path = "/elevations/{elevation}/grant"
+    expect asked(bank.app.post(path, `{"without":{"devices":["phone"]}}`)) == "key on fob"
+    for bad in [`{"devices":["fob"]}`, `{"witout":{}}`, "[]"] {
+      expect bank.app.post(path, bad).status() == 400
+    }
+
+    for body in [`{}`, `{"without":null}`, ""] {
       expect asked(bank.app.post(path, body)) == "key on fob"
     }
   })
