@@ -1,7 +1,7 @@
 import sha256
 import server/scenarios { anonymous, checkpoint, count_writes_containing }
 import server/two_worlds
-import ./scene { admin, holder_of, issue_app_key, set_up_bank, with_server }
+import ./scene { Bank, admin, holder_of, issue_app_key, set_up_bank, with_bank, with_server }
 
 with scenarios
 
@@ -22,6 +22,20 @@ test "a key signs in with its own role, until it's revoked" {
 
     expect admin().delete("/keys/{issued.text_at("id")}").status() == 204
     expect holder.get("/methods").status() == 401
+  })
+}
+
+test "revoking an app's key leaves the enrollments and sessions that it added" {
+  with_bank(bank => {
+    _ = bank.sign_up("dee")
+    issued = issue_app_key("second")
+    second = Bank { ..bank, app: holder_of(issued) }
+    (key, session) = (second.enroll("dee", "key", "fob"), second.open("dee", "laptop"))
+    expect admin().delete("/keys/{issued.text_at("id")}").status() == 204
+    expect second.app.get("/sessions/{session}").status() == 401
+
+    expect bank.list_of("dee").contains(key)
+    bank.pass(session, key, "fob")
   })
 }
 

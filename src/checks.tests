@@ -52,6 +52,18 @@ test "a session keeps two checks of a password at most, and counts one" {
   })
 }
 
+test "a password that's typed on a third device replaces the one from the second" {
+  with_bank(bank => {
+    (eve, session) = (bank.sign_up("eve"), bank.open("eve", "laptop"))
+    bank.pass(session, eve.password, "tablet")
+    bank.pass(session, eve.totp, "phone")
+    expect asked(bank.ask(session, "export")) == "allow"
+
+    bank.pass(session, eve.password, "phone")
+    expect asked(bank.ask(session, "export")) == "password on laptop"
+  })
+}
+
 test "a report has to come from the method's verifier, about that user's enrollment and device" {
   with_bank(bank => {
     (totp, session) = (bank.enroll("ann", "totp", "phone"), bank.open("ann", "laptop"))

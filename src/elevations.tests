@@ -2,8 +2,8 @@ import json
 import tasks
 import server/scenarios { move_clock, power_loss, start, wait }
 import ./scene {
-  Bank, admin, asked, define_action, define_method, define_usual, holder_of, issue_app_key,
-  with_bank,
+  Bank, admin, asked, define_action, define_method, define_usual, holder_of, is_conflict,
+  issue_app_key, with_bank,
 }
 
 with scenarios
@@ -37,7 +37,7 @@ test "a deny ends the elevation, even if the user then enrolls in enough" {
 
 test "a grant expires with its session, if that ends within the minute" {
   with_bank(bank => {
-    opened = bank.app.post("/sessions", `{"user":"ann","device":"kiosk","lifetime_seconds":30}`)
+    opened = bank.open_for("ann", "kiosk", 30s)
     session = opened.text_at("id")
     bank.pass(session, bank.enroll("ann", "password"), "kiosk")
     granted = bank.ask(session, "read-profile")
@@ -54,7 +54,7 @@ test "a grant expires with its session, if that ends within the minute" {
 
 test "a user isn't promised more time to pass their checks than their session has left" {
   with_bank(bank => {
-    opened = bank.app.post("/sessions", `{"user":"ann","device":"kiosk","lifetime_seconds":120}`)
+    opened = bank.open_for("ann", "kiosk", 120s)
     _ = bank.enroll("ann", "password")
     question = bank.ask(opened.text_at("id"), "read-profile")
     for answer in [question, bank.grant(question.text_at("elevation"))] {
@@ -238,6 +238,23 @@ test "a stricter policy applies to an elevation that has already been granted" {
     }
 
     expect granted.redeem(bank) == "canceled"
+  })
+}
+
+test "a grant is canceled while its action is removed, and works once that's defined again" {
+  with_bank(bank => {
+    bob = bank.sign_up("bob")
+    session = bank.sign_in(bob, "laptop")
+    bank.pass(session, bob.totp, "phone")
+    granted = bank.ask(session, "export")
+    expect asked(granted) == "allow"
+    elevation = granted.text_at("elevation")
+
+    expect admin().delete("/actions/export").status() == 204
+    expect is_conflict(bank.try_to_redeem(elevation, session, "export"), "canceled")
+    define_action("export", `{"strength":70,"kinds":2,"needs_confirmation":false}`)
+    expect bank.redeem(elevation, session, "export") == "done"
+    expect is_conflict(bank.try_to_redeem(elevation, session, "export"), "already_used")
   })
 }
 

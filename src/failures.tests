@@ -1,7 +1,10 @@
 // Failed checks are counted for each enrollment, and too many lock it.
 import tasks
 import server/scenarios { power_loss, start, wait }
-import ./scene { Bank, Tally, admin, asked, define_method, is_conflict, tally_in, with_ann }
+import ./scene {
+  Bank, Tally, admin, asked, define_method, define_usual, is_conflict, tally_in, with_ann,
+  with_bank,
+}
 
 with scenarios
 
@@ -51,6 +54,20 @@ test "a new enrollment starts at 0, even in the place of one that had failed" {
     again = bank.app.post("/users/ann/enrollments", `{"method":"key","device":"fob"}`)
     expect tally_in(again) == Tally { failures: 0 }
     expect bank.tally("ann", again.text_at("id")) == Tally { failures: 0 }
+  })
+}
+
+test "a locked enrollment that's removed and added again has no lock" {
+  with_bank(bank => {
+    define_usual(:key, locks: (1, 10m))
+    _ = bank.sign_up("cal")
+    (key, session) = (bank.enroll("cal", "key", "fob"), bank.open("cal", "laptop"))
+    expect tally_in(bank.report_failure(session, key, "fob")).locked_until is not none
+    expect bank.app.delete("/users/cal/enrollments/{key}").status() == 204
+
+    again = bank.enroll("cal", "key", "fob")
+    expect bank.tally("cal", again) == Tally { failures: 0, locked_until: none }
+    bank.pass(session, again, "fob")
   })
 }
 

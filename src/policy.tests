@@ -1,5 +1,5 @@
 import server/scenarios { anonymous, kill, start }
-import ./scene { admin, with_server }
+import ./scene { admin, with_bank, with_server }
 
 with scenarios
 
@@ -89,5 +89,19 @@ test "a demand that's misspelled or incomplete is refused, and not read as a wea
     for bad in [pay.replace("max_age", "maxage"), pay.replace(`"kinds":2,`, ""), "\{}"] {
       expect admin().put("/actions/pay", bad).status() == 400
     }
+  })
+}
+
+test "a name with a capital gets 404 in a path, and 400 in a body" {
+  with_bank(bank => {
+    actions = admin().get("/actions").body
+    for (path, body) in [("/actions/changePayee", pay), ("/methods/SMS", password)] {
+      refusal = admin().put(path, body)
+      expect refusal.status() == 404 and refusal.text_at("error") == "not_found"
+    }
+
+    expect admin().get("/actions").body == actions
+    _ = bank.sign_up("bob")
+    expect bank.app.post("/users/bob/enrollments", `{"method":"SMS"}`).status() == 400
   })
 }

@@ -2,7 +2,9 @@
 // refused, and renaming_twins.tests has generated histories.
 import tasks
 import server/scenarios { kill, power_loss, start, wait }
-import ./scene { Ann, Bank, Missing, Tally, admin, asked, define_usual, is_conflict, with_ann }
+import ./scene {
+  Ann, Bank, Missing, Tally, admin, asked, define_usual, is_conflict, with_ann, with_bank,
+}
 
 with scenarios
 
@@ -121,6 +123,16 @@ test "a device that the user can't use, by either name, isn't asked for after a 
     elevation = bank.ask_without(ann.laptop, "payee", missing).text_at("elevation")
     expect bank.rename("ann", "phone", "pixel") == "done"
     expect asked(bank.grant(elevation)) == "key on fob"
+  })
+}
+
+test "a `without` that's sent after a rename goes by the new name alone" {
+  with_bank(bank => {
+    session = bank.sign_in(bank.sign_up("fay"), "laptop")
+    expect bank.rename("fay", "phone", "pixel") == "done"
+    for (device, answer) in [("phone", "totp on pixel"), ("pixel", "blocked")] {
+      expect asked(bank.ask_without(session, "export", Missing { devices: [device] })) == answer
+    }
   })
 }
 

@@ -137,6 +137,11 @@ pub fn Bank.try_to_open(self, user: Str, device: Str = "laptop") -> Reply {
   @app.post("/sessions", json.object().put("user", user).put("device", device).finish())
 }
 
+pub fn Bank.open_for(self, user: Str, device: Str, lifetime: Duration) -> Reply {
+  body = json.object().put("user", user).put("device", device)
+  @app.post("/sessions", body.put("lifetime_seconds", lifetime.seconds()).finish())
+}
+
 // Returns the session's id.
 pub fn Bank.open(self, user: Str, device: Str) -> Text { @try_to_open(user, device).text_at("id") }
 
@@ -247,6 +252,17 @@ pub fn retry_at(answer: Reply) -> Moment? {
   blocked.retry_at
 }
 
+pub fn Bank.try_to_redeem(
+  self,
+  elevation: Str,
+  session: Str,
+  action: Str,
+  details: Str = usual_details,
+) -> Reply {
+  body = "\{\"session\":\"{session}\",\"action\":\"{action}\",\"details\":{details}}"
+  @app.post("/elevations/{elevation}/redeem", body)
+}
+
 // Returns "done", or the error's code.
 pub fn Bank.redeem(
   self,
@@ -255,8 +271,7 @@ pub fn Bank.redeem(
   action: Str,
   details: Str = usual_details,
 ) -> Text {
-  body = "\{\"session\":\"{session}\",\"action\":\"{action}\",\"details\":{details}}"
-  outcome_of(@app.post("/elevations/{elevation}/redeem", body))
+  outcome_of(@try_to_redeem(elevation, session, action, details))
 }
 
 fn outcome_of(reply: Reply) -> Text {

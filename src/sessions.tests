@@ -16,7 +16,7 @@ test "a session lasts until the app ends it" {
 test "a session expires, and setting the clock back doesn't revive it" {
   with_bank(bank => {
     usual = bank.open("ann", "laptop")
-    brief = bank.app.post("/sessions", `{"user":"ann","device":"kiosk","lifetime_seconds":60}`)
+    brief = bank.open_for("ann", "kiosk", 60s)
     wait(61s)
     expect bank.app.get("/sessions/{brief.text_at("id")}").status() == 404
     expect bank.app.get("/sessions/{usual}").status() == 200
