@@ -6,17 +6,19 @@ import server/http { Request, Response }
 import server/saved_state
 import server/verbs { Verbs }
 import ./access { Verifier }
-import ./clock
 import ./elevations
 import ./evidence
 import ./lockout { Tally }
 import ./names { Name }
 import ./sessions
 import ./state { Check, Elevation, Enrollment, State, database }
+import ./store_clock
 
 pub fn add_routes(edit router: http.Router<Text>) {
   router.write("POST /sessions/:id/checks", report)
   router.write("POST /sessions/:id/failures", report_failure)
+
+  // This only reads, but learning the store's time takes an empty change, which `read` forbids.
   router.write("GET /elevations/:id", show_intent)
 }
 
@@ -24,15 +26,18 @@ data IntentReply is Json { session: Text, user: Text, action: Text, details: Raw
 
 // A verifier reads the details from here, so that the user sees just what will be granted.
 fn show_intent(verifier: Verifier, id: Str) -> IntentReply {
+  // It saves nothing.
+  claim never uses saved_state.Store except [saved_state.Database.state, store_clock.wait_for_time]
+
   // The data comes before the time, so nothing in it can seem to be from the future.
-  claim before clock.now() { saved_state.Database.state called }
+  claim before store_clock.wait_for_time() { saved_state.Database.state called }
 
   state = database.state()
   if not access.may_see_intents(state, verifier.caller.id) {
     fail error.forbidden("This key has no method left to verify.", code: "wrong_method")
   }
 
-  now = clock.now()
+  now = store_clock.wait_for_time()
   intent = pending_elevation(state, id, now).intent
   IntentReply {
     session: intent.session,

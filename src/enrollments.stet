@@ -3,27 +3,30 @@ import error
 import format { Flat }
 import json { Json }
 import server/http { Request, Response }
+import server/saved_state
 import server/verbs { Verbs }
 import ./access { App }
-import ./clock
 import ./lockout { Tally }
 import ./names { Name, UserId }
 import ./state { Enrollment, State, database, max_enrollments }
+import ./store_clock
 
 pub fn add_routes(edit router: http.Router<Text>) {
   router.write("POST /users/:user/enrollments", enroll)
-  router.write("GET /users/:user/enrollments", list)
   router.write("DELETE /users/:user/enrollments/:id", remove)
   router.write("DELETE /users/:user/enrollments/:id/lock", lift_lock)
+
+  // This only reads, but learning the store's time takes an empty change, which `read` forbids.
+  router.write("GET /users/:user/enrollments", list)
 }
 
 data NewEnrollment is Json { method: Name, device: Name? }
 data EnrollmentReply is Json { id: Text, method: Text, device: Text?, tally: Flat<Tally> }
 data EnrollmentsReply is Json { enrollments: List<EnrollmentReply> }
 
-fn reply_for(id: Str, enrollment: Enrollment, now: Moment) -> EnrollmentReply {
+fn reply_for(id: Str, enrollment: Enrollment) -> EnrollmentReply {
   Enrollment { method, device, tally, .. } = enrollment
-  EnrollmentReply { id, method, device, tally: Flat(tally.as_of(now)) }
+  EnrollmentReply { id, method, device, tally: Flat(tally) }
 }
 
 fn enroll(app: App, request: Request, user: UserId, new: NewEnrollment) -> Response {
@@ -45,7 +48,7 @@ fn enroll(app: App, request: Request, user: UserId, new: NewEnrollment) -> Respo
     id = state.unused_id(edit tx)
     state.enrollments.insert((user, id), enrollment)
     if new.device is some(device) { state.old_names.remove((user, device)) }
-    http.json_of(201, reply_for(id, enrollment, tx.now))
+    http.json_of(201, reply_for(id, enrollment))
   })
 }
 
@@ -77,13 +80,19 @@ spec fn only_drops_dead(before: State, after: State) -> Bool {
 }
 
 fn list(_: App, user: UserId) -> EnrollmentsReply {
-  state = database.state()
-  live = state.enrollments_of(user).filter(((_, row)) => state.method_of(row) is not none)
+  // It saves nothing.
+  claim never uses saved_state.Store except [saved_state.Database.state, store_clock.wait_for_time]
 
-  // Only a lock depends on the time, so most lists needn't take a turn with writes.
-  has_lock = live.any(((_, row)) => row.tally.locked_until is not none)
-  now = if has_lock { clock.now() } else { Clock.now() }
-  EnrollmentsReply { enrollments: live.map(((id, row)) => reply_for(id, row, now)) }
+  state = database.state()
+  var listed = state.enrollments_of(user).filter(((_, row)) => state.method_of(row) is not none)
+
+  // Only a lock depends on the time, so most lists needn't wait for it.
+  if listed.any(((_, row)) => row.tally.locked_until is not none) {
+    now = store_clock.wait_for_time()
+    for edit (_, row) in listed { row.tally = row.tally.as_of(now) }
+  }
+
+  EnrollmentsReply { enrollments: listed.map(((id, row)) => reply_for(id, row)) }
 }
 
 fn remove(app: App, request: Request, user: UserId, id: Str) -> Response {

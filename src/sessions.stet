@@ -6,16 +6,18 @@ import server/jobs
 import server/saved_state
 import server/verbs { Verbs }
 import ./access { App }
-import ./clock
 import ./evidence
 import ./names { EnrollableId, Name }
 import ./state { Check, Session, State, database }
+import ./store_clock
 import ./trust { Kind, Seconds }
 
 pub fn add_routes(edit router: http.Router<Text>) {
   router.write("POST /sessions", open)
-  router.write("GET /sessions/:id", show)
   router.write("DELETE /sessions/:id", end)
+
+  // This only reads, but learning the store's time takes an empty change, which `read` forbids.
+  router.write("GET /sessions/:id", show)
 
   // This only frees the space. `live_session` is what ends a session on time.
   router.background(() => {
@@ -74,11 +76,14 @@ fn open(app: App, request: Request, new: NewSession) -> Response {
 }
 
 fn show(_: App, id: Str) -> SessionReply {
+  // It saves nothing.
+  claim never uses saved_state.Store except [saved_state.Database.state, store_clock.wait_for_time]
+
   // The data comes before the time, so nothing in it can seem to be from the future.
-  claim before clock.now() { saved_state.Database.state called }
+  claim before store_clock.wait_for_time() { saved_state.Database.state called }
 
   state = database.state()
-  now = clock.now()
+  now = store_clock.wait_for_time()
   reply_for(state, id, live_session(state, id, now), now)
 }
 
