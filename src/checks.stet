@@ -13,6 +13,7 @@ import ./names { Name }
 import ./sessions
 import ./state { Check, Elevation, Enrollment, State, database }
 import ./store_clock
+import ./trust { Method }
 
 pub fn add_routes(edit router: http.Router<Text>) {
   router.write("POST /sessions/:id/checks", report)
@@ -98,19 +99,15 @@ fn save_check(edit state: State, id: Str, sent: Report, verifier: Str, now: Mome
   }
 
   var session = sessions.live_session(state, id, now)
-  enrollment = reported_enrollment(state, session.user, sent.enrollment, sent.device, verifier)
-  check = Check { enrollment: sent.enrollment, device: sent.device, passed_at: now, verifier }
-  if sent.confirms is some(elevation_id) {
-    if pending_elevation(state, elevation_id, now).intent.session != id {
-      fail error.conflict("That elevation is for another session.", code: "mismatch")
-    }
-  }
+  (enrollment, _) = reported_enrollment(state, session.user, sent.enrollment, sent.device, verifier)
+  confirmed = sent.confirms.map(elevation_id => elevation_to_confirm(state, elevation_id, id, now))
 
   // Every other refusal comes before this one.
   if enrollment.tally.is_locked(now) { fail locked() }
 
-  if sent.confirms is some(elevation_id) {
-    var elevation = pending_elevation(state, elevation_id, now)
+  check = Check { enrollment: sent.enrollment, device: sent.device, passed_at: now, verifier }
+  if sent.confirms is some(elevation_id) and take confirmed is some(pending) {
+    var elevation = pending
     record(edit elevation.confirmations, check, state, session.user, session.device)
     state.elevations.put(elevation_id, elevation)
   }
@@ -124,6 +121,16 @@ fn save_check(edit state: State, id: Str, sent: Report, verifier: Str, now: Mome
   }
 
   state.sessions.put(id, session)
+}
+
+// Fails unless it's a pending elevation of that session.
+fn elevation_to_confirm(state: State, id: Str, session: Str, now: Moment) -> Elevation {
+  elevation = pending_elevation(state, id, now)
+  if elevation.intent.session != session {
+    fail error.conflict("That elevation is for another session.", code: "mismatch")
+  }
+
+  elevation
 }
 
 data Failure is Json { enrollment: Text, device: Name }
@@ -157,19 +164,25 @@ fn save_failure(edit state: State, id: Str, sent: Failure, verifier: Str, now: M
   claim identical(state, State { ..old state, enrollments: state.enrollments })
 
   user = sessions.live_session(state, id, now).user
-  enrollment = reported_enrollment(state, user, sent.enrollment, sent.device, verifier)
+  (enrollment, method) = reported_enrollment(state, user, sent.enrollment, sent.device, verifier)
   if enrollment.tally.is_locked(now) { fail locked() }
 
-  method = state.method_of(enrollment) else panic("it's live")
   tally = enrollment.tally.after_failure(method, now)
   state.enrollments.put((user, sent.enrollment), Enrollment { ..enrollment, tally })
   tally
 }
 
-// Fails unless it's the user's live enrollment, on that device, in a method of that verifier's.
-fn reported_enrollment(state: State, user: Str, id: Str, device: Str, verifier: Str) -> Enrollment {
+// Returns an enrollment and its method. Fails unless it's the user's, is listed, is on that device
+// and is in a method of that verifier's.
+fn reported_enrollment(
+  state: State,
+  user: Str,
+  id: Str,
+  device: Str,
+  verifier: Str,
+) -> (Enrollment, Method) {
   enrollment = state.enrollments.get((user, id)) else fail not_enrolled()
-  if state.method_of(enrollment) is none { fail not_enrolled() }
+  method = state.method_of(enrollment) else fail not_enrolled()
 
   if not access.may_report(state, verifier, enrollment) {
     fail error.forbidden("This key doesn't verify that method.", code: "wrong_method")
@@ -180,7 +193,7 @@ fn reported_enrollment(state: State, user: Str, id: Str, device: Str, verifier: 
   }
 
   state.refuse_old_name(user, device)
-  enrollment
+  (enrollment, method)
 }
 
 // Whether this enrollment of the session's user now has that tally, and the rest are as they were.
@@ -191,7 +204,7 @@ spec fn only_sets_tally(before: State, after: State, session: Str, id: Str, tall
     and after.enrollments.differs_only_at(before.enrollments, (user, id))
 }
 
-// Whether a report is about a live session and a live enrollment that isn't locked, comes from a
+// Whether a report is about a live session and a listed enrollment that isn't locked, comes from a
 // verifier of that method, uses no old name, and confirms nothing but a pending elevation of the
 // same session.
 spec fn is_acceptable(state: State, id: Str, sent: Report, verifier: Str, now: Moment) -> Bool {

@@ -119,8 +119,7 @@ fn listed_on(state: State, user: Str, device: Name) -> List<(Text, Enrollment)> 
     }
   }
 
-  state.enrollments_of(user)
-    .filter(((_, row)) => { row.device == device and state.method_of(row) is not none })
+  state.enrollments_of(user).filter(((_, row)) => row.device == device and state.is_listed(row))
 }
 
 // Whether the name is on a listed enrollment, a live session or a check that such a session holds.

@@ -57,19 +57,19 @@ fn overlap(a: Enrollment, b: Enrollment) -> Bool {
   a.method_id == b.method_id and (a.device is none or b.device is none or a.device == b.device)
 }
 
-// Enrollments in a method that has been removed give up their places.
+// Enrollments that are no longer listed give up their places.
 fn free_places(edit state: State, user: Str) {
-  claim only_drops_dead(old state, state)
+  claim only_drops_unlisted(old state, state)
 
   for (id, enrollment) in state.enrollments_of(user) {
-    if state.method_of(enrollment) is none {
+    if not state.is_listed(enrollment) {
       state.enrollments.remove((user, id))
       state.retire(id)
     }
   }
 }
 
-spec fn only_drops_dead(before: State, after: State) -> Bool {
+spec fn only_drops_unlisted(before: State, after: State) -> Bool {
   after.retired_through >= before.retired_through and every key: (Text, Text) {
     after.enrollments.row(key) == before.enrollments.row(key)
       or (after.enrollments.row(key) is none
@@ -84,7 +84,7 @@ fn list(_: App, user: UserId) -> EnrollmentsReply {
   claim never uses saved_state.Store except [saved_state.Database.state, store_clock.wait_for_time]
 
   state = database.state()
-  var listed = state.enrollments_of(user).filter(((_, row)) => state.method_of(row) is not none)
+  var listed = state.enrollments_of(user).filter(((_, row)) => state.is_listed(row))
 
   // Only a lock depends on the time, so most lists needn't wait for it.
   if listed.any(((_, row)) => row.tally.locked_until is not none) {
@@ -107,7 +107,7 @@ fn remove(app: App, request: Request, user: UserId, id: Str) -> Response {
 fn lift_lock(app: App, request: Request, user: UserId, id: Str) -> Response {
   database.write(request, app.caller, (state, _) => {
     enrollment = state.enrollments.get((user, id)) else fail error.not_found()
-    if state.method_of(enrollment) is none { fail error.not_found() }
+    if not state.is_listed(enrollment) { fail error.not_found() }
     state.enrollments.put((user, id), Enrollment { ..enrollment, tally: Tally {} })
     http.empty(204)
   })

@@ -115,8 +115,8 @@ fn Case.passed_checks(self, state: State) -> List<(Check, Factor)> {
 // A check that the user is asked to make.
 pub data Ask is Json { enrollment: Text, method: Text, kind: Kind, device: Text, nuisance: Int }
 
-// Whether this is how one of the user's live enrollments is asked for, and what it would count as.
-// A method that isn't tied to a device is asked for on the session's own.
+// Whether this is how one of the user's listed enrollments is asked for, and what it would count
+// as. A method that isn't tied to a device is asked for on the session's own.
 spec fn Case.is_askable(self, state: State, ask: Ask, factor: Factor) -> Bool {
   enrollment = state.enrollments.row((@session.user, ask.enrollment)) else return false
   definition = state.methods.row(enrollment.method) else return false

@@ -107,14 +107,17 @@ pub State is store.Tables
 
 pub const database = saved_state.Database<State>.new()
 
-// Returns none if the enrollment's method has been removed. A method may have millions of
-// enrollments, so they're cut off here, at once, and not by deleting them.
+// An enrollment is listed until its method is removed, and then counts for nothing. A method may
+// have millions of enrollments, so they're cut off here, at once, and not by deleting them.
+pub fn State.is_listed(self, enrollment: Enrollment) -> Bool { @method_of(enrollment) is not none }
+
+// Returns none unless the enrollment is listed.
 pub fn State.method_of(self, enrollment: Enrollment) -> Method? {
   definition = try @methods.get(enrollment.method)
   if definition.id == enrollment.method_id { definition.method } else { none }
 }
 
-// A user's enrollments with their ids, including any whose method has been removed.
+// A user's enrollments with their ids, including any that are no longer listed.
 pub fn State.enrollments_of(self, user: Str) -> List<(Text, Enrollment)> {
   claim every (id, enrollment) in result { @enrollments.row((user, id)) == enrollment }
   claim every id: Text {
