@@ -1,12 +1,15 @@
-// The route by which an app renames a user's device.
+// The route by which an app renames a user's device. The specs that its claims use are all in
+// renaming_spec.stet.
 import error
 import json { Json }
 import server/http { Request, Response }
 import server/verbs { Verbs }
 import ./access { App }
-import ./evidence { Case }
+import ./evidence
 import ./names { Name, UserId }
-import ./renaming { Renaming, holds, holds_one_from, is_in_use, is_listed_on }
+import ./renaming {
+  Renaming, has_same_rows, holds_check_from_spec, is_in_use_spec, is_listed_on, shares_a_method,
+}
 import ./state { Check, Enrollment, Session, State, database }
 
 pub fn add_routes(edit router: http.Router<Text>) {
@@ -27,7 +30,7 @@ fn rename_device(edit state: State, wanted: Renaming, now: Moment) {
   spec renames = wanted.from != wanted.to
   spec is_found = any id: Text { is_listed_on(old state, wanted.user, id, wanted.from) }
   spec would_clash =
-    shares_a_method(old state, wanted) or is_in_use(old state, wanted.user, wanted.to, now)
+    shares_a_method(old state, wanted) or is_in_use_spec(old state, wanted.user, wanted.to, now)
   claim succeeds == (is_found and not (renames and would_clash))
 
   // It's made everywhere or nowhere, in a way that the stored rules recognize.
@@ -51,61 +54,14 @@ fn rename_device(edit state: State, wanted: Renaming, now: Moment) {
     fail error.conflict("The user already has that method there.", code: "already_enrolled")
   }
 
-  if has_device(state, wanted.user, wanted.to, now) {
+  if is_in_use(state, wanted.user, wanted.to, now) {
     fail error.conflict("Another of the user's devices has that name.", code: "device_in_use")
   }
 
   rename_in_enrollments(edit state, wanted)
-  rename_in_sessions(edit state, wanted)
+  rename_in_sessions_and_elevations(edit state, wanted)
   state.old_names.put((wanted.user, wanted.from), ())
   state.old_names.remove((wanted.user, wanted.to))
-}
-
-spec fn has_same_rows(before: State, after: State, user: Str) -> Bool {
-  every id: Text {
-    is_own_elevation = before.elevations.row(id) is some(elevation)
-      and before.sessions.row(elevation.intent.session)?.user == user
-    after.enrollments.row((user, id)) == before.enrollments.row((user, id))
-      and after.old_names.row((user, id)) == before.old_names.row((user, id))
-      and (if before.sessions.row(id)?.user == user {
-        after.sessions.row(id) == before.sessions.row(id)
-      })
-      and (if is_own_elevation { after.elevations.row(id) == before.elevations.row(id) })
-  }
-}
-
-// A rename never makes the user prove themselves again, and never adds trust. Checks that a live
-// session holds meet just the same demands afterwards, as of any time.
-pub proof fn renaming_changes_no_trust(
-  before: State,
-  after: State,
-  made: Renaming,
-  now: Moment,
-  id: Str,
-  case: Case,
-  checks: List<Check>,
-) {
-  require made.leads(before, after), made.keeps_apart(before, now)
-  require before.sessions.row(id) == case.session, case.session.user == made.user
-  require checks.all(check => holds(before, id, check, now))
-  require case.confirmations.all(check => holds(before, id, check, now))
-  claim case.is_met_by(before, checks)
-    == Case {
-      ..case,
-      session: made.session(case.session),
-      confirmations: made.checks(case.confirmations),
-    }.is_met_by(after, made.checks(checks))
-}
-
-spec fn shares_a_method(state: State, wanted: Renaming) -> Bool {
-  any id: Text {
-    any other_id: Text {
-      is_listed_on(state, wanted.user, id, wanted.from)
-        and state.enrollments.row((wanted.user, other_id)) is some(other)
-        and other.device == wanted.to
-        and state.enrollments.row((wanted.user, id))?.method_id == other.method_id
-    }
-  }
 }
 
 fn listed_on(state: State, user: Str, device: Name) -> List<(Text, Enrollment)> {
@@ -122,21 +78,22 @@ fn listed_on(state: State, user: Str, device: Name) -> List<(Text, Enrollment)> 
   state.enrollments_of(user).filter(((_, row)) => row.device == device and state.is_listed(row))
 }
 
-// Whether the name is on a listed enrollment, a live session or a check that such a session holds.
-fn has_device(state: State, user: Str, device: Name, now: Moment) -> Bool {
-  claim result == is_in_use(state, user, device, now)
+// Whether the user has this name on a listed enrollment, a live session or a check that such a
+// session holds.
+fn is_in_use(state: State, user: Str, device: Name, now: Moment) -> Bool {
+  claim result == is_in_use_spec(state, user, device, now)
 
   if not listed_on(state, user, device).is_empty() { return true }
   state.sessions.all_with_key(it => it.user, user).keys().any(id => {
     session = state.sessions.get(id) else panic("it was just listed")
     (now < session.expires_at and session.device == device)
-      or has_check_from(state, id, device, now)
+      or holds_check_from(state, id, device, now)
   })
 }
 
 // Whether a live session, or one of its unexpired elevations, holds a standing check from there.
-fn has_check_from(state: State, id: Str, device: Name, now: Moment) -> Bool {
-  claim result == holds_one_from(state, id, device, now)
+fn holds_check_from(state: State, id: Str, device: Name, now: Moment) -> Bool {
+  claim result == holds_check_from_spec(state, id, device, now)
 
   Session { user, expires_at, checks, .. } = state.sessions.get(id) else return false
   if expires_at <= now { return false }
@@ -174,7 +131,7 @@ fn rename_in_enrollments(edit state: State, wanted: Renaming) {
 }
 
 // A row that's put is written whole, so this and the next skip those that don't name the device.
-fn rename_in_sessions(edit state: State, wanted: Renaming) {
+fn rename_in_sessions_and_elevations(edit state: State, wanted: Renaming) {
   claim every id: Text {
     state.sessions.row(id) == wanted.session_row((old state).sessions.row(id))
   }

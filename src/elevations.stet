@@ -124,7 +124,8 @@ fn add_question(edit state: State, id: Str, elevation: Elevation, now: Moment) -
 
 data Retry is Json { without: Without? }
 
-// The body is optional.
+// The body is optional, but reading a blank one as a Retry would get 400. So it's taken twice:
+// `body` shows whether it's blank, and `retry` reads it if it isn't.
 fn ask_again(
   app: App,
   request: Request,
@@ -222,6 +223,7 @@ fn answer(edit state: State, id: Str, elevation: Elevation, now: Moment) -> Answ
   }
 }
 
+// The minute is written out, so that a slip in `time_to_use` would break the claim that uses this.
 spec fn follows_decision(
   before: State,
   elevation: Elevation,

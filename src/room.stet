@@ -6,7 +6,7 @@ import ./state { State, max_elevations }
 pub fn make_room(edit state: State, session: Str, newest: Str, now: Moment) {
   proved require state.elevations.row(newest)?.intent.session == session
 
-  // No more end than have to.
+  // No more end than have to. The 100 is written out, to catch a slip in `max_elevations`.
   claim count_in(state, session) == min(count_in(old state, session), 100)
 
   // None ends while another, apart from the newest, should have gone first.

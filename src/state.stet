@@ -98,8 +98,9 @@ pub type State {
   // Callers may not have heard of a rename, and an old name would pass for another device.
   pub old_names: store.Table<(Text, Text), ()> = store.Table(),
 
-  // The greatest id of any method, enrollment or key that has been removed. New ones have to be
-  // greater, so a removed id can't come back, and there's no list of them to keep.
+  // The greatest id of any method, enrollment or key that has been removed, or of any elevation
+  // that was ended to make room. New ones have to be greater, so none of those ids can come back,
+  // and there's no list of them to keep.
   pub retired_through: Text = "",
 }
 
@@ -134,14 +135,15 @@ pub fn State.refuse_old_name(self, user: Str, device: Str) {
   }
 }
 
-// Returns an id for a new method, enrollment or key.
+// Returns an id for a new method, enrollment, key or elevation.
 pub fn State.unused_id(self, edit tx: Tx) -> Text {
   id = tx.new_id()
   if id <= @retired_through { panic("the store's ids sort in the order that they're made") }
   id
 }
 
-// Records that a method, an enrollment or a key with this id has been removed.
+// Keeps an id from being used again. It's for a method, an enrollment or a key that's removed, and
+// for an elevation that's ended to make room. One that expires or is denied isn't retired.
 pub fn State.retire(edit self, id: Str) {
   if id > @retired_through { @retired_through = id }
 }
