@@ -7,10 +7,10 @@ import server/saved_state
 import server/verbs { Verbs }
 import ./access { Verifier }
 import ./elevations
-import ./evidence
 import ./lockout { Tally }
 import ./names { Name }
 import ./sessions
+import ./standing
 import ./state { Check, Elevation, Enrollment, State, database }
 import ./store_clock
 import ./trust { Method }
@@ -231,7 +231,7 @@ fn record(edit checks: List<Check>, latest: Check, state: State, user: Str, sess
   checks.retain(check => {
     is_replaced = check.enrollment == latest.enrollment
       and (check.device == session_device) == (latest.device == session_device)
-    not is_replaced and evidence.method_behind(state, user, check) is not none
+    not is_replaced and standing.method_behind(state, user, check) is not none
   })
 
   checks.push(latest)

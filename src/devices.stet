@@ -5,11 +5,11 @@ import json { Json }
 import server/http { Request, Response }
 import server/verbs { Verbs }
 import ./access { App }
-import ./evidence
 import ./names { Name, UserId }
 import ./renaming {
   Renaming, has_same_rows, holds_check_from_spec, is_in_use_spec, is_listed_on, shares_a_method,
 }
+import ./standing
 import ./state { Check, Enrollment, Session, State, database }
 
 pub fn add_routes(edit router: http.Router<Text>) {
@@ -107,7 +107,7 @@ fn holds_check_from(state: State, id: Str, device: Name, now: Moment) -> Bool {
 
 fn any_is_from(state: State, user: Str, checks: [Check], device: Name) -> Bool {
   checks.any(check => {
-    check.device == device and evidence.method_behind(state, user, check) is not none
+    check.device == device and standing.method_behind(state, user, check) is not none
   })
 }
 

@@ -6,10 +6,12 @@ import server/jobs
 import server/rules
 import server/verbs { Verbs }
 import ./access { App }
+import ./backing
 import ./evidence { Ask }
 import ./names { Name }
 import ./room
 import ./sessions
+import ./standing
 import ./state { Elevation, Intent, State, Without, database }
 
 // How long a user has to pass their checks, and then how long the app has to use the elevation.
@@ -103,7 +105,7 @@ fn add_question(edit state: State, id: Str, elevation: Elevation, now: Moment) -
 
   // A grant rests on what was there before the question.
   claim if succeeds and state.elevations.row(id) is some(saved) and saved.stage is :granted(_, _) {
-    evidence.is_well_founded(old state, saved)
+    backing.is_backed_spec(old state, saved)
   }
 
   // A question that's denied ends nothing.
@@ -185,7 +187,7 @@ fn answer(edit state: State, id: Str, elevation: Elevation, now: Moment) -> Answ
     state.elevations.row(id) is some(granted)
       and granted.stage is :granted(at, _)
       and at <= now < granted.expires_at
-      and evidence.is_well_founded(state, granted)
+      and backing.is_backed_spec(state, granted)
   }
 
   session = sessions.live_session(state, elevation.intent.session, now)
@@ -271,11 +273,11 @@ fn use_up(edit state: State, id: Str, intent: Intent, now: Moment) {
       and at <= now < was.expires_at
       and (old state).sessions.row(intent.session) is some(session)
       and now < session.expires_at
-      and evidence.is_backed(old state, was))
+      and backing.is_backed(old state, was))
 
   // It never works on a canceled or stale check, or on two from one device.
   claim if succeeds {
-    (old state).elevations.row(id) is some(was) and evidence.is_well_founded(old state, was)
+    (old state).elevations.row(id) is some(was) and backing.is_backed_spec(old state, was)
   }
 
   // However much else the session has proved, it never works on a weaker confirmation than the
@@ -285,7 +287,7 @@ fn use_up(edit state: State, id: Str, intent: Intent, now: Moment) {
     (old state).sessions.row(intent.session) is some(session)
       and (old state).elevations.row(id) is some(was)
       and any check in was.confirmations {
-        evidence.stands(old state, session.user, check)
+        standing.stands(old state, session.user, check)
           and evidence.strength_of(old state, session.user, check) >= least
       }
   }
@@ -314,7 +316,7 @@ fn require_usable(state: State, elevation: Elevation, now: Moment) {
     }
   }
 
-  if not evidence.is_backed(state, elevation) {
+  if not backing.is_backed(state, elevation) {
     fail error.conflict("The trust behind this elevation no longer holds.", code: "canceled")
   }
 }

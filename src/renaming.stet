@@ -5,6 +5,7 @@ part renaming_spec
 
 import ./evidence { Case }
 import ./names { Name }
+import ./standing
 import ./state { Check, Elevation, Enrollment, Session, State, Without }
 
 pub data Renaming { user: Text, from: Name, to: Name }

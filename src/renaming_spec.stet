@@ -162,7 +162,7 @@ pub spec fn is_listed_on(state: State, user: Str, id: Str, device: Name) -> Bool
 pub spec fn holds_check_from_spec(state: State, id: Str, device: Name, now: Moment) -> Bool {
   user = state.sessions.row(id)?.user else return false
   any check: Check {
-    holds(state, id, check, now) and check.device == device and evidence.stands(state, user, check)
+    holds(state, id, check, now) and check.device == device and standing.stands(state, user, check)
   }
 }
 

@@ -6,8 +6,8 @@ import server/jobs
 import server/saved_state
 import server/verbs { Verbs }
 import ./access { App }
-import ./evidence
 import ./names { EnrollableId, Name }
+import ./standing
 import ./state { Check, Session, State, database }
 import ./store_clock
 import ./trust { Kind, Seconds }
@@ -55,7 +55,7 @@ data SessionReply is Json {
 
 fn reply_for(state: State, id: Str, session: Session, now: Moment) -> SessionReply {
   checks = session.checks.filter_map(check => {
-    method = try evidence.method_behind(state, session.user, check)
+    method = try standing.method_behind(state, session.user, check)
     Check { enrollment, device, passed_at, .. } = check
     worth = method.worth_at((now - passed_at).ms())
     CheckReply { enrollment, device, passed_at, kind: method.kind, worth }

@@ -3,7 +3,6 @@ import error
 import json { Json }
 import server/saved_state { Tx }
 import server/store
-import ./evidence
 import ./lockout { Tally }
 import ./names { Name, UserId }
 import ./renaming { Renaming }
@@ -14,6 +13,7 @@ import ./rules/policy as policy_rules
 import ./rules/removals as removal_rules
 import ./rules/renames as rename_rules
 import ./rules/sessions as session_rules
+import ./standing
 import ./trust { Demand, Method }
 
 // A method as an administrator defined it. `id` stays the same through edits, but a method that's
@@ -219,6 +219,6 @@ pub State is saved_state.Stored {
     }
 
     // A canceled check never counts again.
-    proved require evidence.revives_nothing(before, after)
+    proved require standing.revives_nothing(before, after)
   }
 }

@@ -3,7 +3,7 @@
 // They write out 100, 10m and 1m, and don't use `max_elevations`, `time_to_pass` or `time_to_use`.
 // The routes go by those constants, so a slip in one would change its rule too, and go unnoticed.
 import server/saved_state { Tx }
-import ../evidence
+import ../backing
 import ../state { State }
 import ./renames { all_unrenamed_elevations }
 
@@ -64,7 +64,7 @@ pub fn grants_are_earned(before: State, after: State, edit tx: Tx) {
     session = before.sessions.get(elevation.intent.session) else return false
     at == tx.now
       and basis.all(check => session.checks.has(check) or elevation.confirmations.has(check))
-      and evidence.is_backed(before, elevation)
+      and backing.is_backed(before, elevation)
   })
 
   kept = tx.keeps_rule("an elevation is granted only on enough of its session's checks", holds)
@@ -90,7 +90,7 @@ pub fn grants_work_once(before: State, after: State, edit tx: Tx) {
       or (elevation.stage is :used
         and was.stage is :granted(at, _)
         and at <= tx.now < was.expires_at
-        and evidence.is_backed(before, was))
+        and backing.is_backed(before, was))
   })
 
   kept =

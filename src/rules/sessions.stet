@@ -1,7 +1,7 @@
 // The rules about sessions, and the checks and confirmations that are on record for them.
 import server/saved_state { Tx }
 import ../access
-import ../evidence
+import ../standing
 import ../state { Check, Session, State }
 import ./renames { all_unrenamed_elevations, all_unrenamed_sessions }
 
@@ -71,6 +71,6 @@ fn drops_none(state: State, session: Session, earlier: [Check], later: [Check]) 
     later.any(other => {
       are_both_away = check.device != session.device and other.device != session.device
       other.enrollment == check.enrollment and (other.device == check.device or are_both_away)
-    }) or evidence.method_behind(state, session.user, check) is none
+    }) or standing.method_behind(state, session.user, check) is none
   })
 }
