@@ -1,26 +1,38 @@
 # Fresh Proof for Risky Actions
 
-An HTTP service that lets a session's trust fade over time, and picks the least bothersome extra
-checks that a sensitive action needs.
+This is an HTTP service that decides whether a signed-in user has proved enough for a sensitive action.
+Reading a profile should take less proof than changing where payments go. The service lets a session's
+trust fade over time, and when there's too little, it picks the least bothersome extra checks.
 
-Administrators define **methods** and **actions**. An app **enrolls** its users and opens
-**sessions**. Verifiers report the **checks** that users pass or fail. Before a sensitive action the
-app asks about it, and gets either an **elevation** or the easiest checks that would earn one. It then
-redeems the elevation, and does the action only if that succeeds.
+It has three kinds of caller:
+- An **administrator** defines sign-in **methods**, and says what each **action** demands.
+- An **app** **enrolls** its users in methods, and opens their **sessions**.
+- A **verifier** tests a password or a code, and reports the **checks** that users pass or fail. The
+  service never sees those secrets itself.
+
+Before a sensitive action, the app asks a **question** about it, which opens an **elevation** for that
+action's details. The answer either grants the elevation or names the easiest checks that would earn it.
+The app then **redeems** the elevation, and does the action only if that succeeds.
 
 ## Running it
+
+Build the server and start it:
 
     stet build
     ADMIN_TOKENS=root:a-long-random-admin-token tmp/main
 
-`ADMIN_TOKENS` is a comma-separated list of `name:token`. It listens on `HOST` and `PORT`
-(127.0.0.1:8080), and keeps its data in `DATA` (./data). In another shell:
+`ADMIN_TOKENS` is a comma-separated list of `name:token`. The server listens on `HOST` and `PORT`
+(127.0.0.1:8080), and keeps its data in `DATA` (./data).
+
+Then run this in another shell, to take one user through a change of payee. It needs Python 3, curl 7.82 or
+later, and a server with no data yet. `call` prints a reply and its status, and `field` picks one value from it.
 
 ```sh
-call() { curl -s -X "$2" "127.0.0.1:8080$3" -H "Authorization: Bearer $1" --json "$4"; echo; }
-field() { python3 -c "import json, sys; print(json.load(sys.stdin)['$1'])"; }
+call() { curl -s -X "$2" "127.0.0.1:8080$3" -H "Authorization: Bearer $1" --json "$4" -w '\n%{http_code}\n'; }
+field() { python3 -c "import json; print(json.loads(input())['$1'])"; }
 admin=a-long-random-admin-token
 
+# The administrator sets the policy, and issues a key each to the app and the verifier.
 call $admin PUT /methods/password '{"kind":"knowledge","strength":30,"nuisance":20,"shelf_life_seconds":28800}'
 call $admin PUT /methods/totp '{"kind":"possession","strength":40,"nuisance":30,"shelf_life_seconds":3600}'
 call $admin PUT /actions/change-payee '{"strength":70,"kinds":2,"needs_confirmation":true}'
@@ -33,15 +45,27 @@ totp=$(call $app POST /users/ann/enrollments '{"method":"totp","device":"phone"}
 session=$(call $app POST /sessions '{"user":"ann","device":"laptop"}' | field id)
 call $verifier POST /sessions/$session/checks '{"enrollment":"'$password'","device":"laptop"}'
 
-# To change her payee, she's asked for the code on her phone.
+# She wants to change her payee. The answer is step_up, and names the code on her phone.
 what='"action":"change-payee","details":{"iban":"DE02120300000000202051"}'
 answer=$(call $app POST /sessions/$session/elevations "{$what}"); echo "$answer"
 elevation=$(echo "$answer" | field elevation)
+
+# She passes that check for these very details, so asking again gives allow.
 call $verifier POST /sessions/$session/checks '{"enrollment":"'$totp'","device":"phone","confirms":"'$elevation'"}'
-call $app POST /elevations/$elevation/grant                                        # allow
-call $app POST /elevations/$elevation/redeem '{"session":"'$session'",'$what'}'    # 204
-call $app POST /elevations/$elevation/redeem '{"session":"'$session'",'$what'}'    # already_used
+call $app POST /elevations/$elevation/grant
+
+# The elevation works once. The first of these gets 204, and the second 409 already_used.
+call $app POST /elevations/$elevation/redeem '{"session":"'$session'",'$what'}'
+call $app POST /elevations/$elevation/redeem '{"session":"'$session'",'$what'}'
 ```
+
+### Names
+
+The name of a method, an action, a key or a device is 1 to 100 of `a-z 0-9 . _ : -`, and starts with a
+letter or a digit. **It can't have a capital.** A name that breaks this rule gets 404 `not_found` in a path
+and 400 in a body, so write `PUT /actions/change-payee` and not `PUT /actions/changePayee`.
+
+A user's id is 1 to 200 bytes with no slash. It can have capitals, and is compared exactly.
 
 ## How it decides
 
@@ -58,8 +82,10 @@ call $app POST /elevations/$elevation/redeem '{"session":"'$session'",'$what'}' 
 - A combination counts at most one check from each device, and one from each enrollment.
 - The **easiest** combination has the least total nuisance of new checks, and then the fewest of
   them. Checks that have been passed are free.
+- A user has at most 8 enrollments, so every combination can be compared.
 - An enrollment with no `device`, such as a password, is asked for on the session's device, and
-  counts on whichever the verifier reports.
+  counts on whichever the verifier reports. So a password that's typed on a phone and a code from that
+  phone count as one check.
 - A user can't have one method twice on one device, or both with a device and without. The second gets
   409 `already_enrolled`. One method on two named devices counts twice, as two security keys should,
   so a password that's enrolled on two named devices does too. Enroll a password with no device.
@@ -69,10 +95,18 @@ call $app POST /elevations/$elevation/redeem '{"session":"'$session'",'$what'}' 
   would make a 101st is answered as usual, and ends the earliest asked of the session's used ones, or
   of them all if none is used. That one then gets 404 `no_elevation`, and the session's checks stay. A
   question that's denied or refused ends nothing, and nor does asking again.
+
+### Removals
+
+- A check **stands** until its method or its enrollment is removed, or its verifier's key is revoked. Any of
+  those cancels it at once in every session, and cancels any grant that rests on it. So replacing a
+  verifier's key makes users prove themselves again.
+- An enrollment is **listed** for its user until it or its method is removed.
 - Removing a method takes it from every key that lists it, for good, so one that's defined again needs
   a new key. Editing it takes it from none, and a key can be issued for a name that isn't defined yet.
-  A key with no method left stays listed until it's revoked. It gets 403 `wrong_method` when it
-  reports a check or asks to see an elevation.
+  A key with no method left is kept until it's revoked. It gets 403 `wrong_method` when it reports a
+  check or asks to see an elevation.
+- Revoking an app's key leaves the enrollments and sessions that it added.
 
 ### What the user can't use now
 
@@ -91,7 +125,8 @@ elevation that's granted, and redeeming doesn't repeat it.
   `locked_until` it's unlocked, with a count of 0. An app can do the same at any time.
 - A locked enrollment is never asked for. A report of it, passed or failed, that would otherwise be
   accepted gets 409 `locked` and changes nothing. Earlier checks still count, and grants stay usable.
-- Editing the method, revoking a key, ending a session and restarting change no count or lock.
+- Editing the method, revoking a key, ending a session and restarting change no count or lock. But a
+  locked enrollment that's removed and added again has no lock.
 
 ### Renaming a device
 
@@ -148,13 +183,13 @@ An answer is a 200 whose `decision` is `allow`, `step_up` (with the `checks` to 
 `blocked` means that no combination would do now, but one would with no `without` and no locks. The
 elevation stays pending with its confirmations, for the rest of its ten minutes. If waiting would help,
 `retry_at` is the earliest `locked_until` by which enough would be unlocked, keeping `without` and
-taking passed checks at their present worth.
+taking passed checks at their present worth. So it can be too early, if a passed check fades meanwhile.
 
 `deny` means that no combination is enough, of the checks that were passed and those that the service
-could ask for with everything at hand and unlocked. It asks for a password only on the session's device,
-since it can't tell which others have a keyboard. So a laptop session that needs both a password and the
-laptop's passkey is denied, though it's allowed once the passkey is passed and the password is reported
-on a phone.
+could ask for with everything at hand and unlocked. That ends the elevation. The service asks for a password
+only on the session's device, since it can't tell which others have a keyboard. So a laptop session that
+needs both a password and the laptop's passkey is denied, though it's allowed once the passkey is passed
+and the password is reported on a phone.
 
 Redeeming is refused with 409 `mismatch`, `not_granted`, `already_used` or `canceled`, or with 404
 `no_elevation` or `no_session`.
@@ -167,7 +202,7 @@ Limiting how many sessions are opened, how fast questions come and how often dev
 app's job. Each session can hold 100 questions of 64 KiB, each with a later `without` of as much again, and
 old names never expire. Once memory is full every app gets 507, though removals still work.
 
-### Repeats, and reports that aren't saved
+### Repeats, and what isn't saved
 
 A write that's repeated under one `idempotency-key` header gets its first reply, and counts once. Asking,
 granting and redeeming ignore the header. A key is remembered for 24 hours, through restarts, and no caller
@@ -180,128 +215,129 @@ whoever sends it.
 not have been counted, so a guesser would have no limit. **`/healthz` doesn't show a full disk,** or a failing
 one. It gives 200 all the same, so watch the disk and those replies.
 
-## What's proved, and what isn't
+Each change is written to a journal on the disk before it's answered. But a journal that's cut short after
+the server was killed can lose its last change, even a removal. The server then logs that it dropped a torn
+line, and starts without it.
 
-The proofs take the store and Stet's other libraries at their word. They start from a request that
-has been read and signed in, and stop before its reply is written as JSON. They don't rule out a panic
-or a limit, either of which fails the request. Every age and deadline is by the machine's clock, so
-setting that back by over a minute, or before a restart, can make a faded check count again (NOTES.md).
+## What's proved, and what's only tested
 
-**To the proofs, a device is just its name.** One device counts as two if its checks are on record under two
-names. The rules below stop a rename from causing that, within the limits in "Renaming a device".
+`stet prove` checks the proofs, and `stet test --scripts` runs the tests. A proof covers every input. Below,
+**proved** is about the function that a route calls for the job, and **proved of every change** also covers
+any route or job that's added later.
 
-**Proved of the functions that the routes call**
-- A check is worth its full strength for half of its shelf life, and then falls in a straight line to
-  nothing, rounded down. From the time of its report on, it never gains by waiting.
-- A check *stands* until its enrollment, its method or its verifier's key is removed, which cancels it.
-- A decision weighs every standing check of the session and the elevation, and a new check with each
-  of the user's live enrollments, and nothing else. A new check with an enrollment that has no device is
-  weighed only on the session's device, so the next four points say nothing of typing a password elsewhere.
-- It's `allow` just when checks on record meet the demand: each stands, is fresh and worth something, and
-  has a device and an enrollment of its own. Together they have the strength and the kinds, and a
-  confirmation if one is needed, whose method is as strong as the action demands.
-- It's `deny` just when no combination would do, even with no `without` and no locks, and that removes
-  the elevation.
-- It's `blocked` just when some would, but each has a new check that's locked or in the elevation's
-  `without`. That leaves the elevation as it was. `retry_at` is the first time at which one of them could
-  be made, with passed checks at their present worth, and is left out just when there's no such time.
-- Otherwise it's `step_up`, and names just the new checks of an easiest combination that can be made
-  now. No two of them are on one device, and none is locked or in the elevation's `without`.
-- Counts, locks and `without` have no part in which checks meet a demand. Nor do counts and locks have
-  any in whether a grant is still backed.
-- A question about a live session and a defined action is always answered, with that decision and the
-  elevation's real id and expiry. One that's allowed can be redeemed at that moment.
-- Redeeming succeeds just when it's for the elevation's own session, action and details, between its
-  grant and its expiry, and the counted checks still stand and meet today's demand as of the grant. It
-  marks the elevation as used, and a used one is refused. Details that differ as JSON never match.
-- Redeeming never succeeds without a standing confirmation of that elevation whose method has the action's
-  `confirmation_strength`, if it has one, both as they are at that moment.
-- A report is accepted just when it comes from a verifier of that method, about a live session and a
-  live enrollment that isn't locked, on the enrollment's device and under no old name, and confirms
+The proofs have these limits:
+- They start from a request that has been read and signed in, and stop before its reply is written. Reading
+  requests, passing them to the proved functions and writing replies are only tested. For that, the whole
+  server is compared with a plain model over generated histories.
+- They take the store and Stet's other libraries at their word, and don't rule out a panic or a limit,
+  either of which fails the request.
+- They trust the machine's clock. Setting it back can make a faded check count again.
+- They don't mend data that was saved before a rule existed. NOTES.md has those cases, and the clock's.
+
+### The three promises
+
+**1. Two checks through one device never count as independent.** It's proved that each check behind a
+grant or a redemption has a device and an enrollment of its own, and that a `step_up` never names two on
+one device. To the proofs a device is just its name, so one that callers report under two names counts as
+two.
+
+**2. An elevation works once, for exactly the details that were confirmed.** It's proved that redeeming
+succeeds just when it's for the elevation's own live session, action and details, comes between its grant
+and its expiry, and is still backed. That means that the counted checks still stand, and meet today's demand
+as of the grant. Details that differ as JSON never match, and redeeming marks the elevation as used. It's
+proved of every change that while an elevation is on record, what it's for never changes, and once it's used
+it stays used.
+
+It's only tested that this holds through races, crashes and disk faults, that an idempotency key replays no
+`allow`, and that details match however they're spaced, ordered or escaped.
+
+**3. Removing a method immediately cancels the trust that was drawn from it.** It's proved that a check
+stands just while its method, its enrollment and its verifier's key are all there, and that no grant or
+redemption rests on one that doesn't. It's proved of every change that a canceled check never counts again,
+whatever is added later. That relies on each new id being greater than every removed one, which is checked
+whenever an id is made. It's also proved of every change that a removed method is taken from every key, and
+that a key never gains a method, and loses only one that's removed.
+
+It's only tested that a removal route removes what it names, and that a removal holds through races, crashes
+and disk faults.
+
+### Answers
+- **Proved.** A check's worth fades as "How it decides" says, and from its report on, it never gains by
+  waiting. A question about a live session and a defined action is always answered, with its elevation's real
+  id and expiry. The decision weighs every standing check of the session and the elevation, and a new check
+  with each listed enrollment. One with no device is weighed only on the session's. Of those combinations:
+  - It's `allow` just when checks on record meet the whole demand, and it can then be redeemed at once.
+  - It's `deny` just when none would do, even with no `without` and no locks.
+  - It's `blocked` just when some would, but each has a new check that's locked or in the `without`.
+    `retry_at` is the first time at which one could be made, with passed checks at their present worth.
+  - Otherwise it's `step_up`, and names just the new checks of an easiest one that can be made now.
+- **Only tested.** Passing the named checks is enough, and a grant counts no check that it doesn't need. An
+  elevation gets the `without` that was sent, and keeps it until it's replaced. Asking again about a granted
+  elevation gives the right answer.
+
+### Checks and confirmations
+- **Proved.** A report is accepted just when it comes from a verifier of that method, about a live session
+  and a listed enrollment that isn't locked, on the enrollment's device and under no old name, and confirms
   nothing but a pending elevation of that session. It goes on record for that session and that elevation,
-  and no others, and sets that enrollment's count to 0.
-- A failure is accepted just when a passed check would be. It adds one to that enrollment's count, which
-  starts afresh after a lock, and locks it just when that reaches the method's limit or is over it, for
-  the method's time. It changes nothing else.
-- Making room for a question ends no more elevations than it has to, and never the new one. Expired
-  ones go first, then used ones and then the rest, the earliest asked first. That order relies on the
-  store's ids. It leaves every session's checks alone.
-- Deciding about one elevation, as asking again does, touches no other. A denied question ends nothing.
-- A rename is refused just when no listed enrollment is on the device, or it's to another name that's in
-  use or has one of the device's methods. A refusal changes nothing, and nor does keeping the name. No
-  rename changes a count, a lock, an expiry or anything of another user's.
-- A live session keeps its checks through a rename, and they meet just the same demands as before. What
-  an elevation's `without` ruled out is still ruled out.
-- Showing a session or an elevation reads the saved data before the time, so that a check which has just
-  been reported doesn't seem to be from the future.
+  and no others. Redeeming never succeeds without a standing confirmation whose method has the action's
+  `confirmation_strength`, if it has one.
+- **Proved of every change.** A check or a confirmation is recorded only for a verifier of its method, with
+  the present time and the enrollment's device, and never during a lock. While it stands, only another for
+  the same enrollment replaces it. A session keeps its user.
+- **Only tested.** A refused report gets the right error, and a session keeps at most two checks for each
+  enrollment.
 
-**Proved for every route and job**
-- An enrollment's device changes only by a rename. That changes the name in all of its user's listed
-  enrollments, sessions and elevations at once. It makes the former name an old one and frees the new one,
-  and changes nothing else.
-- Through a rename, a session gains no check and loses none. An elevation keeps just its confirmations, and
-  stays pending, granted or used, with a grant's time and the checks that it rests on. Nothing in those
-  checks changes but the device's name.
-- No rename gives one name to two devices whose names are in use.
+### An elevation's time and place
+- **Proved.** Making room for a question ends no more elevations than it has to, never the new one, and no
+  session's checks. Expired ones go first, then used ones and then the rest, in the order of the store's ids.
+  A denied question ends nothing, and deciding about one elevation touches no other.
+- **Proved of every change.** A grant rests on checks of its own session or elevation that meet the whole
+  demand. It ends within a minute, a pending elevation ends within ten, and both end with their session. A
+  question that adds an elevation leaves its session with 100 at most, and ends none of another session. The
+  id of one that it ends is never given to another.
+- **Only tested.** A user gets all of the ten minutes, the largest question can be redeemed, and a flood of
+  those in one session doesn't fill the memory.
 
-**Proved for every route and job,** and checked on every write as well
-- A check or a confirmation is recorded only if the caller's key verifies that method, with the present
-  time and the enrollment's device, and never while the enrollment is locked. While it stands, only
-  another for the same enrollment replaces it: one from the session's device if it was made there, and
-  otherwise one from elsewhere.
-- A name is old only from a rename, and until one of that user's enrollments takes it. Meanwhile no new
-  session, check or confirmation of theirs has it.
-- An enrollment starts with no failures and no lock. Apart from being cleared, those change only as one
-  failure would change them, for a verifier of that method, while it's unlocked. So a lock never moves.
-- A grant rests on checks of its own session or elevation that meet the whole demand. It ends within a
-  minute, and no later than its session. A pending elevation ends within ten, and with its session too.
-- While an elevation is on record, what it's for never changes. Once granted it can only become used,
-  between its grant and its expiry and while backed, and then it stays used.
-- A question that adds an elevation leaves its session with 100 at most, and ends none of another
-  session. The id of one that it ends is never given to another, so it never works again.
-- A new or renamed enrollment shares its method with another of that user's only if they're on two named
-  devices. A pair from before this rule isn't covered.
-- A session keeps its user, and an enrollment its method. An enrollment never gains or loses a device.
-- A removed method is taken from every key. A key never gains a method, and loses only one that's
-  removed. So no key that was issued before a removal can report that method again. A key that
-  outlasted a removal from before this rule keeps the name.
-- The id of a removed method, enrollment or key never comes back. From that it's proved that a canceled
-  check never counts again, whatever is added later. That the store's next id is greater than every
-  removed one is checked each time that one is made. Removals from before this rule aren't covered.
+### Failures and locks
+- **Proved.** A failure is accepted just when a passed check would be. It adds one to that enrollment's
+  count, locks it just as its method says, and changes nothing else. A passed check sets the count to 0.
+  Counts, locks and `without` have no part in which checks meet a demand, or in whether a grant is backed.
+- **Proved of every change.** An enrollment starts with no failures and no lock. Unless they're cleared, those
+  change only as one failure would change them, for a verifier of that method, while it's unlocked.
+- **Checked on every write,** which is refused otherwise. Only an app lifts a lock, and only an app or a
+  verifier of that method clears a count.
+- **Only tested.** Lifting a lock works. Counts and locks outlast edits, revoked keys, ended sessions and
+  restarts. Guesses that race or are repeated each count once, even after 100,000 idempotency keys.
 
-**Checked on every write**, which is refused otherwise
-- Only administrators change methods, actions and keys. Only apps add and remove enrollments or rename
-  devices, and a user has at most 8 enrollments.
-- Only an app lifts a lock, and only an app or a verifier of that method clears a count.
+### Renaming
+- **Proved.** A rename is refused just when no listed enrollment is on the device, or it's to another name
+  that's in use or has one of the device's methods. A refusal changes nothing, and nor does keeping the name.
+  No rename changes a count, a lock, an expiry or anything of another user's. A live session's checks meet
+  just the same demands afterwards, and what a `without` ruled out is still ruled out.
+- **Proved of every change.** An enrollment's device changes only by a rename, which is applied to all of its
+  user's listed enrollments, sessions and elevations at once. It adds and drops no check or confirmation,
+  changes nothing in one but the device's name, and leaves each elevation's stage and a grant's time alone.
+  It never gives one name to two devices whose names are in use. A name is old from a rename until one of
+  that user's enrollments takes it, and meanwhile no new session, check or confirmation of theirs has it.
+- **Only tested.** A rename finds every place where a session or an elevation names the device, and a grant
+  can be redeemed after it. A refusal gets the right error. A rename is made wholly or not at all through
+  races, crashes and disk faults. Over generated histories, a user who renames her devices gets the same
+  answers as a twin who doesn't.
 
-**Only tested**
-- Reading requests, passing them to those functions, and writing replies. The whole server is compared
-  with a plain model over generated histories of two users and three sessions, which also revoke keys,
-  edit methods and actions, guess, lift locks, rename devices, and ask again after only some of the named
-  checks.
-- That a user who renames her devices, and whose callers go on using old names, gets the same answers as a
-  twin who doesn't, over generated histories.
-- That a rename finds every place where a session or an elevation names the device, and that a grant can
-  be redeemed after it.
-- Which error a refused rename gets, and that a rename is made wholly or not at all through races,
-  crashes and disk faults.
-- That an elevation gets the `without` that was sent, and keeps it until it's replaced.
-- Which error a refused report gets, what the list of enrollments shows, and lifting a lock.
-- That counts and locks outlast edits, revoked keys, ended sessions and restarts, and that guesses which
-  race are each counted once, up to the limit.
-- That passing the named checks is enough, that a grant counts no check that it doesn't need, and that
-  a session keeps at most two checks for each enrollment.
-- That a user gets all of the ten minutes, the answer about an elevation that's already granted, and
-  that details match however they're spaced, ordered or escaped.
-- That the largest question can be redeemed, and that a check shows its worth while others are reported.
-- That a session shows the worths that a question goes by, and a list the locks that a report does, however
-  the clock moves. That reads go on while the disk is full or failing.
-- That a flood of the largest questions in one session doesn't fill the memory.
-- That failures still count, and repeats count once, after 100,000 idempotency keys.
-- That a session opens just for the users who can be enrolled.
-- That a removal route removes what it names, and that an idempotency key replays no `allow`.
-- Signing in, the role that each route needs, that a revoked key stops a write that's on its way, and
-  that a key with no method left sees no elevation.
-- That a token is shown once and never logged or saved, and that a caller with no key can't tell that
-  an action was asked about. Timing isn't compared.
-- That an elevation works at most once, and a removal holds, through races, crashes and disk faults.
+### Enrollments and access
+- **Proved of every change.** An enrollment keeps its method, and never gains or loses a device. A user is
+  given one method twice only on two named devices.
+- **Checked on every write.** Only administrators change methods, actions and keys. Only apps add and remove
+  enrollments or change their devices, and a user has at most 8.
+- **Only tested.** Each route serves one role, a revoked key stops a write that's on its way, and a key with
+  no method left sees no elevation. A token is shown once, and is never logged or saved. A caller with no key
+  can't tell that an action was asked about, though timing isn't compared. A session opens just for the users
+  who can be enrolled.
+
+### Reads
+- **Proved.** No GET's handler changes the store. Three of them learn its time through a change, which is
+  proved to edit nothing, and the compiler checks that they make no other. A session or an elevation is read
+  before the time is, so a check that has just been reported can't seem to be from the future.
+- **Only tested.** A session shows the worths that a question goes by, and a list of enrollments shows the
+  counts and locks that a report goes by, however the clock moves. Reads go on while the disk is full or
+  failing.
