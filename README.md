@@ -221,9 +221,10 @@ line, and starts without it.
 
 ## What's proved, and what's only tested
 
-`stet prove` checks the proofs, and `stet test --scripts` runs the tests. A proof covers every input. Below,
-**proved** is about the function that a route calls for the job, and **proved of every change** also covers
-any route or job that's added later.
+`stet prove --list-claims` checks the proofs and lists them in full, and `stet test --scripts` runs the tests.
+Below, **proved** covers every input to the function that a route calls for the job, and **proved of every
+change** also covers any route or job that's added later. What's **checked on every write** isn't proved, but a
+write that breaks it is refused.
 
 The proofs have these limits:
 - They start from a request that has been read and signed in, and stop before its reply is written. Reading
@@ -236,10 +237,9 @@ The proofs have these limits:
 
 ### The three promises
 
-**1. Two checks through one device never count as independent.** It's proved that each check behind a
-grant or a redemption has a device and an enrollment of its own, and that a `step_up` never names two on
-one device. To the proofs a device is just its name, so one that callers report under two names counts as
-two.
+**1. Two checks through one device never count as independent.** It's proved that each check behind a grant
+or a redemption has a device and an enrollment of its own, and that a `step_up` never names two on one
+device. To the proofs a device is just its name, so one that callers report under two names counts as two.
 
 **2. An elevation works once, for exactly the details that were confirmed.** It's proved that redeeming
 succeeds just when it's for the elevation's own live session, action and details, comes between its grant
@@ -261,83 +261,54 @@ that a key never gains a method, and loses only one that's removed.
 It's only tested that a removal route removes what it names, and that a removal holds through races, crashes
 and disk faults.
 
-### Answers
-- **Proved.** A check's worth fades as "How it decides" says, and from its report on, it never gains by
-  waiting. A question about a live session and a defined action is always answered, with its elevation's real
-  id and expiry. The decision weighs every standing check of the session and the elevation, and a new check
-  with each listed enrollment. One with no device is weighed only on the session's. Of those combinations:
-  - It's `allow` just when checks on record meet the whole demand, and it can then be redeemed at once.
-  - It's `deny` just when none would do, even with no `without` and no locks.
-  - It's `blocked` just when some would, but each has a new check that's locked or in the `without`.
-    `retry_at` is the first time at which one could be made, with passed checks at their present worth.
-  - Otherwise it's `step_up`, and names just the new checks of an easiest one that can be made now.
-- **Only tested.** Passing the named checks is enough, and a grant counts no check that it doesn't need. An
-  elevation gets the `without` that was sent, and keeps it until it's replaced. Asking again about a granted
-  elevation gives the right answer.
+### The rest, by subject
 
-### Checks and confirmations
-- **Proved.** A report is accepted just when it comes from a verifier of that method, about a live session
-  and a listed enrollment that isn't locked, on the enrollment's device and under no old name, and confirms
-  nothing but a pending elevation of that session. It goes on record for that session and that elevation,
-  and no others. Redeeming never succeeds without a standing confirmation whose method has the action's
-  `confirmation_strength`, if it has one.
-- **Proved of every change.** A check or a confirmation is recorded only for a verifier of its method, with
-  the present time and the enrollment's device, and never during a lock. While it stands, only another for
-  the same enrollment replaces it. A session keeps its user.
-- **Only tested.** A refused report gets the right error, and a session keeps at most two checks for each
-  enrollment.
+**Answers.** It's proved that a check fades as "How it decides" says, and that a question about a live
+session and a defined action is always answered. The answer is `allow` just when checks on record meet the
+whole demand, and can then be redeemed at once. It's `deny` or `blocked` just when "The API" says so, with
+the `retry_at` that it describes. Otherwise it names just the new checks of an easiest combination that can
+be made now, taking a method with no device to be on the session's. It's only tested that passing those is
+enough, that a grant counts no check that it doesn't need, that an elevation keeps the `without` that was
+sent, and what asking again says once it's granted.
 
-### An elevation's time and place
-- **Proved.** Making room for a question ends no more elevations than it has to, never the new one, and no
-  session's checks. Expired ones go first, then used ones and then the rest, in the order of the store's ids.
-  A denied question ends nothing, and deciding about one elevation touches no other.
-- **Proved of every change.** A grant rests on checks of its own session or elevation that meet the whole
-  demand. It ends within a minute, a pending elevation ends within ten, and both end with their session. A
-  question that adds an elevation leaves its session with 100 at most, and ends none of another session. The
-  id of one that it ends is never given to another.
-- **Only tested.** A user gets all of the ten minutes, the largest question can be redeemed, and a flood of
-  those in one session doesn't fill the memory.
+**Reports.** It's proved that a check is accepted just when it comes from a verifier of its method, about a
+live session and a listed, unlocked enrollment, on that enrollment's device and under no old name, and
+confirms nothing but a pending elevation of that session. It's recorded for those and no others, and nothing
+is redeemed on a weaker confirmation than its action demands. It's proved of every change that only such a
+verifier adds a check, with the present time, and that a standing one is only ever replaced by another of
+its enrollment. It's only tested which error a refusal gets, and that a session keeps at most two checks for
+each enrollment.
 
-### Failures and locks
-- **Proved.** A failure is accepted just when a passed check would be. It adds one to that enrollment's
-  count, locks it just as its method says, and changes nothing else. A passed check sets the count to 0.
-  Counts, locks and `without` have no part in which checks meet a demand, or in whether a grant is backed.
-- **Proved of every change.** An enrollment starts with no failures and no lock. Unless they're cleared, those
-  change only as one failure would change them, for a verifier of that method, while it's unlocked.
-- **Checked on every write,** which is refused otherwise. Only an app lifts a lock, and only an app or a
-  verifier of that method clears a count.
-- **Only tested.** Lifting a lock works. Counts and locks outlast edits, revoked keys, ended sessions and
-  restarts. Guesses that race or are repeated each count once, even after 100,000 idempotency keys.
+**Failures and locks.** It's proved that a failure is accepted just when a passed check would be, adds one
+to the count, locks just as its method says and changes nothing else. A passed check clears the count. No
+count, lock or `without` changes which checks meet a demand. It's proved of every change that a count or a
+lock changes only by such a failure or by being cleared. Who may clear it is checked on every write. It's
+only tested that lifting a lock works, that counts outlast restarts, and that guesses which race or are
+repeated each count once.
 
-### Renaming
-- **Proved.** A rename is refused just when no listed enrollment is on the device, or it's to another name
-  that's in use or has one of the device's methods. A refusal changes nothing, and nor does keeping the name.
-  No rename changes a count, a lock, an expiry or anything of another user's. A live session's checks meet
-  just the same demands afterwards, and what a `without` ruled out is still ruled out.
-- **Proved of every change.** An enrollment's device changes only by a rename, which is applied to all of its
-  user's listed enrollments, sessions and elevations at once. It adds and drops no check or confirmation,
-  changes nothing in one but the device's name, and leaves each elevation's stage and a grant's time alone.
-  It never gives one name to two devices whose names are in use. A name is old from a rename until one of
-  that user's enrollments takes it, and meanwhile no new session, check or confirmation of theirs has it.
-- **Only tested.** A rename finds every place where a session or an elevation names the device, and a grant
-  can be redeemed after it. A refusal gets the right error. A rename is made wholly or not at all through
-  races, crashes and disk faults. Over generated histories, a user who renames her devices gets the same
-  answers as a twin who doesn't.
+**Elevations' limits.** It's proved of every change that a grant rests on enough of its own session's checks
+and ends within a minute, that a pending elevation ends within ten, and that both end with their session. A
+question leaves its session with 100 at most, and ends none of another session. It's proved that it ends no
+more than it has to, expired ones first and then in the order given above, taking the store's ids for the
+order of asking. It's only tested that a user gets all of the ten minutes, and that the largest questions
+can be redeemed and don't fill the memory.
 
-### Enrollments and access
-- **Proved of every change.** An enrollment keeps its method, and never gains or loses a device. A user is
-  given one method twice only on two named devices.
-- **Checked on every write.** Only administrators change methods, actions and keys. Only apps add and remove
-  enrollments or change their devices, and a user has at most 8.
-- **Only tested.** Each route serves one role, a revoked key stops a write that's on its way, and a key with
-  no method left sees no elevation. A token is shown once, and is never logged or saved. A caller with no key
-  can't tell that an action was asked about, though timing isn't compared. A session opens just for the users
-  who can be enrolled.
+**Renaming.** It's proved that a rename is refused just when "Renaming a device" says so, and then changes
+nothing. None changes a count, a lock, an expiry or anything of another user's, and a live session's checks
+meet the same demands afterwards. It's proved of every change that a rename is applied to all of its user's
+rows at once, adds and drops no check, moves no elevation to another stage, and never joins two names that
+are in use. No new session or check takes an old name. It's only tested that a rename finds every field that
+names the device, that a grant can be redeemed after it, which error a refusal gets, and that it's whole
+through races, crashes and disk faults.
 
-### Reads
-- **Proved.** No GET's handler changes the store. Three of them learn its time through a change, which is
-  proved to edit nothing, and the compiler checks that they make no other. A session or an elevation is read
-  before the time is, so a check that has just been reported can't seem to be from the future.
-- **Only tested.** A session shows the worths that a question goes by, and a list of enrollments shows the
-  counts and locks that a report goes by, however the clock moves. Reads go on while the disk is full or
-  failing.
+**Enrollments and access.** It's proved of every change that a session keeps its user and an enrollment its
+method, and that a user is given one method twice only on two named devices. It's checked on every write
+that only administrators change the policy and keys, that only apps enroll and rename, and that a user has
+at most 8 enrollments. Signing in and each route's role are only tested. So is that a revoked key stops a
+write that's on its way, that a token is never logged or saved, and that a caller with no key learns of no
+question, timing aside.
+
+**Reads.** The compiler checks that no GET changes the store, apart from the change by which three of them
+learn its time, and that change is proved to edit nothing. It's only tested that a read shows the worths and
+locks that a write would go by, however the clock moves, and that reads go on while the disk is full or
+failing.
