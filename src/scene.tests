@@ -65,13 +65,8 @@ pub fn define_usual(method: UsualMethod, locks: (Int, Duration)? = none) {
   )
 }
 
-// A server with a bank's policy, its app, and a verifier of all its methods.
-pub data Bank { app: TestClient, verifier: TestClient, verifier_key: Text }
-
-pub fn with_bank(scene: fn(Bank)) { with_server(() => scene(set_up_bank())) }
-
-pub fn set_up_bank() -> Bank {
-  for method in UsualMethod.all { define_usual(method) }
+// `payee` is the action that README.md calls change-payee.
+pub fn define_usual_actions() {
   define_action("read-profile", `{"strength":20,"kinds":1,"needs_confirmation":false}`)
   define_action("export", `{"strength":70,"kinds":2,"needs_confirmation":false}`)
   define_action("payee", `{"strength":70,"kinds":2,"needs_confirmation":true}`)
@@ -80,6 +75,16 @@ pub fn set_up_bank() -> Bank {
     "show-card",
     `{"strength":70,"kinds":2,"needs_confirmation":false,"max_age_seconds":900}`,
   )
+}
+
+// A server with a bank's policy, its app, and a verifier of all its methods.
+pub data Bank { app: TestClient, verifier: TestClient, verifier_key: Text }
+
+pub fn with_bank(scene: fn(Bank)) { with_server(() => scene(set_up_bank())) }
+
+pub fn set_up_bank() -> Bank {
+  for method in UsualMethod.all { define_usual(method) }
+  define_usual_actions()
 
   app = issue_app_key("app")
   verifier = issue_verifier_key("verifier", UsualMethod.all.map(method => copy method.name))

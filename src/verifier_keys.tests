@@ -1,17 +1,25 @@
 // What becomes of a verifier's key when one of its methods is removed.
 import tasks
 import server/scenarios { power_loss, start }
-import ./scene { Bank, admin, asked, define_method, define_usual, with_bank }
+import ./scene {
+  Bank, admin, asked, define_method, define_usual, define_usual_actions, holder_of, issue_app_key,
+  issue_verifier_key, with_server,
+}
 
 with scenarios
 
 // `dropped` verifies sms, and `both` verifies passwords too. Ann has typed hers in `session`.
 data Vendors { dropped: Bank, both: Bank, session: Text }
 
+// This sets up less than `with_bank` does, so that the race below is tried in more orders.
 fn with_vendors(scene: fn(Vendors)) {
-  with_bank(bank => {
-    dropped = bank.with_vendor("old", ["sms"])
-    both = bank.with_vendor("both", ["password", "sms"])
+  with_server(() => {
+    define_usual(:password)
+    define_usual(:sms)
+    app = holder_of(issue_app_key("app"))
+    issued = issue_verifier_key("old", ["sms"])
+    dropped = Bank { app, verifier: holder_of(issued), verifier_key: issued.text_at("id") }
+    both = dropped.with_vendor("both", ["password", "sms"])
     session = both.open("ann", "laptop")
     both.pass(session, both.enroll("ann", "password"), "laptop")
     scene(Vendors { dropped, both, session })
@@ -28,6 +36,7 @@ fn replace_sms(bank: Bank) -> Text {
 test "removing a method takes it from its keys for good, and leaves them their others" {
   with_vendors(vendors => {
     Vendors { dropped, both, session } = vendors
+    define_usual_actions()
     sms = replace_sms(both)
     if each(false, true) {
       power_loss()
@@ -40,8 +49,8 @@ test "removing a method takes it from its keys for good, and leaves them their o
     }
 
     listed = admin().get("/keys")
-    expect listed.json_at("keys.2.methods") == "[]"
-    expect listed.json_at("keys.3.methods") == `["password"]`
+    expect listed.json_at("keys.1.methods") == "[]"
+    expect listed.json_at("keys.2.methods") == `["password"]`
     expect asked(both.ask(session, "read-profile")) == "allow"
   })
 }
@@ -49,6 +58,7 @@ test "removing a method takes it from its keys for good, and leaves them their o
 test "a key with no method left sees no elevation, and the new vendor confirms it" {
   with_vendors(vendors => {
     Vendors { dropped, both, session } = vendors
+    define_usual_actions()
     sms = replace_sms(both)
     question = both.ask(session, "payee")
     expect asked(question) == "sms on phone"
@@ -90,7 +100,7 @@ test "a key that's issued during a removal verifies the new method just if it st
     })
 
     expect [("[]", 403), (`["sms","sms"]`, 204)].has(
-      (admin().get("/keys").json_at("keys.4.methods"), late.report(session, sms, "phone").status())
+      (admin().get("/keys").json_at("keys.3.methods"), late.report(session, sms, "phone").status())
     )
   })
 }
