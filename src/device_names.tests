@@ -144,6 +144,7 @@ test "an old name is refused in its user's reports and sessions, until it's take
     kill()
     start([])
     expect is_conflict(bank.try_to_open("cal", "phone"), "wrong_device")
+    _ = bank.sign_up("ann")
     expect bank.try_to_open("ann", "phone").status() == 201
 
     expect bank.rename("cal", "pixel", "blue") == "done"
